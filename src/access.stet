@@ -1,12 +1,17 @@
 // Who is calling. A handler's first parameter is one of the callers that are defined here.
+import json { Json }
 import keys
+import sql { Row }
 import server/auth
 import server/http
 import server/verbs
+import ./accounts
 
 // In order of rank, since the library knows a role by its number. Each member of staff may do all
 // that those below them may.
 pub type Role = printer | mailroom | facilities | admin
+pub Role is Json
+pub Role is Row
 
 pub type Mailroom = verbs.HasRole<Text, 1>
 pub type Facilities = verbs.HasRole<Text, 2>
@@ -14,11 +19,18 @@ pub type Admin = http.Staff<Text>
 
 expect Int(Role.mailroom) == 1 and Int(Role.facilities) == 2
 
-// The admin's token is a setting.
+// The admin's token is a setting. Every other is stored, as its hash.
 pub fn sign_in(request: http.SignInRequest, admin_token: keys.Key) -> auth.SignIn<Text> {
   proof = auth.verify_key("ADMIN_TOKEN", request.bearer(), admin_token) catch e {
     return auth.key_unavailable(e)
   }
 
-  auth.by_proof_lookup(proof, _ => :found("admin", Int(Role.admin)))
+  if proof is not none {
+    return auth.by_proof_lookup(proof, _ => :found("admin", Int(Role.admin)))
+  }
+
+  auth.by_hash(request.bearer(), hash => {
+    account = accounts.find_by_token(hash) else return :unknown
+    :found("account:{account.id}", Int(account.role))
+  })
 }

@@ -14,5 +14,15 @@ pub Migrations is db.Schema {
       "create_building",
       "create table building (id bigserial primary key, name text not null unique)",
     ),
+    db.step(
+      "create_account",
+      """
+        create table account (
+          id bigserial primary key,
+          name text not null,
+          role text not null check (role in ('mailroom', 'facilities', 'admin')),
+          token_hash bytea unique)
+        """,
+    ),
   ]
 }

@@ -1,5 +1,6 @@
 // Helpers for scenes, which run the real server beside an empty database, on a simulated network
 // and clock.
+import json
 import keys { FakeKeys }
 import server/db { Schema }
 import server/scenarios { TestClient, as_user }
@@ -21,3 +22,15 @@ pub fn with_token(name: Str, token: Str) -> TestClient {
 }
 
 pub fn admin() -> TestClient { with_token("admin", admin_token) }
+
+// Adds something as the admin, and returns its id.
+pub fn create(path: Str, body: Str) -> Int {
+  reply = admin().post(path, body)
+  expect reply.status() == 201
+  reply.int_at("id")
+}
+
+pub fn add_staff(role: Str) -> TestClient {
+  id = create("/accounts", json.object().put("name", role).put("role", role).finish())
+  with_token(role, admin().post("/accounts/{id}/token", "").text_at("token"))
+}
