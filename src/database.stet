@@ -24,5 +24,15 @@ pub Migrations is db.Schema {
           token_hash bytea unique)
         """,
     ),
+    db.step(
+      "create_floor",
+      """
+        create table floor (
+          id bigserial primary key,
+          building_id bigint not null references building,
+          name text not null,
+          unique (building_id, name))
+        """,
+    ),
   ]
 }

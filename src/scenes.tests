@@ -34,3 +34,11 @@ pub fn add_staff(role: Str) -> TestClient {
   id = create("/accounts", json.object().put("name", role).put("role", role).finish())
   with_token(role, admin().post("/accounts/{id}/token", "").text_at("token"))
 }
+
+pub fn make_building(name: Str) -> Int {
+  create("/buildings", json.object().put("name", name).finish())
+}
+
+pub fn make_floor(building_id: Int, name: Str) -> Int {
+  create("/floors", json.object().put("building_id", building_id).put("name", name).finish())
+}
