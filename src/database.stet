@@ -34,5 +34,25 @@ pub Migrations is db.Schema {
           unique (building_id, name))
         """,
     ),
+    db.step(
+      "create_catalog",
+      """
+        create table cartridge_type (
+          id bigserial primary key,
+          sku text not null unique,
+          color text not null,
+          rated_pages bigint not null check (rated_pages > 0),
+          unique (sku, color));
+        create table model (id bigserial primary key, name text not null unique);
+        create table fit (
+          model_id bigint not null references model,
+          sku text not null,
+          color text not null,
+          position bigint not null,
+          primary key (model_id, sku),
+          foreign key (sku, color) references cartridge_type (sku, color));
+        create index fit_by_sku on fit (sku)
+        """,
+    ),
   ]
 }

@@ -11,12 +11,14 @@ import server/db { Db }
 import server/http
 import ./access { Role }
 import ./accounts
+import ./catalog
 import ./database
 import ./places
 
 fn add_routes(edit router: http.Router<Text>) {
   places.add_routes(edit router)
   accounts.add_routes(edit router)
+  catalog.add_routes(edit router)
   router.health("/healthz", () => true)
 }
 

@@ -42,3 +42,13 @@ pub fn make_building(name: Str) -> Int {
 pub fn make_floor(building_id: Int, name: Str) -> Int {
   create("/floors", json.object().put("building_id", building_id).put("name", name).finish())
 }
+
+// Every cartridge in the scenes is rated for 3,000 pages, which is 30 for each point of its level.
+pub fn make_type(sku: Str, color: Str) {
+  body = json.object().put("sku", sku).put("color", color).put("rated_pages", 3000).finish()
+  _ = create("/cartridge-types", body)
+}
+
+pub fn make_model(name: Str, skus: [Text]) -> Int {
+  create("/models", json.object().put("name", name).put("skus", skus).finish())
+}
