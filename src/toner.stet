@@ -14,3 +14,9 @@ pub type Sku = Text
 
 // How many pages the maker says that a full cartridge prints.
 pub type RatedPages = Int where 1 <= it <= 10_000_000
+
+// How full a cartridge is, in points from 0 to 100.
+pub type Level = Int where 0 <= it <= 100
+
+// A printer's page counter, or how far that has moved between two readings.
+pub type PageCount = Int where 0 <= it <= 10_000_000_000

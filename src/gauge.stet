@@ -1,0 +1,92 @@
+// Tells from the levels that a printer reports for one color when its cartridge was replaced.
+//
+// Not every jump is a new cartridge. One that's taken out reads 0, one that's shaken reads higher
+// than it did, and one that's swapped for an emptier one may come back. So a Gauge remembers the
+// levels of the cartridges that could come back, and only one that's fuller than those is new.
+import sql { Row }
+import ./toner { Level, PageCount, RatedPages }
+
+// A rise of less than this many points is the same cartridge, shaken or misread.
+const jump = 25
+
+// A new cartridge reads at least this, even after a busy day's printing.
+const nearly_full = 70
+
+// A cartridge that has printed a good part of its pages no longer reads this.
+const full = 95
+
+// Printing is taken to use toner at most this many times as fast as the cartridge's rating says.
+const heaviest_use = 3
+
+// What one reading says about one color. `printed` counts the pages since the reading before.
+pub data Sample { level: Level?, printed: PageCount, rated: RatedPages }
+
+pub type State =
+  | showing  // The last reading had a level above 0.
+  | out      // It had no level, or a 0 that may only mean that the cartridge is out of the printer.
+  | dry      // The cartridge is believed to be used up.
+
+pub State is Row
+
+pub data Gauge {
+  state: State = :out,
+  level: Level = 0,         // The last level above 0, or 0 if there has never been one.
+  pages_at_level: Int = 0,  // The pages that were printed since that level was first shown.
+  set_aside: Level = 0,     // The level of a cartridge that was swapped for an emptier one, or 0.
+}
+
+pub Gauge is Row
+
+// Whether printing that many pages could have lowered the level by `fall` points.
+fn explains(pages: Int, fall: Int, rated: RatedPages) -> Bool {
+  pages >= (fall * rated).ceil_div(100 * heaviest_use)
+}
+
+pub fn Gauge.is_replaced_by(self, sample: Sample) -> Bool {
+  claim if result { sample.level is some(level) and level >= 70 }
+
+  // A jump to nearly full counts, unless it could be a cartridge that was set aside.
+  claim if sample.level is some(level) and @level > 0 and @set_aside == 0 {
+    if level >= 70 and level >= @level + 25 { result }
+  }
+
+  level = sample.level else return false
+  has_jumped = (@level > 0 and level >= @level + jump) or (@state == :dry and level >= full)
+  has_jumped and level >= nearly_full and level >= @set_aside + jump
+}
+
+pub fn Gauge.after(self, sample: Sample) -> Gauge {
+  pages_at_level = @pages_at_level + sample.printed
+  level = sample.level
+    else return Gauge { ..self, state: if @state == :dry { :dry } else { :out }, pages_at_level }
+
+  if level == 0 {
+    return Gauge { ..self, state: if @has_run_dry(sample) { :dry } else { :out }, pages_at_level }
+  }
+
+  Gauge {
+    state: :showing,
+    level,
+    pages_at_level: if level == @level and not @is_replaced_by(sample) {
+      pages_at_level
+    } else {
+      0
+    },
+    set_aside: @set_aside_after(level, pages_at_level, sample.rated),
+  }
+}
+
+// Whether to believe a level of 0. Only the pages since the reading just before count, because a
+// color printer can print any number in black without using its cyan, or with its cyan out.
+fn Gauge.has_run_dry(self, sample: Sample) -> Bool {
+  if @state == :dry or @level <= jump { return true }
+  @state == :showing and explains(sample.printed, @level, sample.rated)
+}
+
+fn Gauge.set_aside_after(self, level: Level, pages: Int, rated: RatedPages) -> Level {
+  fall = @level - level
+  if fall >= jump and not explains(pages, fall, rated) { return max(@set_aside, @level) }
+
+  is_back = level >= @set_aside or (level >= @level + jump and level + jump > @set_aside)
+  if is_back { 0 } else { @set_aside }
+}

@@ -1,0 +1,57 @@
+// Plays readings of (level, pages since the last) for a cartridge that's rated for 3,000 pages, and
+// returns the positions of those that count as replacements. A level of -1 is no level.
+fn replacements(readings: [(Int, PageCount)]) -> List<Int> {
+  var gauge = Gauge {}, found = List<Int>()
+  for at, (level, printed) in readings {
+    sample = Sample { level: Level.of(level), printed, rated: 3000 }
+    if gauge.is_replaced_by(sample) { found.push(at) }
+    gauge = gauge.after(sample)
+  }
+
+  found
+}
+
+test "a jump to nearly full is a replacement" {
+  expect replacements([(100, 0), (8, 2700), (100, 5), (3, 2900), (0, 90), (97, 60)]) == [2, 5]
+  expect replacements([(45, 0), (70, 0)]) == [1]
+  expect replacements([(75, 0), (-1, 0), (100, 0)]) == [2]
+}
+
+test "the first level that's seen isn't a replacement" {
+  expect replacements([(100, 0)]) == []
+  expect replacements([(-1, 0), (100, 0)]) == []
+}
+
+test "a cartridge that's taken out and put back isn't a replacement" {
+  (level, away) = (each(1..=100), each(0, -1))
+  expect replacements([(level, 0), (away, 0), (away, 9000), (level, 0)]) == []
+}
+
+test "a shaken cartridge isn't a replacement, and doesn't hide the next one" {
+  expect replacements([(4, 0), (0, 0), (35, 0), (2, 100), (100, 0)]) == [4]
+  expect replacements([(76, 0), (100, 0)]) == []
+  expect replacements([(5, 0), (69, 0)]) == []
+}
+
+test "a new cartridge counts once, however often it's swapped with the old one" {
+  swaps: List<(Int, PageCount)> = [(10, 0), (100, 0), (10, 20), (0, 300), (100, 0), (9, 0), (99, 0)]
+  expect replacements(swaps) == [1]
+  expect replacements(swaps + [(5, 2800), (100, 0)]) == [1, 8]
+}
+
+test "a cartridge that's fuller than the one set aside is new" {
+  expect replacements([(60, 0), (10, 0), (100, 0), (5, 2800), (80, 0)]) == [2, 4]
+}
+
+test "a gauge that moves in big steps isn't taken for a swap" {
+  expect replacements([(100, 0), (100, 2600), (10, 1), (100, 0)]) == [3]
+}
+
+test "a full cartridge after one that ran dry unseen is a replacement" {
+  expect replacements([(100, 0), (0, 3000), (100, 0)]) == [2]
+  expect replacements([(0, 0), (100, 0)]) == [1]
+
+  // It was only out, and had been used since it was last seen.
+  expect replacements([(100, 0), (0, 1000), (70, 0)]) == []
+  expect replacements([(100, 0), (0, 999), (100, 0)]) == []
+}
