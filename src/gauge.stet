@@ -76,10 +76,25 @@ pub fn Gauge.after(self, sample: Sample) -> Gauge {
   }
 }
 
-// Whether to believe a level of 0. Only the pages since the reading just before count, because a
-// color printer can print any number in black without using its cyan, or with its cyan out.
+// Whether the sample is of a different cartridge than the last level was, be it new or not.
+pub fn Gauge.shows_another_cartridge(self, sample: Sample) -> Bool {
+  next = @after(sample)
+  @is_replaced_by(sample)
+    or next.set_aside != @set_aside
+    or next.level >= @level + jump
+    or (@level == 0 and next.level > 0)
+}
+
+// Whether the pages printed since the last level could have used it up.
+pub fn Gauge.may_be_used_up(self, rated: RatedPages) -> Bool {
+  explains(@pages_at_level, @level, rated)
+}
+
+// Whether a 0 is sure enough that a full cartridge after it must be new.
+// Only the pages since the reading just before count, because a color printer can print any number
+// in black without using its cyan, or with its cyan out.
 fn Gauge.has_run_dry(self, sample: Sample) -> Bool {
-  if @state == :dry or @level <= jump { return true }
+  if @state == :dry or @level == 0 { return true }
   @state == :showing and explains(sample.printed, @level, sample.rated)
 }
 

@@ -1,0 +1,94 @@
+// Predicts when a cartridge will run out, from how many pages it has left and how fast its printer
+// prints, and decides when that's soon enough to need another.
+import sql { Row }
+import ./toner { Level, PageCount, RatedPages }
+
+const day = 24h
+
+// ## A printer's pace
+
+// The pages printed in two spans, which both end at the last reading. When the short one is two
+// weeks old it becomes the long one, so a forecast goes by the last two to four weeks.
+pub data Pace { long_since: Moment, long_pages: Int, short_since: Moment, short_pages: Int }
+pub Pace is Row
+
+pub fn Pace.starting(at: Moment) -> Pace {
+  Pace { long_since: at, long_pages: 0, short_since: at, short_pages: 0 }
+}
+
+pub fn Pace.after(self, printed: PageCount, at: Moment) -> Pace {
+  short_pages = @short_pages + printed
+  if at - @short_since >= day * 14 {
+    return Pace {
+      long_since: @short_since,
+      long_pages: short_pages,
+      short_since: at,
+      short_pages: 0,
+    }
+  }
+
+  Pace { ..self, long_pages: @long_pages + printed, short_pages }
+}
+
+// When that many more pages will have been printed. It's none until there's a day to go by, since
+// one large job says little, and for a printer so idle that it would be over ten years away.
+pub fn Pace.time_to_print(self, pages: Int, now: Moment) -> Moment? {
+  require pages >= 0
+  claim if result is some(at) { at >= now }
+
+  span = now - @long_since
+  if span < day or @long_pages <= 0 { return none }
+  seconds = i128(pages) * span.seconds() / @long_pages
+  if seconds > (day * 3650).seconds() { return none }
+  now + Duration.from_seconds(Int(seconds))
+}
+
+// ## A cartridge's wear
+
+// How far the cartridge in a printer has gone since it was first seen.
+pub data Wear {
+  first_level: Level = 0,
+  pages_since_first: Int = 0,
+
+  // How many pages a whole cartridge lasts in this printer, once that has been measured. It's kept
+  // from one cartridge to the next.
+  measured_yield: Int? = none,
+}
+
+pub Wear is Row
+
+// Starts over with a different cartridge.
+pub fn Wear.restarted(self, level: Level) -> Wear {
+  Wear { first_level: level, pages_since_first: 0, measured_yield: @measured_yield }
+}
+
+// `new_level` is none unless the level has just changed. A level that stays the same says nothing
+// of the yield, as some printers only report it in steps of 10 or 25.
+pub fn Wear.after(self, printed: PageCount, new_level: Level?) -> Wear {
+  var wear = Wear { ..self, pages_since_first: @pages_since_first + printed }
+  if new_level is some(level) and @first_level - level >= 10 and wear.pages_since_first > 0 {
+    wear.measured_yield = wear.pages_since_first * 100 / (@first_level - level)
+  }
+
+  wear
+}
+
+// `pages_at_level` have been printed since the printer first showed `level`. Those use up to one of
+// its steps, but if the level isn't falling at all, this color isn't being used.
+pub fn Wear.pages_left(self, level: Level, pages_at_level: Int, rated: RatedPages) -> Int {
+  whole = @measured_yield else rated
+  max(whole * level / 100 - min(pages_at_level, whole / 10), 0)
+}
+
+// ## When to find another cartridge
+
+// A printer's own warning comes at 10 to 25 points, which in a quiet printer is months too early.
+// So this goes by the date. Once a cartridge is needed it stays so until the forecast has doubled,
+// or a quiet day would withdraw an order that the next day raises again.
+pub fn is_running_out(level: Level, time_left: Duration?, was_running_out: Bool) -> Bool {
+  claim if level <= 5 or (time_left is some(left) and left <= 336h) { result }
+  claim if result and level > 5 { time_left is some(left) and left <= 672h }
+
+  notice = if was_running_out { day * 28 } else { day * 14 }
+  level <= 5 or (time_left is some(left) and left <= notice)
+}

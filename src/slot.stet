@@ -1,0 +1,54 @@
+// All that's inferred about one color of one printer, and what a reading does to it.
+import sql { Row }
+import ./forecast { Pace, Wear }
+import ./gauge { Gauge, Sample }
+import ./toner { Level }
+
+// A 0 that has lasted this long is treated as empty, even if the cartridge may only be out.
+const longest_removal = 1h
+
+pub data Slot {
+  gauge: Gauge = Gauge {},
+  wear: Wear = Wear {},
+  last_level: Level? = none,  // As the last reading gave it.
+  zero_since: Moment? = none,
+  runs_out_at: Moment? = none,
+  is_running_out: Bool = false,
+}
+
+pub Slot is Row
+
+// `pace` already includes this reading.
+pub fn Slot.after(self, sample: Sample, pace: Pace, at: Moment) -> Slot {
+  claim result.gauge == @gauge.after(sample)
+
+  gauge = @gauge.after(sample)
+  is_other_cartridge = @gauge.shows_another_cartridge(sample)
+  wear = if is_other_cartridge {
+    @wear.restarted(gauge.level)
+  } else {
+    @wear.after(sample.printed, if gauge.level != @gauge.level { gauge.level } else { none })
+  }
+
+  zero_since = match sample.level {
+    some(0) => some(@zero_since else at)
+    some(_) => none
+    none => @zero_since
+  }
+
+  var slot = Slot { gauge, wear, last_level: sample.level, zero_since }
+  may_be_used_up = gauge.may_be_used_up(sample.rated)
+  if zero_since is some(since) and (may_be_used_up or at - since >= longest_removal) {
+    slot.runs_out_at = since
+    slot.is_running_out = true
+  } else if gauge.level > 0 {
+    pages_left = wear.pages_left(gauge.level, gauge.pages_at_level, sample.rated)
+    slot.runs_out_at = pace.time_to_print(pages_left, at)
+
+    was_running_out = @is_running_out and not is_other_cartridge
+    time_left = slot.runs_out_at.map(end => end - at)
+    slot.is_running_out = forecast.is_running_out(gauge.level, time_left, was_running_out)
+  }
+
+  slot
+}

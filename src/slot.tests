@@ -1,0 +1,99 @@
+import ./toner { PageCount }
+
+const day = 24h
+
+fn on_day(n: Int) -> Moment { Moment.epoch() + day * n }
+
+// A reading's time, its level or -1 for none, and the pages since the reading before.
+type Reading = (Moment, Int, PageCount)
+
+// The cartridge is rated for 3,000 pages.
+fn slot_after(readings: [Reading]) -> Slot {
+  var slot = Slot {}, pace = Pace.starting(readings[0].0)
+  for (at, level, printed) in readings {
+    pace = pace.after(printed, at)
+    slot = slot.after(Sample { level: Level.of(level), printed, rated: 3000 }, pace, at)
+  }
+
+  slot
+}
+
+test "there's no forecast without a day's printing" {
+  expect slot_after([(on_day(0), 50, 0)]).runs_out_at is none
+  expect slot_after([(on_day(0), 50, 0), (on_day(0) + 23h, 45, 150)]).runs_out_at is none
+  expect slot_after([(on_day(0), 50, 0), (on_day(9), 50, 0)]).runs_out_at is none
+  expect slot_after([(on_day(0), 50, 0), (on_day(9), 50, 1)]).runs_out_at is none
+}
+
+test "a forecast goes by the rating, until the yield has been measured" {
+  // At 30 pages a point, 1,350 pages are left, and it prints 150 a day.
+  expect slot_after([(on_day(0), 50, 0), (on_day(1), 45, 150)]).runs_out_at == on_day(10)
+
+  // At 10 pages a point, 300 pages are left, and it prints 100 a day.
+  expect slot_after([(on_day(0), 50, 0), (on_day(2), 30, 200)]).runs_out_at == on_day(5)
+}
+
+test "the measured yield carries over to the next cartridge" {
+  slot = slot_after([(on_day(0), 50, 0), (on_day(4), 10, 400), (on_day(5), 100, 100)])
+  expect slot.runs_out_at == on_day(15)
+}
+
+test "a swap isn't taken for wear" {
+  slot = slot_after([(on_day(0), 90, 0), (on_day(1), 20, 30)])
+  expect slot.wear.measured_yield is none and slot.runs_out_at == on_day(21)
+}
+
+test "a forecast forgets how busy the printer was a month ago" {
+  slot = slot_after([(on_day(0), 100, 0), (on_day(14), 51, 1470), (on_day(28), 44, 210)])
+  expect slot.runs_out_at == on_day(28 + 88)
+}
+
+test "a color that isn't being used doesn't run out" {
+  slot = slot_after([(on_day(0), 80, 0), (on_day(50), 80, 2500), (on_day(100), 80, 2500)])
+  expect not slot.is_running_out
+}
+
+test "a quiet printer at 15 can wait, and a busy one at 45 can't" {
+  expect not slot_after([(on_day(0), 16, 0), (on_day(10), 15, 30)]).is_running_out
+  expect slot_after([(on_day(0), 50, 0), (on_day(1), 45, 150)]).is_running_out
+  expect slot_after([(on_day(0), 5, 0)]).is_running_out
+  expect not slot_after([(on_day(0), 6, 0)]).is_running_out
+}
+
+test "a need outlasts a quiet day, but not a quiet week" {
+  busy: List<Reading> = [(on_day(0), 50, 0), (on_day(1), 45, 150)]
+  expect slot_after(busy + [(on_day(2), 45, 0)]).is_running_out
+  expect not slot_after(busy + [(on_day(8), 45, 0)]).is_running_out
+}
+
+test "a cartridge that's out for a moment isn't running out" {
+  out: List<Reading> = [(on_day(0), 80, 0), (on_day(0) + 1m, 0, 5)]
+  expect not slot_after(out).is_running_out
+  expect not slot_after([(on_day(0), 20, 0), (on_day(0) + 1m, 0, 5)]).is_running_out
+  expect not slot_after(out + [(on_day(0) + 1h, 0, 0)]).is_running_out
+
+  stuck = out + [(on_day(0) + 61m, 0, 0)]
+  expect slot_after(stuck).is_running_out and slot_after(stuck).runs_out_at == on_day(0) + 1m
+  expect not slot_after(stuck + [(on_day(0) + 2h, 80, 0)]).is_running_out
+}
+
+test "an empty printer is running out, even while its cartridge is out" {
+  expect slot_after([(on_day(0), 0, 0)]).is_running_out
+  expect slot_after([(on_day(0), 20, 0), (on_day(1), 0, 200), (on_day(2), -1, 0)]).is_running_out
+  expect not slot_after([(on_day(0), -1, 0)]).is_running_out
+}
+
+data Step { wait: u32, level: Level?, printed: PageCount }
+
+test "any readings leave a slot that's running out if it reads 1 to 5" (
+  steps: List<Step>,
+  rated: toner.RatedPages,
+) {
+  var slot = Slot {}, at = on_day(0), pace = Pace.starting(on_day(0))
+  for step in steps {
+    at = at + Duration.from_seconds(step.wait)
+    pace = pace.after(step.printed, at)
+    slot = slot.after(Sample { level: step.level, printed: step.printed, rated }, pace, at)
+    if step.level is some(level) and 1 <= level <= 5 { expect slot.is_running_out }
+  }
+}
