@@ -6,6 +6,7 @@ import server/auth
 import server/http
 import server/verbs
 import ./accounts
+import ./printers
 
 // In order of rank, since the library knows a role by its number. Each member of staff may do all
 // that those below them may.
@@ -19,6 +20,8 @@ pub type Admin = http.Staff<Text>
 
 expect Int(Role.mailroom) == 1 and Int(Role.facilities) == 2
 
+const printer_prefix: Str = "printer:"
+
 // The admin's token is a setting. Every other is stored, as its hash.
 pub fn sign_in(request: http.SignInRequest, admin_token: keys.Key) -> auth.SignIn<Text> {
   proof = auth.verify_key("ADMIN_TOKEN", request.bearer(), admin_token) catch e {
@@ -30,6 +33,10 @@ pub fn sign_in(request: http.SignInRequest, admin_token: keys.Key) -> auth.SignI
   }
 
   auth.by_hash(request.bearer(), hash => {
+    if printers.find_by_token(hash) is some(printer) {
+      return :found("{printer_prefix}{printer.id}", Int(Role.printer))
+    }
+
     account = accounts.find_by_token(hash) else return :unknown
     :found("account:{account.id}", Int(account.role))
   })

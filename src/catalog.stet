@@ -84,6 +84,10 @@ fn models() -> sql.Rows<Model> {
     """
 }
 
+pub fn check_model(edit tx: Tx, id: Id<Models>) {
+  if tx.find<Model>(models(), id) is none { fail error.not_found("There's no such model.") }
+}
+
 fn add_model(_: Facilities, edit tx: Tx, new: NewModel) -> Created<Model> {
   added = tx.execute_one<Id<Models>>(
     "insert into {Models.rows()} (name) values ({new.name}) on conflict (name) do nothing returning id"

@@ -54,5 +54,20 @@ pub Migrations is db.Schema {
         create index fit_by_sku on fit (sku)
         """,
     ),
+    db.step(
+      "create_printer",
+      """
+        create table printer (
+          id bigserial primary key,
+          name text not null,
+          model_id bigint not null references model,
+          floor_id bigint not null references floor,
+          token_hash bytea unique,
+          retired_at timestamptz,
+          constraint retired_has_no_token check (retired_at is null or token_hash is null));
+        create index printer_by_floor on printer (floor_id);
+        create index printer_by_model on printer (model_id)
+        """,
+    ),
   ]
 }

@@ -14,11 +14,13 @@ import ./accounts
 import ./catalog
 import ./database
 import ./places
+import ./printers
 
 fn add_routes(edit router: http.Router<Text>) {
   places.add_routes(edit router)
   accounts.add_routes(edit router)
   catalog.add_routes(edit router)
+  printers.add_routes(edit router)
   router.health("/healthz", () => true)
 }
 

@@ -69,6 +69,10 @@ pub fn floors_in(area: Area) -> sql.Rows<Floors> {
   rows.read_only()
 }
 
+pub fn find_floor(edit tx: Tx, id: Id<Floors>) -> Floor {
+  tx.find<Floor>(Floors.rows(), id) else fail error.not_found("There's no such floor.")
+}
+
 fn add_floor(_: Facilities, edit tx: Tx, new: NewFloor) -> Created<Floor> {
   building = tx.find<Building>(Buildings.rows(), new.building_id)
     else fail error.not_found("There's no such building.")

@@ -52,3 +52,40 @@ pub fn make_type(sku: Str, color: Str) {
 pub fn make_model(name: Str, skus: [Text]) -> Int {
   create("/models", json.object().put("name", name).put("skus", skus).finish())
 }
+
+// The ids of a building with three floors, a floor in another building, and three models.
+pub data Office {
+  building: Int,
+  ground: Int,
+  first: Int,
+  second: Int,
+  annex: Int,
+  mono: Int,   // takes K1, or else K2
+  large: Int,  // takes K2
+  color: Int,  // takes K3 and C1
+}
+
+pub fn make_office() -> Office {
+  for sku in ["K1", "K2", "K3"] { make_type(sku, "black") }
+  make_type("C1", "cyan")
+  building = make_building("North")
+  Office {
+    building,
+    ground: make_floor(building, "Ground"),
+    first: make_floor(building, "First"),
+    second: make_floor(building, "Second"),
+    annex: make_floor(make_building("Annex"), "Ground"),
+    mono: make_model("Mono", ["K1", "K2"]),
+    large: make_model("Large", ["K2"]),
+    color: make_model("Color", ["K3", "C1"]),
+  }
+}
+
+pub data TestPrinter { id: Int, client: TestClient }
+
+pub fn make_printer(model_id: Int, floor_id: Int) -> TestPrinter {
+  body = json.object().put("name", "Printer").put("model_id", model_id).put("floor_id", floor_id)
+  id = create("/printers", body.finish())
+  token = admin().post("/printers/{id}/token", "").text_at("token")
+  TestPrinter { id, client: with_token("printer{id}", token) }
+}
