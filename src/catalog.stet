@@ -88,6 +88,18 @@ pub fn check_model(edit tx: Tx, id: Id<Models>) {
   if tx.find<Model>(models(), id) is none { fail error.not_found("There's no such model.") }
 }
 
+// A place for one cartridge in a model of printer. Levels don't say which of the types that fit is
+// in it, so it has the rating of the one that's ordered.
+pub data Bay is Row { color: Color, rated_pages: RatedPages }
+
+pub fn bays(edit tx: Tx, model_id: Id<Models>) -> List<Bay> {
+  tx.all<Bay>("""
+    select distinct on (fit.color) fit.color, rated_pages
+    from {Fits.rows()} join {Types.rows()} on cartridge_type.sku = fit.sku
+    where model_id = {model_id} order by fit.color, position
+    """)
+}
+
 fn add_model(_: Facilities, edit tx: Tx, new: NewModel) -> Created<Model> {
   added = tx.execute_one<Id<Models>>(
     "insert into {Models.rows()} (name) values ({new.name}) on conflict (name) do nothing returning id"

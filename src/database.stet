@@ -69,5 +69,33 @@ pub Migrations is db.Schema {
         create index printer_by_model on printer (model_id)
         """,
     ),
+    db.step(
+      "create_meter_and_slot",
+      """
+        create table meter (
+          printer_id bigint primary key references printer,
+          read_at timestamptz not null,
+          page_count bigint not null,
+          long_since timestamptz not null,
+          long_pages bigint not null,
+          short_since timestamptz not null,
+          short_pages bigint not null);
+        create table slot (
+          printer_id bigint not null references printer,
+          color text not null,
+          state text not null,
+          level bigint not null,
+          pages_at_level bigint not null,
+          set_aside bigint not null,
+          first_level bigint not null,
+          pages_since_first bigint not null,
+          measured_yield bigint,
+          last_level bigint,
+          zero_since timestamptz,
+          runs_out_at timestamptz,
+          is_running_out boolean not null,
+          primary key (printer_id, color))
+        """,
+    ),
   ]
 }

@@ -15,12 +15,14 @@ import ./catalog
 import ./database
 import ./places
 import ./printers
+import ./readings
 
 fn add_routes(edit router: http.Router<Text>) {
   places.add_routes(edit router)
   accounts.add_routes(edit router)
   catalog.add_routes(edit router)
   printers.add_routes(edit router)
+  readings.add_routes(edit router)
   router.health("/healthz", () => true)
 }
 

@@ -2,8 +2,9 @@
 // and clock.
 import json
 import keys { FakeKeys }
+import time
 import server/db { Schema }
-import server/scenarios { TestClient, as_user }
+import server/scenarios { Reply, TestClient, as_user }
 import server/test_db
 import ./database
 import ./main
@@ -88,4 +89,31 @@ pub fn make_printer(model_id: Int, floor_id: Int) -> TestPrinter {
   id = create("/printers", body.finish())
   token = admin().post("/printers/{id}/token", "").text_at("token")
   TestPrinter { id, client: with_token("printer{id}", token) }
+}
+
+// A hundred days before the scene's clock starts, so that readings can be days apart with no wait.
+pub fn began() -> Moment {
+  time.parse("2026-11-21T09:00:00Z") else panic("that's a valid time")
+}
+
+pub fn reading(at: Moment, page_count: Int, levels: Str) -> Text {
+  "\{\"taken_at\":\"{at}\",\"page_count\":{page_count},\"levels\":{levels}}"
+}
+
+// Sends a reading that was taken that long after `began`.
+pub fn TestPrinter.post(self, after: Duration, page_count: Int, levels: Str) -> Reply {
+  @client.post("/readings", reading(began() + after, page_count, levels))
+}
+
+// One field of each item in a list, from all of its pages, as JSON without its quotes.
+pub fn column(path: Str, field: Str) -> List<Text> {
+  var values = List<Text>(), page = admin().get(path)
+  loop {
+    for at in 0..page.int_at("items.size") {
+      values.push(page.json_at("items.{at}.{field}").replace("\"", ""))
+    }
+
+    next = json.parse(page.body).at("next").opt_text() else return values
+    page = admin().get("{path}{if path.contains("?") { "&" } else { "?" }}after={next}")
+  }
 }

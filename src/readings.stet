@@ -1,0 +1,140 @@
+// Printers report their page counts and toner levels, and facilities see what's forecast from them.
+// A reading isn't stored. It's folded into its printer's meter, and into a slot for each color.
+import error
+import json { Json }
+import sql { Row }
+import server/db { Page, Tx }
+import server/http
+import server/row_ids { Id }
+import server/tables
+import server/verbs { Verbs }
+import ./access { Device, Facilities }
+import ./catalog
+import ./forecast { Pace }
+import ./gauge { Sample }
+import ./inputs { Paging }
+import ./places { Area, Floors }
+import ./printers { Printer, Printers }
+import ./slot { Slot }
+import ./toner { Color, Level, PageCount }
+
+pub fn add_routes(edit router: http.Router<Text>) {
+  // A reading's time already tells a repeat from a new one.
+  router.change("POST /readings", add_reading, key: :ignored)
+  router.read("GET /forecasts", list_forecasts)
+}
+
+type Meters {}
+Meters is tables.Shared { name = "meter" }
+
+data Meter { printer_id: Id<Printers>, read_at: Moment, page_count: PageCount, pace: Pace }
+Meter is Row { keyed_by = ["printer_id"] }
+
+type Slots {}
+Slots is tables.Shared { name = "slot" }
+
+data StoredSlot { printer_id: Id<Printers>, color: Color, slot: Slot }
+StoredSlot is Row { keyed_by = ["printer_id", "color"] }
+
+// ## Readings
+
+data Levels is Json {
+  black: Level? = none,
+  cyan: Level? = none,
+  magenta: Level? = none,
+  yellow: Level? = none,
+}
+
+fn Levels.of(self, color: Color) -> Level? {
+  match color {
+    :black => @black
+    :cyan => @cyan
+    :magenta => @magenta
+    :yellow => @yellow
+  }
+}
+
+data Reading is Json { taken_at: Moment, page_count: PageCount, levels: Levels }
+
+// `is_new` is false for a reading that's no later than the last one, which changes nothing.
+data Receipt is Json { is_new: Bool, replaced: List<Color> = [] }
+
+fn add_reading(device: Device, edit tx: Tx, reading: Reading) -> Receipt {
+  printer = device.printer
+  inputs.check_recent("taken_at", reading.taken_at)
+  bays = catalog.bays(edit tx, printer.model_id)
+  for color in Color.all {
+    if reading.levels.of(color) is not none and not bays.any(bay => bay.color == color) {
+      fail error.with_field(error.bad_request("has a color that this model lacks"), "levels")
+    }
+  }
+
+  (pace, printed) = advance_meter(edit tx, printer, reading) else return Receipt { is_new: false }
+  var receipt = Receipt { is_new: true }
+  for bay in bays {
+    sample = Sample { level: reading.levels.of(bay.color), printed, rated: bay.rated_pages }
+    before = find_or_add_slot(edit tx, printer, bay.color)
+    slot = before.slot.after(sample, pace, reading.taken_at)
+    tx.save(Slots.rows(), before, StoredSlot { ..before, slot })
+
+    if before.slot.gauge.is_replaced_by(sample) { receipt.replaced.push(bay.color) }
+  }
+
+  receipt
+}
+
+// Returns the printer's pace, and the pages since its last reading. It's none if the reading is a
+// repeat or comes late, since a level that's out of order would look like a jump.
+fn advance_meter(edit tx: Tx, printer: Printer, reading: Reading) -> (Pace, PageCount)? {
+  (read_at, page_count) = (reading.taken_at, reading.page_count)
+  last = tx.find<Meter>(Meters.rows(), printer.id) else {
+    pace = Pace.starting(read_at)
+    tx.insert(Meters.rows(), Meter { printer_id: printer.id, read_at, page_count, pace })
+    return (pace, 0)
+  }
+
+  if read_at <= last.read_at { return none }
+
+  // A counter that has fallen was reset by a repair, so the pages in between aren't known.
+  printed = if page_count >= last.page_count { page_count - last.page_count } else { 0 }
+  pace = last.pace.after(printed, read_at)
+  tx.save(Meters.rows(), last, Meter { ..last, read_at, page_count, pace })
+  (pace, printed)
+}
+
+fn find_or_add_slot(edit tx: Tx, printer: Printer, color: Color) -> StoredSlot {
+  tx.one<StoredSlot>(
+    "select * from {Slots.rows()} where printer_id = {printer.id} and color = {color}"
+  ) else {
+    added = StoredSlot { printer_id: printer.id, color, slot: Slot {} }
+    tx.insert(Slots.rows(), added)
+    added
+  }
+}
+
+// ## Forecasts
+
+data Forecast is Row {
+  printer_id: Id<Printers>,
+  floor_id: Id<Floors>,
+  color: Color,
+  level: Int?,
+  read_at: Moment,
+  runs_out_at: Moment?,
+  is_running_out: Bool,
+}
+
+Forecast is Json { writes_null = true }
+
+// The soonest come first, and those with no forecast last.
+fn list_forecasts(_: Facilities, area: Area, paging: Paging) -> Page<Forecast> {
+  rows: sql.Rows<Forecast> = """
+    select slot.printer_id, printer.floor_id, slot.color, slot.last_level as level, meter.read_at,
+      slot.runs_out_at, slot.is_running_out
+    from {Slots.rows()}
+    join {Meters.rows()} on meter.printer_id = slot.printer_id
+    join {printers.active()} on printer.id = slot.printer_id
+    join {places.floors_in(area)} on floor.id = printer.floor_id
+    """
+  db.page<Forecast>(rows, "runs_out_at, printer_id, color", paging.page())
+}

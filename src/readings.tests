@@ -1,0 +1,76 @@
+import keys
+import server/scenarios { day, kill, start }
+import ./scenes { admin, column, make_office, make_printer, with_server }
+
+with scenarios
+with Keys, KeyChecks = scenes.test_keys()
+
+const nothing_replaced: Str = `{"is_new":true,"replaced":[]}`
+const ignored: Str = `{"is_new":false,"replaced":[]}`
+
+test "only a printer can send a reading, and only of its own colors" {
+  with_server(() => {
+    office = make_office()
+    printer = make_printer(office.mono, office.ground)
+    body = scenes.reading(scenes.began(), 0, `{"black":50}`)
+    expect admin().post("/readings", body).status() == 403
+    expect printer.post(0s, 0, `{"cyan":50}`).status() == 400
+    expect printer.post(0s, 0, `{"black":101}`).status() == 400
+    expect printer.post(0s, -1, `{"black":50}`).status() == 400
+    expect printer.client.post("/readings", body).body == nothing_replaced
+  })
+}
+
+test "a wrong clock can't shut out later readings" {
+  with_server(() => {
+    office = make_office()
+    printer = make_printer(office.mono, office.ground)
+    expect printer.post(day * 101, 0, `{"black":50}`).status() == 400
+    expect printer.post(day * -300, 0, `{"black":50}`).status() == 400
+    expect printer.post(0s, 0, `{"black":50}`).body == nothing_replaced
+  })
+}
+
+test "each color is replaced by itself, even across a restart" {
+  with_server(() => {
+    office = make_office()
+    printer = make_printer(office.color, office.ground)
+    expect printer.post(0s, 0, `{"black":60,"cyan":4}`).body == nothing_replaced
+    expect printer.post(1m, 0, `{"black":0,"cyan":null}`).body == nothing_replaced
+    kill()
+    start([])
+    expect printer.post(2m, 0, `{"black":60,"cyan":100}`).json_at("replaced") == `["cyan"]`
+  })
+}
+
+test "a reading that's repeated or late changes nothing" {
+  with_server(() => {
+    office = make_office()
+    printer = make_printer(office.mono, office.ground)
+    _ = printer.post(0s, 0, `{"black":4}`)
+    expect printer.post(2m, 0, `{"black":100}`).json_at("replaced") == `["black"]`
+    expect printer.post(2m, 0, `{"black":100}`).body == ignored
+    expect printer.post(1m, 0, `{"black":3}`).body == ignored
+    expect column("/forecasts", "level") == ["100"]
+  })
+}
+
+test "forecasts are listed soonest first, and outlast a counter's reset" {
+  with_server(() => {
+    office = make_office()
+    (idle, slow) =
+      (make_printer(office.mono, office.first), make_printer(office.mono, office.first))
+    busy = make_printer(office.mono, office.annex)
+    _ = idle.post(0s, 0, `{"black":50}`)
+    _ = slow.post(0s, 0, `{"black":50}`)
+    _ = slow.post(day, 30, `{"black":49}`)
+    _ = busy.post(0s, 7000, `{"black":50}`)
+    _ = busy.post(1h, 0, `{"black":50}`)
+    _ = busy.post(day, 150, `{"black":45}`)
+
+    expect column("/forecasts?limit=1", "printer_id") == ["3", "2", "1"]
+    expect column("/forecasts", "is_running_out") == ["true", "false", "false"]
+    expect column("/forecasts?floor_id={office.annex}", "runs_out_at")
+      == ["{scenes.began() + day * 10}"]
+  })
+}
