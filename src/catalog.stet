@@ -21,7 +21,7 @@ pub fn add_routes(edit router: http.Router<Text>) {
 
 // ## Cartridge types
 
-type Types {}
+pub type Types {}
 
 Types is tables.Shared {
   name = "cartridge_type"
@@ -32,6 +32,8 @@ Types is row_ids.Table {
   Key = Int
   fn column() -> row_ids.Column { Types.whole().ids_in("id") }
 }
+
+pub fn types() -> sql.Rows<Types> { Types.rows().read_only() }
 
 data NewType is Json { sku: Sku, color: Color, rated_pages: RatedPages }
 data CartridgeType is Json, Row { id: Id<Types>, sku: Text, color: Color, rated_pages: Int }

@@ -1,5 +1,6 @@
 // The tables, and the rules that the database itself keeps.
 import server/db
+import server/db_rules
 import server/idempotency_sql
 
 pub type Migrations {}
@@ -97,5 +98,35 @@ pub Migrations is db.Schema {
           primary key (printer_id, color))
         """,
     ),
+    db.step(
+      "create_delivery_and_cartridge",
+      """
+        create table delivery (
+          id bigserial primary key,
+          floor_id bigint not null references floor,
+          sku text not null references cartridge_type (sku),
+          quantity bigint not null check (quantity > 0),
+          arrived_at timestamptz not null,
+          unique (sku, id));
+        create index delivery_by_floor on delivery (floor_id, id);
+        create table cartridge (
+          id bigserial primary key,
+          delivery_id bigint not null,
+          sku text not null,
+          floor_id bigint not null references floor,
+          place text not null check (place in ('cupboard', 'in_transit', 'installed', 'written_off')),
+          since timestamptz not null,
+          foreign key (sku, delivery_id) references delivery (sku, id));
+        create index cartridge_by_delivery on cartridge (delivery_id);
+        create index cartridge_by_sku on cartridge (sku, place);
+        create index cartridge_by_floor on cartridge (floor_id, place, sku)
+        """,
+    ),
+    db_rules.always(
+      "delivered_are_accounted_for",
+      "delivery",
+      "quantity = (select count(*) from cartridge where delivery_id = delivery.id)",
+    ),
+    db_rules.on_update("used_stays_used", "cartridge", "old.place in ('cupboard', 'in_transit')"),
   ]
 }

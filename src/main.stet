@@ -12,7 +12,9 @@ import server/http
 import ./access { Role }
 import ./accounts
 import ./catalog
+import ./cupboards
 import ./database
+import ./deliveries
 import ./places
 import ./printers
 import ./readings
@@ -23,6 +25,8 @@ fn add_routes(edit router: http.Router<Text>) {
   catalog.add_routes(edit router)
   printers.add_routes(edit router)
   readings.add_routes(edit router)
+  deliveries.add_routes(edit router)
+  cupboards.add_routes(edit router)
   router.health("/healthz", () => true)
 }
 

@@ -117,3 +117,33 @@ pub fn column(path: Str, field: Str) -> List<Text> {
     page = admin().get("{path}{if path.contains("?") { "&" } else { "?" }}after={next}")
   }
 }
+
+pub fn lot(floor_id: Int, sku: Str, quantity: Int) -> Text {
+  json.object().put("floor_id", floor_id).put("sku", sku).put("quantity", quantity).finish()
+}
+
+pub fn deliver(floor_id: Int, sku: Str, quantity: Int) {
+  _ = create("/deliveries", lot(floor_id, sku, quantity))
+}
+
+pub fn spares(floor_id: Int, sku: Str) -> Int {
+  listed = admin().get("/spares?floor_id={floor_id}")
+  for at in 0..listed.int_at("items.size") {
+    if listed.text_at("items.{at}.sku") == sku { return listed.int_at("items.{at}.quantity") }
+  }
+
+  0
+}
+
+pub fn balance(sku: Str) -> Text {
+  listed = admin().get("/balance")
+  for at in 0..listed.int_at("items.size") {
+    if listed.text_at("items.{at}.sku") != sku { continue }
+    n = ["delivered", "installed", "in_cupboards", "in_transit", "written_off"].map(
+      field => listed.int_at("items.{at}.{field}")
+    )
+    return "{n[0]} = {n[1]} installed + {n[2]} spare + {n[3]} moving + {n[4]} written off"
+  }
+
+  panic("every type has a balance")
+}

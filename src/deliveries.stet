@@ -1,0 +1,30 @@
+// The mailroom records what it has taken to each floor.
+import json { Json }
+import server/db { Page, Tx }
+import server/http { Created }
+import server/row_ids { Id }
+import server/verbs { Verbs }
+import ./access { Mailroom }
+import ./catalog
+import ./inputs { Paging }
+import ./places { Area, Floors }
+import ./stock { Delivery, Quantity }
+import ./toner { Sku }
+
+pub fn add_routes(edit router: http.Router<Text>) {
+  router.change("POST /deliveries", add_delivery)
+  router.read("GET /deliveries", list_deliveries)
+}
+
+data NewDelivery is Json { floor_id: Id<Floors>, sku: Sku, quantity: Quantity }
+
+fn add_delivery(_: Mailroom, edit tx: Tx, new: NewDelivery) -> Created<Delivery> {
+  floor = places.find_floor(edit tx, new.floor_id)
+  catalog.check_sku(edit tx, new.sku)
+  Created(stock.deliver(edit tx, floor.id, new.sku, new.quantity))
+}
+
+fn list_deliveries(_: Mailroom, area: Area, paging: Paging) -> Page<Delivery> {
+  rows = stock.deliveries().where("floor_id in (select floor.id from {places.floors_in(area)})")
+  db.page<Delivery>(rows, "id desc", paging.page())
+}

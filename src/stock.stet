@@ -1,0 +1,59 @@
+// The books. Each cartridge that was delivered has one row, which is always in exactly one place.
+// Only this module writes those rows, and the database refuses to lose one.
+import json { Json }
+import sql { Row }
+import server/db { Tx }
+import server/row
+import server/row_ids { Id }
+import server/tables
+import ./places { Floors }
+import ./toner { Sku }
+
+pub type Quantity = Int where 1 <= it <= 1000
+
+pub type Place = cupboard | in_transit | installed | written_off
+pub Place is Json
+pub Place is Row
+
+pub type Deliveries {}
+Deliveries is tables.Shared { name = "delivery" }
+
+pub Deliveries is row_ids.Table {
+  Key = Int
+  fn column() -> row_ids.Column { Deliveries.whole().ids_in("id") }
+}
+
+pub type Cartridges {}
+
+Cartridges is tables.Shared {
+  name = "cartridge"
+  fixed = ["delivery_id", "sku"]
+}
+
+pub fn deliveries() -> sql.Rows<Deliveries> { Deliveries.rows().read_only() }
+
+pub fn cartridges() -> sql.Rows<Cartridges> { Cartridges.rows().read_only() }
+
+pub fn spares() -> sql.Rows<Cartridges> { cartridges().where("place = 'cupboard'") }
+
+pub data Delivery is Json, Row {
+  id: Id<Deliveries>,
+  floor_id: Id<Floors>,
+  sku: Text,
+  quantity: Int,
+  arrived_at: Moment,
+}
+
+// Puts new cartridges in a floor's cupboard.
+pub fn deliver(edit tx: Tx, floor_id: Id<Floors>, sku: Sku, quantity: Quantity) -> Delivery {
+  delivery = row.required(tx.execute_one<Delivery>("""
+    insert into {Deliveries.rows()} (floor_id, sku, quantity, arrived_at)
+    values ({floor_id}, {sku}, {quantity}, now()) returning *
+    """))
+  tx.execute("""
+    insert into {Cartridges.rows()} (delivery_id, sku, floor_id, place, since)
+    select {delivery.id}, {sku}, {floor_id}, 'cupboard', {delivery.arrived_at}
+    from generate_series(1, {quantity})
+    """)
+  delivery
+}
