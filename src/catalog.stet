@@ -72,6 +72,8 @@ pub Models is row_ids.Table {
 pub type Fits {}
 Fits is tables.Shared { name = "fit" }
 
+pub fn fits() -> sql.Rows<Fits> { Fits.rows().read_only() }
+
 type Skus = List<Sku>
   where 1 <= it.size <= 100 and Set.of(it).size == it.size, "must be 1 to 100 different SKUs"
 

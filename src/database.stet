@@ -128,5 +128,18 @@ pub Migrations is db.Schema {
       "quantity = (select count(*) from cartridge where delivery_id = delivery.id)",
     ),
     db_rules.on_update("used_stays_used", "cartridge", "old.place in ('cupboard', 'in_transit')"),
+    db.step(
+      "create_replacement",
+      """
+        create table replacement (
+          id bigserial primary key,
+          printer_id bigint not null references printer,
+          color text not null,
+          floor_id bigint not null references floor,
+          replaced_at timestamptz not null,
+          cartridge_id bigint unique references cartridge);
+        create index replacement_by_floor on replacement (floor_id, replaced_at)
+        """,
+    ),
   ]
 }

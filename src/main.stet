@@ -18,6 +18,7 @@ import ./deliveries
 import ./places
 import ./printers
 import ./readings
+import ./replacements
 
 fn add_routes(edit router: http.Router<Text>) {
   places.add_routes(edit router)
@@ -27,6 +28,7 @@ fn add_routes(edit router: http.Router<Text>) {
   readings.add_routes(edit router)
   deliveries.add_routes(edit router)
   cupboards.add_routes(edit router)
+  replacements.add_routes(edit router)
   router.health("/healthz", () => true)
 }
 

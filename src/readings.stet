@@ -15,6 +15,7 @@ import ./gauge { Sample }
 import ./inputs { Paging }
 import ./places { Area, Floors }
 import ./printers { Printer, Printers }
+import ./replacements
 import ./slot { Slot }
 import ./toner { Color, Level, PageCount }
 
@@ -77,7 +78,10 @@ fn add_reading(device: Device, edit tx: Tx, reading: Reading) -> Receipt {
     slot = before.slot.after(sample, pace, reading.taken_at)
     tx.save(Slots.rows(), before, StoredSlot { ..before, slot })
 
-    if before.slot.gauge.is_replaced_by(sample) { receipt.replaced.push(bay.color) }
+    if before.slot.gauge.is_replaced_by(sample) {
+      replacements.record(edit tx, printer, bay.color, reading.taken_at)
+      receipt.replaced.push(bay.color)
+    }
   }
 
   receipt

@@ -91,10 +91,12 @@ pub fn make_printer(model_id: Int, floor_id: Int) -> TestPrinter {
   TestPrinter { id, client: with_token("printer{id}", token) }
 }
 
-// A hundred days before the scene's clock starts, so that readings can be days apart with no wait.
-pub fn began() -> Moment {
-  time.parse("2026-11-21T09:00:00Z") else panic("that's a valid time")
+fn scene_start() -> Moment {
+  time.parse("2027-03-01T09:00:00Z") else panic("that's a valid time")
 }
+
+// This is well before the scene's clock starts, so that readings can be days apart with no wait.
+pub fn began() -> Moment { scene_start() - scenarios.day * 100 }
 
 pub fn reading(at: Moment, page_count: Int, levels: Str) -> Text {
   "\{\"taken_at\":\"{at}\",\"page_count\":{page_count},\"levels\":{levels}}"
@@ -103,6 +105,15 @@ pub fn reading(at: Moment, page_count: Int, levels: Str) -> Text {
 // Sends a reading that was taken that long after `began`.
 pub fn TestPrinter.post(self, after: Duration, page_count: Int, levels: Str) -> Reply {
   @client.post("/readings", reading(began() + after, page_count, levels))
+}
+
+// Reports these levels of black a moment apart, with no pages in between. -1 is no level.
+pub fn TestPrinter.report(self, levels: [Int]) {
+  for level in levels {
+    scenarios.wait(1ms)
+    body = if level < 0 { "\{}" } else { "\{\"black\":{level}}" }
+    expect @post(Clock.now() - scene_start(), 0, body).status() == 200
+  }
 }
 
 // One field of each item in a list, from all of its pages, as JSON without its quotes.

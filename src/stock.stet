@@ -57,3 +57,11 @@ pub fn deliver(edit tx: Tx, floor_id: Id<Floors>, sku: Sku, quantity: Quantity) 
     """)
   delivery
 }
+
+// `floor_id` is the printer's.
+pub fn install(edit tx: Tx, cartridge_id: Int, floor_id: Id<Floors>) {
+  tx.must_change("""
+    update {Cartridges.rows()} set place = 'installed', floor_id = {floor_id}, since = now()
+    where id = {cartridge_id}
+    """)
+}

@@ -1,0 +1,62 @@
+// When a printer shows a new cartridge, this works out which spare that was.
+import json { Json }
+import sql { Row }
+import server/db { Page, Tx }
+import server/http
+import server/row_ids { Id }
+import server/tables
+import server/verbs { Verbs }
+import ./access { Facilities }
+import ./catalog
+import ./inputs { Paging }
+import ./places { Area, Floors }
+import ./printers { Printer, Printers }
+import ./stock
+import ./toner { Color }
+
+pub fn add_routes(edit router: http.Router<Text>) {
+  router.read("GET /replacements", list_replacements)
+}
+
+type Replacements {}
+Replacements is tables.Shared { name = "replacement" }
+
+// If the books have no spare that it could have been, the replacement is untraced and uses none.
+pub fn record(edit tx: Tx, printer: Printer, color: Color, at: Moment) {
+  cartridge_id = find_spare(edit tx, printer, color)
+  if cartridge_id is some(id) { stock.install(edit tx, id, printer.floor_id) }
+  tx.execute("""
+    insert into {Replacements.rows()} (printer_id, color, floor_id, replaced_at, cartridge_id)
+    values ({printer.id}, {color}, {printer.floor_id}, {at}, {cartridge_id})
+    """)
+}
+
+// The oldest spare on the printer's floor that fits it.
+fn find_spare(edit tx: Tx, printer: Printer, color: Color) -> Int? {
+  tx.one<Int>("""
+    select cartridge.id from {stock.spares()} join {catalog.fits()} on fit.sku = cartridge.sku
+    where floor_id = {printer.floor_id} and model_id = {printer.model_id} and color = {color}
+    order by cartridge.id limit 1
+    """)
+}
+
+data Replacement is Row {
+  id: Int,
+  printer_id: Id<Printers>,
+  color: Color,
+  floor_id: Id<Floors>,
+  replaced_at: Moment,
+  sku: Text?,  // It's none if the cartridge is untraced.
+}
+
+Replacement is Json { writes_null = true }
+
+fn list_replacements(_: Facilities, area: Area, paging: Paging) -> Page<Replacement> {
+  rows: sql.Rows<Replacement> = """
+    select replacement.id, printer_id, color, replacement.floor_id, replaced_at, sku
+    from {Replacements.rows()}
+    join {places.floors_in(area)} on floor.id = replacement.floor_id
+    left join {stock.cartridges()} on cartridge.id = replacement.cartridge_id
+    """
+  db.page<Replacement>(rows, "id desc", paging.page())
+}

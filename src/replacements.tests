@@ -1,0 +1,79 @@
+import keys
+import tasks
+import server/scenarios
+import ./scenes { balance, column, deliver, make_office, make_printer, spares, with_server }
+
+with scenarios
+with Keys, KeyChecks = scenes.test_keys()
+
+test "a replacement uses one spare that fits, from the printer's floor" {
+  with_server(() => {
+    office = make_office()
+    for sku in ["K1", "K3", "C1"] { deliver(office.ground, sku, 2) }
+    deliver(office.first, "K3", 2)
+    make_printer(office.color, office.ground).report([4, 100])
+    expect ["K1", "K3", "C1"].map(sku => spares(office.ground, sku)) == [2, 1, 2]
+    expect balance("K3") == "4 = 1 installed + 3 spare + 0 moving + 0 written off"
+    expect column("/replacements", "sku") == ["K3"]
+  })
+}
+
+test "removing and reinserting a cartridge never uses a spare" {
+  with_server(() => {
+    office = make_office()
+    deliver(office.ground, "K1", 2)
+    printer = make_printer(office.mono, office.ground)
+    printer.report([80, 0, 80, -1, 0, 83, 4, 0, 30, 80])
+    expect spares(office.ground, "K1") == 2 and column("/replacements", "sku") == []
+  })
+}
+
+test "a new cartridge that goes in and out uses one spare" {
+  with_server(() => {
+    office = make_office()
+    deliver(office.ground, "K1", 3)
+    make_printer(office.mono, office.ground).report([4, 0, 100, 0, 100, 4, 100])
+    expect spares(office.ground, "K1") == 2
+  })
+}
+
+test "a cartridge from nowhere is untraced, and leaves the balance alone" {
+  with_server(() => {
+    office = make_office()
+    deliver(office.annex, "K1", 1)
+    make_printer(office.mono, office.ground).report([4, 100])
+    expect column("/replacements", "sku") == ["null"]
+    expect balance("K1") == "1 = 0 installed + 1 spare + 0 moving + 0 written off"
+  })
+}
+
+test "two printers that report at once can't both have the last spare" {
+  with_server(() => {
+    office = make_office()
+    deliver(office.ground, "K1", 1)
+    pair = [make_printer(office.mono, office.ground), make_printer(office.mono, office.ground)]
+    for printer in pair { printer.report([50]) }
+    statuses = simulate(only: [], () => {
+      tasks.map_index(2, i => pair[i].post(1h, 0, `{"black":100}`).status())
+    })
+
+    expect statuses == [200, 200]
+    expect column("/replacements", "sku").sorted() == ["K1", "null"]
+  })
+}
+
+test "a reading that's sent again uses one spare, whatever fails" {
+  set_time_limit(5m)
+  with_server(() => {
+    office = make_office()
+    deliver(office.ground, "K1", 2)
+    printer = make_printer(office.mono, office.ground)
+    printer.report([4])
+    _ = simulate(() => printer.post(1h, 0, `{"black":100}`))
+    expect scenarios.becomes_true(
+      1m,
+      () => printer.post(1h, 0, `{"black":100}`).end is :status(200),
+    )
+    expect spares(office.ground, "K1") == 1 and column("/replacements", "sku") == ["K1"]
+  })
+}
