@@ -141,5 +141,20 @@ pub Migrations is db.Schema {
         create index replacement_by_floor on replacement (floor_id, replaced_at)
         """,
     ),
+    db.step(
+      "create_need",
+      """
+        create table need (
+          id bigserial primary key,
+          printer_id bigint not null references printer,
+          color text not null,
+          stage text check (stage in ('in_cupboard', 'in_transit', 'on_order')),
+          source_floor_id bigint references floor,
+          sku text references cartridge_type (sku),
+          unique (printer_id, color),
+          check (num_nulls(stage, source_floor_id, sku) in (0, 3)));
+        create index need_by_source on need (source_floor_id, sku)
+        """,
+    ),
   ]
 }

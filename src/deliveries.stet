@@ -7,6 +7,7 @@ import server/verbs { Verbs }
 import ./access { Mailroom }
 import ./catalog
 import ./inputs { Paging }
+import ./needs
 import ./places { Area, Floors }
 import ./stock { Delivery, Quantity }
 import ./toner { Sku }
@@ -21,7 +22,9 @@ data NewDelivery is Json { floor_id: Id<Floors>, sku: Sku, quantity: Quantity }
 fn add_delivery(_: Mailroom, edit tx: Tx, new: NewDelivery) -> Created<Delivery> {
   floor = places.find_floor(edit tx, new.floor_id)
   catalog.check_sku(edit tx, new.sku)
-  Created(stock.deliver(edit tx, floor.id, new.sku, new.quantity))
+  delivery = stock.deliver(edit tx, floor.id, new.sku, new.quantity)
+  needs.plan(edit tx, floor.building_id)
+  Created(delivery)
 }
 
 fn list_deliveries(_: Mailroom, area: Area, paging: Paging) -> Page<Delivery> {

@@ -15,6 +15,7 @@ import ./catalog
 import ./cupboards
 import ./database
 import ./deliveries
+import ./needs
 import ./places
 import ./printers
 import ./readings
@@ -29,6 +30,7 @@ fn add_routes(edit router: http.Router<Text>) {
   deliveries.add_routes(edit router)
   cupboards.add_routes(edit router)
   replacements.add_routes(edit router)
+  needs.add_routes(edit router)
   router.health("/healthz", () => true)
 }
 

@@ -13,6 +13,7 @@ import ./catalog
 import ./forecast { Pace }
 import ./gauge { Sample }
 import ./inputs { Paging }
+import ./needs
 import ./places { Area, Floors }
 import ./printers { Printer, Printers }
 import ./replacements
@@ -71,17 +72,29 @@ fn add_reading(device: Device, edit tx: Tx, reading: Reading) -> Receipt {
   }
 
   (pace, printed) = advance_meter(edit tx, printer, reading) else return Receipt { is_new: false }
-  var receipt = Receipt { is_new: true }
+  var receipt = Receipt { is_new: true }, has_news = false
   for bay in bays {
     sample = Sample { level: reading.levels.of(bay.color), printed, rated: bay.rated_pages }
-    before = find_or_add_slot(edit tx, printer, bay.color)
-    slot = before.slot.after(sample, pace, reading.taken_at)
-    tx.save(Slots.rows(), before, StoredSlot { ..before, slot })
+    stored = find_or_add_slot(edit tx, printer, bay.color)
+    (before, after) = (stored.slot, stored.slot.after(sample, pace, reading.taken_at))
+    tx.save(Slots.rows(), stored, StoredSlot { ..stored, slot: after })
 
-    if before.slot.gauge.is_replaced_by(sample) {
+    is_replaced = before.gauge.is_replaced_by(sample)
+    if is_replaced {
       replacements.record(edit tx, printer, bay.color, reading.taken_at)
       receipt.replaced.push(bay.color)
     }
+
+    // A printer that's so busy that it needs another at once goes to the back of the line.
+    if is_replaced or before.is_running_out != after.is_running_out {
+      needs.close(edit tx, printer.id, bay.color)
+      if after.is_running_out { needs.open(edit tx, printer.id, bay.color) }
+      has_news = true
+    }
+  }
+
+  if has_news {
+    needs.plan(edit tx, places.find_floor(edit tx, printer.floor_id).building_id)
   }
 
   receipt

@@ -9,6 +9,7 @@ import server/verbs { Verbs }
 import ./access { Facilities }
 import ./catalog
 import ./inputs { Paging }
+import ./needs
 import ./places { Area, Floors }
 import ./printers { Printer, Printers }
 import ./stock
@@ -31,12 +32,18 @@ pub fn record(edit tx: Tx, printer: Printer, color: Color, at: Moment) {
     """)
 }
 
-// The oldest spare on the printer's floor that fits it.
+// People look in their own floor's cupboard first. If that has nothing that fits, they're taken to
+// have fetched the spare that was suggested. Of equals, the oldest goes first.
 fn find_spare(edit tx: Tx, printer: Printer, color: Color) -> Int? {
   tx.one<Int>("""
-    select cartridge.id from {stock.spares()} join {catalog.fits()} on fit.sku = cartridge.sku
-    where floor_id = {printer.floor_id} and model_id = {printer.model_id} and color = {color}
-    order by cartridge.id limit 1
+    select cartridge.id from {stock.spares()}
+    join {catalog.fits()} on fit.sku = cartridge.sku
+    left join {needs.all()} on need.printer_id = {printer.id} and need.color = fit.color
+    where fit.model_id = {printer.model_id} and fit.color = {color}
+      and (floor_id = {printer.floor_id}
+        or (need.stage = 'in_cupboard' and floor_id = need.source_floor_id and cartridge.sku = need.sku))
+    order by floor_id <> {printer.floor_id}, cartridge.sku is distinct from need.sku, cartridge.id
+    limit 1
     """)
 }
 

@@ -158,3 +158,13 @@ pub fn balance(sku: Str) -> Text {
 
   panic("every type has a balance")
 }
+
+pub fn suggested_moves() -> List<Text> {
+  fields = ["quantity", "sku", "from_floor_id", "to_floor_id"].map(
+    name => column("/suggested-moves", name)
+  )
+  List.filled_by(
+    fields[0].size,
+    at => "{fields[0][at]} {fields[1][at]} from {fields[2][at]} to {fields[3][at]}",
+  )
+}

@@ -1,0 +1,122 @@
+// A need is one color of one printer that's running out. It claims the nearest cartridge that its
+// building has or expects. A claim on another floor's spare is a suggested move.
+import json { Json }
+import sql { Row }
+import server/db { Page, Tx }
+import server/http
+import server/row_ids { Id }
+import server/tables
+import server/verbs { Verbs }
+import ./access { Facilities, Mailroom }
+import ./allocation { Demand, Stage, Supply }
+import ./catalog
+import ./inputs { Paging }
+import ./places { Area, Buildings, Floors }
+import ./printers { Printers }
+import ./stock
+import ./toner { Color }
+
+pub fn add_routes(edit router: http.Router<Text>) {
+  router.read("GET /needs", list_needs)
+  router.read("GET /suggested-moves", list_suggested_moves)
+}
+
+pub type Needs {}
+Needs is tables.Shared { name = "need" }
+
+pub fn all() -> sql.Rows<Needs> { Needs.rows().read_only() }
+
+pub fn open(edit tx: Tx, printer_id: Id<Printers>, color: Color) {
+  tx.execute("insert into {Needs.rows()} (printer_id, color) values ({printer_id}, {color})")
+}
+
+pub fn close(edit tx: Tx, printer_id: Id<Printers>, color: Color) {
+  tx.execute("delete from {Needs.rows()} where printer_id = {printer_id} and color = {color}")
+}
+
+// ## Planning
+
+// The supply that a need has claimed. The fields are all none if it has none.
+data Claim is Row { id: Int, stage: Stage? = none, source_floor_id: Int? = none, sku: Text? = none }
+
+data Need is Row { printer_id: Id<Printers>, color: Color, demand: Demand, claimed: Claim }
+
+// Works out a building's claims afresh. Every change to its needs or its cartridges ends with this,
+// in the same transaction.
+pub fn plan(edit tx: Tx, building_id: Id<Buildings>) {
+  floors = places.floors_in(Area { building_id })
+  needs = tx.all<Need>("""
+    select need.*, printer.floor_id, array(
+      select fit.sku from {catalog.fits()}
+      where fit.model_id = printer.model_id and fit.color = need.color order by position) as skus
+    from {Needs.rows()}
+    join {printers.active()} on printer.id = need.printer_id
+    join {floors} on floor.id = printer.floor_id
+    order by need.id
+    """)
+  supplies = find_supplies(edit tx, floors, Set.of(needs.flat_map(need => need.demand.skus)).keys())
+
+  for at, choice in allocation.allocate(needs.map(need => need.demand), supplies) {
+    need = needs[at]
+    var claimed = Claim { id: need.claimed.id }
+    if choice is some(position) {
+      Supply { stage, floor_id, sku, .. } = supplies[position]
+      claimed = Claim { ..claimed, stage, source_floor_id: floor_id, sku }
+    }
+
+    tx.save(Needs.rows(), need.claimed, claimed)
+  }
+}
+
+fn find_supplies(edit tx: Tx, floors: sql.Rows<Floors>, skus: [Text]) -> List<Supply> {
+  tx.all<Supply>("""
+    select case place when 'cupboard' then 'in_cupboard' else 'in_transit' end as stage,
+      floor_id, sku, count(*) as quantity
+    from {stock.cartridges()} join {floors} on floor.id = cartridge.floor_id
+    where place in ('cupboard', 'in_transit') and sku = any({skus}::text[])
+    group by place, floor_id, sku order by place, floor_id, sku
+    """)
+}
+
+// ## Lists
+
+data NeedView is Row {
+  id: Int,
+  printer_id: Id<Printers>,
+  color: Color,
+  floor_id: Id<Floors>,
+  stage: Stage?,
+  source_floor_id: Id<Floors>?,
+  sku: Text?,
+}
+
+NeedView is Json { writes_null = true }
+
+fn list_needs(_: Facilities, area: Area, paging: Paging) -> Page<NeedView> {
+  rows: sql.Rows<NeedView> = """
+    select need.*, printer.floor_id from {Needs.rows()}
+    join {printers.active()} on printer.id = need.printer_id
+    join {places.floors_in(area)} on floor.id = printer.floor_id
+    """
+  db.page<NeedView>(rows, "id", paging.page())
+}
+
+data SuggestedMove is Json, Row {
+  from_floor_id: Id<Floors>,
+  to_floor_id: Id<Floors>,
+  sku: Text,
+  quantity: Int,
+}
+
+// `area` is where the cartridges are wanted.
+fn list_suggested_moves(_: Mailroom, area: Area, paging: Paging) -> Page<SuggestedMove> {
+  rows: sql.Rows<SuggestedMove> = """
+    select source_floor_id as from_floor_id, printer.floor_id as to_floor_id, sku, count(*) as quantity
+    from {Needs.rows()}
+    join {printers.active()} on printer.id = need.printer_id
+    join {places.floors_in(area)} on floor.id = printer.floor_id
+    where stage = 'in_cupboard' and source_floor_id <> printer.floor_id and sku is not null
+    group by source_floor_id, printer.floor_id, sku
+    """
+  db.page<SuggestedMove>(rows, "from_floor_id, to_floor_id, sku", paging.page())
+}
