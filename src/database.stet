@@ -156,5 +156,37 @@ pub Migrations is db.Schema {
         create index need_by_source on need (source_floor_id, sku)
         """,
     ),
+    db.step(
+      "create_order",
+      """
+        create table toner_order (
+          id bigserial primary key,
+          status text not null default 'raised',
+          printer_id bigint not null references printer,
+          color text not null,
+          floor_id bigint not null references floor,
+          sku text not null references cartridge_type (sku),
+          raised_at timestamptz not null default now());
+        create unique index raised_once on toner_order (printer_id, color) where status = 'raised';
+        create index order_by_floor on toner_order (floor_id, status);
+        create index order_by_status on toner_order (status, id)
+        """,
+    ),
+    db_rules.on_insert(
+      "no_order_beside_a_spare",
+      "toner_order",
+      """
+        not exists (
+          select 1 from printer
+          join floor home on home.id = printer.floor_id
+          join floor nearby on nearby.building_id = home.building_id
+          join fit on fit.model_id = printer.model_id
+          where printer.id = new.printer_id and fit.color = new.color
+            and (select count(*) from cartridge
+              where cartridge.floor_id = nearby.id and cartridge.sku = fit.sku and place = 'cupboard')
+            > (select count(*) from need
+              where source_floor_id = nearby.id and need.sku = fit.sku and stage = 'in_cupboard'))
+        """,
+    ),
   ]
 }

@@ -16,6 +16,7 @@ import ./cupboards
 import ./database
 import ./deliveries
 import ./needs
+import ./orders
 import ./places
 import ./printers
 import ./readings
@@ -31,6 +32,7 @@ fn add_routes(edit router: http.Router<Text>) {
   cupboards.add_routes(edit router)
   replacements.add_routes(edit router)
   needs.add_routes(edit router)
+  orders.add_routes(edit router)
   router.health("/healthz", () => true)
 }
 

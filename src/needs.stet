@@ -1,5 +1,6 @@
 // A need is one color of one printer that's running out. It claims the nearest cartridge that its
-// building has or expects. A claim on another floor's spare is a suggested move.
+// building has or expects. A claim on another floor's spare is a suggested move, and a need with
+// nothing to claim gets an order.
 import json { Json }
 import sql { Row }
 import server/db { Page, Tx }
@@ -11,6 +12,7 @@ import ./access { Facilities, Mailroom }
 import ./allocation { Demand, Stage, Supply }
 import ./catalog
 import ./inputs { Paging }
+import ./orders { Wanted }
 import ./places { Area, Buildings, Floors }
 import ./printers { Printers }
 import ./stock
@@ -41,8 +43,13 @@ data Claim is Row { id: Int, stage: Stage? = none, source_floor_id: Int? = none,
 
 data Need is Row { printer_id: Id<Printers>, color: Color, demand: Demand, claimed: Claim }
 
-// Works out a building's claims afresh. Every change to its needs or its cartridges ends with this,
-// in the same transaction.
+fn Need.wanted(self) -> Wanted {
+  sku = @demand.skus.first() else panic("a model has a cartridge type for each of its colors")
+  Wanted { printer_id: @printer_id, color: @color, floor_id: Id<Floors>(@demand.floor_id), sku }
+}
+
+// Works out a building's claims and orders afresh. Every change to its needs or its cartridges ends
+// with this, in the same transaction.
 pub fn plan(edit tx: Tx, building_id: Id<Buildings>) {
   floors = places.floors_in(Area { building_id })
   needs = tx.all<Need>("""
@@ -56,16 +63,21 @@ pub fn plan(edit tx: Tx, building_id: Id<Buildings>) {
     """)
   supplies = find_supplies(edit tx, floors, Set.of(needs.flat_map(need => need.demand.skus)).keys())
 
+  var to_order = List<Wanted>()
   for at, choice in allocation.allocate(needs.map(need => need.demand), supplies) {
     need = needs[at]
     var claimed = Claim { id: need.claimed.id }
     if choice is some(position) {
       Supply { stage, floor_id, sku, .. } = supplies[position]
       claimed = Claim { ..claimed, stage, source_floor_id: floor_id, sku }
+    } else {
+      to_order.push(need.wanted())
     }
 
     tx.save(Needs.rows(), need.claimed, claimed)
   }
+
+  orders.raise_only(edit tx, building_id, to_order)
 }
 
 fn find_supplies(edit tx: Tx, floors: sql.Rows<Floors>, skus: [Text]) -> List<Supply> {

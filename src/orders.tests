@@ -1,0 +1,93 @@
+import keys
+import tasks
+import server/scenarios
+import server/test_db
+import ./scenes { admin, column, deliver, make_office, make_printer, with_server }
+
+with scenarios
+with Keys, KeyChecks = scenes.test_keys()
+
+fn statuses() -> List<Text> { column("/orders", "status") }
+
+test "an order is held back for each spare in the building, and no more" {
+  with_server(() => {
+    office = make_office()
+    deliver(office.second, "K2", 1)
+    deliver(office.ground, "K3", 1)
+    deliver(office.annex, "K1", 1)
+    make_printer(office.mono, office.ground).report([4])
+    expect statuses() == []
+
+    second = make_printer(office.mono, office.first)
+    second.report([4, 3, 0, 2])
+    expect statuses() == ["raised"] and column("/orders", "sku") == ["K1"]
+    expect column("/orders?status=raised&floor_id={office.first}", "printer_id") == ["{second.id}"]
+  })
+}
+
+test "each color has its own order" {
+  with_server(() => {
+    office = make_office()
+    _ = make_printer(office.color, office.ground).post(0s, 0, `{"black":3,"cyan":0}`)
+    expect column("/orders", "sku") == ["K3", "C1"]
+  })
+}
+
+test "an order is withdrawn when a spare turns up, or the need ends" {
+  with_server(() => {
+    office = make_office()
+    make_printer(office.large, office.ground).report([4])
+    make_printer(office.color, office.ground).report([4, 100])
+    expect statuses() == ["raised", "withdrawn"]
+    deliver(office.second, "K2", 1)
+    expect statuses() == ["withdrawn", "withdrawn"]
+  })
+}
+
+test "two printers that run low at once share the one spare and one order" {
+  with_server(() => {
+    office = make_office()
+    deliver(office.second, "K1", 1)
+    pair = [make_printer(office.mono, office.ground), make_printer(office.mono, office.first)]
+    replies = simulate(only: [], () => {
+      tasks.map_index(2, i => pair[i].post(0s, 0, `{"black":4}`).status())
+    })
+
+    expect replies == [200, 200] and statuses() == ["raised"]
+    expect column("/needs", "stage").sorted() == ["in_cupboard", "null"]
+  })
+}
+
+test "a delivery that races a low reading leaves no order standing" {
+  with_server(() => {
+    office = make_office()
+    printer = make_printer(office.mono, office.ground)
+    simulate(only: [], () => {
+      _ = tasks.all(() => printer.report([4]), () => deliver(office.first, "K1", 1))
+    })
+
+    expect not statuses().has("raised") and column("/needs", "stage") == ["in_cupboard"]
+  })
+}
+
+fn force_order(printer_id: Int) -> Int {
+  with db.Pool = db.new_pool(), db.Db = test_db.of_scene() {
+    db.execute("""
+      insert into toner_order (printer_id, color, floor_id, sku) values ({printer_id}, 'black', 1, 'K1')
+      """)
+  }
+}
+
+test "the database refuses an order beside an unclaimed spare, or a second one" {
+  with_server(() => {
+    office = make_office()
+    idle = make_printer(office.mono, office.ground)
+    deliver(office.annex, "K1", 1)
+    deliver(office.second, "K2", 1)
+    expect force_order(idle.id) fails _
+
+    make_printer(office.large, office.first).report([4])
+    expect force_order(idle.id) == 1
+    expect force_order(idle.id) fails _
+  })
+}
