@@ -8,16 +8,23 @@ pub Stage is Json
 pub Stage is Row
 
 // Cartridges of one type that are on a floor, or on their way to it.
-pub data Supply is Row { stage: Stage, floor_id: Int, sku: Text, quantity: Size }
+pub data Supply is Row {
+  stage: Stage,
+  floor_id: Int,
+  sku: Text,
+  quantity: Size,
+  ordered_for: Int? = none,  // The printer, if they're on order.
+}
 
 // A printer's need for one cartridge, of any of these types.
-pub data Demand { floor_id: Int, skus: List<Text> }
+pub data Demand { printer_id: Int, floor_id: Int, skus: List<Text> }
 pub Demand is Row
 
 const farthest = 5
 
-// How much trouble it is to get a cartridge to a printer. A lower number is used first.
-table distance(stage: Stage, is_same_floor: Bool) -> Int {
+// How much trouble it is to get a cartridge to a printer. A lower number is used first. A printer's
+// own are those on or bound for its floor, but of orders, only those that were placed for it.
+table distance(stage: Stage, is_own: Bool) -> Int {
   :in_cupboard | true  => 0
   :in_transit  | true  => 1
   :in_cupboard | false => 2
@@ -27,7 +34,13 @@ table distance(stage: Stage, is_same_floor: Bool) -> Int {
 }
 
 fn Demand.distance_to(self, supply: Supply) -> Int {
-  distance(supply.stage, supply.floor_id == @floor_id)
+  is_own = if supply.ordered_for is some(id) {
+    id == @printer_id
+  } else {
+    supply.floor_id == @floor_id
+  }
+
+  distance(supply.stage, is_own)
 }
 
 spec fn claimed(claims: [Size?], at: Int) -> Int {

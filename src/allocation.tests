@@ -1,4 +1,4 @@
-fn wants(floor_id: Int, skus: List<Text>) -> Demand { Demand { floor_id, skus } }
+fn wants(floor_id: Int, skus: List<Text>) -> Demand { Demand { printer_id: 0, floor_id, skus } }
 
 fn one(stage: Stage, floor_id: Int, sku: Text) -> Supply {
   Supply { stage, floor_id, sku, quantity: 1 }
@@ -31,6 +31,13 @@ test "the nearest cartridges go first" {
 test "a printer with a choice leaves the type that another depends on" {
   supplies = [one(:in_cupboard, 1, "A"), one(:in_cupboard, 1, "B")]
   expect allocate([wants(1, ["A", "B"]), wants(1, ["A"])], supplies) == [some(1), some(0)]
+}
+
+test "an order goes to the printer that it was placed for, or else to any" {
+  order = Supply { ..one(:on_order, 1, "A"), ordered_for: 7 }
+  expect allocate([wants(1, ["A"]), Demand { ..wants(1, ["A"]), printer_id: 7 }], [order])
+    == [none, some(0)]
+  expect allocate([wants(2, ["A"])], [order]) == [some(0)]
 }
 
 test "an empty building has nothing to share" {

@@ -8,6 +8,7 @@ import ./access { Mailroom }
 import ./catalog
 import ./inputs { Paging }
 import ./needs
+import ./orders
 import ./places { Area, Floors }
 import ./stock { Delivery, Quantity }
 import ./toner { Sku }
@@ -23,6 +24,7 @@ fn add_delivery(_: Mailroom, edit tx: Tx, new: NewDelivery) -> Created<Delivery>
   floor = places.find_floor(edit tx, new.floor_id)
   catalog.check_sku(edit tx, new.sku)
   delivery = stock.deliver(edit tx, floor.id, new.sku, new.quantity)
+  orders.receive(edit tx, floor, new.sku, new.quantity)
   needs.plan(edit tx, floor.building_id)
   Created(delivery)
 }

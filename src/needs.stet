@@ -41,11 +41,16 @@ pub fn close(edit tx: Tx, printer_id: Id<Printers>, color: Color) {
 // The supply that a need has claimed. The fields are all none if it has none.
 data Claim is Row { id: Int, stage: Stage? = none, source_floor_id: Int? = none, sku: Text? = none }
 
-data Need is Row { printer_id: Id<Printers>, color: Color, demand: Demand, claimed: Claim }
+data Need is Row { color: Color, demand: Demand, claimed: Claim }
 
 fn Need.wanted(self) -> Wanted {
   sku = @demand.skus.first() else panic("a model has a cartridge type for each of its colors")
-  Wanted { printer_id: @printer_id, color: @color, floor_id: Id<Floors>(@demand.floor_id), sku }
+  Wanted {
+    printer_id: Id<Printers>(@demand.printer_id),
+    color: @color,
+    floor_id: Id<Floors>(@demand.floor_id),
+    sku,
+  }
 }
 
 // Works out a building's claims and orders afresh. Every change to its needs or its cartridges ends
@@ -83,10 +88,16 @@ pub fn plan(edit tx: Tx, building_id: Id<Buildings>) {
 fn find_supplies(edit tx: Tx, floors: sql.Rows<Floors>, skus: [Text]) -> List<Supply> {
   tx.all<Supply>("""
     select case place when 'cupboard' then 'in_cupboard' else 'in_transit' end as stage,
-      floor_id, sku, count(*) as quantity
+      floor_id, sku, count(*) as quantity, null::bigint as ordered_for
     from {stock.cartridges()} join {floors} on floor.id = cartridge.floor_id
     where place in ('cupboard', 'in_transit') and sku = any({skus}::text[])
-    group by place, floor_id, sku order by place, floor_id, sku
+    group by place, floor_id, sku
+    union all
+    select 'on_order', floor_id, sku, count(*), printer_id
+    from {orders.placed()} join {floors} on floor.id = toner_order.floor_id
+    where sku = any({skus}::text[])
+    group by floor_id, sku, printer_id
+    order by stage, floor_id, sku, ordered_for
     """)
 }
 

@@ -1,5 +1,7 @@
 // An order is for one cartridge. The service raises it for a need that nothing else can fill, and
-// withdraws it if that changes before facilities have placed it with their supplier.
+// withdraws it if that changes before facilities have placed it with their supplier. A placed order
+// stands until it's delivered or canceled, and any printer in its building may claim it.
+import error
 import json { Json }
 import sql { Row }
 import server/db { Page, Tx }
@@ -9,11 +11,16 @@ import server/tables
 import server/verbs { Verbs }
 import ./access { Facilities }
 import ./inputs { Paging }
-import ./places { Area, Buildings, Floors }
+import ./needs
+import ./places { Area, Buildings, Floor, Floors }
 import ./printers { Printers }
-import ./toner { Color }
+import ./toner { Color, Sku }
 
-pub fn add_routes(edit router: http.Router<Text>) { router.read("GET /orders", list_orders) }
+pub fn add_routes(edit router: http.Router<Text>) {
+  router.read("GET /orders", list_orders)
+  router.change("POST /orders/:id/place", place)
+  router.change("POST /orders/:id/cancel", cancel)
+}
 
 pub type Orders {}
 
@@ -27,9 +34,11 @@ pub Orders is row_ids.Table {
   fn column() -> row_ids.Column { Orders.whole().ids_in("id") }
 }
 
-type Status = raised | withdrawn
+type Status = raised | withdrawn | placed | delivered | canceled
 Status is Json
 Status is Row
+
+pub fn placed() -> sql.Rows<Orders> { Orders.rows().where("status = 'placed'").read_only() }
 
 // What to order, and where it's to be delivered.
 pub data Wanted is Row { printer_id: Id<Printers>, color: Color, floor_id: Id<Floors>, sku: Text }
@@ -53,6 +62,19 @@ pub fn raise_only(edit tx: Tx, building_id: Id<Buildings>, wanted: [Wanted]) {
   }
 }
 
+// A delivery closes as many of its building's placed orders for that type as it has cartridges.
+// Those for its own floor go first, and then the oldest.
+pub fn receive(edit tx: Tx, floor: Floor, sku: Sku, quantity: Int) {
+  ids = tx.all<Int>("""
+    select toner_order.id from {placed()}
+    join {places.floors_in(Area { building_id: floor.building_id })} on floor.id = toner_order.floor_id
+    where sku = {sku} order by floor_id <> {floor.id}, toner_order.id limit {quantity}
+    """)
+  tx.execute("update {Orders.rows()} set status = 'delivered' where id = any({ids})")
+}
+
+// ## Routes
+
 data Order is Json, Row {
   id: Id<Orders>,
   status: Status,
@@ -69,4 +91,25 @@ fn list_orders(_: Facilities, area: Area, filter: Filter, paging: Paging) -> Pag
   var rows = Orders.rows().where("floor_id in (select floor.id from {places.floors_in(area)})")
   if filter.status is some(status) { rows = rows.where("status = {status}") }
   db.page<Order>(rows, "id", paging.page())
+}
+
+fn place(_: Facilities, edit tx: Tx, id: Id<Orders>) -> Order {
+  change_status(edit tx, id, :raised, :placed)
+}
+
+// For an order that the supplier won't fill. If it's still needed, another is raised.
+fn cancel(_: Facilities, edit tx: Tx, id: Id<Orders>) -> Order {
+  change_status(edit tx, id, :placed, :canceled)
+}
+
+fn change_status(edit tx: Tx, id: Id<Orders>, expected: Status, status: Status) -> Order {
+  order = error.found(tx.find<Order>(Orders.rows(), id))
+  if order.status != expected {
+    fail error.conflict("The order is {order.status}, and not {expected}.", code: "wrong_status")
+  }
+
+  changed = Order { ..order, status }
+  tx.save(Orders.rows(), order, changed)
+  needs.plan(edit tx, places.find_floor(edit tx, order.floor_id).building_id)
+  changed
 }

@@ -70,6 +70,46 @@ test "a delivery that races a low reading leaves no order standing" {
   })
 }
 
+fn act(verb: Str, id: Int) -> Int { admin().post("/orders/{id}/{verb}", "").status() }
+
+test "a placed order isn't raised again, and its delivery closes it" {
+  with_server(() => {
+    office = make_office()
+    for _ in 0..2 { make_printer(office.mono, office.ground).report([4]) }
+    expect act("place", 2) == 200 and statuses() == ["raised", "placed"]
+    expect act("place", 2) == 409 and act("place", 9) == 404
+    expect act("place", 1) == 200 and column("/needs", "stage") == ["on_order", "on_order"]
+
+    deliver(office.annex, "K1", 1)
+    deliver(office.first, "K1", 1)
+    expect statuses() == ["delivered", "placed"]
+    expect column("/needs", "stage") == ["in_cupboard", "on_order"]
+  })
+}
+
+test "a canceled order is raised again, and a withdrawn one can't be placed" {
+  with_server(() => {
+    office = make_office()
+    make_printer(office.mono, office.ground).report([4])
+    expect act("cancel", 1) == 409 and act("place", 1) == 200 and act("cancel", 1) == 200
+    expect statuses() == ["canceled", "raised"]
+    deliver(office.first, "K2", 1)
+    expect act("place", 2) == 409
+  })
+}
+
+test "a placed order that's no longer needed fills the next need" {
+  with_server(() => {
+    office = make_office()
+    first = make_printer(office.mono, office.ground)
+    first.report([4])
+    expect act("place", 1) == 200
+    first.report([100])
+    make_printer(office.mono, office.second).report([4])
+    expect statuses() == ["placed"] and column("/needs", "stage") == ["on_order"]
+  })
+}
+
 fn force_order(printer_id: Int) -> Int {
   with db.Pool = db.new_pool(), db.Db = test_db.of_scene() {
     db.execute("""
