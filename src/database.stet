@@ -188,5 +188,22 @@ pub Migrations is db.Schema {
               where source_floor_id = nearby.id and need.sku = fit.sku and stage = 'in_cupboard'))
         """,
     ),
+    db.step(
+      "create_move",
+      """
+        create table move (
+          id bigserial primary key,
+          status text not null,
+          from_floor_id bigint not null references floor,
+          to_floor_id bigint not null references floor,
+          sku text not null references cartridge_type (sku),
+          quantity bigint not null check (quantity > 0),
+          sent_at timestamptz not null);
+        create index move_by_floor on move (to_floor_id, status);
+        alter table cartridge add column move_id bigint references move,
+          add constraint in_transit_has_move check ((place = 'in_transit') = (move_id is not null));
+        create index cartridge_by_move on cartridge (move_id) where move_id is not null
+        """,
+    ),
   ]
 }

@@ -15,6 +15,7 @@ import ./catalog
 import ./cupboards
 import ./database
 import ./deliveries
+import ./moves
 import ./needs
 import ./orders
 import ./places
@@ -33,6 +34,7 @@ fn add_routes(edit router: http.Router<Text>) {
   replacements.add_routes(edit router)
   needs.add_routes(edit router)
   orders.add_routes(edit router)
+  moves.add_routes(edit router)
   router.health("/healthz", () => true)
 }
 

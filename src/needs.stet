@@ -85,12 +85,18 @@ pub fn plan(edit tx: Tx, building_id: Id<Buildings>) {
   orders.raise_only(edit tx, building_id, to_order)
 }
 
+// For a change that takes something from one place to another, which may be in the same building.
+pub fn plan_both(edit tx: Tx, from: Id<Buildings>, to: Id<Buildings>) {
+  plan(edit tx, from)
+  if to != from { plan(edit tx, to) }
+}
+
 fn find_supplies(edit tx: Tx, floors: sql.Rows<Floors>, skus: [Text]) -> List<Supply> {
   tx.all<Supply>("""
     select case place when 'cupboard' then 'in_cupboard' else 'in_transit' end as stage,
       floor_id, sku, count(*) as quantity, null::bigint as ordered_for
-    from {stock.cartridges()} join {floors} on floor.id = cartridge.floor_id
-    where place in ('cupboard', 'in_transit') and sku = any({skus}::text[])
+    from {stock.unused()} join {floors} on floor.id = cartridge.floor_id
+    where sku = any({skus}::text[])
     group by place, floor_id, sku
     union all
     select 'on_order', floor_id, sku, count(*), printer_id

@@ -32,17 +32,20 @@ pub fn record(edit tx: Tx, printer: Printer, color: Color, at: Moment) {
     """)
 }
 
-// People look in their own floor's cupboard first. If that has nothing that fits, they're taken to
-// have fetched the spare that was suggested. Of equals, the oldest goes first.
+// People look in their own floor's cupboard first. If that has nothing that fits, one that was on
+// its way there must have arrived, or else they fetched the spare that was suggested. Of equals,
+// the one that the printer claimed goes first, and then the oldest.
 fn find_spare(edit tx: Tx, printer: Printer, color: Color) -> Int? {
   tx.one<Int>("""
-    select cartridge.id from {stock.spares()}
+    select cartridge.id from {stock.unused()}
     join {catalog.fits()} on fit.sku = cartridge.sku
     left join {needs.all()} on need.printer_id = {printer.id} and need.color = fit.color
     where fit.model_id = {printer.model_id} and fit.color = {color}
       and (floor_id = {printer.floor_id}
-        or (need.stage = 'in_cupboard' and floor_id = need.source_floor_id and cartridge.sku = need.sku))
-    order by floor_id <> {printer.floor_id}, cartridge.sku is distinct from need.sku, cartridge.id
+        or (need.stage = 'in_cupboard' and place = 'cupboard'
+          and floor_id = need.source_floor_id and cartridge.sku = need.sku))
+    order by floor_id <> {printer.floor_id}, place <> 'cupboard',
+      cartridge.sku is distinct from need.sku, cartridge.id
     limit 1
     """)
 }

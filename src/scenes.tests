@@ -168,3 +168,8 @@ pub fn suggested_moves() -> List<Text> {
     at => "{fields[0][at]} {fields[1][at]} from {fields[2][at]} to {fields[3][at]}",
   )
 }
+
+pub fn send_move(from: Int, to: Int, sku: Str, quantity: Int) -> Reply {
+  body = json.object().put("from_floor_id", from).put("to_floor_id", to)
+  admin().post("/moves", body.put("sku", sku).put("quantity", quantity).finish())
+}

@@ -1,5 +1,6 @@
 // The books. Each cartridge that was delivered has one row, which is always in exactly one place.
 // Only this module writes those rows, and the database refuses to lose one.
+import error
 import json { Json }
 import sql { Row }
 import server/db { Tx }
@@ -36,6 +37,11 @@ pub fn cartridges() -> sql.Rows<Cartridges> { Cartridges.rows().read_only() }
 
 pub fn spares() -> sql.Rows<Cartridges> { cartridges().where("place = 'cupboard'") }
 
+// Those that a printer could still use. One that's in transit has the floor that it's going to.
+pub fn unused() -> sql.Rows<Cartridges> {
+  cartridges().where("place in ('cupboard', 'in_transit')")
+}
+
 pub data Delivery is Json, Row {
   id: Id<Deliveries>,
   floor_id: Id<Floors>,
@@ -61,7 +67,34 @@ pub fn deliver(edit tx: Tx, floor_id: Id<Floors>, sku: Sku, quantity: Quantity) 
 // `floor_id` is the printer's.
 pub fn install(edit tx: Tx, cartridge_id: Int, floor_id: Id<Floors>) {
   tx.must_change("""
-    update {Cartridges.rows()} set place = 'installed', floor_id = {floor_id}, since = now()
+    update {Cartridges.rows()} set place = 'installed', floor_id = {floor_id}, move_id = null, since = now()
     where id = {cartridge_id}
+    """)
+}
+
+// Returns the ids of that many of a cupboard's spares, oldest first.
+pub fn pick(edit tx: Tx, floor_id: Id<Floors>, sku: Sku, quantity: Int) -> List<Int> {
+  ids = tx.all<Int>("""
+    select id from {spares()} where floor_id = {floor_id} and sku = {sku} order by id limit {quantity}
+    """)
+  if ids.size < quantity {
+    fail error.conflict("That floor has only {ids.size} on the books.", code: "too_few_spares")
+  }
+
+  ids
+}
+
+pub fn send(edit tx: Tx, ids: [Int], move_id: Int, to: Id<Floors>) {
+  tx.execute("""
+    update {Cartridges.rows()}
+    set place = 'in_transit', floor_id = {to}, move_id = {move_id}, since = now() where id = any({ids})
+    """)
+}
+
+// This leaves out any of the move's cartridges that have already turned up in a printer.
+pub fn end_transit(edit tx: Tx, move_id: Int, place: Place) {
+  tx.execute("""
+    update {Cartridges.rows()} set place = {place}, move_id = null, since = now()
+    where move_id = {move_id}
     """)
 }
