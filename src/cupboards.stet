@@ -1,18 +1,24 @@
-// What's in each floor's cupboard, and where all the other cartridges have gone.
+// What's in each floor's cupboard, and where all the other cartridges have gone. Staff can
+// correct what has been inferred, by counting a cupboard.
+import error
 import json { Json }
 import sql { Row }
-import server/db { Page }
+import server/db { Page, Tx }
 import server/http
 import server/row_ids { Id }
 import server/verbs { Verbs }
 import ./access { Facilities, Mailroom }
 import ./catalog
 import ./inputs { Paging }
+import ./needs
 import ./places { Area, Floors }
-import ./stock
+import ./stock { Quantity }
+import ./toner { Sku }
 
 pub fn add_routes(edit router: http.Router<Text>) {
   router.read("GET /spares", list_spares)
+  router.change("POST /counts", record_count)
+  router.change("POST /write-offs", write_off)
   router.read("GET /balance", list_balances)
 }
 
@@ -25,6 +31,38 @@ fn list_spares(_: Mailroom, area: Area, paging: Paging) -> Page<Spares> {
     group by floor_id, sku
     """
   db.page<Spares>(rows, "floor_id, sku", paging.page())
+}
+
+data Count is Json { floor_id: Id<Floors>, sku: Sku, quantity: Size }
+data Correction is Json { found: Int, missing: Int }
+
+// Makes the books agree with what someone has seen. This is also how to enter the opening stock.
+fn record_count(_: Mailroom, edit tx: Tx, count: Count) -> Correction {
+  floor = places.find_floor(edit tx, count.floor_id)
+  catalog.check_sku(edit tx, count.sku)
+  surplus = count.quantity - stock.count(edit tx, floor.id, count.sku)
+  if surplus > 0 {
+    found =
+      error.check_field("quantity", Quantity.of(surplus), "is over 1000 more than the books have")
+    _ = stock.deliver(edit tx, floor.id, count.sku, found, is_found: true)
+  } else if surplus < 0 {
+    missing = stock.pick(edit tx, floor.id, count.sku, -surplus)
+    stock.write_off(edit tx, missing)
+  }
+
+  needs.plan(edit tx, floor.building_id)
+  Correction { found: max(surplus, 0), missing: max(-surplus, 0) }
+}
+
+data WriteOff is Json { floor_id: Id<Floors>, sku: Sku, quantity: Quantity }
+
+// For spares that are damaged, sent back, recycled or were recorded by mistake.
+fn write_off(_: Facilities, edit tx: Tx, wanted: WriteOff) {
+  floor = places.find_floor(edit tx, wanted.floor_id)
+  catalog.check_sku(edit tx, wanted.sku)
+  picked = stock.pick(edit tx, floor.id, wanted.sku, wanted.quantity)
+  stock.write_off(edit tx, picked)
+  needs.plan(edit tx, floor.building_id)
 }
 
 data Balance is Json, Row {

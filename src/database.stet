@@ -205,5 +205,9 @@ pub Migrations is db.Schema {
         create index cartridge_by_move on cartridge (move_id) where move_id is not null
         """,
     ),
+    db.step(
+      "add_delivery_is_found",
+      "alter table delivery add column is_found boolean not null default false",
+    ),
   ]
 }

@@ -48,13 +48,20 @@ pub data Delivery is Json, Row {
   sku: Text,
   quantity: Int,
   arrived_at: Moment,
+  is_found: Bool,  // Whether a count turned these up, and the mailroom never recorded them.
 }
 
 // Puts new cartridges in a floor's cupboard.
-pub fn deliver(edit tx: Tx, floor_id: Id<Floors>, sku: Sku, quantity: Quantity) -> Delivery {
+pub fn deliver(
+  edit tx: Tx,
+  floor_id: Id<Floors>,
+  sku: Sku,
+  quantity: Quantity,
+  is_found: Bool = false,
+) -> Delivery {
   delivery = row.required(tx.execute_one<Delivery>("""
-    insert into {Deliveries.rows()} (floor_id, sku, quantity, arrived_at)
-    values ({floor_id}, {sku}, {quantity}, now()) returning *
+    insert into {Deliveries.rows()} (floor_id, sku, quantity, arrived_at, is_found)
+    values ({floor_id}, {sku}, {quantity}, now(), {is_found}) returning *
     """))
   tx.execute("""
     insert into {Cartridges.rows()} (delivery_id, sku, floor_id, place, since)
@@ -72,6 +79,12 @@ pub fn install(edit tx: Tx, cartridge_id: Int, floor_id: Id<Floors>) {
     """)
 }
 
+pub fn count(edit tx: Tx, floor_id: Id<Floors>, sku: Sku) -> Int {
+  row.required(
+    tx.one<Int>("select count(*) from {spares()} where floor_id = {floor_id} and sku = {sku}")
+  )
+}
+
 // Returns the ids of that many of a cupboard's spares, oldest first.
 pub fn pick(edit tx: Tx, floor_id: Id<Floors>, sku: Sku, quantity: Int) -> List<Int> {
   ids = tx.all<Int>("""
@@ -82,6 +95,12 @@ pub fn pick(edit tx: Tx, floor_id: Id<Floors>, sku: Sku, quantity: Int) -> List<
   }
 
   ids
+}
+
+pub fn write_off(edit tx: Tx, ids: [Int]) {
+  tx.execute(
+    "update {Cartridges.rows()} set place = 'written_off', since = now() where id = any({ids})"
+  )
 }
 
 pub fn send(edit tx: Tx, ids: [Int], move_id: Int, to: Id<Floors>) {
