@@ -36,6 +36,10 @@ pub fn close(edit tx: Tx, printer_id: Id<Printers>, color: Color) {
   tx.execute("delete from {Needs.rows()} where printer_id = {printer_id} and color = {color}")
 }
 
+pub fn close_all(edit tx: Tx, printer_id: Id<Printers>) {
+  tx.execute("delete from {Needs.rows()} where printer_id = {printer_id}")
+}
+
 // ## Planning
 
 // The supply that a need has claimed. The fields are all none if it has none.
@@ -86,6 +90,7 @@ pub fn plan(edit tx: Tx, building_id: Id<Buildings>) {
 }
 
 // For a change that takes something from one place to another, which may be in the same building.
+// `from` has to go first, so that a printer's old order is withdrawn before its new one is raised.
 pub fn plan_both(edit tx: Tx, from: Id<Buildings>, to: Id<Buildings>) {
   plan(edit tx, from)
   if to != from { plan(edit tx, to) }

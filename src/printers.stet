@@ -1,4 +1,4 @@
-// Facilities register printers, and give each a token of its own.
+// Facilities register printers, give each a token of its own, and say when one moves or retires.
 import error
 import json { Json }
 import sql { Row }
@@ -12,12 +12,15 @@ import server/verbs { Verbs }
 import ./access { Facilities }
 import ./catalog { Models }
 import ./inputs { Name, Paging }
+import ./needs
 import ./places { Area, Floors }
 
 pub fn add_routes(edit router: http.Router<Text>) {
   router.change("POST /printers", add_printer)
   router.read("GET /printers", list_printers)
   router.change("POST /printers/:id/token", replace_token, key: :ignored)
+  router.change("POST /printers/:id/relocate", relocate)
+  router.change("POST /printers/:id/retire", retire)
 }
 
 pub type Printers {}
@@ -78,4 +81,27 @@ fn replace_token(_: Facilities, edit tx: Tx, id: Id<Printers>) -> http.Response 
   token = auth.new_token()
   tx.must_change("update {Printers.rows()} set token_hash = {token.hash} where id = {printer.id}")
   http.json_with_token(201, "token", token)
+}
+
+data Destination is Json { floor_id: Id<Floors> }
+
+fn relocate(_: Facilities, edit tx: Tx, id: Id<Printers>, destination: Destination) -> Printer {
+  printer = find_active(edit tx, id)
+  from = places.find_floor(edit tx, printer.floor_id)
+  to = places.find_floor(edit tx, destination.floor_id)
+  moved = Printer { ..printer, floor_id: to.id }
+  tx.save(Printers.rows(), printer, moved)
+  needs.plan_both(edit tx, from.building_id, to.building_id)
+  moved
+}
+
+// Its token ends, and whatever it had claimed is free for other printers.
+fn retire(_: Facilities, edit tx: Tx, id: Id<Printers>) -> Printer {
+  printer = find_active(edit tx, id)
+  tx.must_change(
+    "update {Printers.rows()} set retired_at = now(), token_hash = null where id = {id}"
+  )
+  needs.close_all(edit tx, id)
+  needs.plan(edit tx, places.find_floor(edit tx, printer.floor_id).building_id)
+  row.required(tx.find<Printer>(Printers.rows(), id))
 }
