@@ -22,6 +22,7 @@ import ./places
 import ./printers
 import ./readings
 import ./replacements
+import ./stranded
 
 fn add_routes(edit router: http.Router<Text>) {
   places.add_routes(edit router)
@@ -35,6 +36,7 @@ fn add_routes(edit router: http.Router<Text>) {
   needs.add_routes(edit router)
   orders.add_routes(edit router)
   moves.add_routes(edit router)
+  stranded.add_routes(edit router)
   router.health("/healthz", () => true)
 }
 

@@ -45,6 +45,8 @@ pub data Printer is Row {
 
 pub Printer is Json { writes_null = true }
 
+pub fn all() -> sql.Rows<Printers> { Printers.rows().read_only() }
+
 // The printers that haven't been retired.
 pub fn active() -> sql.Rows<Printers> { Printers.rows().where("retired_at is null").read_only() }
 

@@ -1,0 +1,53 @@
+// A spare is stranded when no printer that's still in use in its building can take it.
+import json { Json }
+import sql { Row }
+import server/db { Page }
+import server/http
+import server/row_ids { Id }
+import server/verbs { Verbs }
+import ./access { Facilities }
+import ./catalog
+import ./inputs { Paging }
+import ./places { Area, Buildings, Floors }
+import ./printers { Printers }
+import ./stock
+
+pub fn add_routes(edit router: http.Router<Text>) { router.read("GET /stranded", list_stranded) }
+
+data Stranded is Json, Row {
+  floor_id: Id<Floors>,
+  sku: Text,
+  quantity: Int,
+  retired_printer_ids: List<Id<Printers>>,  // The printers in its building that used to take it.
+  usable_in_building_ids: List<Id<Buildings>>,
+}
+
+// A row for each printer, and each type of cartridge that fits it.
+data Taker is Row { printer_id: Int, building_id: Int, sku: Text, is_retired: Bool }
+
+fn takers() -> sql.Rows<Taker> {
+  """
+    select printer.id as printer_id, floor.building_id, fit.sku, retired_at is not null as is_retired
+    from {printers.all()}
+    join {places.floors_in(Area {})} on floor.id = printer.floor_id
+    join {catalog.fits()} on fit.model_id = printer.model_id
+    """
+}
+
+fn list_stranded(_: Facilities, area: Area, paging: Paging) -> Page<Stranded> {
+  rows: sql.Rows<Stranded> = """
+    select floor_id, sku, quantity,
+      array(select printer_id from {takers()} taker
+        where taker.sku = pile.sku and taker.building_id = pile.building_id
+        order by printer_id) as retired_printer_ids,
+      array(select distinct taker.building_id from {takers()} taker
+        where taker.sku = pile.sku and not is_retired order by 1) as usable_in_building_ids
+    from (
+      select building_id, floor_id, sku, count(*) as quantity
+      from {stock.spares()} join {places.floors_in(area)} on floor.id = cartridge.floor_id
+      group by building_id, floor_id, sku) pile
+    where not exists (select 1 from {takers()} taker
+      where taker.sku = pile.sku and taker.building_id = pile.building_id and not is_retired)
+    """
+  db.page<Stranded>(rows, "floor_id, sku", paging.page())
+}
