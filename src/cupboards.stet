@@ -44,7 +44,7 @@ fn record_count(_: Mailroom, edit tx: Tx, count: Count) -> Correction {
   if surplus > 0 {
     found =
       error.check_field("quantity", Quantity.of(surplus), "is over 1000 more than the books have")
-    _ = stock.deliver(edit tx, floor.id, count.sku, found, is_found: true)
+    _ = stock.deliver(edit tx, floor.id, count.sku, found, Clock.now(), is_found: true)
   } else if surplus < 0 {
     missing = stock.pick(edit tx, floor.id, count.sku, -surplus)
     stock.write_off(edit tx, missing)

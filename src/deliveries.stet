@@ -10,6 +10,7 @@ import ./inputs { Paging }
 import ./needs
 import ./orders
 import ./places { Area, Floors }
+import ./replacements
 import ./stock { Delivery, Quantity }
 import ./toner { Sku }
 
@@ -18,12 +19,20 @@ pub fn add_routes(edit router: http.Router<Text>) {
   router.read("GET /deliveries", list_deliveries)
 }
 
-data NewDelivery is Json { floor_id: Id<Floors>, sku: Sku, quantity: Quantity }
+data NewDelivery is Json {
+  floor_id: Id<Floors>,
+  sku: Sku,
+  quantity: Quantity,
+  arrived_at: Moment? = none,
+}
 
 fn add_delivery(_: Mailroom, edit tx: Tx, new: NewDelivery) -> Created<Delivery> {
+  arrived_at = new.arrived_at else Clock.now()
+  inputs.check_recent("arrived_at", arrived_at)
   floor = places.find_floor(edit tx, new.floor_id)
   catalog.check_sku(edit tx, new.sku)
-  delivery = stock.deliver(edit tx, floor.id, new.sku, new.quantity)
+  delivery = stock.deliver(edit tx, floor.id, new.sku, new.quantity, arrived_at)
+  replacements.trace_to(edit tx, delivery)
   orders.receive(edit tx, floor, new.sku, new.quantity)
   needs.plan(edit tx, floor.building_id)
   Created(delivery)

@@ -3,6 +3,7 @@ import json { Json }
 import sql { Row }
 import server/db { Page, Tx }
 import server/http
+import server/row
 import server/row_ids { Id }
 import server/tables
 import server/verbs { Verbs }
@@ -12,7 +13,7 @@ import ./inputs { Paging }
 import ./needs
 import ./places { Area, Floors }
 import ./printers { Printer, Printers }
-import ./stock
+import ./stock { Delivery }
 import ./toner { Color }
 
 pub fn add_routes(edit router: http.Router<Text>) {
@@ -48,6 +49,28 @@ fn find_spare(edit tx: Tx, printer: Printer, color: Color) -> Int? {
       cartridge.sku is distinct from need.sku, cartridge.id
     limit 1
     """)
+}
+
+// A printer that's empty gets its cartridge before anyone records the delivery. Those cartridges
+// mustn't stay on the books as spares, where they would hold back the next order.
+pub fn trace_to(edit tx: Tx, delivery: Delivery) {
+  untraced = tx.all<Int>("""
+    select replacement.id from {Replacements.rows()}
+    join {printers.all()} on printer.id = replacement.printer_id
+    join {catalog.fits()} on fit.model_id = printer.model_id and fit.color = replacement.color
+    where cartridge_id is null and replacement.floor_id = {delivery.floor_id}
+      and fit.sku = {delivery.sku} and replaced_at >= {delivery.arrived_at}
+    order by replaced_at, replacement.id limit {delivery.quantity}
+    """)
+  for id in untraced {
+    cartridge_id = row.required(
+      tx.one<Int>(
+        "select id from {stock.spares()} where delivery_id = {delivery.id} order by id limit 1"
+      )
+    )
+    stock.install(edit tx, cartridge_id, delivery.floor_id)
+    tx.must_change("update {Replacements.rows()} set cartridge_id = {cartridge_id} where id = {id}")
+  }
 }
 
 data Replacement is Row {

@@ -1,7 +1,8 @@
+import json
 import keys
 import tasks
 import server/scenarios
-import ./scenes { balance, column, deliver, make_office, make_printer, spares, with_server }
+import ./scenes { admin, balance, column, deliver, make_office, make_printer, spares, with_server }
 
 with scenarios
 with Keys, KeyChecks = scenes.test_keys()
@@ -44,6 +45,32 @@ test "a cartridge from nowhere is untraced, and leaves the balance alone" {
     make_printer(office.mono, office.ground).report([4, 100])
     expect column("/replacements", "sku") == ["null"]
     expect balance("K1") == "1 = 0 installed + 1 spare + 0 moving + 0 written off"
+  })
+}
+
+fn deliver_late(floor_id: Int, sku: Str, quantity: Int, after: Duration) -> Int {
+  body = json.object().put("floor_id", floor_id).put("sku", sku).put("quantity", quantity)
+  admin().post("/deliveries", body.put("arrived_at", scenes.began() + after).finish()).status()
+}
+
+test "a delivery that's recorded late accounts for the cartridges installed since it came" {
+  with_server(() => {
+    office = make_office()
+    for hour in [1, 3, 4] {
+      printer = make_printer(office.mono, office.ground)
+      _ = printer.post(0s, 0, `{"black":4}`)
+      _ = printer.post(1h * hour, 0, `{"black":100}`)
+    }
+
+    expect deliver_late(office.first, "K1", 1, 2h) == 201
+    expect deliver_late(office.ground, "K3", 1, 2h) == 201
+    expect column("/replacements", "sku") == ["null", "null", "null"]
+
+    expect deliver_late(office.ground, "K2", 1, 2h) == 201
+    expect deliver_late(office.ground, "K1", 3, 2h) == 201
+    expect column("/replacements", "sku") == ["K1", "K2", "null"]
+    expect spares(office.ground, "K1") == 2 and spares(office.ground, "K2") == 0
+    expect deliver_late(office.ground, "K1", 1, scenarios.day * 101) == 400
   })
 }
 

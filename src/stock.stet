@@ -57,11 +57,12 @@ pub fn deliver(
   floor_id: Id<Floors>,
   sku: Sku,
   quantity: Quantity,
+  arrived_at: Moment,
   is_found: Bool = false,
 ) -> Delivery {
   delivery = row.required(tx.execute_one<Delivery>("""
     insert into {Deliveries.rows()} (floor_id, sku, quantity, arrived_at, is_found)
-    values ({floor_id}, {sku}, {quantity}, now(), {is_found}) returning *
+    values ({floor_id}, {sku}, {quantity}, {arrived_at}, {is_found}) returning *
     """))
   tx.execute("""
     insert into {Cartridges.rows()} (delivery_id, sku, floor_id, place, since)
