@@ -10,6 +10,7 @@ import server/tables
 import server/verbs { Verbs }
 import ./access { Facilities, Mailroom }
 import ./inputs { Name, Paging }
+import ./needs
 import ./toner { Color, RatedPages, Sku }
 
 pub fn add_routes(edit router: http.Router<Text>) {
@@ -17,6 +18,7 @@ pub fn add_routes(edit router: http.Router<Text>) {
   router.read("GET /cartridge-types", list_types)
   router.change("POST /models", add_model)
   router.read("GET /models", list_models)
+  router.change("PUT /models/:id/skus", replace_fits)
 }
 
 // ## Cartridge types
@@ -121,6 +123,23 @@ fn add_fits(edit tx: Tx, model_id: Id<Models>, skus: Skus) {
       values ({model_id}, {sku}, {position}, (select color from {Types.rows()} where sku = {sku}))
       """)
   }
+}
+
+data NewFits is Json { skus: Skus }
+
+// For when the maker adds a cartridge or stops selling one. The colors have to stay, since each of
+// the model's printers has a slot for each.
+fn replace_fits(_: Facilities, edit tx: Tx, id: Id<Models>, new: NewFits) -> Model {
+  check_model(edit tx, id)
+  colors = bays(edit tx, id).map(bay => bay.color)
+  tx.execute("delete from {Fits.rows()} where model_id = {id}")
+  add_fits(edit tx, id, new.skus)
+  if bays(edit tx, id).map(bay => bay.color) != colors {
+    fail error.conflict("A model's colors can't change.", code: "other_colors")
+  }
+
+  needs.plan_for_model(edit tx, id)
+  row.required(tx.find<Model>(models(), id))
 }
 
 fn list_models(_: Mailroom, paging: Paging) -> Page<Model> {

@@ -31,3 +31,22 @@ test "a model lists the cartridges that fit it, in order" {
     expect admin().get("/models").json_at("items") == `[{"id":1,"name":"Mono","skus":["K2","K1"]}]`
   })
 }
+
+test "claims and orders follow a change in what fits a model" {
+  with_server(() => {
+    office = scenes.make_office()
+    scenes.deliver(office.first, "K3", 1)
+    for floor in [office.ground, office.annex] {
+      scenes.make_printer(office.mono, floor).report([4])
+    }
+
+    expect scenes.column("/orders?status=raised", "sku") == ["K1", "K1"]
+
+    path = "/models/{office.mono}/skus"
+    expect admin().put(path, `{"skus":["K2","C1"]}`).status() == 409
+    expect admin().put("/models/9/skus", `{"skus":["K2"]}`).status() == 404
+    expect admin().put(path, `{"skus":["K2","K3"]}`).json_at("skus") == `["K2","K3"]`
+    expect scenes.column("/orders?status=raised", "sku") == ["K2"]
+    expect scenes.column("/needs", "sku") == ["K3", "null"]
+  })
+}

@@ -10,7 +10,7 @@ import server/tables
 import server/verbs { Verbs }
 import ./access { Facilities, Mailroom }
 import ./allocation { Demand, Stage, Supply }
-import ./catalog
+import ./catalog { Models }
 import ./inputs { Paging }
 import ./orders { Wanted }
 import ./places { Area, Buildings, Floors }
@@ -94,6 +94,17 @@ pub fn plan(edit tx: Tx, building_id: Id<Buildings>) {
 pub fn plan_both(edit tx: Tx, from: Id<Buildings>, to: Id<Buildings>) {
   plan(edit tx, from)
   if to != from { plan(edit tx, to) }
+}
+
+// Plans each building where a printer of this model has a need.
+pub fn plan_for_model(edit tx: Tx, model_id: Id<Models>) {
+  building_ids = tx.all<Id<Buildings>>("""
+    select distinct building_id from {Needs.rows()}
+    join {printers.active()} on printer.id = need.printer_id
+    join {places.floors_in(Area {})} on floor.id = printer.floor_id
+    where model_id = {model_id} order by building_id
+    """)
+  for building_id in building_ids { plan(edit tx, building_id) }
 }
 
 fn find_supplies(edit tx: Tx, floors: sql.Rows<Floors>, skus: [Text]) -> List<Supply> {
