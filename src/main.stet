@@ -50,7 +50,9 @@ pub fn main() {
     fail config.invalid("ADMIN_TOKEN", "it's under 16 bytes, so it could be guessed")
   }
 
-  http_config = http.Config { max_body: 65_536, staff_role: Int(Role.admin) }
+  // Planning a building takes its needs times its supplies. With thousands of each that can pass
+  // the usual limit on CPU time, and then no delivery that would end those needs could be recorded.
+  http_config = http.Config { max_body: 65_536, cpu: 5s, staff_role: Int(Role.admin) }
 
   // Check the settings first, since a migration can't be undone.
   http_config.validate(host)

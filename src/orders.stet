@@ -52,13 +52,14 @@ pub fn raise_only(edit tx: Tx, building_id: Id<Buildings>, wanted: [Wanted]) {
     join {places.floors_in(Area { building_id })} on floor.id = toner_order.floor_id
     where status = 'raised'
     """)
+  (to_keep, existing) = (Set.of(wanted), Set.of(raised.map(order => order.wanted)))
   for order in raised {
-    if wanted.has(order.wanted) { continue }
+    if to_keep.has(order.wanted) { continue }
     tx.must_change("update {Orders.rows()} set status = 'withdrawn' where id = {order.id}")
   }
 
   for each in wanted {
-    if not raised.any(order => order.wanted == each) { tx.insert(Orders.rows(), each) }
+    if not existing.has(each) { tx.insert(Orders.rows(), each) }
   }
 }
 
