@@ -63,10 +63,13 @@ pub fn Wear.restarted(self, level: Level) -> Wear {
 }
 
 // `new_level` is none unless the level has just changed. A level that stays the same says nothing
-// of the yield, as some printers only report it in steps of 10 or 25.
-pub fn Wear.after(self, printed: PageCount, new_level: Level?) -> Wear {
+// of the yield, as some printers only report it in steps of 10 or 25. For the same reason a fall
+// over a few pages is no measure, since the cartridge may have been first seen just before a step.
+pub fn Wear.after(self, printed: PageCount, new_level: Level?, rated: RatedPages) -> Wear {
   var wear = Wear { ..self, pages_since_first: @pages_since_first + printed }
-  if new_level is some(level) and @first_level - level >= 10 and wear.pages_since_first > 0 {
+  if new_level is some(level)
+      and @first_level - level >= 10
+      and wear.pages_since_first > rated / 20 {
     wear.measured_yield = wear.pages_since_first * 100 / (@first_level - level)
   }
 

@@ -27,7 +27,8 @@ pub fn Slot.after(self, sample: Sample, pace: Pace, at: Moment) -> Slot {
   wear = if is_other_cartridge {
     @wear.restarted(gauge.level)
   } else {
-    @wear.after(sample.printed, if gauge.level != @gauge.level { gauge.level } else { none })
+    new_level: Level? = if gauge.level != @gauge.level { gauge.level } else { none }
+    @wear.after(sample.printed, new_level, sample.rated)
   }
 
   zero_since = match sample.level {

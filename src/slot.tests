@@ -38,6 +38,11 @@ test "the measured yield carries over to the next cartridge" {
   expect slot.runs_out_at == on_day(15)
 }
 
+test "a gauge that takes a step just after it's first seen isn't taken for wear" {
+  slot = slot_after([(on_day(0), 50, 0), (on_day(1), 40, 5)])
+  expect slot.wear.measured_yield is none and not slot.is_running_out
+}
+
 test "a swap isn't taken for wear" {
   slot = slot_after([(on_day(0), 90, 0), (on_day(1), 20, 30)])
   expect slot.wear.measured_yield is none and slot.runs_out_at == on_day(21)
