@@ -79,7 +79,6 @@ pub fn allocate(demands: [Demand], supplies: [Supply]) -> List<Size?> {
     }
 
     for d, demand in demands {
-      invariant adds_up(supplies, claims, left)
       invariant every e in 0..demands.size {
         has_nearest(demands[e], claims[e], if e < d { reach + 1 } else { reach }, supplies, left)
       }

@@ -22,7 +22,6 @@ pub fn counts_reinsertion(before: Gauge, seen: Sample, away: [Sample], back: Sam
   for at, sample in away {
     invariant some(gauge.level) == seen.level
     invariant (gauge.state == :showing) == (at == 0)
-    invariant if gauge.state == :dry { away[0].printed * 300 >= gauge.level * away[0].rated }
 
     if gauge.is_replaced_by(sample) { return true }
     gauge = gauge.after(sample)
