@@ -3,7 +3,9 @@
 ## Open questions about the spec
 - **Levels alone can't always tell a new cartridge from one that came back.** The spec says that
   reinserting never uses up a spare, so a doubtful jump uses none. The books may then show a spare
-  that's gone, until someone counts that cupboard.
+  that's gone, until someone counts that cupboard. It errs the other way for a full cartridge that was
+  out when the printer first reported, or after a long silence, and for a nearly full one from another
+  printer. Cartridges' serial numbers would settle these, if the printers can send them.
 - **What is a cartridge that was never recorded as delivered?** One that's found in a cupboard counts
   as delivered on the day of the count. One that turns up in a printer is listed as untraced, and is
   on neither side of the balance.
@@ -19,3 +21,47 @@
    two orders waiting to be placed for one color.
 6. A printer's token reports for that printer and does nothing else, and stops working when the
    printer is retired.
+
+## Other rules
+**Replacements**
+- A level is a replacement if it's at least 70, and at least 25 above the last level that wasn't 0.
+- A 0 may only mean that the cartridge is out. It's believed if it's the first level ever seen, or if
+  the pages since the report before could have used up what was left. Then 95 or more is a replacement.
+- Pages could have caused a fall if they would at three times the rated use. The rating is that of the
+  model's first cartridge of that color.
+- A fall of 25 points that the pages can't explain is a swap. Until that cartridge is back, only a level
+  25 above its own is a replacement. So a printer has to send true page counts.
+- A replacement uses a spare that fits from the printer's floor, or else one in transit to that floor,
+  or else the one that it claimed on another floor. Otherwise it's untraced.
+- A delivery accounts for its floor's untraced replacements since its `arrived_at`.
+
+**Readings**
+- One that's no later than the printer's last is answered with `is_new: false`, and changes nothing.
+- A reading's or a delivery's time is refused if it's over five minutes ahead or over a year old.
+- A page count that falls is a reset counter, and counts as no pages.
+- Only what's inferred is kept, and not the readings.
+
+**Forecasts and needs**
+- A forecast is the pages left over the printer's pace in the last two to four weeks. Pages left go by
+  the rating, until a cartridge has been seen to fall 10 points. There's no forecast before a day has
+  passed with some printing, or for more than ten years ahead.
+- A color is running out at 5 points, or within 14 days of its forecast. It stays so until it's replaced,
+  or is above 5 with a forecast of over 28 days or none.
+- A 0 is running out if the pages since the level last changed could have emptied it, or if it's still
+  reported an hour later.
+- This is judged at each reading, so a printer that falls silent starts no need.
+- A need claims, in this order: a spare on its floor, one in transit to its floor, a spare on another
+  floor, one in transit to another floor, its own placed order, and any other placed order. All of these
+  are within its building. At each step the oldest need goes first, and not the most urgent.
+- A claim doesn't lock a spare. If it's moved, written off or used by another printer, the need claims
+  another or gets an order.
+
+**Orders and stock**
+- An order is for one cartridge. Until it's placed, it's withdrawn if a spare turns up or the need ends.
+- A placed order stays with its building, even if its printer moves or retires. A delivery of its type
+  anywhere in that building closes it. If the supplier sends another type, cancel it.
+- Moves are only suggested within a building, but staff may make one between buildings.
+- A count writes off what's missing, and a lost move writes off what it carried.
+- A spare is stranded if no active printer in its building takes it, even if none ever did.
+- A delivery, a move or a write-off has up to 1,000 cartridges, and a count can find up to 1,000 more
+  than the books have. A model takes up to 100 types, and its colors can't change.
