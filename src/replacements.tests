@@ -2,7 +2,9 @@ import json
 import keys
 import tasks
 import server/scenarios
-import ./scenes { admin, balance, column, deliver, make_office, make_printer, spares, with_server }
+import ./scenes {
+  TestPrinter, admin, balance, column, deliver, make_office, make_printer, spares, with_server,
+}
 
 with scenarios
 with Keys, KeyChecks = scenes.test_keys()
@@ -45,6 +47,33 @@ test "a cartridge from nowhere is untraced, and leaves the balance alone" {
     make_printer(office.mono, office.ground).report([4, 100])
     expect column("/replacements", "sku") == ["null"]
     expect balance("K1") == "1 = 0 installed + 1 spare + 0 moving + 0 written off"
+  })
+}
+
+// Sends black's readings of (level, page count) a day apart, and returns the levels that were
+// answered as replacements.
+fn report_daily(printer: TestPrinter, readings: [(Int, Int)], first_day: Int = 0) -> List<Int> {
+  var replaced = List<Int>()
+  for at, (level, page_count) in readings {
+    reply = printer.post(scenarios.day * (first_day + at), page_count, "\{\"black\":{level}}")
+    if reply.int_at("replaced.size") == 0 { continue }
+    expect reply.json_at("replaced") == `["black"]`
+    replaced.push(level)
+  }
+
+  replaced
+}
+
+test "a new cartridge that's first seen under 70 uses the spare, so the next one is ordered" {
+  with_server(() => {
+    office = make_office()
+    deliver(office.ground, "K1", 1)
+    printer = make_printer(office.mono, office.ground)
+    expect report_daily(printer, [(40, 0), (2, 750), (62, 1500)]) == [62]
+    expect balance("K1") == "1 = 1 installed + 0 spare + 0 moving + 0 written off"
+
+    expect report_daily(printer, [(24, 2250), (0, 2700)], first_day: 3) == []
+    expect column("/orders", "status") == ["raised"]
   })
 }
 
