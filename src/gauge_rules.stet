@@ -1,7 +1,10 @@
-// The first rule, proved over whole runs of readings: taking a cartridge out and putting it back
-// never counts as a replacement. Each function plays one such story, from any earlier history, and
-// returns whether a replacement was counted in it. The server doesn't call them.
+// What holds over whole runs of readings. Each function plays one story of what really happened in
+// a printer, and claims what's counted in it. The server doesn't call them.
 import ./gauge { Gauge, Sample }
+import ./toner { Level, PageCount, RatedPages }
+
+// ## A cartridge that comes back isn't a replacement
+// These start from any earlier history, and return whether a replacement was counted.
 
 // A cartridge that reads `seen` is taken out. For as long as it's out, and whatever is printed
 // meanwhile, the printer reports 0 or no level. It then reads up to 24 points more than it did.
@@ -50,4 +53,52 @@ pub fn counts_swap_back(before: Gauge, other: Sample, used: [Sample], back: Samp
   }
 
   gauge.is_replaced_by(back)
+}
+
+// ## A printer that reports often enough has no replacement missed
+
+// What happened between two readings.
+pub data Stretch {
+  printed: PageCount,
+  replaced_at: Level?,  // What was left in the old cartridge, if a full one took its place.
+  level: Level,         // What the second reading shows.
+}
+
+// Whether a stretch that began at the level `start` used up to 37 points of toner, at up to three
+// times the rated use, and threw away no more than 38. With 38 used, the levels could be 38, 0 and
+// 62, which a cartridge that was taken out and shaken may show too.
+fn Stretch.is_ordinary(self, start: Level, rated: RatedPages) -> Bool {
+  var used = start - @level
+  if @replaced_at is some(left) {
+    if left > start or left > 38 { return false }
+    used = (start - left) + (100 - @level)
+  }
+
+  0 <= used <= 37 and @printed * 300 >= used * rated
+}
+
+// A new printer reads `first`, and reports after each stretch. Returns whether any replacement was
+// missed, or any was counted that didn't happen.
+pub fn miscounts(first: Level, stretches: [Stretch], rated: RatedPages) -> Bool {
+  require first > 0
+  require every at, stretch in stretches {
+    stretch.is_ordinary(if at == 0 { first } else { stretches[at - 1].level }, rated)
+  }
+
+  claim not result
+
+  var gauge = Gauge {}.after(Sample { level: first, printed: 0, rated })
+  for at, stretch in stretches {
+    invariant gauge.set_aside == 0
+    invariant match if at == 0 { first } else { stretches[at - 1].level } {
+      0 => 0 < gauge.level <= 37
+      shown => gauge.level == shown and gauge.state == :showing
+    }
+
+    sample = Sample { level: stretch.level, printed: stretch.printed, rated }
+    if gauge.is_replaced_by(sample) != (stretch.replaced_at is not none) { return true }
+    gauge = gauge.after(sample)
+  }
+
+  false
 }

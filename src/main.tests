@@ -13,13 +13,16 @@ type Which = Int where 0 <= it <= 3
 type Kind = k1 | k2
 type Few = Int where 1 <= it <= 2
 
+// What a new cartridge is down to when it's first reported. The old one read 4.
+type FirstSeen = Int where 29 <= it <= 100
+
 fn Kind.sku(self) -> Text { @name.upper_ascii() }
 
 fn is_same_building(a: Int, b: Int) -> Bool { (a == 4) == (b == 4) }
 
 type Action =
   | run_low(Which)
-  | replace(Which)
+  | replace(Which, FirstSeen)
   | reinsert(Which)
   | relocate(Which, FloorId)
   | retire(Which)
@@ -85,12 +88,13 @@ fn World.run_low(edit self, which: Which) {
 }
 
 // It uses one spare if its floor has one that fits, and never more than one.
-fn World.replace(edit self, which: Which) {
+fn World.replace(edit self, which: Which, level: FirstSeen) {
   @run_low(which)
   machine = @machines[which]
   has_spare = machine.skus.any(sku => scenes.spares(machine.floor_id, sku) > 0)
-  @machines[which].level = 100
-  @report(which, 100)
+  @machines[which].pages += (100 - level) * 30
+  @machines[which].level = level
+  @report(which, level)
 
   used = installed() - @installed
   if machine.is_retired {
@@ -111,7 +115,7 @@ fn act_on_first(path: Str, status: Str, verb: Str) {
 fn World.take_step(edit self, action: Action) {
   match action {
     :run_low(which) => @run_low(which)
-    :replace(which) => @replace(which)
+    :replace(which, level) => @replace(which, level)
     :reinsert(which) => for level in [0, @machines[which].level] { @report(which, level) }
     :relocate(which, floor_id) => {
       edit machine = @machines[which]
