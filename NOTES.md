@@ -21,10 +21,14 @@
    two orders waiting to be placed for one color.
 6. A printer's token reports for that printer and does nothing else, and stops working when the
    printer is retired.
+7. A level under 70 is never a replacement unless enough pages were printed to bring a full cartridge
+   down to it.
 
 ## Other rules
 **Replacements**
-- A level is a replacement if it's at least 70, and at least 25 above the last level that wasn't 0.
+- A level is a replacement if it's at least 25 above the last level that wasn't 0, and either it's at
+  least 70 or the pages since the reading just before could have brought a full cartridge down to it.
+  That's the printer's last reading, even if it gave a 0 or no level for this color.
 - A 0 may only mean that the cartridge is out. It's believed if it's the first level ever seen, or if
   the pages since the report before could have used up what was left. Then 95 or more is a replacement.
 - Pages could have caused a fall if they would at three times the rated use. The rating is that of the

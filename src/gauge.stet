@@ -9,7 +9,7 @@ import ./toner { Level, PageCount, RatedPages }
 // A rise of less than this many points is the same cartridge, shaken or misread.
 const jump = 25
 
-// A new cartridge reads at least this, even after a busy day's printing.
+// A new cartridge reads at least this, unless enough was printed to bring it lower.
 const nearly_full = 70
 
 // A cartridge that has printed a good part of its pages no longer reads this.
@@ -43,7 +43,18 @@ fn explains(pages: Int, fall: Int, rated: RatedPages) -> Bool {
 }
 
 pub fn Gauge.is_replaced_by(self, sample: Sample) -> Bool {
-  claim if result { sample.level is some(level) and level >= 70 }
+  // A level under 70 never counts unless enough was printed to bring a full cartridge down to it.
+  claim if result {
+    sample.level is some(level)
+      and (level >= 70 or sample.printed * 300 >= (100 - level) * sample.rated)
+  }
+
+  // If enough was, it has to be 25 over the last level and any cartridge that was set aside.
+  claim if sample.level is some(level)
+      and level < 70
+      and sample.printed * 300 >= (100 - level) * sample.rated {
+    result == (@level > 0 and level >= max(@level, @set_aside) + 25)
+  }
 
   // A jump to nearly full counts, unless it could be a cartridge that was set aside.
   claim if sample.level is some(level) and @level > 0 and @set_aside == 0 {
@@ -52,7 +63,8 @@ pub fn Gauge.is_replaced_by(self, sample: Sample) -> Bool {
 
   level = sample.level else return false
   has_jumped = (@level > 0 and level >= @level + jump) or (@state == :dry and level >= full)
-  has_jumped and level >= nearly_full and level >= @set_aside + jump
+  could_be_new = level >= nearly_full or explains(sample.printed, 100 - level, sample.rated)
+  has_jumped and could_be_new and level >= @set_aside + jump
 }
 
 pub fn Gauge.after(self, sample: Sample) -> Gauge {

@@ -17,6 +17,31 @@ test "a jump to nearly full is a replacement" {
   expect replacements([(75, 0), (-1, 0), (100, 0)]) == [2]
 }
 
+test "a jump to under 70 goes by the pages since the reading just before" {
+  away = each(0, -1)
+  expect replacements([(2, 0), (away, 0), (62, 380)]) == [2]
+  expect replacements([(2, 0), (away, 9000), (62, 379)]) == []
+  expect replacements([(2, 0), (2, 9000), (62, 379)]) == []
+}
+
+test "a level under 70 isn't a replacement if there has been no level above 0" {
+  expect replacements([(each(0, -1), 0), (62, 750)]) == []
+}
+
+test "a level under 70 is new if it's 25 over the cartridge that was set aside" {
+  swapped: List<(Int, PageCount)> = [(40, 0), (10, 0), (3, 200)]
+  expect replacements(swapped + [(64, 750)]) == []
+  expect replacements(swapped + [(65, 750), (3, 1800), (40, 1800)]) == [3, 5]
+}
+
+test "a new cartridge that's first seen under 70 counts once, however it goes in and out" {
+  expect replacements([(2, 0), (62, 750), (2, 0), (60, 750), (0, 750), (60, 750)]) == [1]
+}
+
+test "a fall that the pages at its level explain isn't a swap, so a jump to under 70 then counts" {
+  expect replacements([(2, 0), (62, 750), (0, 750), (62, 750), (2, 0), (60, 750)]) == [1, 5]
+}
+
 test "the first level that's seen isn't a replacement" {
   expect replacements([(100, 0)]) == []
   expect replacements([(-1, 0), (100, 0)]) == []

@@ -77,6 +77,49 @@ test "a new cartridge that's first seen under 70 uses the spare, so the next one
   })
 }
 
+// Each case is a printer's readings of (level, page count), and the levels that are replacements.
+const jumps_to_under_70: List<(List<(Int, Int)>, List<Int>)> = [
+  ([(2, 0), (62, 380)], [62]),
+  ([(2, 0), (62, 379)], []),
+  ([(30, 0), (0, 900), (61, 1600)], [61]),
+  ([(30, 0), (0, 900), (61, 900)], []),
+  ([(60, 0), (0, 700), (60, 1400)], []),           // It was put back.
+  ([(65, 0), (20, 0), (3, 500), (60, 1000)], []),  // The first cartridge may have come back.
+  ([(2, 9000), (62, 800)], []),                    // The counter fell.
+]
+
+test "a jump to under 70 only uses the spare if it could be a new cartridge" {
+  (readings, replaced) = each(jumps_to_under_70)
+  with_server(() => {
+    office = make_office()
+    deliver(office.ground, "K1", 1)
+    expect report_daily(make_printer(office.mono, office.ground), readings) == replaced
+    expect spares(office.ground, "K1") == 1 - replaced.size
+  })
+}
+
+test "a level under 70 has to be 25 over the last, even after three weeks" {
+  (level, replaced): (Int, List<Int>) = each((45, [45]), (44, []))
+  with_server(() => {
+    office = make_office()
+    deliver(office.ground, "K1", 1)
+    printer = make_printer(office.mono, office.ground)
+    expect report_daily(printer, [(20, 5000)]) == []
+    expect report_daily(printer, [(level, 7200)], first_day: 21) == replaced
+    expect spares(office.ground, "K1") == 1 - replaced.size
+  })
+}
+
+test "a new cartridge that's first seen under 70 is untraced if its building has no spare" {
+  with_server(() => {
+    office = make_office()
+    deliver(office.annex, "K1", 1)
+    expect report_daily(make_printer(office.mono, office.ground), [(2, 0), (62, 750)]) == [62]
+    expect column("/replacements", "sku") == ["null"]
+    expect balance("K1") == "1 = 0 installed + 1 spare + 0 moving + 0 written off"
+  })
+}
+
 fn deliver_late(floor_id: Int, sku: Str, quantity: Int, after: Duration) -> Int {
   body = json.object().put("floor_id", floor_id).put("sku", sku).put("quantity", quantity)
   admin().post("/deliveries", body.put("arrived_at", scenes.began() + after).finish()).status()

@@ -38,6 +38,14 @@ test "the measured yield carries over to the next cartridge" {
   expect slot.runs_out_at == on_day(15)
 }
 
+test "a new cartridge that's first seen under 70 gets its own forecast, and ends the need" {
+  // At 10 pages a point, 600 pages are left, and it prints 10 a day.
+  low: List<Reading> = [(on_day(0), 45, 0), (on_day(40), 5, 400)]
+  slot = slot_after(low + [(on_day(85), 60, 450)])
+  expect slot_after(low).is_running_out and not slot.is_running_out
+  expect slot.runs_out_at == on_day(85 + 60)
+}
+
 test "a gauge that takes a step just after it's first seen isn't taken for wear" {
   slot = slot_after([(on_day(0), 50, 0), (on_day(1), 40, 5)])
   expect slot.wear.measured_yield is none and not slot.is_running_out
