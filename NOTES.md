@@ -1,16 +1,11 @@
 # Notes
 
 ## Open questions about the spec
-- **Levels alone can't always tell a new cartridge from one that came back.** The spec says that
-  reinserting never uses up a spare, so a doubtful jump uses none. The books may then show a spare
-  that's gone, until someone counts that cupboard. It errs the other way for a full cartridge that was
-  out when the printer first reported, or after a long silence, and for a nearly full one from another
-  printer. Cartridges' serial numbers would settle these, if the printers can send them.
-- **What is a cartridge that was never recorded as delivered?** One that's found in a cupboard counts
-  as delivered on the day of the count. One that turns up in a printer is listed as untraced, and is
-  on neither side of the balance.
-- **What is "in transit"?** It's taken to mean on its way between two floors. A cartridge that the
-  supplier has sent isn't on the books until the mailroom records it.
+- **Is it all right that an old cartridge can pass for a new one under 70?** Its readings can be just
+  those that the rule calls a replacement, so it then uses a spare, despite rule 1. That takes enough
+  pages since the reading before, and a cartridge that reads 25 higher once it's shaken, or that comes
+  back from a swap that wasn't seen as one (the fall was under 25, or the pages explained it). It's
+  likeliest in a color printer, whose black pages count for every color. A count corrects the cupboard.
 
 ## Rules that must always hold
 1. Taking a cartridge out and putting it back never uses up a spare.
@@ -35,8 +30,11 @@
   model's first cartridge of that color.
 - A fall of 25 points that the pages can't explain is a swap. Until that cartridge is back, only a level
   25 above its own is a replacement. So a printer has to send true page counts.
+- A doubtful jump uses no spare. It errs the other way for a full cartridge that was out when the
+  printer first reported, or after a long silence, and for one from another printer that looks new.
 - A replacement uses a spare that fits from the printer's floor, or else one in transit to that floor,
-  or else the one that it claimed on another floor. Otherwise it's untraced.
+  or else the one that it claimed on another floor. Otherwise it's untraced, and on neither side of the
+  balance.
 - A delivery accounts for its floor's untraced replacements since its `arrived_at`.
 
 **Readings**
@@ -65,7 +63,10 @@
 - A placed order stays with its building, even if its printer moves or retires. A delivery of its type
   anywhere in that building closes it. If the supplier sends another type, cancel it.
 - Moves are only suggested within a building, but staff may make one between buildings.
-- A count writes off what's missing, and a lost move writes off what it carried.
+- "In transit" means between two floors. A cartridge that the supplier has sent isn't on the books until
+  the mailroom records it.
+- A count writes off what's missing, and books any extra as delivered that day. A lost move writes off
+  what it carried.
 - A spare is stranded if no active printer in its building takes it, even if none ever did.
 - A delivery, a move or a write-off has up to 1,000 cartridges, and a count can find up to 1,000 more
   than the books have. A model takes up to 100 types, and its colors can't change.

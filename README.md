@@ -72,6 +72,26 @@ A list returns up to 100 `items`, and a `next` to pass as `?after=`. Those about
 `?building_id=` or `?floor_id=`, and orders and moves take `?status=`. Staff can safely retry a
 write by sending the same `Idempotency-Key` header. `GET /healthz` needs no token.
 
+## How often a printer has to report
+
+**Have it report at least three times in a cartridge's life.** For one that's rated for 3,000 pages,
+that's every 1,000 pages at the rated use, and every 333 at three times that. No replacement is missed if:
+- It uses at most 37 points of toner between readings, counting both the old cartridge and the new.
+- Each reading gives the true level, and enough new pages to explain the toner used at three times the
+  rated use.
+- A cartridge is only taken out to be replaced by a full one, and has at most 38 points left by then.
+
+Otherwise a new cartridge is still missed if its first level is:
+- Less than 25 over the last one above 0, as in 20 and then 44, or 40, 0 and then 62, or there has never
+  been one above 0. But 95 or more counts if the old cartridge was seen to run dry.
+- Under 70, with too few pages since the reading just before. That happens if the counter fell, toner
+  went at over three times the rated use, the cartridge was part used, or the pages were reported in an
+  earlier reading that gave no level.
+- Less than 25 over a cartridge that was swapped out and may come back.
+
+Two replacements between one reading and the next count as one at most. After a miss, the books show a
+spare that's gone, and it holds back an order until someone counts that cupboard (`POST /counts`).
+
 ## What's proved, checked and tested
 
 **Proved,** of the code that judges levels (src/gauge.stet and src/gauge_rules.stet):
@@ -82,7 +102,12 @@ write by sending the same `Idempotency-Key` header. `GET /healthz` needs no toke
 - Nor is it a replacement if it's swapped for one that's 25 points emptier and comes back later,
   provided that too few pages were printed to explain that fall, and the emptier one's level only falls.
 - A level of 70 or more that's 25 over the last one above 0 is a replacement, unless a cartridge that
-  was swapped out may still come back. No level under 70 is one.
+  was swapped out may still come back.
+- A level under 70 is a replacement if, and only if, it's at least 25 over the last one above 0, and the
+  pages since the reading just before could have brought a full cartridge down to it at three times the
+  rated use. If a cartridge that was swapped out may come back, it has to be 25 over that one too.
+- Every replacement is counted, and nothing else is, in a printer whose first level is above 0 and that
+  has always kept to the three conditions under "How often a printer has to report".
 
 **Proved,** of the code that shares out a building's cartridges (src/allocation.stet):
 - A printer only claims a cartridge that fits it, and no cartridge is claimed twice.
@@ -94,7 +119,7 @@ write by sending the same `Idempotency-Key` header. `GET /healthz` needs no toke
 - No order is raised while a compatible, unclaimed spare is in the printer's building, and no printer
   has two raised orders for one color.
 
-**Only tested:** loading and saving what the proved code works on, which spare a replacement uses,
-forecasts, withdrawing orders, suggested moves, the stranded list, and who may call what. The tests
-include random runs, requests that race, crashes and lost replies. test/busy_company.py runs two
-copies of the built server under load.
+**Only tested:** loading and saving what the proved code works on, working out the pages between two
+readings, which spare a replacement uses, forecasts, withdrawing orders, suggested moves, the stranded
+list, and who may call what. The tests include random runs, requests that race, crashes and lost
+replies. test/busy_company.py runs two copies of the built server under load.
