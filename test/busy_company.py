@@ -60,16 +60,16 @@ def wait_until_up():
                 time.sleep(0.1)
 
 
-def add_printer(floor):
-    printer = call("POST", "/printers", {"name": "Printer", "model_id": 1, "floor_id": floor})
+def add_printer(floor, model=1):
+    printer = call("POST", "/printers", {"name": "Printer", "model_id": model, "floor_id": floor})
     return printer["id"], call("POST", f"/printers/{printer['id']}/token")["token"]
 
 
-def report_all(printers, day, page_count, level):
+def report_all(printers, day, page_count, level, colors=COLORS):
     reading = {
         "taken_at": (START + datetime.timedelta(days=day)).isoformat(),
         "page_count": page_count,
-        "levels": {color: level for color in COLORS},
+        "levels": {color: level for color in colors},
     }
     together(f"readings of {level}", lambda p: call("POST", "/readings", reading, p[1], p[0]), printers)
 
@@ -123,7 +123,7 @@ def largest_requests():
     skus = [f"{n:040}" for n in range(100)]
     for sku in skus:
         call("POST", "/cartridge-types", {"sku": sku, "color": "black", "rated_pages": 10_000_000})
-    timed("largest model", lambda: call("POST", "/models", {"name": "é" * 100, "skus": skus}))
+    model = timed("largest model", lambda: call("POST", "/models", {"name": "é" * 100, "skus": skus}))
 
     lot = {"sku": skus[0], "quantity": 1000}
     timed("largest delivery", lambda: call("POST", "/deliveries", {"floor_id": 1, **lot}))
@@ -133,6 +133,13 @@ def largest_requests():
     assert [row["quantity"] for row in listed("/stranded")] == [2000]
     timed("largest write-off", lambda: call("POST", "/write-offs", {"floor_id": 2, **lot}))
     assert totals()["written_off"] == 1000
+
+    installed = totals()["installed"]
+    printers = [add_printer(2, model["id"])]
+    report_all(printers, 0, 0, 1, ["black"])
+    report_all(printers, 1, 10_000_000_000, 26, ["black"])
+    assert totals()["installed"] == installed + 1
+
     for path in ["/forecasts", "/spares", "/stranded", "/replacements", "/balance", "/orders"]:
         timed(f"GET {path}", lambda: call("GET", path))
 
