@@ -74,6 +74,8 @@ pub fn allocate(demands: [Demand], supplies: [Supply]) -> List<Size?> {
   var claims = List<Size?>.filled(demands.size, none)
   for reach in 0..farthest + 1 {
     invariant adds_up(supplies, claims, left)
+
+    // Each round looks one step farther, so a demand that's still waiting has nothing nearer left.
     invariant every e in 0..demands.size {
       has_nearest(demands[e], claims[e], reach, supplies, left)
     }
