@@ -1,6 +1,11 @@
 # Notes
 
 ## Open questions about the spec
+- **Do any of your printers' gauges fall 25 points or more in one step?** A level that stands still for
+  many pages and then drops is either such a step or a swap. If the next jump reads as a new cartridge
+  would, it's counted, as in 100 at 0, 100 at 2,600, 10 at 2,601, 100 at 2,601 (level at page count, rated
+  for 3,000). If that was the old one coming back, it uses a spare, despite rule 1. Calling every such
+  drop a swap would close this, but a printer with such a gauge would then have its replacements missed.
 - **Is it all right that an old cartridge can pass for a new one under 70?** Its readings can be just
   those that the rule calls a replacement, so it then uses a spare, despite rule 1. That takes enough
   pages since the reading before, and a cartridge that reads 25 higher once it's shaken, or that comes
@@ -28,8 +33,12 @@
   the pages since the report before could have used up what was left. Then 95 or more is a replacement.
 - Pages could have caused a fall if they would at three times the rated use. The rating is that of the
   model's first cartridge of that color.
-- A fall of 25 points that the pages can't explain is a swap. Until that cartridge is back, only a level
-  25 above its own is a replacement. So a printer has to send true page counts.
+- A fall of 25 points is a swap if the pages since the higher level was first shown can't explain it.
+  Until that cartridge is back, only a level 25 above its own is a replacement. So a printer has to send
+  true page counts.
+- If those pages explain it, but not the ones since the reading just before, it's a swap or a gauge's big
+  step. Until the higher level is back, a replacement has to be 25 above it, or read as a new cartridge
+  would: 95 or more, or what the pages since the reading just before could bring a full one down to.
 - A doubtful jump uses no spare. It errs the other way for a full cartridge that was out when the
   printer first reported, or after a long silence, and for one from another printer that looks new.
 - A replacement uses a spare that fits from the printer's floor, or else one in transit to that floor,

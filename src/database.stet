@@ -209,5 +209,9 @@ pub Migrations is db.Schema {
       "add_delivery_is_found",
       "alter table delivery add column is_found boolean not null default false",
     ),
+    db.step(
+      "add_slot_maybe_set_aside",
+      "alter table slot add column maybe_set_aside bigint not null default 0",
+    ),
   ]
 }

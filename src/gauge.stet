@@ -21,6 +21,11 @@ const heaviest_use = 3
 // What one reading says about one color. `printed` counts the pages since the reading before.
 pub data Sample { level: Level?, printed: PageCount, rated: RatedPages }
 
+// Whether a cartridge that went in full since the reading before could show this level.
+pub spec fn Sample.reads_as_new(self) -> Bool {
+  @level is some(level) and (level >= 95 or @printed * 300 >= (100 - level) * @rated)
+}
+
 pub type State =
   | showing  // The last reading had a level above 0.
   | out      // It had no level, or a 0 that may only mean that the cartridge is out of the printer.
@@ -33,6 +38,10 @@ pub data Gauge {
   level: Level = 0,         // The last level above 0, or 0 if there has never been one.
   pages_at_level: Int = 0,  // The pages that were printed since that level was first shown.
   set_aside: Level = 0,     // The level of a cartridge that was swapped for an emptier one, or 0.
+
+  // The same, but going only by the pages since the reading before the fall. If earlier pages
+  // explain that fall, it may have been a swap, or one step of a gauge that moves in big steps.
+  maybe_set_aside: Level = 0,
 }
 
 pub Gauge is Row
@@ -56,14 +65,22 @@ pub fn Gauge.is_replaced_by(self, sample: Sample) -> Bool {
     result == (@level > 0 and level >= max(@level, @set_aside) + 25)
   }
 
-  // A jump to nearly full counts, unless it could be a cartridge that was set aside.
-  claim if sample.level is some(level) and @level > 0 and @set_aside == 0 {
-    if level >= 70 and level >= @level + 25 { result }
+  // So has a level of 70 or more. If it's lower than a full cartridge would be by now, it also has
+  // to be 25 over any that may have been set aside.
+  claim if sample.level is some(level) and level >= 70 and @level > 0 and level >= @level + 25 {
+    result
+      == (level >= @set_aside + 25 and (sample.reads_as_new() or level >= @maybe_set_aside + 25))
+  }
+
+  // Without such a jump, only 95 or more counts, and only after a cartridge has run dry.
+  claim if sample.level is some(level) and (@level == 0 or level < @level + 25) {
+    result == (@state == :dry and level >= 95 and level >= @set_aside + 25)
   }
 
   level = sample.level else return false
   has_jumped = (@level > 0 and level >= @level + jump) or (@state == :dry and level >= full)
-  could_be_new = level >= nearly_full or explains(sample.printed, 100 - level, sample.rated)
+  could_be_unused = level >= full or explains(sample.printed, 100 - level, sample.rated)
+  could_be_new = could_be_unused or (level >= nearly_full and level >= @maybe_set_aside + jump)
   has_jumped and could_be_new and level >= @set_aside + jump
 }
 
@@ -84,7 +101,8 @@ pub fn Gauge.after(self, sample: Sample) -> Gauge {
     } else {
       0
     },
-    set_aside: @set_aside_after(level, pages_at_level, sample.rated),
+    set_aside: @set_aside_after(@set_aside, level, pages_at_level, sample.rated),
+    maybe_set_aside: @set_aside_after(@maybe_set_aside, level, sample.printed, sample.rated),
   }
 }
 
@@ -110,10 +128,11 @@ fn Gauge.has_run_dry(self, sample: Sample) -> Bool {
   @state == :showing and explains(sample.printed, @level, sample.rated)
 }
 
-fn Gauge.set_aside_after(self, level: Level, pages: Int, rated: RatedPages) -> Level {
+// The level that may come back once `level` is shown, if `aside` was that before.
+fn Gauge.set_aside_after(self, aside: Level, level: Level, pages: Int, rated: RatedPages) -> Level {
   fall = @level - level
-  if fall >= jump and not explains(pages, fall, rated) { return max(@set_aside, @level) }
+  if fall >= jump and not explains(pages, fall, rated) { return max(aside, @level) }
 
-  is_back = level >= @set_aside or (level >= @level + jump and level + jump > @set_aside)
-  if is_back { 0 } else { @set_aside }
+  is_back = level >= aside or (level >= @level + jump and level + jump > aside)
+  if is_back { 0 } else { aside }
 }

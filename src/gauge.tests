@@ -72,6 +72,20 @@ test "a gauge that moves in big steps isn't taken for a swap" {
   expect replacements([(100, 0), (100, 2600), (10, 1), (100, 0)]) == [3]
 }
 
+test "a cartridge whose level had stood still isn't new when it's swapped back" {
+  (away, printed) = (each(80, 0, -1), each(0, 1, 199))
+  swapped: List<(Int, PageCount)> = [(80, 0), (80, 2000), (away, 0), (20, 599), (15, 400)]
+  expect replacements(swapped + [(80, printed)]) == []
+  expect replacements(swapped + [(80, printed), (5, 2200), (80, 0)]) == [7]
+}
+
+test "after a fall that may have been a step, a level that a new cartridge would show counts" {
+  fallen: List<(Int, PageCount)> = [(80, 0), (80, 2000), (20, 0)]
+  expect replacements(fallen + [(94, 0)]) == []
+  expect replacements(fallen + [(95, 0)]) == [3]
+  expect replacements(fallen + [(80, 200)]) == [3]
+}
+
 test "a full cartridge after one that ran dry unseen is a replacement" {
   expect replacements([(100, 0), (0, 3000), (100, 0)]) == [2]
   expect replacements([(0, 0), (100, 0)]) == [1]

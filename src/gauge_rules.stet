@@ -34,25 +34,45 @@ pub fn counts_reinsertion(before: Gauge, seen: Sample, away: [Sample], back: Sam
 }
 
 // The cartridge in a printer is swapped for one that's at least 25 points emptier, with too few
-// pages printed to explain the fall. That one is used for any time, and then the first comes back.
+// pages since the reading just before to explain the fall. That one is used for any time, and then
+// the first comes back.
 pub fn counts_swap_back(before: Gauge, other: Sample, used: [Sample], back: Sample) -> Bool {
   require other.level is some(low) and 0 < low <= before.level - 25
-  require (before.pages_at_level + other.printed) * 300
-    < (before.level - (other.level else 0)) * other.rated
+  require other.printed * 300 < (before.level - (other.level else 0)) * other.rated
   require every sample in used { (sample.level else 0) <= (other.level else 0) }
   require (back.level else 0) <= before.level + 24
-  claim not result
+
+  // If its level had stood still for enough pages to explain the fall, the gauge may only have
+  // taken a big step.
+  spec fall = before.level - (other.level else 0)
+  spec may_be_step = (before.pages_at_level + other.printed) * 300 >= fall * other.rated
+  claim if result { may_be_step }
+
+  // Even then, if the emptier one's level only falls, the first has to read as a new one would.
+  claim if result and only_falls(used) { back.reads_as_new() }
 
   if before.is_replaced_by(other) { return true }
   var gauge = before.after(other)
-  for sample in used {
-    invariant gauge.set_aside >= before.level
+  for at, sample in used {
+    invariant gauge.maybe_set_aside >= before.level
+    invariant may_be_step or gauge.set_aside >= before.level
+    invariant if only_falls(used) {
+      every later in at..used.size { (used[later].level else 0) <= gauge.level }
+    }
 
     if gauge.is_replaced_by(sample) { return true }
     gauge = gauge.after(sample)
   }
 
   gauge.is_replaced_by(back)
+}
+
+spec fn only_falls(samples: [Sample]) -> Bool {
+  every at, sample in samples {
+    every later in at..samples.size {
+      if sample.level is some(level) and level > 0 { (samples[later].level else 0) <= level }
+    }
+  }
 }
 
 // ## A printer that reports often enough has no replacement missed

@@ -77,6 +77,16 @@ test "a new cartridge that's first seen under 70 uses the spare, so the next one
   })
 }
 
+test "a cartridge that's swapped out and back uses no spare, though its level had stood still" {
+  with_server(() => {
+    office = make_office()
+    deliver(office.ground, "K1", 1)
+    printer = make_printer(office.mono, office.ground)
+    expect report_daily(printer, [(80, 0), (80, 2000), (20, 2000), (80, 2000)]) == []
+    expect spares(office.ground, "K1") == 1
+  })
+}
+
 // Each case is a printer's readings of (level, page count), and the levels that are replacements.
 const jumps_to_under_70: List<(List<(Int, Int)>, List<Int>)> = [
   ([(2, 0), (62, 380)], [62]),
