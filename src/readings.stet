@@ -10,9 +10,9 @@ import server/tables
 import server/verbs { Verbs }
 import ./access { Device, Facilities }
 import ./catalog
-import ./forecast { Pace }
 import ./gauge { Sample }
 import ./inputs { Paging }
+import ./meter { Advance, Meter }
 import ./needs
 import ./places { Area, Floors }
 import ./printers { Printer, Printers }
@@ -29,8 +29,8 @@ pub fn add_routes(edit router: http.Router<Text>) {
 type Meters {}
 Meters is tables.Shared { name = "meter" }
 
-data Meter { printer_id: Id<Printers>, read_at: Moment, page_count: PageCount, pace: Pace }
-Meter is Row { keyed_by = ["printer_id"] }
+data StoredMeter { printer_id: Id<Printers>, meter: Meter }
+StoredMeter is Row { keyed_by = ["printer_id"] }
 
 type Slots {}
 Slots is tables.Shared { name = "slot" }
@@ -71,12 +71,17 @@ fn add_reading(device: Device, edit tx: Tx, reading: Reading) -> Receipt {
     }
   }
 
-  (pace, printed) = advance_meter(edit tx, printer, reading) else return Receipt { is_new: false }
+  advance = advance_meter(edit tx, printer, reading) else return Receipt { is_new: false }
   var receipt = Receipt { is_new: true }, has_news = false
   for bay in bays {
-    sample = Sample { level: reading.levels.of(bay.color), printed, rated: bay.rated_pages }
+    sample = Sample {
+      level: reading.levels.of(bay.color),
+      printed: advance.printed,
+      rated: bay.rated_pages,
+    }
+
     stored = find_or_add_slot(edit tx, printer, bay.color)
-    (before, after) = (stored.slot, stored.slot.after(sample, pace, reading.taken_at))
+    (before, after) = (stored.slot, stored.slot.after(sample, advance.meter.pace, reading.taken_at))
     tx.save(Slots.rows(), stored, StoredSlot { ..stored, slot: after })
 
     is_replaced = before.gauge.is_replaced_by(sample)
@@ -100,23 +105,23 @@ fn add_reading(device: Device, edit tx: Tx, reading: Reading) -> Receipt {
   receipt
 }
 
-// Returns the printer's pace, and the pages since its last reading. It's none if the reading is a
-// repeat or comes late, since a level that's out of order would look like a jump.
-fn advance_meter(edit tx: Tx, printer: Printer, reading: Reading) -> (Pace, PageCount)? {
-  (read_at, page_count) = (reading.taken_at, reading.page_count)
-  last = tx.find<Meter>(Meters.rows(), printer.id) else {
-    pace = Pace.starting(read_at)
-    tx.insert(Meters.rows(), Meter { printer_id: printer.id, read_at, page_count, pace })
-    return (pace, 0)
+// Returns none if the reading isn't new.
+fn advance_meter(edit tx: Tx, printer: Printer, reading: Reading) -> Advance? {
+  stored = find_meter(edit tx, printer.id)
+  advance = try meter.advance(stored?.meter, reading.taken_at, reading.page_count)
+  save_meter(edit tx, stored, StoredMeter { printer_id: printer.id, meter: advance.meter })
+  advance
+}
+
+fn find_meter(edit tx: Tx, printer_id: Id<Printers>) -> StoredMeter? {
+  tx.find<StoredMeter>(Meters.rows(), printer_id)
+}
+
+fn save_meter(edit tx: Tx, before: StoredMeter?, after: StoredMeter) {
+  match before {
+    some(stored) => tx.save(Meters.rows(), stored, after)
+    none => tx.insert(Meters.rows(), after)
   }
-
-  if read_at <= last.read_at { return none }
-
-  // A counter that has fallen was reset by a repair, so the pages in between aren't known.
-  printed = if page_count >= last.page_count { page_count - last.page_count } else { 0 }
-  pace = last.pace.after(printed, read_at)
-  tx.save(Meters.rows(), last, Meter { ..last, read_at, page_count, pace })
-  (pace, printed)
 }
 
 fn find_or_add_slot(edit tx: Tx, printer: Printer, color: Color) -> StoredSlot {

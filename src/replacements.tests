@@ -108,6 +108,20 @@ test "a jump to under 70 only uses the spare if it could be a new cartridge" {
   })
 }
 
+test "pages are counted from the last new reading, and not from a late one or another printer's" {
+  (page_count, left) = each((5379, 1), (5380, 0))
+  with_server(() => {
+    office = make_office()
+    deliver(office.ground, "K1", 1)
+    printer = make_printer(office.mono, office.ground)
+    expect report_daily(printer, [(2, 9000), (2, 5000)]) == []
+    expect report_daily(printer, [(100, 0), (100, 9000)]) == []
+    expect report_daily(make_printer(office.mono, office.ground), [(90, 0)]) == []
+    _ = report_daily(printer, [(62, page_count)], first_day: 2)
+    expect spares(office.ground, "K1") == left
+  })
+}
+
 test "a level under 70 has to be 25 over the last, even after three weeks" {
   (level, replaced): (Int, List<Int>) = each((45, [45]), (44, []))
   with_server(() => {
