@@ -22,7 +22,18 @@ import ./places
 import ./printers
 import ./readings
 import ./replacements
+import ./stock
 import ./stranded
+
+// A spare is only ever installed for a replacement, and only a reading makes one of those.
+claim never uses stock.install except [replacements.record, replacements.trace_to]
+claim never uses replacements.record except [readings.update_slot]
+claim never uses readings.update_slot except [readings.add_reading]
+
+// Nothing else changes what a reading is judged by.
+claim never uses readings.save_slot except [readings.update_slot]
+claim never uses readings.save_meter except [readings.advance_meter]
+claim never uses readings.advance_meter except [readings.add_reading]
 
 fn add_routes(edit router: http.Router<Text>) {
   places.add_routes(edit router)

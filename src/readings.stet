@@ -9,7 +9,7 @@ import server/row_ids { Id }
 import server/tables
 import server/verbs { Verbs }
 import ./access { Device, Facilities }
-import ./catalog
+import ./catalog { Bay }
 import ./gauge { Sample }
 import ./inputs { Paging }
 import ./meter { Advance, Meter }
@@ -62,6 +62,30 @@ data Reading is Json { taken_at: Moment, page_count: PageCount, levels: Levels }
 data Receipt is Json { is_new: Bool, replaced: List<Color> = [] }
 
 fn add_reading(device: Device, edit tx: Tx, reading: Reading) -> Receipt {
+  // A printer reports for itself, and its meter moves once.
+  claim before catalog.bays(_, model_id) { model_id == device.printer.model_id }
+  claim before advance_meter(_, whose, given) { whose == device.printer and given == reading }
+  claim advance_meter.calls.size <= 1
+
+  // A color is only judged for a new reading, by its own level and rating, and the meter's pages.
+  claim before update_slot(_, whose, color, sample, now) {
+    whose == device.printer
+      and sample.level == reading.levels.of(color)
+      and (any catalog.bays returned bays { bays.has(Bay { color, rated_pages: sample.rated }) })
+      and (any advance_meter returned some(advance) {
+        advance == Advance { meter: now, printed: sample.printed }
+      })
+  }
+
+  // Each of the model's colors is judged once.
+  claim if succeeds { result.is_new == (advance_meter returned some(_)) }
+  claim if succeeds and result.is_new {
+    any catalog.bays returned bays {
+      update_slot.calls.size == bays.size
+        and every bay in bays { update_slot(color: bay.color) returned _ }
+    }
+  }
+
   printer = device.printer
   inputs.check_recent("taken_at", reading.taken_at)
   bays = catalog.bays(edit tx, printer.model_id)
@@ -73,29 +97,19 @@ fn add_reading(device: Device, edit tx: Tx, reading: Reading) -> Receipt {
 
   advance = advance_meter(edit tx, printer, reading) else return Receipt { is_new: false }
   var receipt = Receipt { is_new: true }, has_news = false
-  for bay in bays {
+  for at, bay in bays {
+    invariant update_slot.calls.size == at
+    invariant every done in bays[..at] { update_slot(color: done.color) returned _ }
+
     sample = Sample {
       level: reading.levels.of(bay.color),
       printed: advance.printed,
       rated: bay.rated_pages,
     }
 
-    stored = find_or_add_slot(edit tx, printer, bay.color)
-    (before, after) = (stored.slot, stored.slot.after(sample, advance.meter.pace, reading.taken_at))
-    tx.save(Slots.rows(), stored, StoredSlot { ..stored, slot: after })
-
-    is_replaced = before.gauge.is_replaced_by(sample)
-    if is_replaced {
-      replacements.record(edit tx, printer, bay.color, reading.taken_at)
-      receipt.replaced.push(bay.color)
-    }
-
-    // A printer that's so busy that it needs another at once goes to the back of the line.
-    if is_replaced or before.is_running_out != after.is_running_out {
-      needs.close(edit tx, printer.id, bay.color)
-      if after.is_running_out { needs.open(edit tx, printer.id, bay.color) }
-      has_news = true
-    }
+    change = update_slot(edit tx, printer, bay.color, sample, advance.meter)
+    if change == :replaced { receipt.replaced.push(bay.color) }
+    if change != :nothing { has_news = true }
   }
 
   if has_news {
@@ -107,6 +121,22 @@ fn add_reading(device: Device, edit tx: Tx, reading: Reading) -> Receipt {
 
 // Returns none if the reading isn't new.
 fn advance_meter(edit tx: Tx, printer: Printer, reading: Reading) -> Advance? {
+  // It goes by the printer's saved meter, and saves the next one just when the reading is new.
+  claim if succeeds {
+    any find_meter(_, printer_id) returned stored {
+      printer_id == printer.id
+        and result == meter.advance(stored?.meter, reading.taken_at, reading.page_count)
+    }
+  }
+
+  claim if succeeds {
+    save_meter.calls.size == if result is none { 0 } else { 1 }
+  }
+
+  claim if succeeds and result is some(advance) {
+    save_meter(after: StoredMeter { printer_id: printer.id, meter: advance.meter }) returned _
+  }
+
   stored = find_meter(edit tx, printer.id)
   advance = try meter.advance(stored?.meter, reading.taken_at, reading.page_count)
   save_meter(edit tx, stored, StoredMeter { printer_id: printer.id, meter: advance.meter })
@@ -122,6 +152,50 @@ fn save_meter(edit tx: Tx, before: StoredMeter?, after: StoredMeter) {
     some(stored) => tx.save(Meters.rows(), stored, after)
     none => tx.insert(Meters.rows(), after)
   }
+}
+
+// What a reading changed for one color, as far as the building's plan goes.
+type Change = nothing | need | replaced
+
+fn update_slot(edit tx: Tx, printer: Printer, color: Color, sample: Sample, now: Meter) -> Change {
+  claim before find_or_add_slot(_, whose, which) { whose == printer and which == color }
+  claim before replacements.record(_, whose, which, at) {
+    whose == printer and which == color and at == now.read_at
+  }
+
+  // It records one replacement if the saved gauge finds one, and otherwise none.
+  claim if succeeds {
+    any find_or_add_slot returned stored {
+      (result == :replaced) == stored.slot.gauge.is_replaced_by(sample)
+    }
+  }
+
+  claim if succeeds {
+    replacements.record.calls.size == if result == :replaced { 1 } else { 0 }
+  }
+
+  // The next reading is judged by the gauge that this one leaves.
+  claim if succeeds { save_slot returned _ }
+  claim before save_slot(_, loaded, saved) {
+    find_or_add_slot returned loaded and saved.gauge == loaded.slot.gauge.after(sample)
+  }
+
+  stored = find_or_add_slot(edit tx, printer, color)
+  (before, after) = (stored.slot, stored.slot.after(sample, now.pace, now.read_at))
+  save_slot(edit tx, stored, after)
+
+  is_replaced = before.gauge.is_replaced_by(sample)
+  if not is_replaced and before.is_running_out == after.is_running_out { return :nothing }
+  if is_replaced { replacements.record(edit tx, printer, color, now.read_at) }
+
+  // A printer that's so busy that it needs another at once goes to the back of the line.
+  needs.close(edit tx, printer.id, color)
+  if after.is_running_out { needs.open(edit tx, printer.id, color) }
+  if is_replaced { :replaced } else { :need }
+}
+
+fn save_slot(edit tx: Tx, stored: StoredSlot, after: Slot) {
+  tx.save(Slots.rows(), stored, StoredSlot { ..stored, slot: after })
 }
 
 fn find_or_add_slot(edit tx: Tx, printer: Printer, color: Color) -> StoredSlot {

@@ -43,6 +43,21 @@ test "each color is replaced by itself, even across a restart" {
   })
 }
 
+test "each of four colors goes by its own level, and the rating of its first cartridge" {
+  with_server(() => {
+    floor = make_office().ground
+    for (sku, color) in [("M1", "magenta"), ("Y1", "yellow")] { scenes.make_type(sku, color) }
+    _ = scenes.create("/cartridge-types", `{"sku":"Y2","color":"yellow","rated_pages":1500}`)
+    printer = make_printer(scenes.make_model("Four", ["K1", "C1", "M1", "Y2", "Y1"]), floor)
+    _ = printer.post(0s, 0, `{"black":1,"cyan":2,"magenta":3,"yellow":4}`)
+    expect column("/forecasts", "color") == ["black", "cyan", "magenta", "yellow"]
+    expect column("/forecasts", "level") == ["1", "2", "3", "4"]
+
+    jumped = printer.post(1m, 190, `{"black":62,"cyan":62,"magenta":62,"yellow":62}`)
+    expect jumped.json_at("replaced") == `["yellow"]`
+  })
+}
+
 test "a reading that's repeated or late changes nothing" {
   with_server(() => {
     office = make_office()
