@@ -13,6 +13,7 @@ import ./inputs { Paging }
 import ./needs
 import ./places { Area, Floors }
 import ./printers { Printer, Printers }
+import ./spare_choice { Pile, Taker }
 import ./stock { Delivery }
 import ./toner { Color }
 
@@ -25,7 +26,24 @@ Replacements is tables.Shared { name = "replacement" }
 
 // If the books have no spare that it could have been, the replacement is untraced and uses none.
 pub fn record(edit tx: Tx, printer: Printer, color: Color, at: Moment) {
-  cartridge_id = find_spare(edit tx, printer, color)
+  // It installs one cartridge from the pile that's chosen for this printer and color, and no other.
+  claim before find_taker(_, whose, which) { whose == printer and which == color }
+  claim before find_piles(_, whose) { find_taker returned whose }
+  claim before spare_choice.choose(whose, found) {
+    find_taker returned whose and find_piles returned found
+  }
+
+  claim before stock.install(_, installed, floor_id) {
+    floor_id == printer.floor_id
+      and any spare_choice.choose returned some(pile) { installed == pile.oldest_id }
+  }
+
+  claim if succeeds {
+    stock.install.calls.size == if spare_choice.choose returned none { 0 } else { 1 }
+  }
+
+  taker = find_taker(edit tx, printer, color)
+  cartridge_id = spare_choice.choose(taker, find_piles(edit tx, taker))?.oldest_id
   if cartridge_id is some(id) { stock.install(edit tx, id, printer.floor_id) }
   tx.execute("""
     insert into {Replacements.rows()} (printer_id, color, floor_id, replaced_at, cartridge_id)
@@ -33,21 +51,24 @@ pub fn record(edit tx: Tx, printer: Printer, color: Color, at: Moment) {
     """)
 }
 
-// People look in their own floor's cupboard first. If that has nothing that fits, one that was on
-// its way there must have arrived, or else they fetched the spare that was suggested. Of equals,
-// the one that the printer claimed goes first, and then the oldest.
-fn find_spare(edit tx: Tx, printer: Printer, color: Color) -> Int? {
-  tx.one<Int>("""
-    select cartridge.id from {stock.unused()}
-    join {catalog.fits()} on fit.sku = cartridge.sku
-    left join {needs.all()} on need.printer_id = {printer.id} and need.color = fit.color
-    where fit.model_id = {printer.model_id} and fit.color = {color}
-      and (floor_id = {printer.floor_id}
-        or (need.stage = 'in_cupboard' and place = 'cupboard'
-          and floor_id = need.source_floor_id and cartridge.sku = need.sku))
-    order by floor_id <> {printer.floor_id}, place <> 'cupboard',
-      cartridge.sku is distinct from need.sku, cartridge.id
-    limit 1
+fn find_taker(edit tx: Tx, printer: Printer, color: Color) -> Taker {
+  row.required(tx.one<Taker>("""
+    select printer.floor_id, need.sku as claimed_sku,
+      case when need.stage = 'in_cupboard' then need.source_floor_id end as claimed_cupboard,
+      array(select fit.sku from {catalog.fits()}
+        where fit.model_id = printer.model_id and fit.color = {color}) as skus
+    from {printers.all()}
+    left join {needs.all()} on need.printer_id = printer.id and need.color = {color}
+    where printer.id = {printer.id}
+    """))
+}
+
+fn find_piles(edit tx: Tx, taker: Taker) -> List<Pile> {
+  tx.all<Pile>("""
+    select floor_id, sku, place = 'cupboard' as is_in_cupboard, min(id) as oldest_id
+    from {stock.unused()}
+    where floor_id in ({taker.floor_id}, {taker.claimed_cupboard}) and sku = any({taker.skus}::text[])
+    group by floor_id, place, sku
     """)
 }
 
