@@ -213,5 +213,68 @@ pub Migrations is db.Schema {
       "add_slot_maybe_set_aside",
       "alter table slot add column maybe_set_aside bigint not null default 0",
     ),
+
+    // A claim holds back an order, so each has to be a real printer's, on a cartridge that's there.
+    db_rules.always(
+      "need_is_real",
+      "need",
+      """
+        exists (
+          select 1 from printer join slot on slot.printer_id = printer.id
+          where printer.id = need.printer_id and slot.color = need.color
+            and printer.retired_at is null and slot.is_running_out)
+        """,
+    ),
+    db_rules.always(
+      "claim_fits_and_is_near",
+      "need",
+      """
+        need.stage is null or exists (
+          select 1 from printer
+          join fit on fit.model_id = printer.model_id
+          join floor home on home.id = printer.floor_id
+          join floor source on source.id = need.source_floor_id
+          where printer.id = need.printer_id and fit.sku = need.sku and fit.color = need.color
+            and source.building_id = home.building_id)
+        """,
+    ),
+    db_rules.always(
+      "claims_have_cartridges",
+      "floor",
+      """
+        not exists (
+          select 1 from need where need.source_floor_id = floor.id
+          group by need.stage, need.sku
+          having count(*) > case need.stage
+            when 'on_order' then (select count(*) from toner_order
+              where toner_order.floor_id = floor.id and toner_order.sku = need.sku and toner_order.status = 'placed')
+            else (select count(*) from cartridge
+              where cartridge.floor_id = floor.id and cartridge.sku = need.sku
+                and cartridge.place = case need.stage when 'in_cupboard' then 'cupboard' else 'in_transit' end)
+            end)
+        """,
+    ),
+
+    // An order can't stay raised either, once a spare turns up, is freed or comes to fit. Counting
+    // the claims in a `having` would make each write to a need check every floor.
+    db_rules.always(
+      "no_spare_beside_an_order",
+      "floor",
+      """
+        not exists (
+          select 1 from (
+            select cartridge.sku from cartridge
+            where cartridge.floor_id = floor.id and cartridge.place = 'cupboard'
+            except all
+            select need.sku from need
+            where need.source_floor_id = floor.id and need.stage = 'in_cupboard') unclaimed
+          where unclaimed.sku = any(array(
+            select fit.sku from floor home
+            join printer on printer.floor_id = home.id
+            join toner_order on toner_order.printer_id = printer.id
+            join fit on fit.model_id = printer.model_id and fit.color = toner_order.color
+            where home.building_id = floor.building_id and toner_order.status = 'raised')))
+        """,
+    ),
   ]
 }

@@ -1,0 +1,77 @@
+// Statements that no route sends, as a slip in a later one might.
+import keys
+import sql
+import server/scenarios
+import server/test_db
+import ./scenes { admin, column, deliver, make_office, make_printer, with_server }
+
+with scenarios
+with Keys, KeyChecks = scenes.test_keys()
+
+// The rule that a statement breaks, or none if it's committed.
+fn broken_by(statement: sql.Statement) -> Text? {
+  with db.Pool = db.new_pool(), db.Db = test_db.of_scene() {
+    _ = db.execute(statement) catch e { return "{e.reason}".trim_prefix("it broke the rule ") }
+  }
+
+  none
+}
+
+// Printer 1 takes K2, and has claimed the one on floor 3. Printer 2 takes K1 or K2, and has an
+// order. Floor 3 also has a K3, and the other building has a K1 and a K2.
+fn with_claim_and_order(scene: fn()) {
+  with_server(() => {
+    office = make_office()
+    for sku in ["K2", "K3"] { deliver(office.second, sku, 1) }
+    for sku in ["K1", "K2"] { deliver(office.annex, sku, 1) }
+    for model in [office.large, office.mono] { make_printer(model, office.ground).report([4]) }
+    expect column("/needs", "stage") == ["in_cupboard", "null"]
+    scene()
+  })
+}
+
+test "an order can't stay raised once an unclaimed spare that fits is in its building" {
+  with_claim_and_order(() => {
+    rule = "no_spare_beside_an_order"
+    expect broken_by("update cartridge set floor_id = 2 where sku = 'K1'") == rule
+    expect broken_by("update need set stage = null, source_floor_id = null, sku = null") == rule
+    expect broken_by("delete from need where printer_id = 1") == rule
+    expect broken_by("update printer set floor_id = 4 where id = 2") == rule
+    expect broken_by("insert into fit values (1, 'K3', 'black', 2)") == rule
+
+    deliver(2, "K1", 2)
+    expect broken_by("update toner_order set status = 'raised'") == rule
+  })
+}
+
+test "a claim needs a cartridge of its own" {
+  with_claim_and_order(() => {
+    rule = "claims_have_cartridges"
+    expect broken_by("update need set stage = 'in_cupboard', source_floor_id = 3, sku = 'K2'")
+      == rule
+    expect broken_by("update cartridge set place = 'written_off' where floor_id = 3") == rule
+
+    expect scenes.send_move(3, 1, "K2", 1).status() == 201
+    expect broken_by("update cartridge set floor_id = 4 where place = 'in_transit'") == rule
+    expect admin().post("/orders/1/place", "").status() == 200
+    expect broken_by("update toner_order set status = 'canceled'") == rule
+  })
+}
+
+test "a claim has to fit its printer, and be in its building" {
+  with_claim_and_order(() => {
+    rule = "claim_fits_and_is_near"
+    expect broken_by("update fit set sku = 'K3' where model_id = 2") == rule
+    expect broken_by("update printer set floor_id = 4 where id = 1") == rule
+    expect broken_by("update printer set floor_id = 2 where id = 1") is none
+  })
+}
+
+test "only a printer that's in use and running out can hold a spare" {
+  with_claim_and_order(() => {
+    rule = "need_is_real"
+    expect broken_by("update slot set is_running_out = false where printer_id = 1") == rule
+    expect broken_by("update printer set retired_at = now(), token_hash = null where id = 1")
+      == rule
+  })
+}
