@@ -276,5 +276,6 @@ pub Migrations is db.Schema {
             where home.building_id = floor.building_id and toner_order.status = 'raised')))
         """,
     ),
+    db_rules.on_delete("cartridge_stays_on_the_books", "cartridge", "false"),
   ]
 }

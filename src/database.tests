@@ -75,3 +75,17 @@ test "only a printer that's in use and running out can hold a spare" {
       == rule
   })
 }
+
+test "a cartridge that's been used can't be deleted and come back as a spare" {
+  with_server(() => {
+    office = make_office()
+    deliver(office.ground, "K1", 1)
+    make_printer(office.mono, office.ground).report([4, 100])
+    broken = broken_by("""
+      with gone as (delete from cartridge returning *)
+      insert into cartridge (id, delivery_id, sku, floor_id, place, since)
+      select id, delivery_id, sku, floor_id, 'cupboard', since from gone
+      """)
+    expect broken == "cartridge_stays_on_the_books"
+  })
+}
