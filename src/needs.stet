@@ -60,6 +60,10 @@ fn Need.wanted(self) -> Wanted {
 // Works out a building's claims and orders afresh. Every change to its needs or its cartridges ends
 // with this, in the same transaction.
 pub fn plan(edit tx: Tx, building_id: Id<Buildings>) {
+  claim if succeeds {
+    any save_claims returned wanted { orders.raise_only(_, building_id, wanted) returned _ }
+  }
+
   floors = places.floors_in(Area { building_id })
   needs = tx.all<Need>("""
     select need.*, printer.floor_id, array(
@@ -72,8 +76,35 @@ pub fn plan(edit tx: Tx, building_id: Id<Buildings>) {
     """)
   supplies = find_supplies(edit tx, floors, Set.of(needs.flat_map(need => need.demand.skus)).keys())
 
+  to_order = save_claims(edit tx, needs, supplies)
+  orders.raise_only(edit tx, building_id, to_order)
+}
+
+// Returns what to order for the needs that are left with nothing to claim.
+fn save_claims(edit tx: Tx, needs: [Need], supplies: [Supply]) -> List<Wanted> {
+  claim before allocation.allocate(demands, shared) {
+    demands == needs.map(need => need.demand) and shared == supplies
+  }
+
+  // Each need saves the claim that it was allocated, and is ordered for just when it has none.
+  claim if succeeds {
+    any allocation.allocate returned choices {
+      result.size == choices.count(choice => choice is none)
+        and save_claim.calls.size == needs.size
+        and choices.size == needs.size
+        and every at, need in needs { is_provided_for(need, choices[at], supplies, result) }
+    }
+  }
+
   var to_order = List<Wanted>()
-  for at, choice in allocation.allocate(needs.map(need => need.demand), supplies) {
+  choices = allocation.allocate(needs.map(need => need.demand), supplies)
+  for at, choice in choices {
+    invariant to_order.size == choices[..at].count(each => each is none)
+    invariant save_claim.calls.size == at
+    invariant every done in 0..at {
+      is_provided_for(needs[done], choices[done], supplies, to_order)
+    }
+
     need = needs[at]
     var claimed = Claim { id: need.claimed.id }
     if choice is some(position) {
@@ -83,10 +114,30 @@ pub fn plan(edit tx: Tx, building_id: Id<Buildings>) {
       to_order.push(need.wanted())
     }
 
-    tx.save(Needs.rows(), need.claimed, claimed)
+    save_claim(edit tx, need.claimed, claimed)
   }
 
-  orders.raise_only(edit tx, building_id, to_order)
+  to_order
+}
+
+fn save_claim(edit tx: Tx, before: Claim, after: Claim) { tx.save(Needs.rows(), before, after) }
+
+spec fn is_provided_for(need: Need, choice: Size?, supplies: [Supply], to_order: [Wanted]) -> Bool {
+  id = need.claimed.id
+  match choice {
+    some(s) => s < supplies.size
+      and save_claim(after: Claim {
+        id,
+        stage: supplies[s].stage,
+        source_floor_id: supplies[s].floor_id,
+        sku: supplies[s].sku,
+      }) returned _
+    none => save_claim(after: Claim { id }) returned _ and any wanted in to_order {
+      wanted.printer_id.value == need.demand.printer_id
+        and wanted.color == need.color
+        and need.demand.skus.has(wanted.sku)
+    }
+  }
 }
 
 // For a change that takes something from one place to another, which may be in the same building.

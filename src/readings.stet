@@ -180,6 +180,17 @@ fn update_slot(edit tx: Tx, printer: Printer, color: Color, sample: Sample, now:
     find_or_add_slot returned loaded and saved.gauge == loaded.slot.gauge.after(sample)
   }
 
+  // A color has a need for just as long as it's running out.
+  claim before needs.close { needs.open never called }
+  claim if succeeds {
+    every save_slot(_, loaded, saved) returned _ {
+      (result != :nothing or saved.is_running_out == loaded.slot.is_running_out)
+        and (needs.close(_, printer.id, color) returned _) == (result != :nothing)
+        and (needs.open(_, printer.id, color) returned _)
+          == (result != :nothing and saved.is_running_out)
+    }
+  }
+
   stored = find_or_add_slot(edit tx, printer, color)
   (before, after) = (stored.slot, stored.slot.after(sample, now.pace, now.read_at))
   save_slot(edit tx, stored, after)

@@ -22,6 +22,14 @@ pub Slot is Row
 pub fn Slot.after(self, sample: Sample, pace: Pace, at: Moment) -> Slot {
   claim result.gauge == @gauge.after(sample)
 
+  // Whatever the forecast says, a printer that's nearly empty, or has read 0 for an hour, needs
+  // toner.
+  claim if sample.level is some(level) and 1 <= level <= 5 { result.is_running_out }
+  claim if sample.level == some(0) {
+    result.zero_since == some(@zero_since else at)
+      and (at - (@zero_since else at) < 1h or result.is_running_out)
+  }
+
   gauge = @gauge.after(sample)
   is_other_cartridge = @gauge.shows_another_cartridge(sample)
   wear = if is_other_cartridge {
