@@ -7,3 +7,7 @@ limits src/main.stet
 
   // A statement reaches a table only through the module that declares it.
   nobody may use db.unchecked
+
+  // Each route takes a caller from src/access.stet. These would let in a printer's token, or none.
+  nobody may use http.SignedIn.admit, http.MaybeStaff.admit
+  nobody may use http.Anyone.admit, http.IfSignedIn.admit, http.Visitor.admit

@@ -1,4 +1,5 @@
 import keys
+import tasks
 import server/scenarios
 import ./scenes { admin, column, deliver, make_office, make_printer, with_server }
 
@@ -48,6 +49,42 @@ test "a retired printer can't report, and gives up its claim and its order" {
     expect three[0].post(1h, 0, `{"black":100}`).status() == 401
     expect admin().post("/printers/1/token", "").status() == 409
     expect admin().post("/printers/1/retire", "").status() == 409
+  })
+}
+
+test "a reading that races its printer's retirement leaves no need, and counts only if accepted" {
+  with_server(() => {
+    office = make_office()
+    deliver(office.ground, "K3", 1)
+    printer = make_printer(office.color, office.ground)
+    _ = printer.post(0s, 0, `{"black":4,"cyan":20}`)
+    (reported, retired) = simulate(only: [], () => {
+      tasks.all(
+        () => printer.post(1m, 0, `{"black":100,"cyan":4}`).status(),
+        () => admin().post("/printers/{printer.id}/retire", "").status(),
+      )
+    })
+
+    expect retired == 200 and column("/needs", "id") == []
+    expect (reported, scenes.spares(office.ground, "K3")) is (200, 0) | (401, 1)
+    expect column("/orders", "status") == if reported == 200 { ["withdrawn"] } else { [] }
+  })
+}
+
+test "a printer can't report for another, and no list shows a token or its hash" {
+  with_server(() => {
+    office = make_office()
+    pair = List.filled_by(2, _ => make_printer(office.mono, office.ground))
+    body = scenes.reading(scenes.began(), 0, `{"black":4},"printer_id":1`)
+    expect pair[1].client.post("/readings", body).status() == 400
+    pair[1].report([4])
+    expect column("/forecasts", "printer_id") == ["2"]
+
+    _ = scenes.add_staff("mailroom")
+    expect admin().get("/accounts").json_at("items.0")
+      == `{"id":1,"name":"mailroom","role":"mailroom"}`
+    expect admin().get("/printers").json_at("items.0")
+      == `{"id":1,"name":"Printer","model_id":1,"floor_id":1,"retired_at":null}`
   })
 }
 
