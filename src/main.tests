@@ -1,7 +1,9 @@
 // The rules in NOTES.md, checked through the API after each step of a random run.
 import json { Json }
 import keys
+import random
 import server/scenarios
+import ./plain_books { Books, Place, Replacement }
 import ./scenes { TestPrinter, admin, lot, make_office, make_printer, with_server }
 import ./toner { Color }
 
@@ -15,6 +17,7 @@ type WhichBay = Int where 0 <= it <= 7
 type WhichModel = Int where 0 <= it <= 2
 type Kind = k1 | k2 | c1 | c2
 type Counted = Int where 0 <= it <= 3
+type MinutesLate = Int where 0 <= it <= 20
 type Few = Int where 1 <= it <= 2
 
 // What a new cartridge is down to when it's first reported. The old one read 4.
@@ -53,6 +56,7 @@ type Action =
   | retire(WhichMachine)
   | refit(WhichModel, Fitting, Fitting)
   | deliver(FloorId, Kind, Few)
+  | deliver_late(FloorId, Kind, Few, MinutesLate)
   | count(FloorId, Kind, Counted)
   | write_off(FloorId, Kind)
   | send(FloorId, FloorId, Kind)
@@ -73,9 +77,9 @@ fn list<T: Json + Owned>(path: Str) -> List<T> {
 
 data Listed is Json { id: Int }
 data Pile is Json { floor_id: Int, sku: Text, quantity: Int }
-data Order is Json { printer_id: Int, color: Color, floor_id: Int, sku: Text }
+data Order is Json { id: Int, printer_id: Int, color: Color, floor_id: Int, sku: Text }
 data Need is Json { printer_id: Int, color: Color, stage: Text?, source_floor_id: Int?, sku: Text? }
-data Move is Json { to_floor_id: Int, sku: Text, quantity: Int }
+data Traced is Json { floor_id: Int, sku: Text? }
 
 data Suggestion is Json { from_floor_id: Int, to_floor_id: Int, sku: Text, quantity: Int }
 
@@ -88,14 +92,13 @@ data Stranded is Json {
 }
 
 data Balance is Json {
+  sku: Text,
   delivered: Int,
   installed: Int,
   in_cupboards: Int,
   in_transit: Int,
   written_off: Int,
 }
-
-fn installed() -> Int { list<Balance>("/balance").sum(balance => balance.installed) }
 
 // ## What really happened
 
@@ -117,8 +120,8 @@ data World {
   machines: List<Machine> = [],
   bays: List<Bay> = [],
   minutes: Int = 0,
-  delivered: Int = 0,
-  installed: Int = 0,
+  books: Books = Books {},
+  placed: List<Order> = [],
 }
 
 fn World.add_machine(edit self, model: WhichModel, floor_id: Int) {
@@ -153,28 +156,36 @@ fn World.report(edit self, which: WhichBay, level: Int, printed: Int = 0, is_new
 
 fn World.run_low(edit self, which: WhichBay) { @report(which, 4, printed: 3000) }
 
-// It uses one spare if its floor has one that fits, and never more than one.
+// Which spare it uses depends on what the server had it claim, and `check_rules` checks that.
 fn World.replace(edit self, which: WhichBay, level: FirstSeen) {
   @run_low(which)
-  machine = @machines[@bays[which].machine]
-  has_spare = @skus_for(@bays[which]).any(sku => scenes.spares(machine.floor_id, sku) > 0)
+  bay = @bays[which]
+  machine = @machines[bay.machine]
+  needs = list<Need>("/needs")
   @report(which, level, printed: (100 - level) * 30, is_new: true)
+  if machine.is_retired { return }
 
-  used = installed() - @installed
-  if machine.is_retired {
-    expect used == 0
-  } else {
-    expect used == 1 or (used == 0 and not has_spare)
-  }
-
-  @installed += used
+  need = needs.first_where(n => n.printer_id == machine.printer.id and n.color == bay.color)
+    else panic("a bay that's low has a need")
+  claimed = @skus_for(bay).filter(sku => need.sku == sku)
+  cupboard: Int? = if need.stage == "in_cupboard" { need.source_floor_id } else { none }
+  sku = @books.install(machine.floor_id, @skus_for(bay), claimed, cupboard)
+  @books.replacements.push(Replacement {
+    bay: which,
+    floor_id: machine.floor_id,
+    minute: @minutes,
+    sku,
+  })
 }
 
-// Acts on the first item of a list, if it has any.
-fn act_on_first(path: Str, status: Str, verb: Str) {
-  first = list<Listed>("{path}?status={status}").first() else return
-  expect admin().post("{path}/{first.id}/{verb}", "").status() == 200
+// Each cartridge that's delivered closes a placed order, for its own floor if there is one.
+fn World.close_order(edit self, floor_id: Int, sku: Str) {
+  open = @placed.filter(order => order.sku == sku and is_same_building(order.floor_id, floor_id))
+  closed = open.min_by(order => (order.floor_id != floor_id, order.id)) else return
+  @placed.retain(order => order.id != closed.id)
 }
+
+fn act(path: Str) { expect admin().post(path, "").status() == 200 }
 
 fn World.take_step(edit self, action: Action) {
   match action {
@@ -207,32 +218,51 @@ fn World.take_step(edit self, action: Action) {
     }
     :deliver(floor_id, kind, quantity) => {
       scenes.deliver(floor_id, kind.sku(), quantity)
-      @delivered += quantity
+      for _ in 0..quantity {
+        @books.add(floor_id, kind.sku())
+        @close_order(floor_id, kind.sku())
+      }
+    }
+    :deliver_late(floor_id, kind, quantity, late) => {
+      expect scenes.deliver_late(floor_id, kind.sku(), quantity, 1m * (@minutes - late)) == 201
+      fitting =
+        List.filled_by(@bays.size, at => Int(at)).filter(at => @skus_for(@bays[at]).has(kind.sku()))
+      for _ in 0..quantity {
+        @books.add_late(floor_id, kind.sku(), @minutes - late, fitting)
+        @close_order(floor_id, kind.sku())
+      }
     }
     :count(floor_id, kind, quantity) => {
-      @delivered += max(quantity - scenes.spares(floor_id, kind.sku()), 0)
       expect admin().post("/counts", lot(floor_id, kind.sku(), quantity)).status() == 200
-      expect scenes.spares(floor_id, kind.sku()) == quantity
+      while @books.count(floor_id, kind.sku()) < quantity { @books.add(floor_id, kind.sku()) }
+      while @books.count(floor_id, kind.sku()) > quantity { @books.write_off(floor_id, kind.sku()) }
     }
     :write_off(floor_id, kind) => {
-      expected = if scenes.spares(floor_id, kind.sku()) > 0 { 204 } else { 409 }
-      expect admin().post("/write-offs", lot(floor_id, kind.sku(), 1)).status() == expected
+      has_one = @books.count(floor_id, kind.sku()) > 0
+      status = admin().post("/write-offs", lot(floor_id, kind.sku(), 1)).status()
+      expect status == if has_one { 204 } else { 409 }
+      if has_one { @books.write_off(floor_id, kind.sku()) }
     }
     :send(from, to, kind) => {
-      expected = if from == to {
-        400
-      } else if scenes.spares(from, kind.sku()) > 0 {
-        201
+      reply = scenes.send_move(from, to, kind.sku(), 1)
+      if from == to {
+        expect reply.status() == 400
+      } else if @books.count(from, kind.sku()) == 0 {
+        expect reply.status() == 409
       } else {
-        409
+        expect reply.status() == 201
+        @books.send(from, to, kind.sku(), reply.int_at("id"))
       }
-
-      expect scenes.send_move(from, to, kind.sku(), 1).status() == expected
     }
-    :end_move(is_lost) =>
-      act_on_first("/moves", "in_transit", if is_lost { "lose" } else { "arrive" })
-    :place_order => act_on_first("/orders", "raised", "place")
-    :cancel_order => act_on_first("/orders", "placed", "cancel")
+    :end_move(is_lost) => if list<Listed>("/moves?status=in_transit").first() is some(move) {
+      act("/moves/{move.id}/{if is_lost { "lose" } else { "arrive" }}")
+      @books.end_move(move.id, if is_lost { :written_off } else { :cupboard })
+    }
+    :place_order => if list<Order>("/orders?status=raised").first() is some(order) {
+      act("/orders/{order.id}/place")
+      @placed.push(order)
+    }
+    :cancel_order => if not @placed.is_empty() { act("/orders/{@placed.remove(0).id}/cancel") }
   }
 }
 
@@ -242,18 +272,65 @@ fn claims_on(needs: [Need], stage: Str, floor_id: Int, sku: Str) -> Int {
   needs.count(need => need.stage == stage and need.source_floor_id == floor_id and need.sku == sku)
 }
 
-fn World.check_rules(self) {
-  (balances, piles) = (list<Balance>("/balance"), list<Pile>("/spares"))
+fn World.check_books(self, piles: [Pile]) {
+  balances = list<Balance>("/balance")
   for b in balances {
     expect b.delivered == b.installed + b.in_cupboards + b.in_transit + b.written_off
+    expect Place.all.map(place => @books.cartridges.count(c => c.sku == b.sku and c.place == place))
+      == [b.in_cupboards, b.in_transit, b.installed, b.written_off]
   }
 
-  expect balances.sum(b => b.delivered) == @delivered
-    and balances.sum(b => b.installed) == @installed
-  expect balances.sum(b => b.in_cupboards) == piles.sum(pile => pile.quantity)
+  expect balances.sum(b => b.delivered) == @books.cartridges.size
+  for pile in piles {
+    expect pile.quantity == @books.count(pile.floor_id, pile.sku)
+  }
+
+  expect piles.sum(pile => pile.quantity) == @books.cartridges.count(c => c.place == :cupboard)
+  expect list<Traced>("/replacements").reversed()
+    == @books.replacements.map(r => Traced { floor_id: r.floor_id, sku: r.sku })
+  expect list<Order>("/orders?status=placed") == @placed.sorted_by(order => order.id)
+}
+
+// How many of a type are in a floor's cupboard, in transit to it or on order for it.
+fn World.supply(self, stage: Str, floor_id: Int, sku: Str) -> Int {
+  match stage {
+    "in_cupboard" => @books.count(floor_id, sku)
+    "in_transit" => @books.count(floor_id, sku, :in_transit)
+    else => @placed.count(order => order.floor_id == floor_id and order.sku == sku)
+  }
+}
+
+// The order in which a need claims. A need doesn't show whose order it has, so those are all equal.
+fn distance(stage: Str, is_own_floor: Bool) -> Int {
+  match stage {
+    "in_cupboard" => if is_own_floor { 0 } else { 2 }
+    "in_transit" => if is_own_floor { 1 } else { 3 }
+    else => 4
+  }
+}
+
+// Whatever fits and is nearer than a need's claim is claimed too. If it has none, that's
+// everything.
+fn World.check_nothing_nearer(self, need: Need, home: Int, skus: [Text], needs: [Need]) {
+  reach = if need.stage is some(stage) { distance(stage, need.source_floor_id == home) } else { 5 }
+  for stage in ["in_cupboard", "in_transit", "on_order"] {
+    for floor_id in 1..=4 {
+      if not is_same_building(floor_id, home) or distance(stage, floor_id == home) >= reach {
+        continue
+      }
+
+      for sku in skus {
+        expect claims_on(needs, stage, floor_id, sku) == @supply(stage, floor_id, sku)
+      }
+    }
+  }
+}
+
+fn World.check_rules(self) {
+  piles = list<Pile>("/spares")
+  @check_books(piles)
 
   (needs, raised) = (list<Need>("/needs"), list<Order>("/orders?status=raised"))
-  (placed, moving) = (list<Order>("/orders?status=placed"), list<Move>("/moves?status=in_transit"))
   for bay in @bays {
     (machine, skus) = (@machines[bay.machine], @skus_for(bay))
     own = needs.filter(need => need.printer_id == machine.printer.id and need.color == bay.color)
@@ -264,23 +341,14 @@ fn World.check_rules(self) {
 
     for order in ordered {
       expect order.floor_id == machine.floor_id and order.sku == skus[0]
-      for pile in piles {
-        if is_same_building(pile.floor_id, order.floor_id) and skus.has(pile.sku) {
-          expect claims_on(needs, "in_cupboard", pile.floor_id, pile.sku) == pile.quantity
-        }
-      }
     }
 
     for need in own {
+      @check_nothing_nearer(need, machine.floor_id, skus, needs)
       (stage, floor_id, sku) =
         (need.stage else continue, need.source_floor_id else 0, need.sku else "")
       expect is_same_building(floor_id, machine.floor_id) and skus.has(sku)
-      expect claims_on(needs, stage, floor_id, sku) <= match stage {
-        "in_cupboard" =>
-          piles.filter(p => p.floor_id == floor_id and p.sku == sku).sum(p => p.quantity)
-        "in_transit" => moving.count(move => move.to_floor_id == floor_id and move.sku == sku)
-        else => placed.count(order => order.floor_id == floor_id and order.sku == sku)
-      }
+      expect claims_on(needs, stage, floor_id, sku) <= @supply(stage, floor_id, sku)
     }
   }
 
@@ -356,5 +424,48 @@ fn play(actions: [Action]) {
 
 test "the rules hold after any steps" (actions: Actions) {
   set_time_limit(5m)
+  play(actions)
+}
+
+test "a late delivery only accounts for a replacement of its own color, since the minute it came" {
+  late = each(0, 1, 2)
+  play([
+    :replace(6, 100),
+    :replace(7, 62),
+    :deliver_late(4, :k2, 2, late),
+    :refit(2, :second, :second),
+    :deliver_late(4, :c1, 1, late),
+    :deliver_late(4, :c2, 2, late),
+  ])
+}
+
+// Replacements and late deliveries are the likeliest, and retirements are rare, to keep a run busy.
+fn draw_action(edit rng: random.Rng) -> Action {
+  (bay, machine, floor_id) = (rng.below(8), rng.below(6), 1 + rng.below(4))
+  (kind, few) = (Kind.all[rng.below(4)], 1 + rng.below(2))
+  match rng.below(32) {
+    0..=3 => :run_low(bay)
+    4..=10 => :replace(bay, 29 + rng.below(72))
+    11 => :reinsert(bay)
+    12 => :swap_back(bay)
+    13 | 14 => :relocate(machine, floor_id)
+    15 => :retire(machine)
+    16 | 17 => :refit(rng.below(3), Fitting.all[rng.below(4)], Fitting.all[rng.below(4)])
+    18 => :deliver(floor_id, kind, few)
+    19..=21 => :deliver_late(floor_id, kind, few, rng.below(21))
+    22 => :count(floor_id, kind, rng.below(4))
+    23 => :write_off(floor_id, kind)
+    24..=27 => :send(floor_id, 1 + rng.below(4), kind)
+    28 => :end_move(is_lost: few == 1)
+    29 | 30 => :place_order
+    else => :cancel_order
+  }
+}
+
+// Generated lists are short, and seldom reach what takes several steps in the right order.
+test "the rules hold all through a long run" {
+  set_time_limit(5m)
+  var rng = random.new(each(1..=12)), actions = List<Action>()
+  for _ in 0..100 { actions.push(draw_action(edit rng)) }
   play(actions)
 }

@@ -1,9 +1,9 @@
-import json
 import keys
 import tasks
 import server/scenarios
 import ./scenes {
-  TestPrinter, admin, balance, column, deliver, make_office, make_printer, spares, with_server,
+  TestPrinter, admin, balance, column, deliver, deliver_late, make_office, make_printer, spares,
+  with_server,
 }
 
 with scenarios
@@ -142,11 +142,6 @@ test "a new cartridge that's first seen under 70 is untraced if its building has
     expect column("/replacements", "sku") == ["null"]
     expect balance("K1") == "1 = 0 installed + 1 spare + 0 moving + 0 written off"
   })
-}
-
-fn deliver_late(floor_id: Int, sku: Str, quantity: Int, after: Duration) -> Int {
-  body = json.object().put("floor_id", floor_id).put("sku", sku).put("quantity", quantity)
-  admin().post("/deliveries", body.put("arrived_at", scenes.began() + after).finish()).status()
 }
 
 test "a delivery that's recorded late accounts for the cartridges installed since it came" {

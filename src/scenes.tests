@@ -137,6 +137,12 @@ pub fn deliver(floor_id: Int, sku: Str, quantity: Int) {
   _ = create("/deliveries", lot(floor_id, sku, quantity))
 }
 
+// Records a delivery that came that long after `began`, and returns the status.
+pub fn deliver_late(floor_id: Int, sku: Str, quantity: Int, after: Duration) -> Int {
+  body = json.object().put("floor_id", floor_id).put("sku", sku).put("quantity", quantity)
+  admin().post("/deliveries", body.put("arrived_at", began() + after).finish()).status()
+}
+
 pub fn spares(floor_id: Int, sku: Str) -> Int {
   listed = admin().get("/spares?floor_id={floor_id}")
   for at in 0..listed.int_at("items.size") {

@@ -1,0 +1,78 @@
+// A slow, plain version of the books, written from NOTES.md, for the random runs to compare with.
+
+pub type Place = cupboard | in_transit | installed | written_off
+
+pub data Cartridge { sku: Text, floor_id: Int, place: Place = :cupboard, move_id: Int? = none }
+
+// `bay` is one color of one printer. `sku` is none if the replacement is untraced.
+pub data Replacement { bay: Int, floor_id: Int, minute: Int, sku: Text? }
+
+// Both lists have the oldest first.
+pub data Books { cartridges: List<Cartridge> = [], replacements: List<Replacement> = [] }
+
+pub fn Books.count(self, floor_id: Int, sku: Str, place: Place = :cupboard) -> Int {
+  @cartridges.count(c => c.floor_id == floor_id and c.sku == sku and c.place == place)
+}
+
+fn Books.oldest(self, floor_id: Int, skus: [Text], place: Place = :cupboard) -> Int? {
+  @cartridges.find_where(c => c.floor_id == floor_id and skus.has(c.sku) and c.place == place)
+}
+
+pub fn Books.add(edit self, floor_id: Int, sku: Str) {
+  @cartridges.push(Cartridge { sku, floor_id })
+}
+
+// Adds a cartridge that came at that minute, and fits those bays.
+pub fn Books.add_late(edit self, floor_id: Int, sku: Str, minute: Int, bays: [Int]) {
+  for edit earlier in @replacements {
+    if earlier.sku is none
+        and earlier.floor_id == floor_id
+        and earlier.minute >= minute
+        and bays.has(earlier.bay) {
+      earlier.sku = sku
+      return @cartridges.push(Cartridge { sku, floor_id, place: :installed })
+    }
+  }
+
+  @add(floor_id, sku)
+}
+
+pub fn Books.write_off(edit self, floor_id: Int, sku: Str) {
+  @cartridges[@oldest(floor_id, [sku]) else panic("the cupboard has one")].place = :written_off
+}
+
+pub fn Books.send(edit self, from: Int, to: Int, sku: Str, move_id: Int) {
+  at = @oldest(from, [sku]) else panic("the cupboard has one")
+  @cartridges[at] = Cartridge { sku, floor_id: to, place: :in_transit, move_id }
+}
+
+pub fn Books.end_move(edit self, move_id: Int, place: Place) {
+  for edit cartridge in @cartridges {
+    if cartridge.move_id == move_id and cartridge.place == :in_transit { cartridge.place = place }
+  }
+}
+
+// A printer on `floor_id` that takes `skus` got a new cartridge. `claimed` has the type that it had
+// claimed, if any, and `claimed_cupboard` is the floor whose cupboard that was in.
+pub fn Books.install(
+  edit self,
+  floor_id: Int,
+  skus: [Text],
+  claimed: [Text],
+  claimed_cupboard: Int?,
+) -> Text? {
+  choices = [
+    @oldest(floor_id, claimed),
+    @oldest(floor_id, skus),
+    @oldest(floor_id, claimed, :in_transit),
+    @oldest(floor_id, skus, :in_transit),
+    @oldest(claimed_cupboard else floor_id, claimed),
+  ]
+  for choice in choices {
+    edit cartridge = @cartridges[choice else continue]
+    cartridge.place = :installed
+    return cartridge.sku
+  }
+
+  none
+}
