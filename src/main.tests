@@ -439,6 +439,10 @@ test "a late delivery only accounts for a replacement of its own color, since th
   ])
 }
 
+test "a move that ends in another building changes the claims there" {
+  play([:send(1, 4, :k1), :end_move(is_lost: each(false, true))])
+}
+
 // Replacements and late deliveries are the likeliest, and retirements are rare, to keep a run busy.
 fn draw_action(edit rng: random.Rng) -> Action {
   (bay, machine, floor_id) = (rng.below(8), rng.below(6), 1 + rng.below(4))

@@ -87,6 +87,16 @@ test "a placed order isn't raised again, and its delivery closes it" {
   })
 }
 
+test "a delivery closes its own floor's order before an older one" {
+  with_server(() => {
+    office = make_office()
+    for floor in [office.ground, office.first] { make_printer(office.mono, floor).report([4]) }
+    expect act("place", 1) == 200 and act("place", 2) == 200
+    deliver(office.first, "K1", 1)
+    expect statuses() == ["placed", "delivered"]
+  })
+}
+
 test "a canceled order is raised again, and a withdrawn one can't be placed" {
   with_server(() => {
     office = make_office()
