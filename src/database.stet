@@ -270,10 +270,19 @@ pub Migrations is db.Schema {
             where need.source_floor_id = floor.id and need.stage = 'in_cupboard') unclaimed
           where unclaimed.sku = any(array(
             select fit.sku from floor home
-            join printer on printer.floor_id = home.id
-            join toner_order on toner_order.printer_id = printer.id
+            join toner_order on toner_order.floor_id = home.id
+            join printer on printer.id = toner_order.printer_id
             join fit on fit.model_id = printer.model_id and fit.color = toner_order.color
             where home.building_id = floor.building_id and toner_order.status = 'raised')))
+        """,
+    ),
+    db_rules.on_update(
+      "raised_order_follows_its_printer",
+      "printer",
+      """
+        not exists (
+          select 1 from toner_order
+          where printer_id = new.id and status = 'raised' and floor_id <> new.floor_id)
         """,
     ),
     db_rules.on_delete("cartridge_stays_on_the_books", "cartridge", "false"),

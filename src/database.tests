@@ -36,8 +36,9 @@ test "an order can't stay raised once an unclaimed spare that fits is in its bui
     expect broken_by("update cartridge set floor_id = 2 where sku = 'K1'") == rule
     expect broken_by("update need set stage = null, source_floor_id = null, sku = null") == rule
     expect broken_by("delete from need where printer_id = 1") == rule
-    expect broken_by("update printer set floor_id = 4 where id = 2") == rule
     expect broken_by("insert into fit values (1, 'K3', 'black', 2)") == rule
+    expect broken_by("update printer set floor_id = 4 where id = 2")
+      == "raised_order_follows_its_printer"
 
     deliver(2, "K1", 2)
     expect broken_by("update toner_order set status = 'raised'") == rule
