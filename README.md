@@ -88,38 +88,76 @@ Otherwise a new cartridge is still missed if its first level is:
   went at over three times the rated use, the cartridge was part used, or the pages were reported in an
   earlier reading that gave no level.
 - Less than 25 over a cartridge that was swapped out and may come back.
+- Under 95, with too few pages since the reading just before, and less than 25 over a level from which
+  the gauge had suddenly fallen 25 points or more. That fall may have been a swap too.
 
 Two replacements between one reading and the next count as one at most. After a miss, the books show a
 spare that's gone, and it holds back an order until someone counts that cupboard (`POST /counts`).
 
 ## What's proved, checked and tested
 
-**Proved,** of the code that judges levels (src/gauge.stet and src/gauge_rules.stet):
+Pages *explain* a fall in level if they could have caused it at three times the rated use. A level
+*reads as new* if it's 95 or more, or the pages since the reading just before explain its fall from 100.
+
+**Proved,** of when a cartridge comes back (src/gauge_rules.stet and src/reading_rules.stet):
 - A cartridge that has shown a level, is taken out, and comes back reading up to 24 points higher
-  isn't a replacement, however long it was out. There's one exception. If the printer had printed a
-  third of the pages that the cartridge had left since its last report, and it comes back reading 95
-  or more, it may be taken for a new one.
-- Nor is it a replacement if it's swapped for one that's 25 points emptier and comes back later,
-  provided that too few pages were printed to explain that fall, and the emptier one's level only falls.
-- A level of 70 or more that's 25 over the last one above 0 is a replacement, unless a cartridge that
-  was swapped out may still come back.
-- A level under 70 is a replacement if, and only if, it's at least 25 over the last one above 0, and the
-  pages since the reading just before could have brought a full cartridge down to it at three times the
-  rated use. If a cartridge that was swapped out may come back, it has to be 25 over that one too.
+  isn't a replacement, however long it was out, and even if old readings arrive late or the counter is
+  reset. There's one exception. If the printer had printed a third of the pages that the cartridge had
+  left since its last report, and it comes back reading 95 or more, it may be taken for a new one.
+- Nor is it a replacement if it was swapped for one that's at least 25 points emptier, provided that
+  the pages since the reading just before don't explain that fall, and the emptier one's level only
+  falls. There's one exception. If all the pages since its level was *first* shown do explain the fall,
+  and it comes back reading as new, it may be taken for a new one.
+- If any number of such emptier ones go in and out while the counter moves on by less than a twelfth of
+  the rated pages, its return only counts if it's 95 or more, or the pages since it was last seen
+  explain that level's fall from 100.
+
+So rule 1 isn't proved without exception. Those cases can use a spare, and so can a swap whose fall is
+smaller, or is explained by the pages. See the questions in NOTES.md.
+
+**Proved,** of what counts as a replacement (src/gauge.stet and src/gauge_rules.stet). A *jump* is a
+level that's at least 25 over the last one above 0, and over any cartridge that was swapped out:
+- A jump to under 70 counts if, and only if, it reads as new.
+- A jump to 70 or more counts if, and only if, it reads as new or is also 25 over any cartridge that
+  may have been swapped out.
+- No other level counts, except 95 or more after a cartridge is believed to have run dry.
 - Every replacement is counted, and nothing else is, in a printer whose first level is above 0 and that
   has always kept to the three conditions under "How often a printer has to report".
 
-**Proved,** of the code that shares out a building's cartridges (src/allocation.stet):
+**Proved,** of the way from a reading to a spare (src/meter.stet, src/readings.stet,
+src/replacements.stet, src/spare_choice.stet and src/main.stet):
+- A reading is only judged if it's later than its printer's last. Its pages are how far the counter has
+  risen since that one, or none if it fell.
+- Each of the model's colors is judged once, by its own level, rating and saved gauge, for the printer
+  that signed in. One replacement is recorded if the gauge finds one, and otherwise none.
+- A replacement uses at most one cartridge. That fits, and is from its floor's cupboard, or else in transit
+  to that floor, or else from the cupboard that it claimed. It only uses none if none of those was found.
+- No other route records a replacement. The only other code that installs a cartridge matches a late
+  delivery with untraced replacements, and that's only tested.
+
+**Proved,** of needs and claims (src/slot.stet, src/readings.stet, src/allocation.stet and src/needs.stet):
+- A color that reads 1 to 5, or still reads 0 after an hour, is running out. A need is opened when a
+  color starts running out, and closed when it stops.
 - A printer only claims a cartridge that fits it, and no cartridge is claimed twice.
 - A printer is only left without one when every cartridge that fits it has been claimed.
+- When a building is planned, an order is asked for each need that's left without, and for no other.
+
+**The proofs stop at the SQL.** They show which values go to the functions that load and save, and what's
+done with the answers. That those find and write the right rows is only tested.
 
 **Checked by the database** at every commit (src/database.stet):
 - Each cartridge that was delivered is in exactly one place: installed, in a cupboard, in transit or
   written off. One that's installed or written off stays so.
-- No order is raised while a compatible, unclaimed spare is in the printer's building, and no printer
-  has two raised orders for one color.
+- No order is raised, or stays raised, while a compatible, unclaimed spare is in its building. No
+  printer has two raised orders for one color, or leaves one behind when it moves.
+- Each claim has a cartridge or a placed order of its own, which fits its printer and is in or bound for
+  its building. That printer is in use, and is running out of that color.
 
-**Only tested:** loading and saving what the proved code works on, working out the pages between two
-readings, which spare a replacement uses, forecasts, withdrawing orders, suggested moves, the stranded
-list, and who may call what. The tests include random runs, requests that race, crashes and lost
-replies. test/busy_company.py runs two copies of the built server under load.
+**Checked by the compiler** (package.stet): no route takes the library's callers that admit anyone, or any
+token.
+
+**Only tested:** reading a request, signing in and which role may call what, that each change ends by
+planning its building, raising and withdrawing the orders that a plan asks for, late deliveries, forecasts,
+suggested moves and the stranded list. Random runs with black and color printers compare the server with
+a plain version of the books after every step (src/main.tests). Other tests have requests that race,
+crashes and lost replies. test/busy_company.py runs two copies of the built server under load.
