@@ -30,7 +30,7 @@ claim never uses stock.install except [replacements.record, replacements.trace_t
 claim never uses replacements.record except [readings.update_slot]
 claim never uses readings.update_slot except [readings.add_reading]
 
-// Nothing else changes what a reading is judged by.
+// What a reading is judged by is saved through these, so they get no callers without claims.
 claim never uses readings.save_slot except [readings.update_slot]
 claim never uses readings.save_meter except [readings.advance_meter]
 claim never uses readings.advance_meter except [readings.add_reading]

@@ -22,8 +22,7 @@ pub Slot is Row
 pub fn Slot.after(self, sample: Sample, pace: Pace, at: Moment) -> Slot {
   claim result.gauge == @gauge.after(sample)
 
-  // Whatever the forecast says, a printer that's nearly empty, or has read 0 for an hour, needs
-  // toner.
+  // Whatever the forecast says, a color needs toner if it's nearly empty or has read 0 for an hour.
   claim if sample.level is some(level) and 1 <= level <= 5 { result.is_running_out }
   claim if sample.level == some(0) {
     result.zero_since == some(@zero_since else at)
