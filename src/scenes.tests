@@ -44,9 +44,9 @@ pub fn make_floor(building_id: Int, name: Str) -> Int {
   create("/floors", json.object().put("building_id", building_id).put("name", name).finish())
 }
 
-// Every cartridge in the scenes is rated for 3,000 pages, which is 30 for each point of its level.
-pub fn make_type(sku: Str, color: Str) {
-  body = json.object().put("sku", sku).put("color", color).put("rated_pages", 3000).finish()
+// Most cartridges in the scenes are rated for 3,000 pages, which is 30 for each point of a level.
+pub fn make_type(sku: Str, color: Str, rated_pages: Int = 3000) {
+  body = json.object().put("sku", sku).put("color", color).put("rated_pages", rated_pages).finish()
   _ = create("/cartridge-types", body)
 }
 

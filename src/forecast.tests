@@ -1,0 +1,157 @@
+// When the colors of a color printer are forecast to run out, and get their orders.
+import json
+import keys
+import server/db
+import server/scenarios
+import server/test_db
+import ./scenes { TestPrinter, column, suggested_moves, with_server }
+import ./toner { Color }
+
+with scenarios
+with Keys, KeyChecks = scenes.test_keys()
+
+// A new printer on floor 1 of two. It takes a WATCHED of `color`, rated for 2,000 pages. Its
+// `other` color is rated for 20,000, and reads 90 throughout.
+data Watched { printer: TestPrinter, color: Color, other: Color }
+
+fn with_printer(color: Color, scene: fn(Watched)) {
+  with_server(() => {
+    other: Color = if color == :black { :cyan } else { :black }
+    scenes.make_type("WATCHED", color.name, rated_pages: 2000)
+    scenes.make_type("OTHER", other.name, rated_pages: 20_000)
+    building = scenes.make_building("North")
+    for name in ["Ground", "First"] { _ = scenes.make_floor(building, name) }
+    printer = scenes.make_printer(scenes.make_model("Duo", ["WATCHED", "OTHER"]), 1)
+    scene(Watched { printer, color, other })
+    expect not column("/orders", "sku").has("OTHER")
+  })
+}
+
+// Sends a reading that was taken that long after `began`, and returns whether it's a replacement.
+fn Watched.report(self, after: Duration, level: Level?, page_count: Int) -> Bool {
+  var levels = json.object().put(@other.name, 90)
+  if level is some(shown) { levels = levels.put(@color.name, shown) }
+  @printer.post(after, page_count, levels.finish()).int_at("replaced.size") > 0
+}
+
+// Reports these levels a day and 200 pages apart. None of them is a replacement.
+fn Watched.report_daily(self, levels: [Level]) {
+  for n, level in levels { expect not @report(day * n, level, 200 * n) }
+}
+
+// How long after `began` the color is forecast to run out.
+fn runs_out(color: Color) -> Duration? {
+  forecasts = json.parse(scenes.admin().get("/forecasts").body)
+  for item in forecasts.at("items").items() {
+    if item.at("color").text() != color.name { continue }
+    return try item.at("runs_out_at").decode<Moment?>() - scenes.began()
+  }
+
+  panic("each color is listed once its printer has reported")
+}
+
+fn statuses() -> List<Text> { column("/orders", "status") }
+
+fn expect_no_forecast(color: Color) {
+  expect runs_out(color) is none and not column("/forecasts", "is_running_out").has("true")
+  expect column("/needs", "id") == [] and not statuses().has("raised")
+}
+
+test "a cyan that falls a point a week from 90 gets no order" {
+  with_printer(:cyan, watched => {
+    for n in 0..29 {
+      expect not watched.report(day * n, 90 - n / 7, 200 * n)
+      expect_no_forecast(:cyan)
+      expect statuses() == [] and (runs_out(:black) is not none) == (n > 0)
+    }
+  })
+}
+
+test "an unmeasured color at 90 doesn't claim a spare" {
+  with_printer(each(Color.cyan, Color.magenta, Color.yellow), watched => {
+    scenes.deliver(2, "WATCHED", 1)
+    watched.report_daily([90, 90])
+    expect_no_forecast(watched.color)
+    expect suggested_moves() == []
+  })
+}
+
+test "an unmeasured color goes by its rating from 25, and the next cartridge has no forecast" {
+  with_printer(:cyan, watched => {
+    watched.report_daily([26, 26])
+    expect runs_out(:cyan) is none and statuses() == []
+
+    expect not watched.report(day * 2, 25, 400)
+    expect runs_out(:cyan) == day * 2 + 60h and statuses() == ["raised"]
+
+    expect watched.report(day * 3, 100, 600)
+    expect_no_forecast(:cyan)
+    expect statuses() == ["withdrawn"]
+  })
+}
+
+test "a color has a forecast once it's measured, and so has the next cartridge" {
+  with_printer(:cyan, watched => {
+    watched.report_daily([60, 51])
+    expect runs_out(:cyan) is none and statuses() == []
+
+    expect not watched.report(day * 2, 50, 400)
+    expect runs_out(:cyan) == day * (2 + 10) and statuses() == ["raised"]
+
+    expect watched.report(day * 3, 100, 600)
+    expect runs_out(:cyan) == day * (3 + 20) and statuses() == ["withdrawn"]
+  })
+}
+
+test "an unmeasured color that reads 0 for an hour has an order until it's back" {
+  with_printer(:cyan, watched => {
+    watched.report_daily([90, 0])
+    expect runs_out(:cyan) is none and statuses() == []
+
+    expect not watched.report(day + 1h, 0, 200)
+    expect runs_out(:cyan) == day and statuses() == ["raised"]
+
+    expect not watched.report(day * 2, 90, 400)
+    expect_no_forecast(:cyan)
+    expect statuses() == ["withdrawn"]
+  })
+}
+
+test "an unmeasured color that reads 0 has an order at once if the pages could have emptied it" {
+  with_printer(:cyan, watched => {
+    watched.report_daily([90, 90, 90, 0])
+    expect runs_out(:cyan) == day * 3 and statuses() == ["raised"]
+  })
+}
+
+test "black goes by its rating at any level" {
+  with_printer(:black, watched => {
+    watched.report_daily([90, 90])
+    expect runs_out(:black) == day * (1 + 8) and statuses() == ["raised"]
+    expect column("/orders", "color") == ["black"]
+  })
+}
+
+// Saves what an earlier version did when it forecast printer 1's cyan by its rating.
+fn save_early_order() {
+  with db.Pool = db.new_pool(), db.Db = test_db.of_scene() {
+    _ = db.execute("""
+      with early as (
+        update slot set is_running_out = true, runs_out_at = now() where color = 'cyan'),
+      needed as (insert into need (printer_id, color) values (1, 'cyan'))
+      insert into toner_order (printer_id, color, floor_id, sku) values (1, 'cyan', 1, 'WATCHED')
+      """)
+  }
+}
+
+test "an unmeasured color's open need ends at the next reading, even one with no level for it" {
+  with_printer(:cyan, watched => {
+    watched.report_daily([90])
+    save_early_order()
+    expect column("/needs", "color") == ["cyan"] and statuses() == ["raised"]
+
+    expect not watched.report(day, each(Level.of(90), Level.of(0), none), 200)
+    expect_no_forecast(:cyan)
+    expect statuses() == ["withdrawn"]
+  })
+}
