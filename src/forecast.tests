@@ -155,3 +155,31 @@ test "an unmeasured color's open need ends at the next reading, even one with no
     expect statuses() == ["withdrawn"]
   })
 }
+
+type DailyPages = Int where 20 <= it <= 500
+type NotBlack = Color where it != :black
+
+// The printer's pages for each point of the color, whose rating says 20.
+type PagesPerPoint = Int where 11 <= it <= 2000
+
+// This goes by what's really in the cartridge, and not by how a forecast is made.
+test "a color in steady use isn't ordered a month early over 25, or late once it has fallen 10" (
+  color: NotBlack,
+  first_level: Level,
+  daily: DailyPages,
+  per_point: PagesPerPoint,
+) {
+  set_time_limit(5m)
+  with_printer(color, watched => {
+    for n in 0..40 {
+      pages_left = first_level * per_point - daily * n
+      if pages_left <= 0 { break }
+      level = pages_left.ceil_div(per_point)
+      expect not watched.report(day * n, level, daily * n)
+
+      is_ordered = statuses().has("raised")
+      if level > 25 and pages_left > daily * 28 { expect not is_ordered }
+      if level <= first_level - 10 and pages_left <= daily * 7 { expect is_ordered }
+    }
+  })
+}

@@ -191,6 +191,24 @@ fn update_slot(edit tx: Tx, printer: Printer, color: Color, sample: Sample, now:
     }
   }
 
+  // So a cyan, magenta or yellow that's unmeasured and reads over 25 is left with no need.
+  claim before save_slot(_, _, saved) {
+    if color != :black and saved.wear.measured_yield is none and (sample.level else 0) > 25 {
+      not saved.is_running_out
+    }
+  }
+
+  // While its last level above 0 is over 25, the only date that it can have is that of a 0.
+  claim before save_slot(_, _, saved) {
+    if color != :black and saved.wear.measured_yield is none and saved.gauge.level > 25 {
+      if saved.is_running_out {
+        saved.zero_since is some(since) and saved.runs_out_at == since
+      } else {
+        saved.runs_out_at is none
+      }
+    }
+  }
+
   stored = find_or_add_slot(edit tx, printer, color)
   (before, after) = (stored.slot, stored.slot.after(sample, now.pace, now.read_at))
   save_slot(edit tx, stored, after)
