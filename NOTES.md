@@ -23,6 +23,10 @@
    printer is retired.
 7. A level under 70 is never a replacement unless enough pages were printed to bring a full cartridge
    down to it.
+8. An unmeasured cyan, magenta or yellow that reads over 25 has no claim and no raised order after that
+   reading.
+9. A color that reads 1 to 5, or still reads 0 after an hour, always has a cartridge set aside, on its
+   way or ordered.
 
 ## Other rules
 **Replacements**
@@ -54,8 +58,8 @@
 
 **Forecasts and needs**
 - A forecast is the pages left over the printer's pace in the last two to four weeks. Pages left go by
-  the rating, until a cartridge has been seen to fall 10 points. There's no forecast before a day has
-  passed with some printing, or for more than ten years ahead.
+  the rating until the color is measured, if README.md's rule for color lets it have a forecast. There's
+  none before a day has passed with some printing, or for more than ten years ahead.
 - A color is running out at 5 points, or within 14 days of its forecast. It stays so until it's replaced,
   or is above 5 with a forecast of over 28 days or none.
 - A 0 is running out if the pages since the level last changed could have emptied it, or if it's still

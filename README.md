@@ -72,6 +72,21 @@ A list returns up to 100 `items`, and a `next` to pass as `?after=`. Those about
 `?building_id=` or `?floor_id=`, and orders and moves take `?status=`. Staff can safely retry a
 write by sending the same `Idempotency-Key` header. `GET /healthz` needs no token.
 
+## When a color has a forecast
+
+A printer has one page count, and its pages may be nearly all black. So **cyan, magenta and yellow have no
+forecast** while both of these hold:
+- That color's pages per cartridge haven't been *measured* in that printer. They are once a cartridge has
+  been seen to fall 10 points, over more than a twentieth of its rated pages, and that carries over to later
+  cartridges.
+- Its last level above 0 is over 25.
+
+Its `runs_out_at` is then null, and it isn't running out, so a need that was open ends at the printer's next
+reading. A 0 is still judged as for any color, and black has a forecast at any level.
+
+**An unmeasured color at 25 or less can still be ordered early,** since it goes by its rating, as if every
+page used it.
+
 ## How often a printer has to report
 
 **Have it report at least three times in a cartridge's life.** For one that's rated for 3,000 pages,
@@ -138,6 +153,9 @@ src/replacements.stet, src/spare_choice.stet and src/main.stet):
 **Proved,** of needs and claims (src/slot.stet, src/readings.stet, src/allocation.stet and src/needs.stet):
 - A color that reads 1 to 5, or still reads 0 after an hour, is running out. A need is opened when a
   color starts running out, and closed when it stops.
+- An unmeasured cyan, magenta or yellow that reads over 25 isn't running out. While its last level above 0
+  is over 25 it has no forecast, and only a 0 can make it run out. When a color counts as measured is only
+  tested.
 - A printer only claims a cartridge that fits it, and no cartridge is claimed twice.
 - A printer is only left without one when every cartridge that fits it has been claimed.
 - When a building is planned, an order is asked for each need that's left without, and for no other.
@@ -157,7 +175,7 @@ done with the answers. That those find and write the right rows is only tested.
 token.
 
 **Only tested:** reading a request, signing in and which role may call what, that each change ends by
-planning its building, raising and withdrawing the orders that a plan asks for, late deliveries, forecasts,
-suggested moves and the stranded list. Random runs with black and color printers compare the server with
+planning its building, raising and withdrawing the orders that a plan asks for, late deliveries, forecasts'
+dates, suggested moves and the stranded list. Random runs with black and color printers compare the server with
 a plain version of the books after every step (src/main.tests). Other tests have requests that race,
 crashes and lost replies. test/busy_company.py runs two copies of the built server under load.

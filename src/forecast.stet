@@ -1,7 +1,7 @@
 // Predicts when a cartridge will run out, from how many pages it has left and how fast its printer
 // prints, and decides when that's soon enough to need another.
 import sql { Row }
-import ./toner { Level, PageCount, RatedPages }
+import ./toner { Color, Level, PageCount, RatedPages }
 
 const day = 24h
 
@@ -74,6 +74,12 @@ pub fn Wear.after(self, printed: PageCount, new_level: Level?, rated: RatedPages
   }
 
   wear
+}
+
+// A printer's pages may be nearly all black, so a rating says little of how fast another color
+// goes. Until that's measured, the rating only stands in for it once the cartridge is low.
+pub fn Wear.can_forecast(self, color: Color, level: Level) -> Bool {
+  color == :black or @measured_yield is not none or level <= 25
 }
 
 // `pages_at_level` have been printed since the printer first showed `level`. Those use up to one of

@@ -210,7 +210,7 @@ fn update_slot(edit tx: Tx, printer: Printer, color: Color, sample: Sample, now:
   }
 
   stored = find_or_add_slot(edit tx, printer, color)
-  (before, after) = (stored.slot, stored.slot.after(sample, now.pace, now.read_at))
+  (before, after) = (stored.slot, stored.slot.after(color, sample, now.pace, now.read_at))
   save_slot(edit tx, stored, after)
 
   is_replaced = before.gauge.is_replaced_by(sample)

@@ -2,7 +2,7 @@
 import sql { Row }
 import ./forecast { Pace, Wear }
 import ./gauge { Gauge, Sample }
-import ./toner { Level }
+import ./toner { Color, Level }
 
 // A 0 that has lasted this long is treated as empty, even if the cartridge may only be out.
 const longest_removal = 1h
@@ -19,7 +19,7 @@ pub data Slot {
 pub Slot is Row
 
 // `pace` already includes this reading.
-pub fn Slot.after(self, sample: Sample, pace: Pace, at: Moment) -> Slot {
+pub fn Slot.after(self, color: Color, sample: Sample, pace: Pace, at: Moment) -> Slot {
   claim result.gauge == @gauge.after(sample)
 
   // Whatever the forecast says, a color needs toner if it's nearly empty or has read 0 for an hour.
@@ -49,7 +49,7 @@ pub fn Slot.after(self, sample: Sample, pace: Pace, at: Moment) -> Slot {
   if zero_since is some(since) and (may_be_used_up or at - since >= longest_removal) {
     slot.runs_out_at = since
     slot.is_running_out = true
-  } else if gauge.level > 0 {
+  } else if gauge.level > 0 and wear.can_forecast(color, gauge.level) {
     pages_left = wear.pages_left(gauge.level, gauge.pages_at_level, sample.rated)
     slot.runs_out_at = pace.time_to_print(pages_left, at)
 

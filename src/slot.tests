@@ -1,4 +1,4 @@
-import ./toner { PageCount }
+import ./toner { Color, PageCount }
 
 const day = 24h
 
@@ -7,12 +7,12 @@ fn on_day(n: Int) -> Moment { Moment.epoch() + day * n }
 // A reading's time, its level or -1 for none, and the pages since the reading before.
 type Reading = (Moment, Int, PageCount)
 
-// The cartridge is rated for 3,000 pages.
+// The cartridge is black, and rated for 3,000 pages.
 fn slot_after(readings: [Reading]) -> Slot {
   var slot = Slot {}, pace = Pace.starting(readings[0].0)
   for (at, level, printed) in readings {
     pace = pace.after(printed, at)
-    slot = slot.after(Sample { level: Level.of(level), printed, rated: 3000 }, pace, at)
+    slot = slot.after(:black, Sample { level: Level.of(level), printed, rated: 3000 }, pace, at)
   }
 
   slot
@@ -99,6 +99,7 @@ test "an empty printer is running out, even while its cartridge is out" {
 data Step { wait: u32, level: Level?, printed: PageCount }
 
 test "any readings leave a slot that's running out if it reads 1 to 5" (
+  color: Color,
   steps: List<Step>,
   rated: toner.RatedPages,
 ) {
@@ -106,7 +107,7 @@ test "any readings leave a slot that's running out if it reads 1 to 5" (
   for step in steps {
     at = at + Duration.from_seconds(step.wait)
     pace = pace.after(step.printed, at)
-    slot = slot.after(Sample { level: step.level, printed: step.printed, rated }, pace, at)
+    slot = slot.after(color, Sample { level: step.level, printed: step.printed, rated }, pace, at)
     if step.level is some(level) and 1 <= level <= 5 { expect slot.is_running_out }
   }
 }
