@@ -1,19 +1,8 @@
 # Notes
 
-## Open questions about the spec
-- **Do any of your printers' gauges fall 25 points or more in one step?** A level that stands still for
-  many pages and then drops is either such a step or a swap. If the next jump reads as a new cartridge
-  would, it's counted, as in 100 at 0, 100 at 2,600, 10 at 2,601, 100 at 2,601 (level at page count, rated
-  for 3,000). If that was the old one coming back, it uses a spare, despite rule 1. Calling every such
-  drop a swap would close this, but a printer with such a gauge would then have its replacements missed.
-- **Is it all right that an old cartridge can pass for a new one under 70?** Its readings can be just
-  those that the rule calls a replacement, so it then uses a spare, despite rule 1. That takes enough
-  pages since the reading before, and a cartridge that reads 25 higher once it's shaken, or that comes
-  back from a swap that wasn't seen as one (the fall was under 25, or the pages explained it). It's
-  likeliest in a color printer, whose black pages count for every color. A count corrects the cupboard.
-
 ## Rules that must always hold
-1. Taking a cartridge out and putting it back never uses up a spare.
+1. Taking a cartridge out and putting it back never uses up a spare, except that an old cartridge may pass
+   for a new one where levels and pages can't tell them apart.
 2. No order is raised while a compatible, unclaimed spare is in the same building.
 3. Cartridges delivered equal those installed, in cupboards, in transit and written off.
 4. No spare is promised to two printers, or to one that it doesn't fit.
@@ -43,6 +32,13 @@
 - If those pages explain it, but not the ones since the reading just before, it's a swap or a gauge's big
   step. Until the higher level is back, a replacement has to be 25 above it, or read as a new cartridge
   would: 95 or more, or what the pages since the reading just before could bring a full one down to.
+- Some gauges do fall in big steps, so the jump after such a fall counts if it reads as new, even if it was
+  the old cartridge coming back. An example is 100 at 0, 100 at 2,600, 10 at 2,601, 100 at 2,601 (level at
+  page count, rated for 3,000).
+- An old cartridge can also pass for a new one under 70. That takes enough pages since the reading before,
+  and one that reads 25 higher once it's shaken, or that comes back from a swap that wasn't seen as one (the
+  fall was under 25, or the pages explained it). It's likeliest in a color printer, whose black pages count
+  for every color. A count corrects the cupboard.
 - A doubtful jump uses no spare. It errs the other way for a full cartridge that was out when the
   printer first reported, or after a long silence, and for one from another printer that looks new.
 - A replacement uses a spare that fits from the printer's floor, or else one in transit to that floor,

@@ -4,7 +4,7 @@ An HTTP service on Postgres that infers the spare cartridges on each office floo
 the orders that a nearby spare can fill. The mailroom records deliveries, and printers report their
 page counts and toner levels. A jump in level is a replacement, which uses up a spare. A printer
 that's forecast to run out claims the nearest spare in its building, or else gets an order.
-[NOTES.md](NOTES.md) has the exact rules, and the questions that the spec leaves open.
+[NOTES.md](NOTES.md) has the exact rules.
 
 ## Running it
 
@@ -127,8 +127,9 @@ Pages *explain* a fall in level if they could have caused it at three times the 
   the rated pages, its return only counts if it's 95 or more, or the pages since it was last seen
   explain that level's fall from 100.
 
-So rule 1 isn't proved without exception. Those cases can use a spare, and so can a swap whose fall is
-smaller, or is explained by the pages. See the questions in NOTES.md.
+Those exceptions can use a spare, and so can a swap whose fall is smaller, or is explained by the pages, and
+a cartridge that reads 25 higher once it's shaken. That's the limit in rule 1 of NOTES.md: an old cartridge
+may pass for a new one where levels and pages can't tell them apart.
 
 **Proved,** of what counts as a replacement (src/gauge.stet and src/gauge_rules.stet). A *jump* is a
 level that's at least 25 over the last one above 0, and over any cartridge that was swapped out:

@@ -193,8 +193,7 @@ fn World.take_step(edit self, action: Action) {
     :replace(which, level) => @replace(which, level)
     :reinsert(which) => for level in [0, @bays[which].level] { @report(which, level) }
 
-    // One that comes back reading 95 or more may pass for new, which is an open question in
-    // NOTES.md.
+    // One that comes back reading 95 or more may pass for new, as rule 1 allows.
     :swap_back(which) => for level in [4, min(@bays[which].level, 94)] { @report(which, level) }
     :refit(which, black, cyan) => {
       edit model = @models[which]
