@@ -85,7 +85,8 @@ Its `runs_out_at` is then null, and it isn't running out, so a need that was ope
 reading. A 0 is still judged as for any color, and black has a forecast at any level.
 
 **An unmeasured color at 25 or less can still be ordered early,** since it goes by its rating, as if every
-page used it.
+page used it. So can one whose gauge falls in big steps, if it's first seen just before a step and that
+measures it too low.
 
 ## How often a printer has to report
 
