@@ -1,6 +1,7 @@
 import keys
+import tasks
 import server/scenarios
-import ./scenes { add_staff, admin, with_server, with_token }
+import ./scenes { add_staff, admin, column, with_server, with_token }
 
 with scenarios
 with Keys, KeyChecks = scenes.test_keys()
@@ -24,5 +25,20 @@ test "a token ends when it's replaced, or when its account is removed" {
     expect admin().delete("/accounts/1").status() == 204
     expect second.get("/accounts").status() == 401
     expect admin().post("/accounts/1/token", "").status() == 404
+  })
+}
+
+test "an admin who's removed can't finish a request that adds another admin" {
+  with_server(() => {
+    leaver = add_staff("admin").with_slow_body(1s)
+    (added, removed) = tasks.all(
+      () => leaver.post("/accounts", `{"name":"Back door","role":"admin"}`).status(),
+      () => {
+        scenarios.wait(500ms)
+        admin().delete("/accounts/1").status()
+      },
+    )
+
+    expect removed == 204 and added == 401 and column("/accounts", "name") == []
   })
 }
