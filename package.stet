@@ -11,3 +11,6 @@ limits src/main.stet
   // Each route takes a caller from src/access.stet. These would let in a printer's token, or none.
   nobody may use http.SignedIn.admit, http.MaybeStaff.admit
   nobody may use http.Anyone.admit, http.IfSignedIn.admit, http.Visitor.admit
+
+  // These only go by the token that a request began with, which may have ended since.
+  nobody may use verbs.HasRole.admit, http.Staff.admit

@@ -1,7 +1,8 @@
 import keys
+import tasks
 import server/access_test { Customer }
 import server/request_search
-import server/scenarios { anonymous }
+import server/scenarios { TestClient, anonymous }
 import ./scenes { add_staff, admin, make_office, make_printer, with_server }
 
 with scenarios
@@ -52,6 +53,11 @@ const admin_routes: List<Text> = [
   "DELETE /accounts/9",
 ]
 
+fn send(client: TestClient, route: Str, body: Str) -> Int {
+  [method, path] = route.split(' ').list() else panic("a route is a method and a path")
+  client.call(method, path, body).status()
+}
+
 test "each route lets in its own roles, and no others" {
   with_server(() => {
     office = make_office()
@@ -65,13 +71,45 @@ test "each route lets in its own roles, and no others" {
     ]
     for (routes, allowed) in groups {
       for route in routes {
-        [method, path] = route.split(' ').list() else panic("a route is a method and a path")
-        expect anonymous().call(method, path, "").status() == 401
+        expect send(anonymous(), route, "") == 401
         for at, client in clients {
-          status = client.call(method, path, "").status()
+          status = send(client, route, "")
           if allowed.has(at) { expect status is 200 | 400 | 404 } else { expect status == 403 }
         }
       }
+    }
+  })
+}
+
+// Starts a request, and has the admin send `ending` while its body is still on the way.
+fn status_after(ending: Str, client: TestClient, route: Str) -> Int {
+  (status, ended) = tasks.all(
+    () => send(client.with_slow_body(1s), route, "\{}"),
+    () => {
+      scenarios.wait(500ms)
+      send(admin(), ending, "")
+    },
+  )
+
+  expect ended < 300
+  status
+}
+
+test "no write is let in once its token has been replaced, or its owner is gone" {
+  is_replaced = each(false, true)
+  with_server(() => {
+    office = make_office()
+    printer = make_printer(office.mono, office.ground)
+    ending = "POST /printers/{printer.id}/{if is_replaced { "token" } else { "retire" }}"
+    expect status_after(ending, printer.client, "POST /readings") == 401
+
+    writes = (mailroom_routes + facilities_routes + admin_routes).filter(
+      route => not route.starts_with("GET")
+    )
+    for at, route in writes {
+      id = at + 1
+      ending_staff = if is_replaced { "POST /accounts/{id}/token" } else { "DELETE /accounts/{id}" }
+      expect status_after(ending_staff, add_staff("admin"), route) == 401
     }
   })
 }
