@@ -16,6 +16,7 @@
    reading.
 9. A color that reads 1 to 5, or still reads 0 after an hour, always has a cartridge set aside, on its
    way or ordered.
+10. A token that's replaced, or whose account is removed, can't finish a request that was still arriving.
 
 ## Other rules
 **Replacements**

@@ -173,8 +173,8 @@ done with the answers. That those find and write the right rows is only tested.
 - Each claim has a cartridge or a placed order of its own, which fits its printer and is in or bound for
   its building. That printer is in use, and is running out of that color.
 
-**Checked by the compiler** (package.stet): no route takes the library's callers that admit anyone, or any
-token.
+**Checked by the compiler** (package.stet): no route takes the library's callers, which admit anyone, or any
+token, or one that ended while its request was arriving.
 
 **Only tested:** reading a request, signing in and which role may call what, that each change ends by
 planning its building, raising and withdrawing the orders that a plan asks for, late deliveries, forecasts'

@@ -16,43 +16,66 @@ pub type Role = printer | mailroom | facilities | admin
 pub Role is Json
 pub Role is Row
 
-pub type Mailroom = verbs.HasRole<Text, 1>
-pub type Facilities = verbs.HasRole<Text, 2>
-pub type Admin = http.Staff<Text>
+// Who a request signed in as. A token can end while its request is still arriving, so each caller
+// looks `token_hash` up again in the request's transaction. It's none for ADMIN_TOKEN, which lasts
+// as long as the server does.
+pub data Bearer { name: Text, token_hash: [u8; 32]? }
 
-expect Int(Role.mailroom) == 1 and Int(Role.facilities) == 2
+// A member of staff whose role is at least `least`.
+pub check Staff<least> {}
 
-const printer_prefix: Str = "printer:"
+pub Staff<least> is verbs.Caller<Bearer> {
+  checks = ["staff"]
+  role = least
+  fn admit(take by: http.SignedIn<Bearer>, _given: (), edit tx: Tx) -> Staff<least> {
+    if by.id.token_hash is some(hash) and not accounts.has_token(edit tx, hash) {
+      fail error.new(401)
+    }
+
+    Staff<least> {}
+  }
+}
+
+pub type Mailroom = Staff<1>
+pub type Facilities = Staff<2>
+pub type Admin = Staff<3>
+
+expect Int(Role.mailroom) == 1 and Int(Role.facilities) == 2 and Int(Role.admin) == 3
 
 // A printer that's calling for itself. It has no way to name another.
 pub check Device { pub printer: Printer }
 
-pub Device is verbs.Caller<Text> {
+pub Device is verbs.Caller<Bearer> {
   checks = ["printer"]
-  fn admit(take by: http.SignedIn<Text>, _given: (), edit tx: Tx) -> Device {
-    id = by.id.strip_prefix(printer_prefix)?.to_int() else fail error.forbidden()
-
-    // It may have been retired since it signed in.
-    Device { printer: tx.find<Printer>(printers.active(), id) else fail error.new(401) }
+  fn admit(take by: http.SignedIn<Bearer>, _given: (), edit tx: Tx) -> Device {
+    if by.role != Int(Role.printer) { fail error.forbidden() }
+    hash = by.id.token_hash else panic("a printer signs in by a stored token")
+    Device { printer: printers.with_token(edit tx, hash) else fail error.new(401) }
   }
 }
 
 // The admin's token is a setting. Every other is stored, as its hash.
-pub fn sign_in(request: http.SignInRequest, admin_token: keys.Key) -> auth.SignIn<Text> {
+pub fn sign_in(request: http.SignInRequest, admin_token: keys.Key) -> auth.SignIn<Bearer> {
   proof = auth.verify_key("ADMIN_TOKEN", request.bearer(), admin_token) catch e {
     return auth.key_unavailable(e)
   }
 
   if proof is not none {
-    return auth.by_proof_lookup(proof, _ => :found("admin", Int(Role.admin)))
+    return auth.by_proof_lookup_with_id(
+      proof,
+      _ => :found(Bearer { name: "admin", token_hash: none }, Int(Role.admin)),
+      bearer => bearer.name,
+    )
   }
 
-  auth.by_hash(request.bearer(), hash => {
-    if printers.find_by_token(hash) is some(printer) {
-      return :found("{printer_prefix}{printer.id}", Int(Role.printer))
-    }
+  auth.by_hash_with_id(request.bearer(), hash => find_bearer(hash), bearer => bearer.name)
+}
 
-    account = accounts.find_by_token(hash) else return :unknown
-    :found("account:{account.id}", Int(account.role))
-  })
+fn find_bearer(token_hash: [u8; 32]) -> auth.LookupResult<Bearer> {
+  if printers.find_by_token(token_hash) is some(printer) {
+    return :found(Bearer { name: "printer:{printer.id}", token_hash }, Int(Role.printer))
+  }
+
+  account = accounts.find_by_token(token_hash) else return :unknown
+  :found(Bearer { name: "account:{account.id}", token_hash }, Int(account.role))
 }

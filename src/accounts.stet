@@ -8,10 +8,10 @@ import server/row
 import server/row_ids { Id }
 import server/tables
 import server/verbs { Verbs }
-import ./access { Admin, Role }
+import ./access { Bearer, Admin, Role }
 import ./inputs { Name, Paging }
 
-pub fn add_routes(edit router: http.Router<Text>) {
+pub fn add_routes(edit router: http.Router<Bearer>) {
   router.change("POST /accounts", add_account)
   router.read("GET /accounts", list_accounts)
 
@@ -32,6 +32,10 @@ pub data TokenOwner is Row { id: Int, role: Role }
 
 pub fn find_by_token(hash: [u8; 32]) -> TokenOwner? {
   Accounts.whole().find_by_token<TokenOwner>("token_hash", hash)
+}
+
+pub fn has_token(edit tx: Tx, hash: [u8; 32]) -> Bool {
+  tx.one<Int>("select id from {Accounts.rows()} where token_hash = {hash}") is not none
 }
 
 type StaffRole = Role where it != :printer

@@ -8,12 +8,12 @@ import server/row
 import server/row_ids { Id }
 import server/tables
 import server/verbs { Verbs }
-import ./access { Facilities, Mailroom }
+import ./access { Bearer, Facilities, Mailroom }
 import ./inputs { Name, Paging }
 import ./needs
 import ./toner { Color, RatedPages, Sku }
 
-pub fn add_routes(edit router: http.Router<Text>) {
+pub fn add_routes(edit router: http.Router<Bearer>) {
   router.change("POST /cartridge-types", add_type)
   router.read("GET /cartridge-types", list_types)
   router.change("POST /models", add_model)

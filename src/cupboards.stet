@@ -7,7 +7,7 @@ import server/db { Page, Tx }
 import server/http
 import server/row_ids { Id }
 import server/verbs { Verbs }
-import ./access { Facilities, Mailroom }
+import ./access { Bearer, Facilities, Mailroom }
 import ./catalog
 import ./inputs { Paging }
 import ./needs
@@ -15,7 +15,7 @@ import ./places { Area, Floors }
 import ./stock { Quantity }
 import ./toner { Sku }
 
-pub fn add_routes(edit router: http.Router<Text>) {
+pub fn add_routes(edit router: http.Router<Bearer>) {
   router.read("GET /spares", list_spares)
   router.change("POST /counts", record_count)
   router.change("POST /write-offs", write_off)

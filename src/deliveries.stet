@@ -4,7 +4,7 @@ import server/db { Page, Tx }
 import server/http { Created }
 import server/row_ids { Id }
 import server/verbs { Verbs }
-import ./access { Mailroom }
+import ./access { Bearer, Mailroom }
 import ./catalog
 import ./inputs { Paging }
 import ./needs
@@ -14,7 +14,7 @@ import ./replacements
 import ./stock { Delivery, Quantity }
 import ./toner { Sku }
 
-pub fn add_routes(edit router: http.Router<Text>) {
+pub fn add_routes(edit router: http.Router<Bearer>) {
   router.change("POST /deliveries", add_delivery)
   router.read("GET /deliveries", list_deliveries)
 }

@@ -9,7 +9,7 @@ import system
 import server/config
 import server/db { Db }
 import server/http
-import ./access { Role }
+import ./access { Bearer }
 import ./accounts
 import ./catalog
 import ./cupboards
@@ -35,7 +35,7 @@ claim never uses readings.save_slot except [readings.update_slot]
 claim never uses readings.save_meter except [readings.advance_meter]
 claim never uses readings.advance_meter except [readings.add_reading]
 
-fn add_routes(edit router: http.Router<Text>) {
+fn add_routes(edit router: http.Router<Bearer>) {
   places.add_routes(edit router)
   accounts.add_routes(edit router)
   catalog.add_routes(edit router)
@@ -63,7 +63,7 @@ pub fn main() {
 
   // Planning a building takes its needs times its supplies. With thousands of each that can pass
   // the usual limit on CPU time, and then no delivery that would end those needs could be recorded.
-  http_config = http.Config { max_body: 65_536, cpu: 5s, staff_role: Int(Role.admin) }
+  http_config = http.Config { max_body: 65_536, cpu: 5s }
 
   // Check the settings first, since a migration can't be undone.
   http_config.validate(host)

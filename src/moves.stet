@@ -9,7 +9,7 @@ import server/row
 import server/row_ids { Id }
 import server/tables
 import server/verbs { Verbs }
-import ./access { Facilities, Mailroom }
+import ./access { Bearer, Facilities, Mailroom }
 import ./catalog
 import ./inputs { Paging }
 import ./needs
@@ -17,7 +17,7 @@ import ./places { Area, Floors }
 import ./stock { Quantity }
 import ./toner { Sku }
 
-pub fn add_routes(edit router: http.Router<Text>) {
+pub fn add_routes(edit router: http.Router<Bearer>) {
   router.change("POST /moves", send)
   router.read("GET /moves", list_moves)
   router.change("POST /moves/:id/arrive", arrive)

@@ -8,7 +8,7 @@ import server/http
 import server/row_ids { Id }
 import server/tables
 import server/verbs { Verbs }
-import ./access { Facilities, Mailroom }
+import ./access { Bearer, Facilities, Mailroom }
 import ./allocation { Demand, Stage, Supply }
 import ./catalog { Models }
 import ./inputs { Paging }
@@ -18,7 +18,7 @@ import ./printers { Printers }
 import ./stock
 import ./toner { Color }
 
-pub fn add_routes(edit router: http.Router<Text>) {
+pub fn add_routes(edit router: http.Router<Bearer>) {
   router.read("GET /needs", list_needs)
   router.read("GET /suggested-moves", list_suggested_moves)
 }

@@ -9,14 +9,14 @@ import server/http
 import server/row_ids { Id }
 import server/tables
 import server/verbs { Verbs }
-import ./access { Facilities }
+import ./access { Bearer, Facilities }
 import ./inputs { Paging }
 import ./needs
 import ./places { Area, Buildings, Floor, Floors }
 import ./printers { Printers }
 import ./toner { Color, Sku }
 
-pub fn add_routes(edit router: http.Router<Text>) {
+pub fn add_routes(edit router: http.Router<Bearer>) {
   router.read("GET /orders", list_orders)
   router.change("POST /orders/:id/place", place)
   router.change("POST /orders/:id/cancel", cancel)

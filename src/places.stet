@@ -7,10 +7,10 @@ import server/http { Created }
 import server/row_ids { Id }
 import server/tables
 import server/verbs { Verbs }
-import ./access { Facilities, Mailroom }
+import ./access { Bearer, Facilities, Mailroom }
 import ./inputs { Name, Paging }
 
-pub fn add_routes(edit router: http.Router<Text>) {
+pub fn add_routes(edit router: http.Router<Bearer>) {
   router.change("POST /buildings", add_building)
   router.read("GET /buildings", list_buildings)
   router.change("POST /floors", add_floor)

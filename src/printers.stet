@@ -9,13 +9,13 @@ import server/row
 import server/row_ids { Id }
 import server/tables
 import server/verbs { Verbs }
-import ./access { Facilities }
+import ./access { Bearer, Facilities }
 import ./catalog { Models }
 import ./inputs { Name, Paging }
 import ./needs
 import ./places { Area, Floors }
 
-pub fn add_routes(edit router: http.Router<Text>) {
+pub fn add_routes(edit router: http.Router<Bearer>) {
   router.change("POST /printers", add_printer)
   router.read("GET /printers", list_printers)
   router.change("POST /printers/:id/token", replace_token, key: :ignored)
@@ -52,6 +52,10 @@ pub fn active() -> sql.Rows<Printers> { Printers.rows().where("retired_at is nul
 
 pub fn find_by_token(hash: [u8; 32]) -> Printer? {
   Printers.whole().find_by_token<Printer>("token_hash", hash)
+}
+
+pub fn with_token(edit tx: Tx, hash: [u8; 32]) -> Printer? {
+  tx.one<Printer>("select * from {active()} where token_hash = {hash}")
 }
 
 data NewPrinter is Json { name: Name, model_id: Id<Models>, floor_id: Id<Floors> }

@@ -8,7 +8,7 @@ import server/http
 import server/row_ids { Id }
 import server/tables
 import server/verbs { Verbs }
-import ./access { Device, Facilities }
+import ./access { Bearer, Device, Facilities }
 import ./catalog { Bay }
 import ./gauge { Sample }
 import ./inputs { Paging }
@@ -20,7 +20,7 @@ import ./replacements
 import ./slot { Slot }
 import ./toner { Color, Level, PageCount }
 
-pub fn add_routes(edit router: http.Router<Text>) {
+pub fn add_routes(edit router: http.Router<Bearer>) {
   // A reading's time already tells a repeat from a new one.
   router.change("POST /readings", add_reading, key: :ignored)
   router.read("GET /forecasts", list_forecasts)

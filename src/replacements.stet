@@ -7,7 +7,7 @@ import server/row
 import server/row_ids { Id }
 import server/tables
 import server/verbs { Verbs }
-import ./access { Facilities }
+import ./access { Bearer, Facilities }
 import ./catalog
 import ./inputs { Paging }
 import ./needs
@@ -17,7 +17,7 @@ import ./spare_choice { Pile, Taker }
 import ./stock { Delivery }
 import ./toner { Color }
 
-pub fn add_routes(edit router: http.Router<Text>) {
+pub fn add_routes(edit router: http.Router<Bearer>) {
   router.read("GET /replacements", list_replacements)
 }
 

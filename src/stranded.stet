@@ -5,14 +5,14 @@ import server/db { Page }
 import server/http
 import server/row_ids { Id }
 import server/verbs { Verbs }
-import ./access { Facilities }
+import ./access { Bearer, Facilities }
 import ./catalog
 import ./inputs { Paging }
 import ./places { Area, Buildings, Floors }
 import ./printers { Printers }
 import ./stock
 
-pub fn add_routes(edit router: http.Router<Text>) { router.read("GET /stranded", list_stranded) }
+pub fn add_routes(edit router: http.Router<Bearer>) { router.read("GET /stranded", list_stranded) }
 
 data Stranded is Json, Row {
   floor_id: Id<Floors>,
