@@ -155,3 +155,31 @@ test "a delivery from last month doesn't close today's order, so no second one i
     expect column("/replacements", "sku") == ["K1"] and statuses() == ["placed"]
   })
 }
+
+type MinutesAgo = Int where 0 <= it <= 40
+type Few = Int where 1 <= it <= 4
+type NorthFloor = Int where 1 <= it <= 3
+
+// Each floor has an order, and they were raised and placed 30, 20 and 10 minutes ago. A clock may
+// be five minutes off.
+test "a delivery closes all the orders that it can have been for, and none from after it came" (
+  ago: MinutesAgo,
+  quantity: Few,
+  floor_id: NorthFloor,
+) {
+  with_server(() => {
+    office = make_office()
+    for floor in 1..=3 {
+      make_printer(office.mono, floor).report([4])
+      expect act("place", floor) == 200
+      scenarios.wait(10m)
+    }
+
+    arrived_at = Clock.now() - 1m * ago
+    expect scenes.deliver_late(floor_id, "K1", quantity, arrived_at - scenes.began()) == 201
+
+    in_time = [30, 20, 10].count(raised_ago => raised_ago + 5 >= ago)
+    expect statuses()[..in_time].count(status => status == "delivered") == min(quantity, in_time)
+    expect statuses()[in_time..] == List.filled(3 - in_time, "placed")
+  })
+}
