@@ -71,7 +71,8 @@
 **Orders and stock**
 - An order is for one cartridge. Until it's placed, it's withdrawn if a spare turns up or the need ends.
 - A placed order stays with its building, even if its printer moves or retires. A delivery of its type
-  anywhere in that building closes it. If the supplier sends another type, cancel it.
+  anywhere in that building closes it, unless its `arrived_at` is over five minutes before the order was
+  raised. If the supplier sends another type, cancel it.
 - Moves are only suggested within a building, but staff may make one between buildings.
 - "In transit" means between two floors. A cartridge that the supplier has sent isn't on the books until
   the mailroom records it.

@@ -33,7 +33,7 @@ fn add_delivery(_: Mailroom, edit tx: Tx, new: NewDelivery) -> Created<Delivery>
   catalog.check_sku(edit tx, new.sku)
   delivery = stock.deliver(edit tx, floor.id, new.sku, new.quantity, arrived_at)
   replacements.trace_to(edit tx, delivery)
-  orders.receive(edit tx, floor, new.sku, new.quantity)
+  orders.receive(edit tx, floor, delivery)
   needs.plan(edit tx, floor.building_id)
   Created(delivery)
 }

@@ -77,7 +77,16 @@ fn list<T: Json + Owned>(path: Str) -> List<T> {
 
 data Listed is Json { id: Int }
 data Pile is Json { floor_id: Int, sku: Text, quantity: Int }
-data Order is Json { id: Int, printer_id: Int, color: Color, floor_id: Int, sku: Text }
+
+data Order is Json {
+  id: Int,
+  printer_id: Int,
+  color: Color,
+  floor_id: Int,
+  sku: Text,
+  raised_at: Moment,
+}
+
 data Need is Json { printer_id: Int, color: Color, stage: Text?, source_floor_id: Int?, sku: Text? }
 data Traced is Json { floor_id: Int, sku: Text? }
 
@@ -178,9 +187,12 @@ fn World.replace(edit self, which: WhichBay, level: FirstSeen) {
   })
 }
 
-// Each cartridge that's delivered closes a placed order, for its own floor if there is one.
-fn World.close_order(edit self, floor_id: Int, sku: Str) {
-  open = @placed.filter(order => order.sku == sku and is_same_building(order.floor_id, floor_id))
+// Each cartridge that's delivered closes a placed order that had been raised by then, for its own
+// floor if there is one.
+fn World.close_order(edit self, floor_id: Int, sku: Str, arrived_at: Moment) {
+  open = @placed
+    .filter(order => order.sku == sku and is_same_building(order.floor_id, floor_id))
+    .filter(order => order.raised_at <= arrived_at + 5m)
   closed = open.min_by(order => (order.floor_id != floor_id, order.id)) else return
   @placed.retain(order => order.id != closed.id)
 }
@@ -219,7 +231,7 @@ fn World.take_step(edit self, action: Action) {
       scenes.deliver(floor_id, kind.sku(), quantity)
       for _ in 0..quantity {
         @books.add(floor_id, kind.sku())
-        @close_order(floor_id, kind.sku())
+        @close_order(floor_id, kind.sku(), Clock.now())
       }
     }
     :deliver_late(floor_id, kind, quantity, late) => {
@@ -228,7 +240,7 @@ fn World.take_step(edit self, action: Action) {
         List.filled_by(@bays.size, at => Int(at)).filter(at => @skus_for(@bays[at]).has(kind.sku()))
       for _ in 0..quantity {
         @books.add_late(floor_id, kind.sku(), @minutes - late, fitting)
-        @close_order(floor_id, kind.sku())
+        @close_order(floor_id, kind.sku(), scenes.began() + 1m * (@minutes - late))
       }
     }
     :count(floor_id, kind, quantity) => {

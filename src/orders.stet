@@ -14,7 +14,8 @@ import ./inputs { Paging }
 import ./needs
 import ./places { Area, Buildings, Floor, Floors }
 import ./printers { Printers }
-import ./toner { Color, Sku }
+import ./stock { Delivery }
+import ./toner { Color }
 
 pub fn add_routes(edit router: http.Router<Bearer>) {
   router.read("GET /orders", list_orders)
@@ -64,12 +65,14 @@ pub fn raise_only(edit tx: Tx, building_id: Id<Buildings>, wanted: [Wanted]) {
 }
 
 // A delivery closes as many of its building's placed orders for that type as it has cartridges.
-// Those for its own floor go first, and then the oldest.
-pub fn receive(edit tx: Tx, floor: Floor, sku: Sku, quantity: Int) {
+// Those for its own floor go first, and then the oldest. It can't have been for one that was raised
+// after it arrived.
+pub fn receive(edit tx: Tx, floor: Floor, delivery: Delivery) {
   ids = tx.all<Int>("""
     select toner_order.id from {placed()}
     join {places.floors_in(Area { building_id: floor.building_id })} on floor.id = toner_order.floor_id
-    where sku = {sku} order by floor_id <> {floor.id}, toner_order.id limit {quantity}
+    where sku = {delivery.sku} and raised_at <= {delivery.arrived_at + inputs.clock_error}
+    order by floor_id <> {floor.id}, toner_order.id limit {delivery.quantity}
     """)
   tx.execute("update {Orders.rows()} set status = 'delivered' where id = any({ids})")
 }

@@ -156,6 +156,21 @@ test "a delivery from last month doesn't close today's order, so no second one i
   })
 }
 
+test "an order's delivery closes it, though it's recorded after its cartridge went in" {
+  with_server(() => {
+    office = make_office()
+    printer = make_printer(office.mono, office.ground)
+    printer.report([4])
+    expect act("place", 1) == 200
+
+    scenarios.wait(1h)
+    now = Clock.now() - scenes.began()
+    expect printer.post(now - 20m, 0, `{"black":100}`).status() == 200
+    expect scenes.deliver_late(office.ground, "K1", 1, now - 30m) == 201
+    expect column("/replacements", "sku") == ["K1"] and statuses() == ["delivered"]
+  })
+}
+
 type MinutesAgo = Int where 0 <= it <= 40
 type Few = Int where 1 <= it <= 4
 type NorthFloor = Int where 1 <= it <= 3
