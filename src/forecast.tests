@@ -132,6 +132,17 @@ test "black goes by its rating at any level" {
   })
 }
 
+test "a gauge that moves in quarters gets its order before it reads 0" {
+  with_printer(:black, watched => {
+    for n in 0..=90 by 5 {
+      expect not watched.report(day * n, 100 - n / 25 * 25, 20 * n)
+      expect statuses() == if n < 90 { [] } else { ["raised"] }
+    }
+
+    expect runs_out(:black) == day * 100
+  })
+}
+
 // Saves what an earlier version did when it forecast printer 1's cyan by its rating.
 fn save_early_order() {
   with db.Pool = db.new_pool(), db.Db = test_db.of_scene() {
