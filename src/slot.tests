@@ -111,3 +111,30 @@ test "any readings leave a slot that's running out if it reads 1 to 5" (
     if step.level is some(level) and 1 <= level <= 5 { expect slot.is_running_out }
   }
 }
+
+type StepSize = Int where 1 <= it <= 50
+type DailyPages = Int where 5 <= it <= 200
+type PagesPerPoint = Int where 11 <= it <= 100
+
+// This goes by what's really in the cartridge, which the gauge rounds up to its next step.
+test "whatever its gauge's steps, a cartridge is running out in its last week, and not a month before" (
+  color: Color,
+  step: StepSize,
+  daily: DailyPages,
+  per_point: PagesPerPoint,
+) {
+  full = 100 / step * step
+  var slot = Slot {}, pace = Pace.starting(on_day(0))
+  for n in 0..(full * per_point).ceil_div(daily) {
+    pages_left = full * per_point - daily * n
+    level = pages_left.ceil_div(step * per_point) * step
+    printed = if n == 0 { 0 } else { daily }
+    pace = pace.after(printed, on_day(n))
+    slot = slot.after(color, Sample { level, printed, rated: 3000 }, pace, on_day(n))
+
+    // Until it has fallen some way, nothing says how long it lasts.
+    if level > full - 20 { continue }
+    if pages_left <= daily * 7 { expect slot.is_running_out }
+    if pages_left > daily * 30 and level > 5 { expect not slot.is_running_out }
+  }
+}
