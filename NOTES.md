@@ -57,6 +57,8 @@
 - A forecast is the pages left over the printer's pace in the last two to four weeks. Pages left go by
   the rating until the color is measured, if README.md's rule for color lets it have a forecast. There's
   none before a day has passed with some printing, or for more than ten years ahead.
+- Pages that are printed while a level stands still, or isn't given, use up to one step of the gauge. That's
+  the smallest fall that it has ever shown, or 10 points if that's more or it has never fallen.
 - A color is running out at 5 points, or within 14 days of its forecast. It stays so until it's replaced,
   or is above 5 with a forecast of over 28 days or none.
 - A 0 is running out if the pages since the level last changed could have emptied it, or if it's still

@@ -286,5 +286,6 @@ pub Migrations is db.Schema {
         """,
     ),
     db_rules.on_delete("cartridge_stays_on_the_books", "cartridge", "false"),
+    db.step("add_slot_step", "alter table slot add column step bigint"),
   ]
 }

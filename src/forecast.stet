@@ -53,23 +53,25 @@ pub data Wear {
   // How many pages a whole cartridge lasts in this printer, once that has been measured. It's kept
   // from one cartridge to the next.
   measured_yield: Int? = none,
+
+  // The smallest fall in level that this gauge has shown, in any cartridge.
+  step: Level? = none,
 }
 
 pub Wear is Row
 
 // Starts over with a different cartridge.
 pub fn Wear.restarted(self, level: Level) -> Wear {
-  Wear { first_level: level, pages_since_first: 0, measured_yield: @measured_yield }
+  Wear { ..self, first_level: level, pages_since_first: 0 }
 }
 
-// `new_level` is none unless the level has just changed. A level that stays the same says nothing
+// The cartridge has gone from the level `was` to `level`. A level that stays the same says nothing
 // of the yield, as some printers only report it in steps of 10 or 25. For the same reason a fall
 // over a few pages is no measure, since the cartridge may have been first seen just before a step.
-pub fn Wear.after(self, printed: PageCount, new_level: Level?, rated: RatedPages) -> Wear {
+pub fn Wear.after(self, printed: PageCount, was: Level, level: Level, rated: RatedPages) -> Wear {
   var wear = Wear { ..self, pages_since_first: @pages_since_first + printed }
-  if new_level is some(level)
-      and @first_level - level >= 10
-      and wear.pages_since_first > rated / 20 {
+  if level < was { wear.step = min(was - level, @step else 100) }
+  if level != was and @first_level - level >= 10 and wear.pages_since_first > rated / 20 {
     wear.measured_yield = wear.pages_since_first * 100 / (@first_level - level)
   }
 
@@ -83,10 +85,12 @@ pub fn Wear.can_forecast(self, color: Color, level: Level) -> Bool {
 }
 
 // `pages_at_level` have been printed since the printer first showed `level`. Those use up to one of
-// its steps, but if the level isn't falling at all, this color isn't being used.
+// its steps, or 10 points if that's more. If the level still hasn't fallen, this color isn't being
+// used.
 pub fn Wear.pages_left(self, level: Level, pages_at_level: Int, rated: RatedPages) -> Int {
   whole = @measured_yield else rated
-  max(whole * level / 100 - min(pages_at_level, whole / 10), 0)
+  most_unseen = whole * max(@step else 0, 10) / 100
+  max(whole * level / 100 - min(pages_at_level, most_unseen), 0)
 }
 
 // ## When to find another cartridge

@@ -34,8 +34,7 @@ pub fn Slot.after(self, color: Color, sample: Sample, pace: Pace, at: Moment) ->
   wear = if is_other_cartridge {
     @wear.restarted(gauge.level)
   } else {
-    new_level: Level? = if gauge.level != @gauge.level { gauge.level } else { none }
-    @wear.after(sample.printed, new_level, sample.rated)
+    @wear.after(sample.printed, @gauge.level, gauge.level, sample.rated)
   }
 
   zero_since = match sample.level {

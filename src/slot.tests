@@ -66,6 +66,16 @@ test "a color that isn't being used doesn't run out" {
   expect not slot.is_running_out
 }
 
+test "a gauge's step carries over to the next cartridge, and a smaller fall corrects it" {
+  // At 30 pages a point and 10 a day, 750 pages are left once it has printed a step's worth at 50.
+  stepped: List<Reading> = [(on_day(0), 50, 0), (on_day(75), 25, 750), (on_day(125), 50, 500)]
+  expect slot_after(stepped + [(on_day(225), 50, 1000)]).runs_out_at == on_day(225 + 75)
+
+  // Only 10 points can go unseen in a gauge that has moved by one.
+  fine = stepped + [(on_day(128), 49, 30), (on_day(228), 49, 1000)]
+  expect slot_after(fine).runs_out_at == on_day(228 + 117)
+}
+
 test "a quiet printer at 15 can wait, and a busy one at 45 can't" {
   expect not slot_after([(on_day(0), 16, 0), (on_day(10), 15, 30)]).is_running_out
   expect slot_after([(on_day(0), 50, 0), (on_day(1), 45, 150)]).is_running_out
