@@ -180,6 +180,17 @@ fn update_slot(edit tx: Tx, printer: Printer, color: Color, sample: Sample, now:
     find_or_add_slot returned loaded and saved.gauge == loaded.slot.gauge.after(sample)
   }
 
+  // What's saved is running out if it reads 1 to 5, or 0 an hour after it first did.
+  claim before save_slot(_, loaded, saved) {
+    zero_since = loaded.slot.zero_since else now.read_at
+    match sample.level {
+      some(0) =>
+        saved.zero_since == zero_since and (now.read_at - zero_since < 1h or saved.is_running_out)
+      some(level) => level > 5 or saved.is_running_out
+      none => saved.zero_since == loaded.slot.zero_since
+    }
+  }
+
   // A color has a need for just as long as it's running out.
   claim before needs.close { needs.open never called }
   claim if succeeds {
