@@ -1,5 +1,31 @@
 # Notes
 
+## Open questions about the spec
+The first three leave a printer with no order, because the books show a cartridge that isn't there.
+1. **Should a count stand against what happened before it, but is recorded after?** It doesn't now. If a
+   count finds 5 and their delivery is then recorded late, the books have 10. A move's arrival does the same,
+   and a replacement that's reported after the count takes its spare off twice. The service could save each
+   count, and leave the cupboard alone for anything dated before it. For now, count again afterward.
+2. **Should a replacement use an unclaimed spare from another floor?** It doesn't now. If someone fetches the
+   building's only spare for a printer that isn't yet running out, the replacement is untraced, and that spare
+   holds back the next order until its cupboard is counted. So does one whose delivery to another floor is
+   recorded after it went in. Using it would be wrong whenever the cartridge came from off the books.
+3. **Should a placed order lapse?** It's claimed until it's canceled or delivered in its own building. If it's
+   booked in at another building and moved over, or never comes, it holds back an order for good. A move from
+   another building could close it, or it could stop counting after some weeks.
+4. **Should a printer that stops giving a level get an order?** One at 60 that prints a whole cartridge's pages
+   with no level stays forecast at 30 days, and one that falls silent passes its forecast with no need. The
+   service could order by the last forecast, and would then order for printers that have been switched off.
+5. **Should a page count that leaps be believed?** It is now. If a counter at 50,000 reads 0 once, its return
+   counts as 50,000 pages. A quiet printer at 90 then has an order for three weeks, and that cartridge's later
+   forecasts are far too late. Ignoring such a leap takes a limit on pages a day.
+6. **Should a measurement be forgotten if the level comes back?** A cyan at 90 for 600 pages that's swapped for
+   one at 20 and back is measured by that fall, as a big step would be. It's then ordered at 90, and was still
+   so at 87. Forgetting it would change how measuring works, which the owner has kept as it is.
+7. **Should an empty printer get a spare before one that has days left?** The older need gets it now, and the
+   empty one waits for an order. Nor does a printer that takes two types give up the nearer one to save
+   another's order.
+
 ## Rules that must always hold
 1. Taking a cartridge out and putting it back never uses up a spare, except that an old cartridge may pass
    for a new one where levels and pages can't tell them apart.
@@ -45,6 +71,8 @@
 - A replacement uses a spare that fits from the printer's floor, or else one in transit to that floor,
   or else the one that it claimed on another floor. Otherwise it's untraced, and on neither side of the
   balance.
+- It goes by the books as they are when its reading comes in, even if the reading was taken before that
+  spare was delivered, or before the printer moved.
 - A delivery accounts for its floor's untraced replacements since its `arrived_at`.
 
 **Readings**
@@ -59,10 +87,10 @@
   none before a day has passed with some printing, or for more than ten years ahead.
 - Pages that are printed while a level stands still, or isn't given, use up to one step of the gauge. That's
   the smallest fall that it has ever shown, or 10 points if that's more or it has never fallen.
-- A color is running out at 5 points, or within 14 days of its forecast. It stays so until it's replaced,
-  or is above 5 with a forecast of over 28 days or none.
-- A 0 is running out if the pages since the level last changed could have emptied it, or if it's still
-  reported an hour later.
+- A color is running out at 5 points, or within 14 days of its forecast. It stays so until it's above 5
+  with a forecast of over 28 days or none. A replacement, a swap or a rise of 25 points is judged afresh.
+- A 0 is running out if the pages since the level last changed could have emptied it, or if a reading
+  an hour later has a 0 or no level, and none in between was above 0.
 - This is judged at each reading, so a printer that falls silent starts no need.
 - A need claims, in this order: a spare on its floor, one in transit to its floor, a spare on another
   floor, one in transit to another floor, its own placed order, and any other placed order. All of these
@@ -79,7 +107,7 @@
 - "In transit" means between two floors. A cartridge that the supplier has sent isn't on the books until
   the mailroom records it.
 - A count writes off what's missing, and books any extra as delivered that day. A lost move writes off
-  what it carried.
+  what it carried, but not a cartridge that a replacement has been taken to use.
 - A spare is stranded if no active printer in its building takes it, even if none ever did.
 - A delivery, a move or a write-off has up to 1,000 cartridges, and a count can find up to 1,000 more
   than the books have. A model takes up to 100 types, and its colors can't change.

@@ -4,7 +4,7 @@ An HTTP service on Postgres that infers the spare cartridges on each office floo
 the orders that a nearby spare can fill. The mailroom records deliveries, and printers report their
 page counts and toner levels. A jump in level is a replacement, which uses up a spare. A printer
 that's forecast to run out claims the nearest spare in its building, or else gets an order.
-[NOTES.md](NOTES.md) has the exact rules.
+[NOTES.md](NOTES.md) has the exact rules, and the questions that the spec leaves open.
 
 ## Running it
 
@@ -87,6 +87,9 @@ reading. A 0 is still judged as for any color, and black has a forecast at any l
 **An unmeasured color at 25 or less can still be ordered early,** since it goes by its rating, as if every
 page used it. So can one whose gauge falls in big steps, if it's first seen just before a step and that
 measures it too low.
+
+A gauge that moves in steps of over 10 points is forecast by the pages between its steps, once it has been
+seen to take one. If it's first seen on its last step, it may get no order until it reads 0.
 
 ## How often a printer has to report
 
@@ -176,8 +179,9 @@ done with the answers. That those find and write the right rows is only tested.
 **Checked by the compiler** (package.stet): no route takes the library's callers, which admit anyone, or any
 token, or one that ended while its request was arriving.
 
-**Only tested:** reading a request, signing in and which role may call what, that each change ends by
-planning its building, raising and withdrawing the orders that a plan asks for, late deliveries, forecasts'
-dates, suggested moves and the stranded list. Random runs with black and color printers compare the server with
-a plain version of the books after every step (src/main.tests). Other tests have requests that race,
-crashes and lost replies. test/busy_company.py runs two copies of the built server under load.
+**Only tested:** reading a request and which of its levels is which color's, signing in, refusing a token
+that has ended, which role may call what, that each change ends by planning its building, raising and
+withdrawing the orders that a plan asks for, late deliveries, forecasts' dates, suggested moves and the
+stranded list. Random runs with black and color printers compare the server with a plain version of the
+books after every step (src/main.tests). Other tests have requests that race, crashes and lost replies.
+test/busy_company.py runs two copies of the built server under load.
