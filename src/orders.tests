@@ -163,7 +163,7 @@ test "an order's delivery closes it, though it's recorded after its cartridge we
     printer.report([4])
     expect act("place", 1) == 200
 
-    scenarios.wait(1h)
+    scenarios.move_clock(1h)
     now = Clock.now() - scenes.began()
     expect printer.post(now - 20m, 0, `{"black":100}`).status() == 200
     expect scenes.deliver_late(office.ground, "K1", 1, now - 30m) == 201
@@ -187,7 +187,7 @@ test "a delivery closes all the orders that it can have been for, and none from 
     for floor in 1..=3 {
       make_printer(office.mono, floor).report([4])
       expect act("place", floor) == 200
-      scenarios.wait(10m)
+      scenarios.move_clock(10m)
     }
 
     arrived_at = Clock.now() - 1m * ago
