@@ -1,7 +1,9 @@
 import keys
-import server/scenarios
+import server/scenarios { day }
 import server/test_db
-import ./scenes { add_staff, admin, balance, deliver, make_office, spares, with_server }
+import ./scenes {
+  add_staff, admin, balance, column, count, deliver, make_office, make_printer, spares, with_server,
+}
 
 with scenarios
 with Keys, KeyChecks = scenes.test_keys()
@@ -37,6 +39,52 @@ test "a retry doesn't deliver twice, even if a reply is lost" {
     _ = simulate(only: [:lost_reply], () => mailroom.post("/deliveries", body))
     expect mailroom.post("/deliveries", body).status() == 201
     expect spares(office.ground, "K1") == 2
+  })
+}
+
+fn deliver_ago(floor_id: Int, quantity: Int, ago: Duration) {
+  expect scenes.deliver_late(floor_id, "K1", quantity, Clock.now() - ago - scenes.began()) == 201
+}
+
+test "a delivery that a count has already found isn't counted twice" {
+  with_server(() => {
+    floor = make_office().ground
+    _ = count(floor, "K1", 5)
+    deliver_ago(floor, 5, day)
+    expect balance("K1") == "5 = 0 installed + 5 spare + 0 moving + 0 written off"
+
+    deliver_ago(floor, 2, day)
+    expect balance("K1") == "7 = 0 installed + 5 spare + 0 moving + 2 written off"
+
+    deliver(floor, "K1", 1)
+    expect spares(floor, "K1") == 6
+    expect column("/deliveries", "quantity") == ["1", "2", "5", "5"]
+  })
+}
+
+test "a delivery from before a count goes to replacements, then to what was found, and is then lost" {
+  with_server(() => {
+    office = make_office()
+    printer = make_printer(office.mono, office.ground)
+    _ = printer.post(day * 97, 0, `{"black":10}`)
+    _ = printer.post(day * 98, 100, `{"black":100}`)
+    _ = count(office.ground, "K1", 2)
+    deliver_ago(office.ground, 5, day * 4)
+    expect column("/replacements", "sku") == ["K1"]
+    expect balance("K1") == "5 = 1 installed + 2 spare + 0 moving + 2 written off"
+  })
+}
+
+test "a delivery from before an empty count closes its order, and the printer gets another" {
+  with_server(() => {
+    office = make_office()
+    make_printer(office.mono, office.ground).report([4])
+    expect admin().post("/orders/1/place", "").status() == 200
+    scenarios.move_clock(day)
+    expect count(office.ground, "K1", 0) == `{"found":0,"missing":0}`
+    deliver_ago(office.ground, 1, 1h)
+    expect column("/orders", "status") == ["delivered", "raised"]
+    expect balance("K1") == "1 = 0 installed + 0 spare + 0 moving + 1 written off"
   })
 }
 

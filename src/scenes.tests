@@ -143,6 +143,13 @@ pub fn deliver_late(floor_id: Int, sku: Str, quantity: Int, after: Duration) -> 
   admin().post("/deliveries", body.put("arrived_at", began() + after).finish()).status()
 }
 
+// Records a count, and returns the correction.
+pub fn count(floor_id: Int, sku: Str, quantity: Int) -> Text {
+  reply = admin().post("/counts", lot(floor_id, sku, quantity))
+  expect reply.status() == 200
+  reply.body
+}
+
 pub fn spares(floor_id: Int, sku: Str) -> Int {
   listed = admin().get("/spares?floor_id={floor_id}")
   for at in 0..listed.int_at("items.size") {
