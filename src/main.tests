@@ -18,6 +18,7 @@ type WhichModel = Int where 0 <= it <= 2
 type Kind = k1 | k2 | c1 | c2
 type Counted = Int where 0 <= it <= 3
 type MinutesLate = Int where 0 <= it <= 20
+type CountsLate = Int where 0 <= it <= 3
 type Few = Int where 1 <= it <= 2
 
 // What a new cartridge is down to when it's first reported. The old one read 4.
@@ -57,6 +58,7 @@ type Action =
   | refit(WhichModel, Fitting, Fitting)
   | deliver(FloorId, Kind, Few)
   | deliver_late(FloorId, Kind, Few, MinutesLate)
+  | deliver_before_counts(FloorId, Kind, Few, CountsLate)
   | count(FloorId, Kind, Counted)
   | write_off(FloorId, Kind)
   | send(FloorId, FloorId, Kind)
@@ -182,7 +184,7 @@ fn World.replace(edit self, which: WhichBay, level: FirstSeen) {
   @books.replacements.push(Replacement {
     bay: which,
     floor_id: machine.floor_id,
-    minute: @minutes,
+    at: scenes.began() + 1m * @minutes,
     sku,
   })
 }
@@ -195,6 +197,20 @@ fn World.close_order(edit self, floor_id: Int, sku: Str, arrived_at: Moment) {
     .filter(order => order.raised_at <= arrived_at + 5m)
   closed = open.min_by(order => (order.floor_id != floor_id, order.id)) else return
   @placed.retain(order => order.id != closed.id)
+}
+
+fn World.deliver_late(edit self, floor_id: Int, sku: Str, quantity: Int, arrived_at: Moment) {
+  before = scenes.spares(floor_id, sku)
+  expect scenes.deliver_late(floor_id, sku, quantity, arrived_at - scenes.began()) == 201
+  if @books.is_counted_since(floor_id, sku, arrived_at) {
+    expect scenes.spares(floor_id, sku) == before
+  }
+
+  fitting = List.filled_by(@bays.size, at => Int(at)).filter(at => @skus_for(@bays[at]).has(sku))
+  for _ in 0..quantity {
+    @books.add_late(floor_id, sku, arrived_at, fitting)
+    @close_order(floor_id, sku, arrived_at)
+  }
 }
 
 fn act(path: Str) { expect admin().post(path, "").status() == 200 }
@@ -234,19 +250,16 @@ fn World.take_step(edit self, action: Action) {
         @close_order(floor_id, kind.sku(), Clock.now())
       }
     }
-    :deliver_late(floor_id, kind, quantity, late) => {
-      expect scenes.deliver_late(floor_id, kind.sku(), quantity, 1m * (@minutes - late)) == 201
-      fitting =
-        List.filled_by(@bays.size, at => Int(at)).filter(at => @skus_for(@bays[at]).has(kind.sku()))
-      for _ in 0..quantity {
-        @books.add_late(floor_id, kind.sku(), @minutes - late, fitting)
-        @close_order(floor_id, kind.sku(), scenes.began() + 1m * (@minutes - late))
-      }
-    }
+    :deliver_late(floor_id, kind, quantity, late) =>
+      @deliver_late(floor_id, kind.sku(), quantity, scenes.began() + 1m * (@minutes - late))
+
+    // An hour passes after each count, so this came before that many of the latest.
+    :deliver_before_counts(floor_id, kind, quantity, late) =>
+      @deliver_late(floor_id, kind.sku(), quantity, Clock.now() - 1h * late - 30m)
     :count(floor_id, kind, quantity) => {
-      expect admin().post("/counts", lot(floor_id, kind.sku(), quantity)).status() == 200
-      while @books.count(floor_id, kind.sku()) < quantity { @books.add(floor_id, kind.sku()) }
-      while @books.count(floor_id, kind.sku()) > quantity { @books.write_off(floor_id, kind.sku()) }
+      _ = scenes.count(floor_id, kind.sku(), quantity)
+      @books.record_count(floor_id, kind.sku(), quantity, Clock.now())
+      scenarios.move_clock(1h)
     }
     :write_off(floor_id, kind) => {
       has_one = @books.count(floor_id, kind.sku()) > 0
@@ -458,7 +471,7 @@ test "a move that ends in another building changes the claims there" {
 fn draw_action(edit rng: random.Rng) -> Action {
   (bay, machine, floor_id) = (rng.below(8), rng.below(6), 1 + rng.below(4))
   (kind, few) = (Kind.all[rng.below(4)], 1 + rng.below(2))
-  match rng.below(32) {
+  match rng.below(33) {
     0..=3 => :run_low(bay)
     4..=10 => :replace(bay, 29 + rng.below(72))
     11 => :reinsert(bay)
@@ -473,6 +486,7 @@ fn draw_action(edit rng: random.Rng) -> Action {
     24..=27 => :send(floor_id, 1 + rng.below(4), kind)
     28 => :end_move(is_lost: few == 1)
     29 | 30 => :place_order
+    31 => :deliver_before_counts(floor_id, kind, few, rng.below(4))
     else => :cancel_order
   }
 }
@@ -482,5 +496,27 @@ test "the rules hold all through a long run" {
   set_time_limit(5m)
   var rng = random.new(each(1..=12)), actions = List<Action>()
   for _ in 0..100 { actions.push(draw_action(edit rng)) }
+  play(actions)
+}
+
+// Steps that are spread over every floor and type seldom meet in one cupboard. These are about
+// floor 2's K2, which printers there take, and now and then about its neighbors.
+fn draw_cupboard_action(edit rng: random.Rng) -> Action {
+  (floor_id, kind) = ([2, 2, 2, 2, 2, 3][rng.below(6)], [Kind.k2, :k2, :k2, :k2, :k1][rng.below(5)])
+  few = 1 + rng.below(2)
+  match rng.below(12) {
+    0..=3 => :count(floor_id, kind, rng.below(4))
+    4..=6 => :deliver_before_counts(floor_id, kind, few, rng.below(4))
+    7 => :deliver_late(floor_id, kind, few, rng.below(21))
+    8 | 9 => :replace(3, 100)
+    10 => :write_off(floor_id, kind)
+    else => :place_order
+  }
+}
+
+test "a cupboard's counts stand, whatever is recorded after them" {
+  set_time_limit(5m)
+  var rng = random.new(each(1..=6)), actions = List<Action>()
+  for _ in 0..60 { actions.push(draw_cupboard_action(edit rng)) }
   play(actions)
 }

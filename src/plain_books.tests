@@ -5,10 +5,21 @@ pub type Place = cupboard | in_transit | installed | written_off
 pub data Cartridge { sku: Text, floor_id: Int, place: Place = :cupboard, move_id: Int? = none }
 
 // `bay` is one color of one printer. `sku` is none if the replacement is untraced.
-pub data Replacement { bay: Int, floor_id: Int, minute: Int, sku: Text? }
+pub data Replacement { bay: Int, floor_id: Int, at: Moment, sku: Text? }
 
-// Both lists have the oldest first.
-pub data Books { cartridges: List<Cartridge> = [], replacements: List<Replacement> = [] }
+pub data Count { floor_id: Int, sku: Text, at: Moment }
+
+fn Count.has_seen(self, floor_id: Int, sku: Str, arrived_at: Moment) -> Bool {
+  @floor_id == floor_id and @sku == sku and @at > arrived_at
+}
+
+// Each list has the oldest first.
+pub data Books {
+  cartridges: List<Cartridge> = [],
+  replacements: List<Replacement> = [],
+  counts: List<Count> = [],
+  finds: List<Count> = [],  // One for each cartridge that was found, until a delivery matches it.
+}
 
 pub fn Books.count(self, floor_id: Int, sku: Str, place: Place = :cupboard) -> Int {
   @cartridges.count(c => c.floor_id == floor_id and c.sku == sku and c.place == place)
@@ -22,19 +33,38 @@ pub fn Books.add(edit self, floor_id: Int, sku: Str) {
   @cartridges.push(Cartridge { sku, floor_id })
 }
 
-// Adds a cartridge that came at that minute, and fits those bays.
-pub fn Books.add_late(edit self, floor_id: Int, sku: Str, minute: Int, bays: [Int]) {
+pub fn Books.is_counted_since(self, floor_id: Int, sku: Str, at: Moment) -> Bool {
+  @counts.any(count => count.has_seen(floor_id, sku, at))
+}
+
+// Adds a cartridge that came at that time, and fits those bays.
+pub fn Books.add_late(edit self, floor_id: Int, sku: Str, at: Moment, bays: [Int]) {
   for edit earlier in @replacements {
     if earlier.sku is none
         and earlier.floor_id == floor_id
-        and earlier.minute >= minute
+        and earlier.at >= at
         and bays.has(earlier.bay) {
       earlier.sku = sku
       return @cartridges.push(Cartridge { sku, floor_id, place: :installed })
     }
   }
 
-  @add(floor_id, sku)
+  if not @is_counted_since(floor_id, sku, at) {
+    @add(floor_id, sku)
+  } else if @finds.find_where(count => count.has_seen(floor_id, sku, at)) is some(same) {
+    _ = @finds.remove(same)
+  } else {
+    @cartridges.push(Cartridge { sku, floor_id, place: :written_off })
+  }
+}
+
+pub fn Books.record_count(edit self, floor_id: Int, sku: Str, quantity: Int, at: Moment) {
+  @counts.push(Count { floor_id, sku, at })
+  while @count(floor_id, sku) > quantity { @write_off(floor_id, sku) }
+  while @count(floor_id, sku) < quantity {
+    @add(floor_id, sku)
+    @finds.push(Count { floor_id, sku, at })
+  }
 }
 
 pub fn Books.write_off(edit self, floor_id: Int, sku: Str) {
