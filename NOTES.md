@@ -2,10 +2,9 @@
 
 ## Open questions about the spec
 The first three leave a printer with no order, because the books show a cartridge that isn't there.
-1. **Should a count stand against what happened before it, but is recorded after?** It doesn't now. If a
-   count finds 5 and their delivery is then recorded late, the books have 10. A move's arrival does the same,
-   and a replacement that's reported after the count takes its spare off twice. The service could save each
-   count, and leave the cupboard alone for anything dated before it. For now, count again afterward.
+1. **Should a count stand against what happened before it, but is recorded after?** It only does against a
+   delivery. A move's arrival adds what was counted again, and a replacement that's reported after the count
+   takes its spare off twice.
 2. **Should a replacement use an unclaimed spare from another floor?** It doesn't now. If someone fetches the
    building's only spare for a printer that isn't yet running out, the replacement is untraced, and that spare
    holds back the next order until its cupboard is counted. So does one whose delivery to another floor is
@@ -43,6 +42,7 @@ The first three leave a printer with no order, because the books show a cartridg
 9. A color that reads 1 to 5, or still reads 0 after an hour, always has a cartridge set aside, on its
    way or ordered.
 10. A token that's replaced, or whose account is removed, can't finish a request that was still arriving.
+11. Recording a delivery that arrived before a count never changes what's in that cupboard.
 
 ## Other rules
 **Replacements**
@@ -108,6 +108,12 @@ The first three leave a printer with no order, because the books show a cartridg
   the mailroom records it.
 - A count writes off what's missing, and books any extra as delivered that day. A lost move writes off
   what it carried, but not a cartridge that a replacement has been taken to use.
+- A count stands against a delivery of its type to its floor whose `arrived_at` is before it, even if it
+  corrected nothing. That delivery still closes orders and accounts for untraced replacements. Its other
+  cartridges are matched with those that counts there have found since, earliest first and each only once,
+  and the rest are written off. Counts from before the service began to save them don't stand.
+- The balance has a matched cartridge delivered once, though the list of deliveries keeps both the find and
+  the whole delivery.
 - A spare is stranded if no active printer in its building takes it, even if none ever did.
 - A delivery, a move or a write-off has up to 1,000 cartridges, and a count can find up to 1,000 more
   than the books have. A model takes up to 100 types, and its colors can't change.

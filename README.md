@@ -113,6 +113,11 @@ Otherwise a new cartridge is still missed if its first level is:
 Two replacements between one reading and the next count as one at most. After a miss, the books show a
 spare that's gone, and it holds back an order until someone counts that cupboard (`POST /counts`).
 
+## When the books are wrong
+
+A count stands against a delivery that had arrived by then and is recorded afterward. But **a late delivery
+with no `arrived_at` can still be counted twice,** since it's taken to have just come.
+
 ## What's proved, checked and tested
 
 Pages *explain* a fall in level if they could have caused it at three times the rated use. A level

@@ -9,6 +9,7 @@ import server/row_ids { Id }
 import server/verbs { Verbs }
 import ./access { Bearer, Facilities, Mailroom }
 import ./catalog
+import ./counts
 import ./inputs { Paging }
 import ./needs
 import ./places { Area, Floors }
@@ -40,16 +41,18 @@ data Correction is Json { found: Int, missing: Int }
 fn record_count(_: Mailroom, edit tx: Tx, count: Count) -> Correction {
   floor = places.find_floor(edit tx, count.floor_id)
   catalog.check_sku(edit tx, count.sku)
+  now = Clock.now()
   surplus = count.quantity - stock.count(edit tx, floor.id, count.sku)
   if surplus > 0 {
     found =
       error.check_field("quantity", Quantity.of(surplus), "is over 1000 more than the books have")
-    _ = stock.deliver(edit tx, floor.id, count.sku, found, Clock.now(), is_found: true)
+    _ = stock.deliver(edit tx, floor.id, count.sku, found, now, is_found: true)
   } else if surplus < 0 {
     missing = stock.pick(edit tx, floor.id, count.sku, -surplus)
     stock.write_off(edit tx, missing)
   }
 
+  counts.save(edit tx, floor.id, count.sku, max(surplus, 0), now)
   needs.plan(edit tx, floor.building_id)
   Correction { found: max(surplus, 0), missing: max(-surplus, 0) }
 }
@@ -78,7 +81,7 @@ data Balance is Json, Row {
 fn list_balances(_: Facilities, paging: Paging) -> Page<Balance> {
   rows: sql.Rows<Balance> = """
     select cartridge_type.sku, counted.*,
-      (select coalesce(sum(quantity), 0)::bigint from {stock.deliveries()}
+      (select coalesce(sum(quantity - matched), 0)::bigint from {stock.deliveries()}
         where delivery.sku = cartridge_type.sku) as delivered
     from {catalog.types()}, lateral (
       select count(*) filter (where place = 'installed') as installed,

@@ -287,5 +287,31 @@ pub Migrations is db.Schema {
     ),
     db_rules.on_delete("cartridge_stays_on_the_books", "cartridge", "false"),
     db.step("add_slot_step", "alter table slot add column step bigint"),
+
+    // `unmatched` is how many of the cartridges that it found no delivery has accounted for.
+    db.step(
+      "create_cupboard_count",
+      """
+        create table cupboard_count (
+          id bigserial primary key,
+          floor_id bigint not null references floor,
+          sku text not null references cartridge_type (sku),
+          counted_at timestamptz not null,
+          unmatched bigint not null check (unmatched >= 0));
+        create index count_by_cupboard on cupboard_count (floor_id, sku, counted_at)
+        """,
+    ),
+
+    // `matched` is how many of its cartridges a count had already put on the books.
+    db.step(
+      "add_delivery_matched",
+      "alter table delivery add column matched bigint not null default 0 check (matched >= 0)",
+    ),
+    db_rules.always(
+      "delivered_are_on_the_books_once",
+      "delivery",
+      "quantity = matched + (select count(*) from cartridge where delivery_id = delivery.id)",
+    ),
+    db_rules.drop("delivered_are_accounted_for"),
   ]
 }

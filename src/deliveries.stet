@@ -6,6 +6,7 @@ import server/row_ids { Id }
 import server/verbs { Verbs }
 import ./access { Bearer, Mailroom }
 import ./catalog
+import ./counts
 import ./inputs { Paging }
 import ./needs
 import ./orders
@@ -31,8 +32,25 @@ fn add_delivery(_: Mailroom, edit tx: Tx, new: NewDelivery) -> Created<Delivery>
   inputs.check_recent("arrived_at", arrived_at)
   floor = places.find_floor(edit tx, new.floor_id)
   catalog.check_sku(edit tx, new.sku)
-  delivery = stock.deliver(edit tx, floor.id, new.sku, new.quantity, arrived_at)
-  replacements.trace_to(edit tx, delivery)
+  untraced = replacements.find_untraced(edit tx, floor.id, new.sku, arrived_at, new.quantity)
+
+  // A count since it arrived has seen all that's left of it, and the rest is gone. One with no time
+  // comes after every count, even if another server's clock timed that.
+  is_counted =
+    new.arrived_at is not none and counts.is_counted_since(edit tx, floor.id, new.sku, arrived_at)
+  matched = if is_counted {
+    counts.match_found(edit tx, floor.id, new.sku, arrived_at, new.quantity - untraced.size)
+  } else {
+    0
+  }
+
+  delivery = stock.deliver(edit tx, floor.id, new.sku, new.quantity, arrived_at, matched: matched)
+  replacements.trace_to(edit tx, delivery, untraced)
+  if is_counted {
+    gone = stock.left_of(edit tx, delivery)
+    stock.write_off(edit tx, gone)
+  }
+
   orders.receive(edit tx, floor, delivery)
   needs.plan(edit tx, floor.building_id)
   Created(delivery)

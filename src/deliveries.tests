@@ -1,4 +1,5 @@
 import keys
+import tasks
 import server/scenarios { day }
 import server/test_db
 import ./scenes {
@@ -88,6 +89,39 @@ test "a delivery from before an empty count closes its order, and the printer ge
   })
 }
 
+test "a count doesn't stand against a delivery with no time, even on a clock that's behind" {
+  with_server(() => {
+    floor = make_office().ground
+    _ = count(floor, "K1", 1)
+    scenarios.move_clock(-1m)
+    deliver(floor, "K1", 1)
+    expect spares(floor, "K1") == 2
+  })
+}
+
+test "two late deliveries that are recorded at once can't both match what a count found" {
+  with_server(() => {
+    floor = make_office().ground
+    _ = count(floor, "K1", 3)
+    simulate(only: [], () => {
+      _ = tasks.all(() => deliver_ago(floor, 2, day), () => deliver_ago(floor, 2, day))
+    })
+
+    expect balance("K1") == "4 = 0 installed + 3 spare + 0 moving + 1 written off"
+  })
+}
+
+test "a count stands against a late delivery that's recorded at the same time" {
+  with_server(() => {
+    floor = make_office().ground
+    simulate(only: [], () => {
+      _ = tasks.all(() => count(floor, "K1", 3), () => deliver_ago(floor, 5, day))
+    })
+
+    expect balance("K1") == "5 = 0 installed + 3 spare + 0 moving + 2 written off"
+  })
+}
+
 test "the database refuses to lose or invent a cartridge" {
   with_server(() => {
     deliver(make_office().ground, "K1", 2)
@@ -98,6 +132,7 @@ test "the database refuses to lose or invent a cartridge" {
       expect db.execute("update cartridge set sku = 'K2' where id = 2") fails _
       expect db.execute("delete from cartridge where id = 2") fails _
       expect db.execute("update delivery set quantity = 3") fails _
+      expect db.execute("update delivery set matched = 1") fails _
       expect db.execute("""
         insert into cartridge (delivery_id, sku, floor_id, place, since)
         values (1, 'K1', 1, 'cupboard', now())

@@ -15,7 +15,7 @@ import ./places { Area, Floors }
 import ./printers { Printer, Printers }
 import ./spare_choice { Pile, Taker }
 import ./stock { Delivery }
-import ./toner { Color }
+import ./toner { Color, Sku }
 
 pub fn add_routes(edit router: http.Router<Bearer>) {
   router.read("GET /replacements", list_replacements)
@@ -72,17 +72,28 @@ fn find_piles(edit tx: Tx, taker: Taker) -> List<Pile> {
     """)
 }
 
-// A printer that's empty gets its cartridge before anyone records the delivery. Those cartridges
-// mustn't stay on the books as spares, where they would hold back the next order.
-pub fn trace_to(edit tx: Tx, delivery: Delivery) {
-  untraced = tx.all<Int>("""
+// Returns the ids of up to `most` of a floor's untraced replacements that a delivery can have been
+// used for, oldest first.
+pub fn find_untraced(
+  edit tx: Tx,
+  floor_id: Id<Floors>,
+  sku: Sku,
+  arrived_at: Moment,
+  most: Int,
+) -> List<Int> {
+  tx.all<Int>("""
     select replacement.id from {Replacements.rows()}
     join {printers.all()} on printer.id = replacement.printer_id
     join {catalog.fits()} on fit.model_id = printer.model_id and fit.color = replacement.color
-    where cartridge_id is null and replacement.floor_id = {delivery.floor_id}
-      and fit.sku = {delivery.sku} and replaced_at >= {delivery.arrived_at}
-    order by replaced_at, replacement.id limit {delivery.quantity}
+    where cartridge_id is null and replacement.floor_id = {floor_id}
+      and fit.sku = {sku} and replaced_at >= {arrived_at}
+    order by replaced_at, replacement.id limit {most}
     """)
+}
+
+// A printer that's empty gets its cartridge before anyone records the delivery. Those cartridges
+// mustn't stay on the books as spares, where they would hold back the next order.
+pub fn trace_to(edit tx: Tx, delivery: Delivery, untraced: [Int]) {
   for id in untraced {
     cartridge_id = row.required(
       tx.one<Int>(

@@ -51,7 +51,7 @@ pub data Delivery is Json, Row {
   is_found: Bool,  // Whether a count turned these up, and the mailroom never recorded them.
 }
 
-// Puts new cartridges in a floor's cupboard.
+// Puts new cartridges in a floor's cupboard, apart from the `matched` ones that a count has found.
 pub fn deliver(
   edit tx: Tx,
   floor_id: Id<Floors>,
@@ -59,17 +59,23 @@ pub fn deliver(
   quantity: Quantity,
   arrived_at: Moment,
   is_found: Bool = false,
+  matched: Int = 0,
 ) -> Delivery {
   delivery = row.required(tx.execute_one<Delivery>("""
-    insert into {Deliveries.rows()} (floor_id, sku, quantity, arrived_at, is_found)
-    values ({floor_id}, {sku}, {quantity}, {arrived_at}, {is_found}) returning *
+    insert into {Deliveries.rows()} (floor_id, sku, quantity, arrived_at, is_found, matched)
+    values ({floor_id}, {sku}, {quantity}, {arrived_at}, {is_found}, {matched}) returning *
     """))
   tx.execute("""
     insert into {Cartridges.rows()} (delivery_id, sku, floor_id, place, since)
     select {delivery.id}, {sku}, {floor_id}, 'cupboard', {delivery.arrived_at}
-    from generate_series(1, {quantity})
+    from generate_series(1, {quantity - matched})
     """)
   delivery
+}
+
+// Returns the ids of the spares that a delivery brought, oldest first.
+pub fn left_of(edit tx: Tx, delivery: Delivery) -> List<Int> {
+  tx.all<Int>("select id from {spares()} where delivery_id = {delivery.id} order by id")
 }
 
 // `floor_id` is the printer's.
