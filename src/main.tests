@@ -257,7 +257,12 @@ fn World.take_step(edit self, action: Action) {
     :deliver_before_counts(floor_id, kind, quantity, late) =>
       @deliver_late(floor_id, kind.sku(), quantity, Clock.now() - 1h * late - 30m)
     :count(floor_id, kind, quantity) => {
-      _ = scenes.count(floor_id, kind.sku(), quantity)
+      // Only what's beyond all that the floor has, or has been sent, is new to the books.
+      (held, sent) =
+        (@books.count(floor_id, kind.sku()), @books.count(floor_id, kind.sku(), :in_transit))
+      (found, missing) = (max(quantity - held - sent, 0), max(held - quantity, 0))
+      expect scenes.count(floor_id, kind.sku(), quantity)
+        == "\{\"found\":{found},\"missing\":{missing}}"
       @books.record_count(floor_id, kind.sku(), quantity, Clock.now())
       scenarios.move_clock(1h)
     }
@@ -504,12 +509,15 @@ test "the rules hold all through a long run" {
 fn draw_cupboard_action(edit rng: random.Rng) -> Action {
   (floor_id, kind) = ([2, 2, 2, 2, 2, 3][rng.below(6)], [Kind.k2, :k2, :k2, :k2, :k1][rng.below(5)])
   few = 1 + rng.below(2)
-  match rng.below(12) {
+  match rng.below(17) {
     0..=3 => :count(floor_id, kind, rng.below(4))
     4..=6 => :deliver_before_counts(floor_id, kind, few, rng.below(4))
     7 => :deliver_late(floor_id, kind, few, rng.below(21))
     8 | 9 => :replace(3, 100)
     10 => :write_off(floor_id, kind)
+    11 => :deliver(3, kind, few)
+    12..=14 => :send(5 - floor_id, floor_id, kind)
+    15 => :end_move(is_lost: few == 1)
     else => :place_order
   }
 }

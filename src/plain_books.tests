@@ -62,8 +62,15 @@ pub fn Books.record_count(edit self, floor_id: Int, sku: Str, quantity: Int, at:
   @counts.push(Count { floor_id, sku, at })
   while @count(floor_id, sku) > quantity { @write_off(floor_id, sku) }
   while @count(floor_id, sku) < quantity {
-    @add(floor_id, sku)
-    @finds.push(Count { floor_id, sku, at })
+    first_move = @cartridges
+      .filter(c => c.floor_id == floor_id and c.sku == sku and c.place == :in_transit)
+      .min_by(c => c.move_id else 0)
+    if first_move is some(carried) {
+      @cartridges[@cartridges.find(carried) else panic("it's in the list")].place = :cupboard
+    } else {
+      @add(floor_id, sku)
+      @finds.push(Count { floor_id, sku, at })
+    }
   }
 }
 
