@@ -2,9 +2,8 @@
 
 ## Open questions about the spec
 The first three leave a printer with no order, because the books show a cartridge that isn't there.
-1. **Should a count stand against what happened before it, but is recorded after?** It only does against a
-   delivery. A move's arrival adds what was counted again, and a replacement that's reported after the count
-   takes its spare off twice.
+1. **Should a count stand against a replacement that's reported after it?** It doesn't now, so the spare is
+   taken off twice.
 2. **Should a replacement use an unclaimed spare from another floor?** It doesn't now. If someone fetches the
    building's only spare for a printer that isn't yet running out, the replacement is untraced, and that spare
    holds back the next order until its cupboard is counted. So does one whose delivery to another floor is
@@ -106,8 +105,10 @@ The first three leave a printer with no order, because the books show a cartridg
 - Moves are only suggested within a building, but staff may make one between buildings.
 - "In transit" means between two floors. A cartridge that the supplier has sent isn't on the books until
   the mailroom records it.
-- A count writes off what's missing, and books any extra as delivered that day. A lost move writes off
-  what it carried, but not a cartridge that a replacement has been taken to use.
+- A count writes off what's missing. It takes any extra first from that type's moves in transit to that
+  floor, oldest first. Only the rest are `found`, and booked as delivered that day.
+- A move is listed as in transit until it's ended. Its arrival or loss leaves alone the cartridges that a
+  count or a replacement has taken from it, and a loss writes off the others.
 - A count stands against a delivery of its type to its floor whose `arrived_at` is before it, even if it
   corrected nothing. That delivery still closes orders and accounts for untraced replacements. Its other
   cartridges are matched with those that counts there have found since, earliest first and each only once,
@@ -116,4 +117,4 @@ The first three leave a printer with no order, because the books show a cartridg
   the whole delivery.
 - A spare is stranded if no active printer in its building takes it, even if none ever did.
 - A delivery, a move or a write-off has up to 1,000 cartridges, and a count can find up to 1,000 more
-  than the books have. A model takes up to 100 types, and its colors can't change.
+  than the floor has or has been sent. A model takes up to 100 types, and its colors can't change.

@@ -115,8 +115,9 @@ spare that's gone, and it holds back an order until someone counts that cupboard
 
 ## When the books are wrong
 
-A count stands against a delivery that had arrived by then and is recorded afterward. But **a late delivery
-with no `arrived_at` can still be counted twice,** since it's taken to have just come.
+A count stands against a delivery that had arrived by then and is recorded afterward, and against a move
+that's ended afterward. But **a late delivery with no `arrived_at` can still be counted twice,** since it's
+taken to have just come.
 
 ## What's proved, checked and tested
 

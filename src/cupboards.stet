@@ -42,7 +42,11 @@ fn record_count(_: Mailroom, edit tx: Tx, count: Count) -> Correction {
   floor = places.find_floor(edit tx, count.floor_id)
   catalog.check_sku(edit tx, count.sku)
   now = Clock.now()
-  surplus = count.quantity - stock.count(edit tx, floor.id, count.sku)
+  var surplus = count.quantity - stock.count(edit tx, floor.id, count.sku)
+  if surplus > 0 {
+    surplus -= stock.arrive_early(edit tx, floor.id, count.sku, surplus)
+  }
+
   if surplus > 0 {
     found =
       error.check_field("quantity", Quantity.of(surplus), "is over 1000 more than the books have")

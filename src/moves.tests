@@ -90,6 +90,20 @@ test "a count takes its extra from the oldest move, and leaves the rest in trans
   })
 }
 
+test "a move that arrives just as it's counted is in the cupboard once" {
+  with_server(() => {
+    office = make_office()
+    deliver(office.ground, "K1", 2)
+    id = send_move(office.ground, office.first, "K1", 2).int_at("id")
+    (status, correction) = simulate(only: [], () => {
+      tasks.all(() => end_move("arrive", id), () => scenes.count(office.first, "K1", 2))
+    })
+
+    expect status == 200 and correction == `{"found":0,"missing":0}`
+    expect balance("K1") == "2 = 0 installed + 2 spare + 0 moving + 0 written off"
+  })
+}
+
 test "nobody can move more than is there, even two at once" {
   with_server(() => {
     office = make_office()

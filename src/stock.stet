@@ -117,7 +117,22 @@ pub fn send(edit tx: Tx, ids: [Int], move_id: Int, to: Id<Floors>) {
     """)
 }
 
-// This leaves out any of the move's cartridges that have already turned up in a printer.
+// Puts up to `most` of those that are in transit to a floor in its cupboard, from the oldest moves
+// first, and returns how many.
+pub fn arrive_early(edit tx: Tx, floor_id: Id<Floors>, sku: Sku, most: Int) -> Int {
+  ids = tx.all<Int>("""
+    select id from {cartridges()}
+    where floor_id = {floor_id} and place = 'in_transit' and sku = {sku}
+    order by move_id, id limit {most}
+    """)
+  tx.execute("""
+    update {Cartridges.rows()} set place = 'cupboard', move_id = null, since = now()
+    where id = any({ids})
+    """)
+  ids.size
+}
+
+// This leaves out any of the move's cartridges that have already turned up in a printer or a count.
 pub fn end_transit(edit tx: Tx, move_id: Int, place: Place) {
   tx.execute("""
     update {Cartridges.rows()} set place = {place}, move_id = null, since = now()
