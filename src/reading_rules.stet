@@ -1,4 +1,4 @@
-// Rule 1 in terms of what a printer sends: times, page counts and levels. Like those in
+// Rules 1 and 12 in terms of what a printer sends: times, page counts and levels. Like those in
 // gauge_rules, each story starts from any earlier history, and the server doesn't call it.
 import ./gauge { Gauge, Sample }
 import ./meter { Meter }
@@ -105,4 +105,20 @@ pub fn records_return(
   }
 
   memory.judge(back, rated)
+}
+
+// A counter that reads `seen` falls for one reading, and then comes back. Returns the pages that
+// are counted for those two readings.
+pub fn pages_over_fall(before: Memory, seen: Report, fallen: Report, back: Report) -> Int {
+  proved require before.finds_new(seen)
+  require seen.taken_at < fallen.taken_at < back.taken_at
+  require fallen.page_count < seen.page_count <= back.page_count
+
+  // No page is counted that wasn't printed.
+  claim result <= back.page_count - seen.page_count
+
+  first = meter.advance(before.meter, seen.taken_at, seen.page_count) else panic("it's new")
+  second = meter.advance(first.meter, fallen.taken_at, fallen.page_count) else panic("it's later")
+  third = meter.advance(second.meter, back.taken_at, back.page_count) else panic("it's later")
+  second.printed + third.printed
 }
