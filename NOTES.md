@@ -14,13 +14,10 @@ The first three leave a printer with no order, because the books show a cartridg
 4. **Should a printer that stops giving a level get an order?** One at 60 that prints a whole cartridge's pages
    with no level stays forecast at 30 days, and one that falls silent passes its forecast with no need. The
    service could order by the last forecast, and would then order for printers that have been switched off.
-5. **Should a page count that leaps be believed?** It is now. If a counter at 50,000 reads 0 once, its return
-   counts as 50,000 pages. A quiet printer at 90 then has an order for three weeks, and that cartridge's later
-   forecasts are far too late. Ignoring such a leap takes a limit on pages a day.
-6. **Should a measurement be forgotten if the level comes back?** A cyan at 90 for 600 pages that's swapped for
+5. **Should a measurement be forgotten if the level comes back?** A cyan at 90 for 600 pages that's swapped for
    one at 20 and back is measured by that fall, as a big step would be. It's then ordered at 90, and was still
    so at 87. Forgetting it would change how measuring works, which the owner has kept as it is.
-7. **Should an empty printer get a spare before one that has days left?** The older need gets it now, and the
+6. **Should an empty printer get a spare before one that has days left?** The older need gets it now, and the
    empty one waits for an order. Nor does a printer that takes two types give up the nearer one to save
    another's order.
 
@@ -42,6 +39,7 @@ The first three leave a printer with no order, because the books show a cartridg
    way or ordered.
 10. A token that's replaced, or whose account is removed, can't finish a request that was still arriving.
 11. Recording a delivery that arrived before a count never changes what's in that cupboard.
+12. A page count that falls for one reading and comes back adds no pages that weren't printed.
 
 ## Other rules
 **Replacements**
@@ -77,7 +75,9 @@ The first three leave a printer with no order, because the books show a cartridg
 **Readings**
 - One that's no later than the printer's last is answered with `is_new: false`, and changes nothing.
 - A reading's or a delivery's time is refused if it's over five minutes ahead or over a year old.
-- A page count that falls is a reset counter, and counts as no pages.
+- A page count that falls counts as no pages. The first count that's back at or above the one from just
+  before the fall counts only the pages above that one, for forecasts and replacements alike. That goes for
+  each fall, however long ago, so a counter that really was reset loses some pages as it passes its old count.
 - Only what's inferred is kept, and not the readings.
 
 **Forecasts and needs**

@@ -103,9 +103,9 @@ that's every 1,000 pages at the rated use, and every 333 at three times that. No
 Otherwise a new cartridge is still missed if its first level is:
 - Less than 25 over the last one above 0, as in 20 and then 44, or 40, 0 and then 62, or there has never
   been one above 0. But 95 or more counts if the old cartridge was seen to run dry.
-- Under 70, with too few pages since the reading just before. That happens if the counter fell, toner
-  went at over three times the rated use, the cartridge was part used, or the pages were reported in an
-  earlier reading that gave no level.
+- Under 70, with too few pages since the reading just before. That happens if the counter fell or has
+  just passed a count that it once fell from, toner went at over three times the rated use, the cartridge
+  was part used, or the pages were reported in an earlier reading that gave no level.
 - Less than 25 over a cartridge that was swapped out and may come back.
 - Under 95, with too few pages since the reading just before, and less than 25 over a level from which
   the gauge had suddenly fallen 25 points or more. That fall may have been a swap too.
@@ -118,6 +118,9 @@ spare that's gone, and it holds back an order until someone counts that cupboard
 A count stands against a delivery that had arrived by then and is recorded afterward, and against a move
 that's ended afterward. But **a late delivery with no `arrived_at` can still be counted twice,** since it's
 taken to have just come.
+
+A page count that falls and comes back adds no pages. But **a page count that's falsely high is believed.**
+It can bring an early order, spoil that cartridge's forecast, or pass an old cartridge off as a new one.
 
 ## What's proved, checked and tested
 
@@ -150,10 +153,12 @@ level that's at least 25 over the last one above 0, and over any cartridge that 
 - Every replacement is counted, and nothing else is, in a printer whose first level is above 0 and that
   has always kept to the three conditions under "How often a printer has to report".
 
-**Proved,** of the way from a reading to a spare (src/meter.stet, src/readings.stet,
+**Proved,** of the way from a reading to a spare (src/meter.stet, src/reading_rules.stet, src/readings.stet,
 src/replacements.stet, src/spare_choice.stet and src/main.stet):
 - A reading is only judged if it's later than its printer's last. Its pages are how far the counter has
-  risen since that one, or none if it fell.
+  risen since that one, or above a count that it had fallen from and is back at. They're none if it fell.
+- A counter that falls for one reading and comes back adds no pages that weren't printed. Longer falls are
+  only tested.
 - Each of the model's colors is judged once, by its own level, rating and saved gauge, for the printer
   that signed in. One replacement is recorded if the gauge finds one, and otherwise none.
 - A replacement uses at most one cartridge. That fits, and is from its floor's cupboard, or else in transit

@@ -313,5 +313,9 @@ pub Migrations is db.Schema {
       "quantity = matched + (select count(*) from cartridge where delivery_id = delivery.id)",
     ),
     db_rules.drop("delivered_are_accounted_for"),
+    db.step(
+      "add_meter_fell_from",
+      "alter table meter add column fell_from bigint[] not null default '\{}'",
+    ),
   ]
 }
