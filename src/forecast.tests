@@ -143,6 +143,33 @@ test "a gauge that moves in quarters gets its order before it reads 0" {
   })
 }
 
+test "a printer that stops giving a level gets an order by its pages, until it gives one again" {
+  with_server(() => {
+    office = scenes.make_office()
+    printer = scenes.make_printer(office.mono, office.ground)
+    _ = printer.post(0s, 0, `{"black":70}`)
+    _ = printer.post(day * 6, 300, `{"black":60}`)
+    expect runs_out(:black) == day * (6 + 36)
+
+    _ = printer.post(day * 20, 1000, `{}`)
+    expect runs_out(:black) == day * (20 + 22) and statuses() == []
+
+    _ = printer.post(day * 30, 1500, `{}`)
+    expect runs_out(:black) == day * (30 + 12) and statuses() == ["raised"]
+
+    _ = printer.post(day * 31, 1550, `{"black":60}`)
+    expect runs_out(:black) == day * (31 + 30) and statuses() == ["withdrawn"]
+  })
+}
+
+test "an unmeasured color over 25 has no forecast, however long it gives no level" {
+  with_printer(:cyan, watched => {
+    watched.report_daily([60, 60])
+    expect not watched.report(day * 30, none, 6000)
+    expect_no_forecast(:cyan)
+  })
+}
+
 // Saves what an earlier version did when it forecast printer 1's cyan by its rating.
 fn save_early_order() {
   with db.Pool = db.new_pool(), db.Db = test_db.of_scene() {

@@ -106,6 +106,14 @@ test "an empty printer is running out, even while its cartridge is out" {
   expect not slot_after([(on_day(0), -1, 0)]).is_running_out
 }
 
+test "pages with no level come off what was left at the last level, down to none" {
+  // It prints 100 a day. Of the 1,000 pages that it printed at 60, only 300 count.
+  still: List<Reading> = [(on_day(0), 60, 0), (on_day(10), 60, 1000)]
+  expect slot_after(still).runs_out_at == on_day(10 + 15)
+  expect slot_after(still + [(on_day(12), -1, 200)]).runs_out_at == on_day(12 + 13)
+  expect slot_after(still + [(on_day(40), -1, 3000)]).runs_out_at == on_day(40)
+}
+
 data Step { wait: u32, level: Level?, printed: PageCount }
 
 test "any readings leave a slot that's running out if it reads 1 to 5" (
