@@ -156,3 +156,27 @@ test "whatever its gauge's steps, a cartridge is running out in its last week, a
     if pages_left > daily * 30 and level > 5 { expect not slot.is_running_out }
   }
 }
+
+type LastGiven = Int where 1 <= it <= 80
+
+// This goes by what's really in the cartridge too. It has been measured by the time it goes quiet.
+test "whenever its level stops being given, a cartridge is running out in its last week, and not a month before" (
+  color: Color,
+  last_given: LastGiven,
+  daily: DailyPages,
+  per_point: PagesPerPoint,
+) {
+  var slot = Slot {}, pace = Pace.starting(on_day(0))
+  for n in 0..(100 * per_point).ceil_div(daily) + 30 {
+    pages_left = 100 * per_point - daily * n
+    is_given = slot.gauge.level > last_given or n == 0
+    level = if is_given { Level.of(max(pages_left.ceil_div(per_point), 0)) } else { none }
+    printed = if n == 0 { 0 } else { daily }
+    pace = pace.after(printed, on_day(n))
+    slot = slot.after(color, Sample { level, printed, rated: 3000 }, pace, on_day(n))
+
+    if is_given { continue }
+    if pages_left <= daily * 7 { expect slot.is_running_out }
+    if pages_left > daily * 30 and slot.gauge.level > 5 { expect not slot.is_running_out }
+  }
+}
