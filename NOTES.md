@@ -11,9 +11,8 @@ The first three leave a printer with no order, because the books show a cartridg
 3. **Should a placed order lapse?** It's claimed until it's canceled or delivered in its own building. If it's
    booked in at another building and moved over, or never comes, it holds back an order for good. A move from
    another building could close it, or it could stop counting after some weeks.
-4. **Should a printer that stops giving a level get an order?** One at 60 that prints a whole cartridge's pages
-   with no level stays forecast at 30 days, and one that falls silent passes its forecast with no need. The
-   service could order by the last forecast, and would then order for printers that have been switched off.
+4. **Should a printer that falls silent get an order?** It passes its forecast with no need. The service could
+   order by the last forecast, and would then order for printers that have been switched off.
 5. **Should a measurement be forgotten if the level comes back?** A cyan at 90 for 600 pages that's swapped for
    one at 20 and back is measured by that fall, as a big step would be. It's then ordered at 90, and was still
    so at 87. Forgetting it would change how measuring works, which the owner has kept as it is.
@@ -84,8 +83,11 @@ The first three leave a printer with no order, because the books show a cartridg
 - A forecast is the pages left over the printer's pace in the last two to four weeks. Pages left go by
   the rating until the color is measured, if README.md's rule for color lets it have a forecast. There's
   none before a day has passed with some printing, or for more than ten years ahead.
-- Pages that are printed while a level stands still, or isn't given, use up to one step of the gauge. That's
-  the smallest fall that it has ever shown, or 10 points if that's more or it has never fallen.
+- Pages that are printed while a level stands still use up to one step of the gauge. That's the smallest
+  fall that it has ever shown, or 10 points if that's more or it has never fallen.
+- While a color's latest reading has no level, every page since the last reading that gave one, even a 0,
+  comes off its pages left, down to none. Once a level is given again, the forecast goes by that. If it had
+  already stopped when the service began to count these, they're all the pages since its level last changed.
 - A color is running out at 5 points, or within 14 days of its forecast. It stays so until it's above 5
   with a forecast of over 28 days or none. A replacement, a swap or a rise of 25 points is judged afresh.
 - A 0 is running out if the pages since the level last changed could have emptied it, or if a reading

@@ -317,5 +317,15 @@ pub Migrations is db.Schema {
       "add_meter_fell_from",
       "alter table meter add column fell_from bigint[] not null default '\{}'",
     ),
+
+    // For a printer that has already stopped giving a level, the nearest that's known is the pages
+    // since it first showed its last one.
+    db.step(
+      "add_slot_pages_with_no_level",
+      """
+        alter table slot add column pages_with_no_level bigint not null default 0;
+        update slot set pages_with_no_level = pages_at_level where last_level is null
+        """,
+    ),
   ]
 }

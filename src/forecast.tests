@@ -1,9 +1,11 @@
 // When the colors of a color printer are forecast to run out, and get their orders.
 import json
 import keys
-import server/db
+import server/db { Schema }
 import server/scenarios
 import server/test_db
+import ./database
+import ./main
 import ./scenes { TestPrinter, column, suggested_moves, with_server }
 import ./toner { Color }
 
@@ -167,6 +169,29 @@ test "an unmeasured color over 25 has no forecast, however long it gives no leve
     watched.report_daily([60, 60])
     expect not watched.report(day * 30, none, 6000)
     expect_no_forecast(:cyan)
+  })
+}
+
+// What an earlier version saved for a printer that read 60 at 300, and then no level at 1,000.
+const quiet_printer: Sql = """
+  insert into building (name) values ('North');
+  insert into floor (building_id, name) values (1, 'Ground');
+  insert into cartridge_type (sku, color, rated_pages) values ('K1', 'black', 3000);
+  insert into model (name) values ('Mono');
+  insert into fit values (1, 'K1', 'black', 0);
+  insert into printer (name, model_id, floor_id) values ('Printer', 1, 1);
+  insert into meter values (1, '2026-12-11 09:00Z', 1000, '2026-11-21 09:00Z', 1000, '2026-12-11 09:00Z', 0);
+  insert into slot (printer_id, color, state, level, pages_at_level, set_aside, first_level,
+    pages_since_first, measured_yield, is_running_out, step)
+  values (1, 'black', 'out', 60, 700, 0, 70, 1000, 3000, false, 10)
+  """
+
+test "a printer that stopped giving a level before an upgrade has those pages come off too" {
+  test_db.run(main.main, database.Migrations.steps[..25], inserts: [quiet_printer], () => {
+    token = scenes.admin().post("/printers/1/token", "").text_at("token")
+    printer = TestPrinter { id: 1, client: scenes.with_token("printer", token) }
+    _ = printer.post(day * 30, 1500, `{}`)
+    expect runs_out(:black) == day * (30 + 12) and statuses() == ["raised"]
   })
 }
 

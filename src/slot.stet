@@ -10,7 +10,8 @@ const longest_removal = 1h
 pub data Slot {
   gauge: Gauge = Gauge {},
   wear: Wear = Wear {},
-  last_level: Level? = none,  // As the last reading gave it.
+  last_level: Level? = none,     // As the last reading gave it.
+  pages_with_no_level: Int = 0,  // Those printed since the last reading that gave one, even a 0.
   zero_since: Moment? = none,
   runs_out_at: Moment? = none,
   is_running_out: Bool = false,
@@ -43,13 +44,17 @@ pub fn Slot.after(self, color: Color, sample: Sample, pace: Pace, at: Moment) ->
     none => @zero_since
   }
 
-  var slot = Slot { gauge, wear, last_level: sample.level, zero_since }
+  pages_with_no_level = if sample.level is none { @pages_with_no_level + sample.printed } else { 0 }
+  var slot = Slot { gauge, wear, last_level: sample.level, pages_with_no_level, zero_since }
   may_be_used_up = gauge.may_be_used_up(sample.rated)
   if zero_since is some(since) and (may_be_used_up or at - since >= longest_removal) {
     slot.runs_out_at = since
     slot.is_running_out = true
   } else if gauge.level > 0 and wear.can_forecast(color, gauge.level) {
-    pages_left = wear.pages_left(gauge.level, gauge.pages_at_level, sample.rated)
+    // Only a level that's given can show that pages didn't use this color.
+    left_when_given =
+      wear.pages_left(gauge.level, gauge.pages_at_level - pages_with_no_level, sample.rated)
+    pages_left = max(left_when_given - pages_with_no_level, 0)
     slot.runs_out_at = pace.time_to_print(pages_left, at)
 
     was_running_out = @is_running_out and not is_other_cartridge
