@@ -172,6 +172,36 @@ test "an unmeasured color over 25 has no forecast, however long it gives no leve
   })
 }
 
+test "an unmeasured color that dips and comes straight back is unmeasured again" {
+  with_printer(:cyan, watched => {
+    expect not watched.report(0s, 90, 0) and not watched.report(day * 3, 90, 600)
+    expect not watched.report(day * 3 + 6m, 20, 600) and statuses() == ["raised"]
+
+    expect not watched.report(day * 3 + 12m, 90, 600)
+    expect_no_forecast(:cyan)
+    expect statuses() == ["withdrawn"]
+
+    expect not watched.report(day * 4, 90, 800)
+    expect_no_forecast(:cyan)
+    expect statuses() == ["withdrawn"]
+  })
+}
+
+test "a measured color that dips goes back to its measure, even after a restart" {
+  with_printer(each(Color.black, Color.cyan), watched => {
+    // It prints 100 pages a day, and uses a point for each 100.
+    for (n, level) in [(0, 90), (10, 80), (20, 80)] {
+      expect not watched.report(day * n, level, 100 * n)
+    }
+
+    expect not watched.report(day * 20 + 6m, 20, 2000)
+    scenarios.kill()
+    scenarios.start([])
+    expect not watched.report(day * 21, 80, 2100)
+    expect runs_out(watched.color) == day * (21 + 80) and not statuses().has("raised")
+  })
+}
+
 // What an earlier version saved for a printer that read 60 at 300, and then no level at 1,000.
 const quiet_printer: Sql = """
   insert into building (name) values ('North');
