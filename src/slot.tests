@@ -180,3 +180,77 @@ test "whenever its level stops being given, a cartridge is running out in its la
     if pages_left > daily * 30 and slot.gauge.level > 5 { expect not slot.is_running_out }
   }
 }
+
+// These readings are of (level, pages since the last), a day apart.
+fn slot_after_daily(readings: [(Int, PageCount)]) -> Slot {
+  slot_after(List.filled_by(readings.size, n => (on_day(n), readings[n].0, readings[n].1)))
+}
+
+// The pages per cartridge, and the gauge's step.
+fn measures_after(readings: [(Int, PageCount)]) -> (Int?, Level?) {
+  wear = slot_after_daily(readings).wear
+  (wear.measured_yield, wear.step)
+}
+
+test "it takes a fall of 25 and a rise of 25 to undo a measure" {
+  still: List<(Int, PageCount)> = [(60, 0), (60, 700)]
+  expect measures_after(still + [(35, 0), (60, 0)]) == (none, none)
+  expect measures_after(still + [(35, 0), (59, 0)]) == (2800, 25)
+  expect measures_after(still + [(36, 0), (61, 0)]) == (2916, 24)
+}
+
+test "a rise counts from the lowest level since the fall, and may take several readings" {
+  fallen: List<(Int, PageCount)> = [(90, 0), (90, 700), (20, 0)]
+  expect measures_after(fallen + [(10, 100), (35, 0)]) == (none, none)
+  expect measures_after(fallen + [(40, 0), (60, 0), (80, 0)]) == (none, none)
+}
+
+test "a gauge's big step stays measured through a later dip, or while its cartridge is out" {
+  stepped: List<(Int, PageCount)> = [(100, 0), (75, 1000)]
+  expect measures_after(stepped + [(75, 700), (each(20, 0, -1), 0), (75, 0)]) == (4000, 25)
+}
+
+test "a replacement keeps what a fall measured, whatever the next cartridge does" {
+  replaced: List<(Int, PageCount)> = [(90, 0), (20, 700), (100, 0)]
+  expect measures_after(replaced) == (1000, 70)
+  expect measures_after(replaced + [(100, 800), (20, 0), (90, 0)]) == (1000, 70)
+}
+
+type Fall = Int where 0 <= it <= 30
+type SomePages = Int where 0 <= it <= 1500
+type Drop = Int where 25 <= it <= 60
+
+// A reading that's `fall` points under the one before.
+data Use { fall: Fall, printed: SomePages }
+
+// A fall of `drop` points, and perhaps a reading with the cartridge out and one with it still low.
+data Plunge { drop: Drop, printed: SomePages, is_seen_out: Bool, lingers: Bool }
+
+test "whatever came before, a level that dips and comes back leaves no mark on what's measured" (
+  uses: List<Use>,
+  first: Plunge,
+  more: List<Plunge>,
+) {
+  var readings: List<(Int, PageCount)> = [(100, 0)], level = 100
+  for use in uses {
+    if level - use.fall <= first.drop { break }
+    level -= use.fall
+    readings.push((level, use.printed))
+  }
+
+  before = measures_after(readings)
+  var low = level
+  for plunge in [first] + more {
+    if low <= plunge.drop { break }
+    low -= plunge.drop
+    if plunge.is_seen_out { readings.push((0, 0)) }
+    readings.push((low, plunge.printed))
+    if plunge.lingers { readings.push((low, plunge.printed)) }
+  }
+
+  // If its return passes for a new cartridge, the fall is taken to be real.
+  back = Sample { level: Level.of(level), printed: 0, rated: 3000 }
+  is_replaced = slot_after_daily(readings).gauge.is_replaced_by(back)
+  expect measures_after(readings + [(level, 0)])
+    == if is_replaced { measures_after(readings) } else { before }
+}
