@@ -13,10 +13,7 @@ The first three leave a printer with no order, because the books show a cartridg
    another building could close it, or it could stop counting after some weeks.
 4. **Should a printer that falls silent get an order?** It passes its forecast with no need. The service could
    order by the last forecast, and would then order for printers that have been switched off.
-5. **Should a measurement be forgotten if the level comes back?** A cyan at 90 for 600 pages that's swapped for
-   one at 20 and back is measured by that fall, as a big step would be. It's then ordered at 90, and was still
-   so at 87. Forgetting it would change how measuring works, which the owner has kept as it is.
-6. **Should an empty printer get a spare before one that has days left?** The older need gets it now, and the
+5. **Should an empty printer get a spare before one that has days left?** The older need gets it now, and the
    empty one waits for an order. Nor does a printer that takes two types give up the nearer one to save
    another's order.
 
@@ -85,6 +82,11 @@ The first three leave a printer with no order, because the books show a cartridg
   none before a day has passed with some printing, or for more than ten years ahead.
 - Pages that are printed while a level stands still use up to one step of the gauge. That's the smallest
   fall that it has ever shown, or 10 points if that's more or it has never fallen.
+- When a level falls 25 points or more between two readings, and then rises 25 or more without a replacement,
+  that color's pages per cartridge and its gauge's step go back to what they were before the fall. If it was
+  unmeasured, it is so again. This holds for black too.
+- Only levels above 0 make such a fall or rise. The rise is from the lowest level since the fall, and may take
+  several readings. Of several falls, it undoes each whose own lowest level it's 25 above.
 - While a color's latest reading has no level, every page since the last reading that gave one, even a 0,
   comes off its pages left, down to none. Once a level is given again, the forecast goes by that. If it had
   already stopped when the service began to count these, they're all the pages since its level last changed.

@@ -78,7 +78,7 @@ A printer has one page count, and its pages may be nearly all black. So **cyan, 
 forecast** while both of these hold:
 - That color's pages per cartridge haven't been *measured* in that printer. They are once a cartridge has
   been seen to fall 10 points, over more than a twentieth of its rated pages, and that carries over to later
-  cartridges.
+  cartridges. A fall of 25 or more measures nothing if the level then rises 25 without a replacement.
 - Its last level above 0 is over 25.
 
 Its `runs_out_at` is then null, and it isn't running out, so a need that was open ends at the printer's next

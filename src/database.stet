@@ -327,5 +327,6 @@ pub Migrations is db.Schema {
         update slot set pages_with_no_level = pages_at_level where last_level is null
         """,
     ),
+    db.step("add_slot_falls", "alter table slot add column falls jsonb not null default '[]'"),
   ]
 }

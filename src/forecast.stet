@@ -1,6 +1,8 @@
 // Predicts when a cartridge will run out, from how many pages it has left and how fast its printer
 // prints, and decides when that's soon enough to need another.
+import json { Json }
 import sql { Row }
+import ./gauge { jump }
 import ./toner { Color, Level, PageCount, RatedPages }
 
 const day = 24h
@@ -45,6 +47,11 @@ pub fn Pace.time_to_print(self, pages: Int, now: Moment) -> Moment? {
 
 // ## A cartridge's wear
 
+// A big fall in level, which may be real or only a dip, and what had been measured before it.
+// `lowest` is the lowest level since, leaving out those of a later Fall.
+pub data Fall { lowest: Level, measured_yield: Int?, step: Level? }
+pub Fall is Json { is_saved = true }
+
 // How far the cartridge in a printer has gone since it was first seen.
 pub data Wear {
   first_level: Level = 0,
@@ -56,6 +63,9 @@ pub data Wear {
 
   // The smallest fall in level that this gauge has shown, in any cartridge.
   step: Level? = none,
+
+  // The falls since the last replacement that the level hasn't come back from, oldest first.
+  falls: json.AsText<List<Fall>> = json.AsText([]),
 }
 
 pub Wear is Row
@@ -76,6 +86,32 @@ pub fn Wear.after(self, printed: PageCount, was: Level, level: Level, rated: Rat
   }
 
   wear
+}
+
+// The level has gone from `was` to `level` with no replacement, and `before` is the wear until
+// then. A big fall that the level comes back from was a swap or a misreading, so it measured
+// nothing.
+pub fn Wear.without_dips(self, before: Wear, was: Level, level: Level) -> Wear {
+  var wear = copy self, falls = copy @falls.value
+  if was - level >= jump {
+    falls.push(Fall { lowest: level, measured_yield: before.measured_yield, step: before.step })
+  } else if falls.find_where(fall => level >= fall.lowest + jump) is some(at) {
+    wear = Wear {
+      ..@restarted(level),
+      measured_yield: falls[at].measured_yield,
+      step: falls[at].step,
+    }
+
+    falls.truncate(at)
+  }
+
+  if edit falls.last() is some(latest) { latest.lowest = min(latest.lowest, level) }
+  Wear { ..wear, falls: json.AsText(falls) }
+}
+
+// What's been measured stands once the cartridge is replaced.
+pub fn Wear.replaced(self, level: Level) -> Wear {
+  Wear { ..@restarted(level), falls: json.AsText([]) }
 }
 
 // A printer's pages may be nearly all black, so a rating says little of how fast another color

@@ -7,7 +7,7 @@ import sql { Row }
 import ./toner { Level, PageCount, RatedPages }
 
 // A rise of less than this many points is the same cartridge, shaken or misread.
-const jump = 25
+pub const jump = 25
 
 // A new cartridge reads at least this, unless enough was printed to bring it lower.
 const nearly_full = 70

@@ -32,10 +32,16 @@ pub fn Slot.after(self, color: Color, sample: Sample, pace: Pace, at: Moment) ->
 
   gauge = @gauge.after(sample)
   is_other_cartridge = @gauge.shows_another_cartridge(sample)
-  wear = if is_other_cartridge {
-    @wear.restarted(gauge.level)
+  wear = if @gauge.is_replaced_by(sample) {
+    @wear.replaced(gauge.level)
   } else {
-    @wear.after(sample.printed, @gauge.level, gauge.level, sample.rated)
+    worn = if is_other_cartridge {
+      @wear.restarted(gauge.level)
+    } else {
+      @wear.after(sample.printed, @gauge.level, gauge.level, sample.rated)
+    }
+
+    worn.without_dips(@wear, @gauge.level, gauge.level)
   }
 
   zero_since = match sample.level {
