@@ -1,5 +1,5 @@
 import keys
-import server/scenarios
+import server/scenarios { day }
 import ./scenes {
   admin, column, deliver, make_office, make_printer, spares, suggested_moves, with_server,
 }
@@ -63,5 +63,43 @@ test "of the types on its floor, a printer uses the one that it claimed" {
     make_printer(office.large, office.ground).report([4])
     make_printer(office.mono, office.ground).report([4, 100])
     expect column("/replacements", "sku") == ["K1"] and column("/needs", "sku") == ["K2"]
+  })
+}
+
+test "a printer that's nearly empty takes the only spare from one with days left" {
+  with_server(() => {
+    office = make_office()
+    deliver(office.second, "K1", 1)
+    (a, b) = (make_printer(office.mono, office.ground), make_printer(office.mono, office.first))
+    _ = a.post(day * 91, 0, `{"black":60}`)
+    _ = a.post(day * 97, 600, `{"black":40}`)
+    _ = b.post(day * 97, 0, `{"black":30}`)
+    _ = b.post(day * 98, 300, `{"black":20}`)
+    expect suggested_moves() == ["1 K1 from {office.second} to {office.ground}"]
+    expect column("/orders?status=raised", "printer_id") == ["{b.id}"]
+
+    _ = b.post(day * 99, 750, `{"black":5}`)
+    expect suggested_moves() == ["1 K1 from {office.second} to {office.first}"]
+    expect column("/orders", "status") == ["withdrawn", "raised"]
+    expect column("/orders", "printer_id") == ["{b.id}", "{a.id}"]
+  })
+}
+
+// It has two days left, and stays running out at any level up to 20.
+fn printer_at_20(model_id: Int, floor_id: Int) -> scenes.TestPrinter {
+  printer = make_printer(model_id, floor_id)
+  _ = printer.post(0s, 0, `{"black":30}`)
+  _ = printer.post(day, 300, `{"black":20}`)
+  printer
+}
+
+test "an empty printer doesn't take a spare from another's own floor, or its placed order" {
+  with_server(() => {
+    office = make_office()
+    deliver(office.ground, "K1", 1)
+    for floor in [office.ground, office.first] { _ = printer_at_20(office.mono, floor) }
+    expect admin().post("/orders/1/place", "").status() == 200
+    make_printer(office.mono, office.second).report([0])
+    expect column("/needs", "stage") == ["in_cupboard", "on_order", "null"]
   })
 }
