@@ -103,3 +103,38 @@ test "an empty printer doesn't take a spare from another's own floor, or its pla
     expect column("/needs", "stage") == ["in_cupboard", "on_order", "null"]
   })
 }
+
+type Which = Int where 0 <= it <= 3
+type Low = Int where 0 <= it <= 10
+type Few = Int where 1 <= it <= 3
+
+data Report { which: Which, level: Low? }
+type Reports = List<Report> where it.size <= 10
+
+// Four printers on one floor ran low in the order of their ids, and there isn't enough for all.
+test "whatever they report, the nearly empty printers are served first, and then the oldest needs" (
+  reports: Reports,
+  quantity: Few,
+  is_own_floor: Bool,
+  is_in_transit: Bool,
+) {
+  set_time_limit(5m)
+  with_server(() => {
+    office = make_office()
+    floor_id = if is_own_floor { office.ground } else { office.first }
+    deliver(if is_in_transit { office.annex } else { floor_id }, "K1", quantity)
+    if is_in_transit { _ = scenes.send_move(office.annex, floor_id, "K1", quantity) }
+
+    printers = List.filled_by(4, _ => printer_at_20(office.mono, office.ground))
+    var last_given = [20; 4]
+    for n, report in reports {
+      levels = if report.level is some(level) { "\{\"black\":{level}}" } else { "\{}" }
+      _ = printers[report.which].post(day + 1m * (n + 1), 300, levels)
+      if report.level is some(level) { last_given[report.which] = level }
+
+      queue = [0, 1, 2, 3].sorted_by(which => (last_given[which] > 5, which))
+      expect column("/orders?status=raised", "printer_id").sorted()
+        == queue[quantity..].map(which => "{printers[which].id}").sorted()
+    }
+  })
+}
