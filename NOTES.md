@@ -13,9 +13,7 @@ The first three leave a printer with no order, because the books show a cartridg
    another building could close it, or it could stop counting after some weeks.
 4. **Should a printer that falls silent get an order?** It passes its forecast with no need. The service could
    order by the last forecast, and would then order for printers that have been switched off.
-5. **Should an empty printer get a spare before one that has days left?** The older need gets it now, and the
-   empty one waits for an order. Nor does a printer that takes two types give up the nearer one to save
-   another's order.
+5. **Should a printer that takes two types give up the nearer one, to save another's order?** It doesn't now.
 
 ## Rules that must always hold
 1. Taking a cartridge out and putting it back never uses up a spare, except that an old cartridge may pass
@@ -97,7 +95,8 @@ The first three leave a printer with no order, because the books show a cartridg
 - This is judged at each reading, so a printer that falls silent starts no need.
 - A need claims, in this order: a spare on its floor, one in transit to its floor, a spare on another
   floor, one in transit to another floor, its own placed order, and any other placed order. All of these
-  are within its building. At each step the oldest need goes first, and not the most urgent.
+  are within its building. At each step, needs whose last given level is 5 or less, 0 included, go before
+  the others. Within each group the oldest goes first, and a need keeps its age when it changes group.
 - A claim doesn't lock a spare. If it's moved, written off or used by another printer, the need claims
   another or gets an order.
 

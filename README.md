@@ -169,6 +169,7 @@ src/replacements.stet, src/spare_choice.stet and src/main.stet):
 **Proved,** of needs and claims (src/slot.stet, src/readings.stet, src/allocation.stet and src/needs.stet):
 - A color that reads 1 to 5, or still reads 0 after an hour, is running out. A need is opened when a
   color starts running out, and closed when it stops.
+- A need is marked as urgent while its last given level is 5 or less. That those claim first is only tested.
 - An unmeasured cyan, magenta or yellow that reads over 25 isn't running out. While its last level above 0
   is over 25 it has no forecast, and only a 0 can make it run out. When a color counts as measured is only
   tested.

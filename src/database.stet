@@ -328,5 +328,14 @@ pub Migrations is db.Schema {
         """,
     ),
     db.step("add_slot_falls", "alter table slot add column falls jsonb not null default '[]'"),
+    db.step(
+      "add_need_is_urgent",
+      """
+        alter table need add column is_urgent boolean not null default false;
+        update need set is_urgent = true where exists (
+          select 1 from slot where slot.printer_id = need.printer_id and slot.color = need.color
+            and (slot.zero_since is not null or slot.level between 1 and 5))
+        """,
+    ),
   ]
 }

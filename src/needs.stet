@@ -28,8 +28,18 @@ Needs is tables.Shared { name = "need" }
 
 pub fn all() -> sql.Rows<Needs> { Needs.rows().read_only() }
 
-pub fn open(edit tx: Tx, printer_id: Id<Printers>, color: Color) {
-  tx.execute("insert into {Needs.rows()} (printer_id, color) values ({printer_id}, {color})")
+// At each step of claiming, the urgent needs go before the others.
+pub fn open(edit tx: Tx, printer_id: Id<Printers>, color: Color, is_urgent: Bool) {
+  tx.execute("""
+    insert into {Needs.rows()} (printer_id, color, is_urgent) values ({printer_id}, {color}, {is_urgent})
+    """)
+}
+
+// The need keeps its age.
+pub fn set_urgent(edit tx: Tx, printer_id: Id<Printers>, color: Color, is_urgent: Bool) {
+  tx.must_change("""
+    update {Needs.rows()} set is_urgent = {is_urgent} where printer_id = {printer_id} and color = {color}
+    """)
 }
 
 pub fn close(edit tx: Tx, printer_id: Id<Printers>, color: Color) {
@@ -72,7 +82,7 @@ pub fn plan(edit tx: Tx, building_id: Id<Buildings>) {
     from {Needs.rows()}
     join {printers.active()} on printer.id = need.printer_id
     join {floors} on floor.id = printer.floor_id
-    order by need.id
+    order by need.is_urgent desc, need.id
     """)
   supplies = find_supplies(edit tx, floors, Set.of(needs.flat_map(need => need.demand.skus)).keys())
 

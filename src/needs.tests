@@ -1,5 +1,9 @@
 import keys
+import server/db { Schema }
 import server/scenarios { day }
+import server/test_db
+import ./database
+import ./main
 import ./scenes {
   admin, column, deliver, make_office, make_printer, spares, suggested_moves, with_server,
 }
@@ -101,6 +105,29 @@ test "an empty printer doesn't take a spare from another's own floor, or its pla
     expect admin().post("/orders/1/place", "").status() == 200
     make_printer(office.mono, office.second).report([0])
     expect column("/needs", "stage") == ["in_cupboard", "on_order", "null"]
+  })
+}
+
+// What an earlier version saved for three needs: at 20, at 5, and at 0 after 20.
+const three_needs: Sql = """
+  insert into building (name) values ('North');
+  insert into floor (building_id, name) values (1, 'Ground');
+  insert into cartridge_type (sku, color, rated_pages) values ('K1', 'black', 3000);
+  insert into model (name) values ('Mono');
+  insert into fit values (1, 'K1', 'black', 0);
+  insert into printer (name, model_id, floor_id) values ('A', 1, 1), ('B', 1, 1), ('C', 1, 1);
+  insert into slot (printer_id, color, state, level, pages_at_level, set_aside, first_level,
+    pages_since_first, last_level, zero_since, is_running_out)
+  values (1, 'black', 'showing', 20, 0, 0, 20, 0, 20, null, true),
+    (2, 'black', 'showing', 5, 0, 0, 5, 0, 5, null, true),
+    (3, 'black', 'out', 20, 0, 0, 20, 0, 0, now(), true);
+  insert into need (printer_id, color) values (1, 'black'), (2, 'black'), (3, 'black')
+  """
+
+test "needs from before an upgrade go first too, if they're nearly empty" {
+  test_db.run(main.main, database.Migrations.steps[..25], inserts: [three_needs], () => {
+    deliver(1, "K1", 2)
+    expect column("/needs", "stage") == ["null", "in_cupboard", "in_cupboard"]
   })
 }
 

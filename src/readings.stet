@@ -155,7 +155,7 @@ fn save_meter(edit tx: Tx, before: StoredMeter?, after: StoredMeter) {
 }
 
 // What a reading changed for one color, as far as the building's plan goes.
-type Change = nothing | need | replaced
+type Change = nothing | urgency | need | replaced
 
 fn update_slot(edit tx: Tx, printer: Printer, color: Color, sample: Sample, now: Meter) -> Change {
   claim before find_or_add_slot(_, whose, which) { whose == printer and which == color }
@@ -193,12 +193,28 @@ fn update_slot(edit tx: Tx, printer: Printer, color: Color, sample: Sample, now:
 
   // A color has a need for just as long as it's running out.
   claim before needs.close { needs.open never called }
+  claim needs.open.calls.size + needs.set_urgent.calls.size <= 1
   claim if succeeds {
     every save_slot(_, loaded, saved) returned _ {
-      (result != :nothing or saved.is_running_out == loaded.slot.is_running_out)
-        and (needs.close(_, printer.id, color) returned _) == (result != :nothing)
-        and (needs.open(_, printer.id, color) returned _)
-          == (result != :nothing and saved.is_running_out)
+      is_renewed = result is :need | :replaced
+      (is_renewed or saved.is_running_out == loaded.slot.is_running_out)
+        and (needs.close(_, printer.id, color) returned _) == is_renewed
+        and (needs.open(_, printer.id, color, saved.is_urgent()) returned _)
+          == (is_renewed and saved.is_running_out)
+    }
+  }
+
+  // It's urgent for just as long as the last level that was given is 5 or less.
+  claim before save_slot(_, loaded, saved) {
+    saved.is_urgent()
+      == if sample.level is some(level) { level <= 5 } else { loaded.slot.is_urgent() }
+  }
+
+  claim if succeeds and result is :nothing | :urgency {
+    every save_slot(_, loaded, saved) returned _ {
+      has_changed = saved.is_running_out and saved.is_urgent() != loaded.slot.is_urgent()
+      (result == :urgency) == has_changed
+        and (needs.set_urgent(_, printer.id, color, saved.is_urgent()) returned _) == has_changed
     }
   }
 
@@ -225,12 +241,17 @@ fn update_slot(edit tx: Tx, printer: Printer, color: Color, sample: Sample, now:
   save_slot(edit tx, stored, after)
 
   is_replaced = before.gauge.is_replaced_by(sample)
-  if not is_replaced and before.is_running_out == after.is_running_out { return :nothing }
+  if not is_replaced and before.is_running_out == after.is_running_out {
+    if not after.is_running_out or before.is_urgent() == after.is_urgent() { return :nothing }
+    needs.set_urgent(edit tx, printer.id, color, after.is_urgent())
+    return :urgency
+  }
+
   if is_replaced { replacements.record(edit tx, printer, color, now.read_at) }
 
   // A printer that's so busy that it needs another at once goes to the back of the line.
   needs.close(edit tx, printer.id, color)
-  if after.is_running_out { needs.open(edit tx, printer.id, color) }
+  if after.is_running_out { needs.open(edit tx, printer.id, color, after.is_urgent()) }
   if is_replaced { :replaced } else { :need }
 }
 

@@ -19,6 +19,9 @@ pub data Slot {
 
 pub Slot is Row
 
+// Whether the last level that was given is 5 or less, 0 included.
+pub fn Slot.is_urgent(self) -> Bool { @zero_since is not none or 1 <= @gauge.level <= 5 }
+
 // `pace` already includes this reading.
 pub fn Slot.after(self, color: Color, sample: Sample, pace: Pace, at: Moment) -> Slot {
   claim result.gauge == @gauge.after(sample)
