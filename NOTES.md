@@ -1,19 +1,10 @@
 # Notes
 
 ## Open questions about the spec
-The first three leave a printer with no order, because the books show a cartridge that isn't there.
-1. **Should a count stand against a replacement that's reported after it?** It doesn't now, so the spare is
-   taken off twice.
-2. **Should a replacement use an unclaimed spare from another floor?** It doesn't now. If someone fetches the
-   building's only spare for a printer that isn't yet running out, the replacement is untraced, and that spare
-   holds back the next order until its cupboard is counted. So does one whose delivery to another floor is
-   recorded after it went in. Using it would be wrong whenever the cartridge came from off the books.
-3. **Should a placed order lapse?** It's claimed until it's canceled or delivered in its own building. If it's
-   booked in at another building and moved over, or never comes, it holds back an order for good. A move from
-   another building could close it, or it could stop counting after some weeks.
-4. **Should a printer that falls silent get an order?** It passes its forecast with no need. The service could
-   order by the last forecast, and would then order for printers that have been switched off.
-5. **Should a printer that takes two types give up the nearer one, to save another's order?** It doesn't now.
+1. **Should a rise undo a fall from long before?** It does now, since the rule sets no time. A cyan that really
+   falls from 100 to 70 between two readings, runs down to 4 and is then shaken to 35 goes back to what it was
+   before that fall, and may be unmeasured until it falls 10 more or reads 25. The rise could be required to
+   end 25 above where the fall did, which would miss a dip to 20 that sinks to 10 and comes back to 35.
 
 ## Rules that must always hold
 1. Taking a cartridge out and putting it back never uses up a spare, except that an old cartridge may pass
@@ -61,9 +52,9 @@ The first three leave a printer with no order, because the books show a cartridg
   printer first reported, or after a long silence, and for one from another printer that looks new.
 - A replacement uses a spare that fits from the printer's floor, or else one in transit to that floor,
   or else the one that it claimed on another floor. Otherwise it's untraced, and on neither side of the
-  balance.
+  balance. It uses no unclaimed spare from another floor.
 - It goes by the books as they are when its reading comes in, even if the reading was taken before that
-  spare was delivered, or before the printer moved.
+  spare was delivered, or before the printer moved. One that's reported after a count still takes its spare.
 - A delivery accounts for its floor's untraced replacements since its `arrived_at`.
 
 **Readings**
@@ -92,11 +83,12 @@ The first three leave a printer with no order, because the books show a cartridg
   with a forecast of over 28 days or none. A replacement, a swap or a rise of 25 points is judged afresh.
 - A 0 is running out if the pages since the level last changed could have emptied it, or if a reading
   an hour later has a 0 or no level, and none in between was above 0.
-- This is judged at each reading, so a printer that falls silent starts no need.
+- This is judged at each reading, so a silent printer starts no need, even once its forecast has passed.
 - A need claims, in this order: a spare on its floor, one in transit to its floor, a spare on another
   floor, one in transit to another floor, its own placed order, and any other placed order. All of these
   are within its building. At each step, needs whose last given level is 5 or less, 0 included, go before
   the others. Within each group the oldest goes first, and a need keeps its age when it changes group.
+- A printer that takes two types doesn't give up the nearer one to save another's order.
 - A claim doesn't lock a spare. If it's moved, written off or used by another printer, the need claims
   another or gets an order.
 
@@ -105,6 +97,7 @@ The first three leave a printer with no order, because the books show a cartridg
 - A placed order stays with its building, even if its printer moves or retires. A delivery of its type
   anywhere in that building closes it, unless its `arrived_at` is over five minutes before the order was
   raised. If the supplier sends another type, cancel it.
+- A placed order never lapses, and a move doesn't close it.
 - Moves are only suggested within a building, but staff may make one between buildings.
 - "In transit" means between two floors. A cartridge that the supplier has sent isn't on the books until
   the mailroom records it.

@@ -115,6 +115,12 @@ spare that's gone, and it holds back an order until someone counts that cupboard
 
 ## When the books are wrong
 
+A cartridge that's on the books and isn't there holds back an order, so staff have two things to do:
+- **Count a cupboard that you find empty** (`POST /counts`). Its spare may have been fetched for another floor,
+  or gone into a printer unnoticed.
+- **Cancel an order that isn't coming** (`POST /orders/:id/cancel`). A placed order never lapses, and a move
+  doesn't close it. If it's still needed, another is raised.
+
 A count stands against a delivery that had arrived by then and is recorded afterward, and against a move
 that's ended afterward. But **a late delivery with no `arrived_at` can still be counted twice,** since it's
 taken to have just come.

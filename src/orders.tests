@@ -120,6 +120,33 @@ test "a placed order that's no longer needed fills the next need" {
   })
 }
 
+test "a placed order never lapses, and a move doesn't close it" {
+  with_server(() => {
+    office = make_office()
+    printer = make_printer(office.mono, office.ground)
+    printer.report([4])
+    expect act("place", 1) == 200
+    scenarios.move_clock(scenarios.day * 400)
+    deliver(office.annex, "K1", 1)
+    move_id = scenes.send_move(office.annex, office.ground, "K1", 1).int_at("id")
+    expect admin().post("/moves/{move_id}/arrive", "").status() == 200
+    expect statuses() == ["placed"]
+  })
+}
+
+test "a silent printer starts no need, though its forecast has passed" {
+  with_server(() => {
+    office = make_office()
+    printer = make_printer(office.mono, office.ground)
+    _ = printer.post(0s, 0, `{"black":70}`)
+    _ = printer.post(scenarios.day * 6, 300, `{"black":60}`)
+    expect column("/forecasts", "runs_out_at") == ["{scenes.began() + scenarios.day * 42}"]
+
+    deliver(office.ground, "K3", 1)  // This plans the building, on day 100.
+    expect column("/needs", "id") == [] and statuses() == []
+  })
+}
+
 fn force_order(printer_id: Int) -> Int {
   with db.Pool = db.new_pool(), db.Db = test_db.of_scene() {
     db.execute("""

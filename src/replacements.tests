@@ -50,6 +50,26 @@ test "a cartridge from nowhere is untraced, and leaves the balance alone" {
   })
 }
 
+test "a replacement uses no unclaimed spare from another floor" {
+  with_server(() => {
+    office = make_office()
+    deliver(office.first, "K1", 1)
+    make_printer(office.mono, office.ground).report([40, 100])
+    expect column("/replacements", "sku") == ["null"] and spares(office.first, "K1") == 1
+  })
+}
+
+test "a replacement that's reported after a count still takes its spare" {
+  with_server(() => {
+    office = make_office()
+    printer = make_printer(office.mono, office.ground)
+    _ = printer.post(0s, 0, `{"black":4}`)
+    _ = scenes.count(office.ground, "K1", 2)
+    _ = printer.post(1h, 0, `{"black":100}`)
+    expect column("/replacements", "sku") == ["K1"] and spares(office.ground, "K1") == 1
+  })
+}
+
 // Sends black's readings of (level, page count) a day apart, and returns the levels that were
 // answered as replacements.
 fn report_daily(printer: TestPrinter, readings: [(Int, Int)], first_day: Int = 0) -> List<Int> {
