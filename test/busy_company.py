@@ -134,6 +134,16 @@ def largest_requests():
     timed("largest write-off", lambda: call("POST", "/write-offs", {"floor_id": 2, **lot}))
     assert totals()["written_off"] == 1000
 
+    call("POST", "/moves", {"from_floor_id": 2, "to_floor_id": 3, **lot})
+    count = {"floor_id": 3, "sku": skus[0], "quantity": 2000}
+    assert timed("largest count of a move", lambda: call("POST", "/counts", count))["found"] == 1000
+    before, late = totals(), {"floor_id": 3, "arrived_at": START.isoformat(), **lot}
+    timed("largest late delivery, all found", lambda: call("POST", "/deliveries", late))
+    assert totals() == before
+    timed("largest late delivery, all gone", lambda: call("POST", "/deliveries", late))
+    assert totals() == before + collections.Counter(delivered=1000, written_off=1000)
+
+    call("POST", "/deliveries", {"floor_id": 2, "sku": skus[0], "quantity": 1})
     installed = totals()["installed"]
     printers = [add_printer(2, model["id"])]
     report_all(printers, 0, 0, 1, ["black"])
