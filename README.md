@@ -91,6 +91,8 @@ measures it too low.
 A gauge that moves in steps of over 10 points is forecast by the pages between its steps, once it has been
 seen to take one. If it's first seen on its last step, it may get no order until it reads 0.
 
+While a printer gives no level for a color, every page that it prints comes off that color's pages left.
+
 ## How often a printer has to report
 
 **Have it report at least three times in a cartridge's life.** For one that's rated for 3,000 pages,
@@ -188,7 +190,8 @@ done with the answers. That those find and write the right rows is only tested.
 
 **Checked by the database** at every commit (src/database.stet):
 - Each cartridge that was delivered is in exactly one place: installed, in a cupboard, in transit or
-  written off. One that's installed or written off stays so.
+  written off. One that's installed or written off stays so. Those of a late delivery that a count had
+  already found are on the books as that count's, and matching them is only tested.
 - No order is raised, or stays raised, while a compatible, unclaimed spare is in its building. No
   printer has two raised orders for one color, or leaves one behind when it moves.
 - Each claim has a cartridge or a placed order of its own, which fits its printer and is in or bound for
@@ -199,7 +202,8 @@ token, or one that ended while its request was arriving.
 
 **Only tested:** reading a request and which of its levels is which color's, signing in, refusing a token
 that has ended, which role may call what, that each change ends by planning its building, raising and
-withdrawing the orders that a plan asks for, late deliveries, forecasts' dates, suggested moves and the
-stranded list. Random runs with black and color printers compare the server with a plain version of the
-books after every step (src/main.tests). Other tests have requests that race, crashes and lost replies.
-test/busy_company.py runs two copies of the built server under load.
+withdrawing the orders that a plan asks for, late deliveries, that a count stands against those and against
+moves, forecasts' dates (also with no level, or after a dip), suggested moves and the stranded list. Random
+runs with black and color printers compare the server with a plain version of the books after every step
+(src/main.tests). Other tests have requests that race, crashes and lost replies. test/busy_company.py runs
+two copies of the built server under load.

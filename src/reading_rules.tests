@@ -21,3 +21,8 @@ test "a return from a swap is only recorded if it reads as new" {
   away = [report(2, 2000, 0), report(3, 2000, 20), report(4, 2000, 50)]
   expect records_return(memory, seen, away, back, 3000) == is_recorded
 }
+
+test "a counter that reads 0 once adds just the pages that were printed" {
+  (seen, back) = (report(0, 50_015, 91), report(2, 50_045, 90))
+  expect pages_over_fall(Memory {}, seen, report(1, 0, 90), back) == 30
+}

@@ -48,7 +48,7 @@ pub data Delivery is Json, Row {
   sku: Text,
   quantity: Int,
   arrived_at: Moment,
-  is_found: Bool,  // Whether a count turned these up, and the mailroom never recorded them.
+  is_found: Bool,  // Whether a count turned these up, and the mailroom hadn't recorded them.
 }
 
 // Puts new cartridges in a floor's cupboard, apart from the `matched` ones that a count has found.
