@@ -1,10 +1,7 @@
 # Notes
 
 ## Open questions about the spec
-1. **Should a rise undo a fall from long before?** It does now, since the rule sets no time. A cyan that really
-   falls from 100 to 70 between two readings, runs down to 4 and is then shaken to 35 goes back to what it was
-   before that fall, and may be unmeasured until it falls 10 more or reads 25. The rise could be required to
-   end 25 above where the fall did, which would miss a dip to 20 that sinks to 10 and comes back to 35.
+None.
 
 ## Rules that must always hold
 1. Taking a cartridge out and putting it back never uses up a spare, except that an old cartridge may pass
@@ -25,6 +22,9 @@
 10. A token that's replaced, or whose account is removed, can't finish a request that was still arriving.
 11. Recording a delivery that arrived before a count never changes what's in that cupboard.
 12. A page count that falls for one reading and comes back adds no pages that weren't printed.
+13. A printer that has read 0 for a day never waits on a spare in a cupboard, unless that cupboard is listed
+    in `GET /checks` or has been counted since.
+14. A replacement is traced to one cartridge at most, and a cartridge to one replacement.
 
 ## Other rules
 **Replacements**
@@ -52,7 +52,7 @@
   printer first reported, or after a long silence, and for one from another printer that looks new.
 - A replacement uses a spare that fits from the printer's floor, or else one in transit to that floor,
   or else the one that it claimed on another floor. Otherwise it's untraced, and on neither side of the
-  balance. It uses no unclaimed spare from another floor.
+  balance. It uses no unclaimed spare from another floor, unless a count traces it there.
 - It goes by the books as they are when its reading comes in, even if the reading was taken before that
   spare was delivered, or before the printer moved. One that's reported after a count still takes its spare.
 - A delivery accounts for its floor's untraced replacements since its `arrived_at`.
@@ -76,6 +76,8 @@
   unmeasured, it is so again. This holds for black too.
 - Only levels above 0 make such a fall or rise. The rise is from the lowest level since the fall, and may take
   several readings. Of several falls, it undoes each whose own lowest level it's 25 above.
+- A rise undoes a big fall however long ago that was. So a cyan that really fell from 100 to 70, runs down to
+  4 and is then shaken to 35 goes back to what it was before that fall.
 - While a color's latest reading has no level, every page since the last reading that gave one, even a 0,
   comes off its pages left, down to none. Once a level is given again, the forecast goes by that. If it had
   already stopped when the service began to count these, they're all the pages since its level last changed.
@@ -101,8 +103,11 @@
 - Moves are only suggested within a building, but staff may make one between buildings.
 - "In transit" means between two floors. A cartridge that the supplier has sent isn't on the books until
   the mailroom records it.
-- A count writes off what's missing. It takes any extra first from that type's moves in transit to that
-  floor, oldest first. Only the rest are `found`, and booked as delivered that day.
+- The spares that a count finds missing first account for the untraced replacements that still have that
+  cupboard in doubt, one each, oldest first by `replaced_at`. Those are installed and `traced`, and the rest are
+  written off. `missing` includes both. A rise is never traced, and a write-off traces nothing.
+- A count takes any extra first from that type's moves in transit to that floor, oldest first. Only the rest
+  are `found`, and booked as delivered that day.
 - A move is listed as in transit until it's ended. Its arrival or loss leaves alone the cartridges that a
   count or a replacement has taken from it, and a loss writes off the others.
 - A count stands against a delivery of its type to its floor whose `arrived_at` is before it, even if it
@@ -114,3 +119,23 @@
 - A spare is stranded if no active printer in its building takes it, even if none ever did.
 - A delivery, a move or a write-off has up to 1,000 cartridges, and a count can find up to 1,000 more
   than the floor has or has been sent. A model takes up to 100 types, and its colors can't change.
+
+**Cupboards to count**
+- A cupboard is one type on one floor. Being listed changes no spare, claim or order.
+- `empty_printer` lasts while a color that has read 0 for 24 hours or more claims a spare there, and the cupboard
+  hasn't been counted since the first of those 0s came in. The hours go by `taken_at`, from that 0 to the
+  printer's latest reading, with no level above 0 between. So a printer that reads 0 once and goes silent
+  lists nothing.
+- An `untraced` replacement puts in doubt each cupboard in its building with a spare that fits, claimed or not.
+- An `unexplained_rise` is a level that's at least 25 over the last one above 0, and isn't a replacement, even if
+  it's a swapped cartridge coming back. It puts in doubt each cupboard on the printer's floor with a spare that
+  fits, or if there's none, each such cupboard in the building.
+- Both go by the books as they are when the reading comes in, and a cartridge in transit is in no cupboard.
+- A doubt stays with its cupboard, even if the printer moves or retires, or its model stops taking that type.
+  It ends for good when that cupboard is counted, whatever is found, or has none left on the books. It doesn't
+  follow a spare that's moved.
+- Once a replacement is traced, by a count or a late delivery, its doubts end on every cupboard.
+- `stale` lasts while a spare there is claimed, and in the last 90 days the cupboard has had no count, no delivery
+  (by `arrived_at`), and no move to it that's marked as arrived (by `sent_at`). A move from it doesn't count.
+- Replacements and rises from before the service had this list put nothing in doubt. A 0 from before then is
+  taken to have come in at its `taken_at`.
