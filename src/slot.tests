@@ -205,6 +205,15 @@ test "a rise counts from the lowest level since the fall, and may take several r
   expect measures_after(fallen + [(40, 0), (60, 0), (80, 0)]) == (none, none)
 }
 
+test "a rise undoes a big fall, however long ago that was" {
+  var readings: List<Reading> = [(on_day(0), 100, 0), (on_day(10), 70, 900)]
+  for n in 1..=6 { readings.push((on_day(10 + 100 * n), 70 - 11 * n, 330)) }
+  expect slot_after(readings).wear.measured_yield == 3000
+
+  shaken = slot_after(readings + [(on_day(611), 35, 0)]).wear
+  expect shaken.measured_yield is none and shaken.step is none
+}
+
 test "a gauge's big step stays measured through a later dip, or while its cartridge is out" {
   stepped: List<(Int, PageCount)> = [(100, 0), (75, 1000)]
   expect measures_after(stepped + [(75, 700), (each(20, 0, -1), 0), (75, 0)]) == (4000, 25)
