@@ -16,6 +16,7 @@ const mailroom_routes: List<Text> = [
   "GET /deliveries",
   "POST /deliveries",
   "GET /spares",
+  "GET /checks",
   "POST /counts",
   "GET /suggested-moves",
   "GET /moves",

@@ -7,8 +7,10 @@ import server/tables
 import ./places { Floors }
 import ./toner { Sku }
 
-type Counts {}
+pub type Counts {}
 Counts is tables.Shared { name = "cupboard_count" }
+
+pub fn all() -> sql.Rows<Counts> { Counts.rows().read_only() }
 
 // `found` is how many cartridges it added to the books.
 pub fn save(edit tx: Tx, floor_id: Id<Floors>, sku: Sku, found: Int, at: Moment) {

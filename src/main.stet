@@ -12,6 +12,7 @@ import server/http
 import ./access { Bearer }
 import ./accounts
 import ./catalog
+import ./checks
 import ./cupboards
 import ./database
 import ./deliveries
@@ -48,6 +49,7 @@ fn add_routes(edit router: http.Router<Bearer>) {
   orders.add_routes(edit router)
   moves.add_routes(edit router)
   stranded.add_routes(edit router)
+  checks.add_routes(edit router)
   router.health("/healthz", () => true)
 }
 

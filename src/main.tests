@@ -3,7 +3,7 @@ import json { Json }
 import keys
 import random
 import server/scenarios
-import ./plain_books { Books, Place, Replacement }
+import ./plain_books { Arrival, Books, Place, Replacement }
 import ./scenes { TestPrinter, admin, lot, make_office, make_printer, with_server }
 import ./toner { Color }
 
@@ -65,6 +65,7 @@ type Action =
   | end_move(is_lost: Bool)
   | place_order
   | cancel_order
+  | let_weeks_pass
 
 type Actions = List<Action> where it.size <= 14
 
@@ -102,6 +103,8 @@ data Stranded is Json {
   usable_in_building_ids: List<Int>,
 }
 
+data Check is Json { floor_id: Int, sku: Text, quantity: Int, claimed: Int, reasons: List<Text> }
+
 data Balance is Json {
   sku: Text,
   delivered: Int,
@@ -133,6 +136,7 @@ data World {
   minutes: Int = 0,
   books: Books = Books {},
   placed: List<Order> = [],
+  sent: Map<Int, Arrival> = Map(),  // Each move, by its id.
 }
 
 fn World.add_machine(edit self, model: WhichModel, floor_id: Int) {
@@ -206,6 +210,7 @@ fn World.deliver_late(edit self, floor_id: Int, sku: Str, quantity: Int, arrived
     expect scenes.spares(floor_id, sku) == before
   }
 
+  @books.arrivals.push(Arrival { floor_id, sku, at: arrived_at })
   fitting = List.filled_by(@bays.size, at => Int(at)).filter(at => @skus_for(@bays[at]).has(sku))
   for _ in 0..quantity {
     @books.add_late(floor_id, sku, arrived_at, fitting)
@@ -245,6 +250,7 @@ fn World.take_step(edit self, action: Action) {
     }
     :deliver(floor_id, kind, quantity) => {
       scenes.deliver(floor_id, kind.sku(), quantity)
+      @books.arrivals.push(Arrival { floor_id, sku: kind.sku(), at: Clock.now() })
       for _ in 0..quantity {
         @books.add(floor_id, kind.sku())
         @close_order(floor_id, kind.sku(), Clock.now())
@@ -281,17 +287,26 @@ fn World.take_step(edit self, action: Action) {
       } else {
         expect reply.status() == 201
         @books.send(from, to, kind.sku(), reply.int_at("id"))
+        @sent[reply.int_at("id")] = Arrival { floor_id: to, sku: kind.sku(), at: Clock.now() }
       }
     }
     :end_move(is_lost) => if list<Listed>("/moves?status=in_transit").first() is some(move) {
       act("/moves/{move.id}/{if is_lost { "lose" } else { "arrive" }}")
       @books.end_move(move.id, if is_lost { :written_off } else { :cupboard })
+      if not is_lost {
+        @books.arrivals.push(@sent.get(move.id) else panic("it was sent"))
+      }
     }
     :place_order => if list<Order>("/orders?status=raised").first() is some(order) {
       act("/orders/{order.id}/place")
       @placed.push(order)
     }
     :cancel_order => if not @placed.is_empty() { act("/orders/{@placed.remove(0).id}/cancel") }
+
+    // The printers' clocks stay near `began`, and a reading from over a year ago would be refused.
+    :let_weeks_pass => if Clock.now() - scenes.began() < scenarios.day * 300 {
+      scenarios.move_clock(scenarios.day * 49)
+    }
   }
 }
 
@@ -383,6 +398,20 @@ fn World.check_rules(self) {
 
   expect list<Suggestion>("/suggested-moves") == @suggestions(needs)
   expect list<Stranded>("/stranded") == piles.filter_map(pile => @stranded(pile))
+  expect list<Check>("/checks")
+    == piles.filter_map(pile => @check_for(pile, needs)).sorted_by(check => check.claimed == 0)
+}
+
+// No printer here reads 0 for a day. src/checks.tests has those.
+fn World.check_for(self, pile: Pile, needs: [Need]) -> Check? {
+  Pile { floor_id, sku, quantity } = pile
+  claimed = claims_on(needs, "in_cupboard", floor_id, sku)
+  var reasons = List<Text>()
+  if claimed > 0 and not @books.is_seen_since(floor_id, sku, Clock.now() - scenarios.day * 90) {
+    reasons.push("stale")
+  }
+
+  if reasons.is_empty() { none } else { Check { floor_id, sku, quantity, claimed, reasons } }
 }
 
 // A move is suggested for each spare that's claimed from another floor.
@@ -476,7 +505,7 @@ test "a move that ends in another building changes the claims there" {
 fn draw_action(edit rng: random.Rng) -> Action {
   (bay, machine, floor_id) = (rng.below(8), rng.below(6), 1 + rng.below(4))
   (kind, few) = (Kind.all[rng.below(4)], 1 + rng.below(2))
-  match rng.below(33) {
+  match rng.below(35) {
     0..=3 => :run_low(bay)
     4..=10 => :replace(bay, 29 + rng.below(72))
     11 => :reinsert(bay)
@@ -492,6 +521,7 @@ fn draw_action(edit rng: random.Rng) -> Action {
     28 => :end_move(is_lost: few == 1)
     29 | 30 => :place_order
     31 => :deliver_before_counts(floor_id, kind, few, rng.below(4))
+    32 | 33 => :let_weeks_pass
     else => :cancel_order
   }
 }

@@ -24,13 +24,15 @@ pub fn add_routes(edit router: http.Router<Bearer>) {
   router.change("POST /moves/:id/lose", lose)
 }
 
-type Moves {}
+pub type Moves {}
 Moves is tables.Shared { name = "move" }
 
 Moves is row_ids.Table {
   Key = Int
   fn column() -> row_ids.Column { Moves.whole().ids_in("id") }
 }
+
+pub fn arrived() -> sql.Rows<Moves> { Moves.rows().where("status = 'arrived'").read_only() }
 
 type Status = in_transit | arrived | lost
 Status is Json

@@ -28,6 +28,9 @@ Needs is tables.Shared { name = "need" }
 
 pub fn all() -> sql.Rows<Needs> { Needs.rows().read_only() }
 
+// Those that claim a spare in a cupboard.
+pub fn on_spares() -> sql.Rows<Needs> { all().where("stage = 'in_cupboard'") }
+
 // At each step of claiming, the urgent needs go before the others.
 pub fn open(edit tx: Tx, printer_id: Id<Printers>, color: Color, is_urgent: Bool) {
   tx.execute("""

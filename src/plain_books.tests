@@ -13,12 +13,16 @@ fn Count.has_seen(self, floor_id: Int, sku: Str, arrived_at: Moment) -> Bool {
   @floor_id == floor_id and @sku == sku and @at > arrived_at
 }
 
+// A delivery, or a move that's been marked as arrived, which goes by when it was sent.
+pub data Arrival { floor_id: Int, sku: Text, at: Moment }
+
 // Each list has the oldest first.
 pub data Books {
   cartridges: List<Cartridge> = [],
   replacements: List<Replacement> = [],
   counts: List<Count> = [],
   finds: List<Count> = [],  // One for each cartridge that was found, until a delivery matches it.
+  arrivals: List<Arrival> = [],
 }
 
 pub fn Books.count(self, floor_id: Int, sku: Str, place: Place = :cupboard) -> Int {
@@ -35,6 +39,11 @@ pub fn Books.add(edit self, floor_id: Int, sku: Str) {
 
 pub fn Books.is_counted_since(self, floor_id: Int, sku: Str, at: Moment) -> Bool {
   @counts.any(count => count.has_seen(floor_id, sku, at))
+}
+
+pub fn Books.is_seen_since(self, floor_id: Int, sku: Str, at: Moment) -> Bool {
+  @is_counted_since(floor_id, sku, at)
+    or @arrivals.any(a => a.floor_id == floor_id and a.sku == sku and a.at > at)
 }
 
 // Adds a cartridge that came at that time, and fits those bays.

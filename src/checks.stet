@@ -1,0 +1,75 @@
+// Tells the mailroom which cupboards to count. A spare that's on the books and isn't there holds
+// back an order, and staff can't count everything. A cupboard is one type on one floor.
+import json { Json }
+import sql { Row }
+import server/db { Page }
+import server/http
+import server/row_ids { Id }
+import server/verbs { Verbs }
+import ./access { Bearer, Mailroom }
+import ./counts
+import ./inputs { Paging }
+import ./moves
+import ./needs
+import ./places { Area, Floors }
+import ./stock
+
+pub fn add_routes(edit router: http.Router<Bearer>) { router.read("GET /checks", list_checks) }
+
+// A claimed spare is stale if nobody has seen its cupboard for this long.
+const longest_unseen = 24h * 90
+
+type Reason = stale
+Reason is Json
+Reason is Row
+
+data Cupboard is Row { floor_id: Id<Floors>, sku: Text, quantity: Int, claimed: Int }
+
+// Those that have a spare on the books.
+fn cupboards(area: Area) -> sql.Rows<Cupboard> {
+  """
+    select floor_id, sku, count(*) as quantity,
+      (select count(*) from {needs.on_spares()}
+        where need.source_floor_id = cartridge.floor_id and need.sku = cartridge.sku) as claimed
+    from {stock.spares()} join {places.floors_in(area)} on floor.id = cartridge.floor_id
+    group by floor_id, sku
+    """
+}
+
+data Sighting is Row { floor_id: Id<Floors>, sku: Text, seen_at: Moment }
+
+// Each time that someone is known to have been to a cupboard.
+fn sightings() -> sql.Rows<Sighting> {
+  """
+    select floor_id, sku, counted_at as seen_at from {counts.all()}
+    union all select floor_id, sku, arrived_at from {stock.deliveries()}
+    union all select to_floor_id, sku, sent_at from {moves.arrived()}
+    """
+}
+
+data Check is Row {
+  floor_id: Id<Floors>,
+  sku: Text,
+  quantity: Int,
+  claimed: Int,
+  reasons: List<Reason>,
+  rank: Int = 0,  // Which group of the list it's in.
+}
+
+Check is Json { skip rank }
+
+fn list_checks(_: Mailroom, area: Area, paging: Paging) -> Page<Check> {
+  rows: sql.Rows<Check> = """
+    select floor_id, sku, quantity, claimed,
+      array_remove(array[case when is_stale then 'stale' end], null) as reasons,
+      case when claimed > 0 then 2 else 3 end as rank
+    from (
+      select cupboard.*,
+        claimed > 0 and not exists (select 1 from {sightings()} sighting
+          where sighting.floor_id = cupboard.floor_id and sighting.sku = cupboard.sku
+            and seen_at > {Clock.now() - longest_unseen}) as is_stale
+      from {cupboards(area)} cupboard) judged
+    where is_stale
+    """
+  db.page<Check>(rows, "rank, floor_id, sku", paging.page())
+}
