@@ -12,14 +12,18 @@ import ./inputs { Paging }
 import ./moves
 import ./needs
 import ./places { Area, Floors }
+import ./readings
 import ./stock
 
 pub fn add_routes(edit router: http.Router<Bearer>) { router.read("GET /checks", list_checks) }
 
+// A printer that's been empty this long would have been given its spare, if that could be found.
+const longest_empty = 24h
+
 // A claimed spare is stale if nobody has seen its cupboard for this long.
 const longest_unseen = 24h * 90
 
-type Reason = stale
+type Reason = empty_printer | stale
 Reason is Json
 Reason is Row
 
@@ -33,6 +37,21 @@ fn cupboards(area: Area) -> sql.Rows<Cupboard> {
         where need.source_floor_id = cartridge.floor_id and need.sku = cartridge.sku) as claimed
     from {stock.spares()} join {places.floors_in(area)} on floor.id = cartridge.floor_id
     group by floor_id, sku
+    """
+}
+
+data Wait is Row { floor_id: Id<Floors>, sku: Text }
+
+// The cupboard that each long-empty color claims, unless it's been counted since the first 0.
+fn waits() -> sql.Rows<Wait> {
+  """
+    select source_floor_id as floor_id, need.sku
+    from {needs.on_spares()}
+    join {readings.empty_for(longest_empty)} zero
+      on zero.printer_id = need.printer_id and zero.color = need.color
+    where not exists (select 1 from {counts.all()}
+      where cupboard_count.floor_id = need.source_floor_id and cupboard_count.sku = need.sku
+        and counted_at > zero.came_in_at)
     """
 }
 
@@ -61,15 +80,19 @@ Check is Json { skip rank }
 fn list_checks(_: Mailroom, area: Area, paging: Paging) -> Page<Check> {
   rows: sql.Rows<Check> = """
     select floor_id, sku, quantity, claimed,
-      array_remove(array[case when is_stale then 'stale' end], null) as reasons,
-      case when claimed > 0 then 2 else 3 end as rank
+      array_remove(array[
+        case when has_empty_printer then 'empty_printer' end,
+        case when is_stale then 'stale' end], null) as reasons,
+      case when has_empty_printer then 1 when claimed > 0 then 2 else 3 end as rank
     from (
       select cupboard.*,
+        exists (select 1 from {waits()} wait
+          where wait.floor_id = cupboard.floor_id and wait.sku = cupboard.sku) as has_empty_printer,
         claimed > 0 and not exists (select 1 from {sightings()} sighting
           where sighting.floor_id = cupboard.floor_id and sighting.sku = cupboard.sku
             and seen_at > {Clock.now() - longest_unseen}) as is_stale
       from {cupboards(area)} cupboard) judged
-    where is_stale
+    where has_empty_printer or is_stale
     """
   db.page<Check>(rows, "rank, floor_id, sku", paging.page())
 }

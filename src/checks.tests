@@ -1,6 +1,10 @@
 import json { Json }
 import keys
+import random
 import server/scenarios { day }
+import server/test_db
+import ./database
+import ./main
 import ./scenes { TestPrinter, admin, column, count, deliver, send_move }
 
 with scenarios
@@ -19,6 +23,12 @@ fn with_building(scene: fn()) {
 }
 
 fn printer_on(floor_id: Int) -> TestPrinter { scenes.make_printer(1, floor_id) }
+
+// Sends a reading that was taken that long before the scene started.
+fn report(printer: TestPrinter, ago: Duration, level: Int?, page_count: Int) {
+  levels = if level is some(given) { "\{\"black\":{given}}" } else { "\{}" }
+  expect printer.post(day * 100 - ago, page_count, levels).json_at("is_new") == "true"
+}
 
 fn deliver_ago(floor_id: Int, quantity: Int, ago: Duration) {
   expect scenes.deliver_late(floor_id, "K1", quantity, Clock.now() - ago - scenes.began()) == 201
@@ -88,5 +98,148 @@ test "a cupboard stays stale through other types, other floors and moves that ha
     }
 
     expect listed() == ["1: 1 of 2 K1, stale"]
+  })
+}
+
+// ## Empty printers
+
+fn read_0_for_23_hours(printer: TestPrinter) {
+  report(printer, day * 3, 4, 0)
+  report(printer, day * 2, 0, 200)
+  report(printer, day + 1h, 0, 200)
+}
+
+test "a printer that has read 0 for a day lists each cupboard that it claims, until that's counted" {
+  with_building(() => {
+    for floor_id in [1, 2] { deliver(floor_id, "K1", 1) }
+    printer = printer_on(1)
+    read_0_for_23_hours(printer)
+    expect listed() == []
+
+    report(printer, day, none, 200)
+    expect listed() == ["1: 1 of 1 K1, empty_printer"]
+
+    _ = count(1, "K1", 0)
+    expect listed() == ["2: 1 of 1 K1, empty_printer"]
+
+    _ = count(2, "K1", 1)
+    expect listed() == []
+
+    report(printer, 0s, 0, 200)
+    expect listed() == [] and column("/orders", "id") == []
+  })
+}
+
+test "a count from before a 0 came in doesn't clear it, though the 0 was taken before that" {
+  with_building(() => {
+    _ = count(1, "K1", 1)
+    printer = printer_on(1)
+    read_0_for_23_hours(printer)
+    report(printer, day, 0, 200)
+    expect listed() == ["1: 1 of 1 K1, empty_printer"]
+  })
+}
+
+test "a color that's empty doesn't list the spare that its printer's other color claims" {
+  with_building(() => {
+    scenes.make_type("C1", "cyan")
+    for sku in ["K1", "C1"] { deliver(1, sku, 1) }
+    printer = scenes.make_printer(scenes.make_model("Duo", ["K1", "C1"]), 1)
+    for after in [0s, day] { _ = printer.post(after, 0, `{"black":4,"cyan":0}`) }
+    expect listed() == ["1: 1 of 1 C1, empty_printer"]
+  })
+}
+
+// What an earlier version saved for two printers that have read 0 for two days, and each claim an
+// old spare. Floor 1 was counted an hour after the first 0 was taken, and floor 2 an hour before.
+const long_empty: Sql = """
+  insert into building (name) values ('North');
+  insert into floor (building_id, name) values (1, '1'), (1, '2');
+  insert into cartridge_type (sku, color, rated_pages) values ('K1', 'black', 3000);
+  insert into model (name) values ('Mono');
+  insert into fit values (1, 'K1', 'black', 0);
+  insert into printer (name, model_id, floor_id) select 'Printer', 1, id from floor order by id;
+  insert into meter select id, '2026-11-03 09:00Z', 0, '2026-11-01 09:00Z', 0, '2026-11-01 09:00Z', 0 from printer;
+  insert into slot (printer_id, color, state, level, pages_at_level, set_aside, first_level,
+    pages_since_first, last_level, zero_since, is_running_out)
+  select id, 'black', 'dry', 0, 0, 0, 0, 0, 0, '2026-11-01 09:00Z', true from printer;
+  with added as (
+    insert into delivery (floor_id, sku, quantity, arrived_at)
+    select id, 'K1', 1, '2026-10-01 09:00Z' from floor returning *)
+  insert into cartridge (delivery_id, sku, floor_id, place, since)
+  select id, sku, floor_id, 'cupboard', arrived_at from added;
+  insert into need (printer_id, color, stage, source_floor_id, sku, is_urgent)
+  select id, 'black', 'in_cupboard', floor_id, 'K1', true from printer;
+  insert into cupboard_count (floor_id, sku, counted_at, unmatched)
+  values (1, 'K1', '2026-11-01 10:00Z', 0), (2, 'K1', '2026-11-01 08:00Z', 0)
+  """
+
+test "a 0 from before an upgrade is taken to have come in when it was taken" {
+  test_db.run(main.main, database.Migrations.steps[..33], inserts: [long_empty], () => {
+    expected: List<Text> = ["2: 1 of 1 K1, empty_printer stale", "1: 1 of 1 K1, stale"]
+    expect listed() == expected
+
+    token = admin().post("/printers/1/token", "").text_at("token")
+    report(TestPrinter { id: 1, client: scenes.with_token("printer", token) }, 0s, 0, 0)
+    expect listed() == expected
+  })
+}
+
+// A reading that was taken so many hours into a run, and came in at that step of it.
+data Sent { step: Int, hour: Int, level: Int? }
+
+// The step at which the first 0 came in, if these readings end with a day of 0s.
+fn empty_since(sent: [Sent]) -> Int? {
+  start = sent.find_last_where(r => (r.level else 0) > 0).map(at => at + 1) else 0
+  first = try sent[start..].first_where(r => r.level == 0)
+  if sent[sent.size - 1].hour - first.hour >= 24 { first.step } else { none }
+}
+
+data Need is Json { printer_id: Int, stage: Text?, source_floor_id: Int? }
+data Needs is Json { items: List<Need> }
+
+// This goes by every reading that was sent and by the order of the steps, and not by any clock.
+test "a printer that has read 0 for a day never waits on a cupboard that isn't listed or counted" {
+  set_time_limit(5m)
+  var rng = random.new(each(1..=6))
+  with_building(() => {
+    printers = List.filled_by(3, at => printer_on(at + 1))
+    var sent = List.filled(3, List<Sent>()), last_counted = [-1; 6], waits_seen = 0
+    for floor_id in 1..=3 { deliver(floor_id, "K1", 1) }
+    for step in 0..60 {
+      (which, floor_id) = (rng.below(3), 1 + rng.below(5))
+      match rng.below(12) {
+        0 | 1 => {
+          _ = count(floor_id, "K1", rng.below(3))
+          last_counted[floor_id] = step
+        }
+        2 => deliver(floor_id, "K1", 1)
+        3 => _ = send_move(floor_id, 1 + rng.below(5), "K1", 1)
+        4 => _ =
+          admin().post("/printers/{printers[which].id}/relocate", "\{\"floor_id\":{floor_id}}")
+        else => {
+          hour = (sent[which].last()?.hour else 0) + [1, 11, 12, 23, 24][rng.below(5)]
+          level = [some(0), some(0), some(0), some(0), none, none, some(4), some(100)][rng.below(8)]
+          report(printers[which], day * 100 - 1h * hour, level, 0)
+          sent[which].push(Sent { step, hour, level })
+        }
+      }
+
+      var waited_on = Set<Int>()
+      for need in json.decode<Needs>(admin().get("/needs").body).items {
+        if need.stage != "in_cupboard" { continue }
+        source = need.source_floor_id else panic("a claim has a floor")
+        if empty_since(sent[need.printer_id - 1]) is some(first) and last_counted[source] < first {
+          waited_on.add(source)
+        }
+      }
+
+      shown = json.decode<Listing>(admin().get("/checks").body).items
+      expect shown.count(check => check.reasons.has("empty_printer")) == waited_on.size
+      expect shown[..waited_on.size].map(check => check.floor_id) == waited_on.keys().sorted()
+      waits_seen += waited_on.size
+    }
+
+    expect waits_seen > 0
   })
 }

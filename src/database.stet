@@ -337,5 +337,6 @@ pub Migrations is db.Schema {
             and (slot.zero_since is not null or slot.level between 1 and 5))
         """,
     ),
+    db.step("add_slot_zero_came_in_at", "alter table slot add column zero_came_in_at timestamptz"),
   ]
 }

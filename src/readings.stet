@@ -38,6 +38,18 @@ Slots is tables.Shared { name = "slot" }
 data StoredSlot { printer_id: Id<Printers>, color: Color, slot: Slot }
 StoredSlot is Row { keyed_by = ["printer_id", "color"] }
 
+// One color of a printer that reads 0, and when the first of those 0s came in.
+pub data Zero is Row { printer_id: Id<Printers>, color: Color, came_in_at: Moment }
+
+// The colors that had read 0 for that long by their printer's latest reading.
+pub fn empty_for(span: Duration) -> sql.Rows<Zero> {
+  """
+    select slot.printer_id, slot.color, coalesce(zero_came_in_at, zero_since) as came_in_at
+    from {Slots.rows()} join {Meters.rows()} on meter.printer_id = slot.printer_id
+    where meter.read_at - slot.zero_since >= {span}
+    """
+}
+
 // ## Readings
 
 data Levels is Json {
@@ -237,7 +249,8 @@ fn update_slot(edit tx: Tx, printer: Printer, color: Color, sample: Sample, now:
   }
 
   stored = find_or_add_slot(edit tx, printer, color)
-  (before, after) = (stored.slot, stored.slot.after(color, sample, now.pace, now.read_at))
+  before = stored.slot
+  after = before.after(color, sample, now.pace, now.read_at, came_in_at: Clock.now())
   save_slot(edit tx, stored, after)
 
   is_replaced = before.gauge.is_replaced_by(sample)

@@ -13,6 +13,11 @@ pub data Slot {
   last_level: Level? = none,     // As the last reading gave it.
   pages_with_no_level: Int = 0,  // Those printed since the last reading that gave one, even a 0.
   zero_since: Moment? = none,
+
+  // When the reading that was taken at `zero_since` came in. It's none for a 0 from before this
+  // was saved.
+  zero_came_in_at: Moment? = none,
+
   runs_out_at: Moment? = none,
   is_running_out: Bool = false,
 }
@@ -22,8 +27,15 @@ pub Slot is Row
 // Whether the last level that was given is 5 or less, 0 included.
 pub fn Slot.is_urgent(self) -> Bool { @zero_since is not none or 1 <= @gauge.level <= 5 }
 
-// `pace` already includes this reading.
-pub fn Slot.after(self, color: Color, sample: Sample, pace: Pace, at: Moment) -> Slot {
+// `pace` already includes this reading, which was taken `at`.
+pub fn Slot.after(
+  self,
+  color: Color,
+  sample: Sample,
+  pace: Pace,
+  at: Moment,
+  came_in_at: Moment,
+) -> Slot {
   claim result.gauge == @gauge.after(sample)
 
   // Whatever the forecast says, a color needs toner if it's nearly empty or has read 0 for an hour.
@@ -47,14 +59,22 @@ pub fn Slot.after(self, color: Color, sample: Sample, pace: Pace, at: Moment) ->
     worn.without_dips(@wear, @gauge.level, gauge.level)
   }
 
-  zero_since = match sample.level {
-    some(0) => some(@zero_since else at)
-    some(_) => none
-    none => @zero_since
+  (zero_since, zero_came_in_at) = match sample.level {
+    some(0) if @zero_since is none => (some(at), some(came_in_at))
+    some(0) | none => (@zero_since, @zero_came_in_at)
+    some(_) => (none, none)
   }
 
   pages_with_no_level = if sample.level is none { @pages_with_no_level + sample.printed } else { 0 }
-  var slot = Slot { gauge, wear, last_level: sample.level, pages_with_no_level, zero_since }
+  var slot = Slot {
+    gauge,
+    wear,
+    last_level: sample.level,
+    pages_with_no_level,
+    zero_since,
+    zero_came_in_at,
+  }
+
   may_be_used_up = gauge.may_be_used_up(sample.rated)
   if zero_since is some(since) and (may_be_used_up or at - since >= longest_removal) {
     slot.runs_out_at = since

@@ -12,7 +12,7 @@ fn slot_after(readings: [Reading]) -> Slot {
   var slot = Slot {}, pace = Pace.starting(readings[0].0)
   for (at, level, printed) in readings {
     pace = pace.after(printed, at)
-    slot = slot.after(:black, Sample { level: Level.of(level), printed, rated: 3000 }, pace, at)
+    slot = slot.after(:black, Sample { level: Level.of(level), printed, rated: 3000 }, pace, at, at)
   }
 
   slot
@@ -125,7 +125,8 @@ test "any readings leave a slot that's running out if it reads 1 to 5" (
   for step in steps {
     at = at + Duration.from_seconds(step.wait)
     pace = pace.after(step.printed, at)
-    slot = slot.after(color, Sample { level: step.level, printed: step.printed, rated }, pace, at)
+    slot =
+      slot.after(color, Sample { level: step.level, printed: step.printed, rated }, pace, at, at)
     if step.level is some(level) and 1 <= level <= 5 { expect slot.is_running_out }
   }
 }
@@ -148,7 +149,7 @@ test "whatever its gauge's steps, a cartridge is running out in its last week, a
     level = pages_left.ceil_div(step * per_point) * step
     printed = if n == 0 { 0 } else { daily }
     pace = pace.after(printed, on_day(n))
-    slot = slot.after(color, Sample { level, printed, rated: 3000 }, pace, on_day(n))
+    slot = slot.after(color, Sample { level, printed, rated: 3000 }, pace, on_day(n), on_day(n))
 
     // Until it has fallen some way, nothing says how long it lasts.
     if level > full - 20 { continue }
@@ -173,7 +174,7 @@ test "whenever its level stops being given, a cartridge is running out in its la
     level = if is_given { Level.of(max(pages_left.ceil_div(per_point), 0)) } else { none }
     printed = if n == 0 { 0 } else { daily }
     pace = pace.after(printed, on_day(n))
-    slot = slot.after(color, Sample { level, printed, rated: 3000 }, pace, on_day(n))
+    slot = slot.after(color, Sample { level, printed, rated: 3000 }, pace, on_day(n), on_day(n))
 
     if is_given { continue }
     if pages_left <= daily * 7 { expect slot.is_running_out }
