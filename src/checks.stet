@@ -8,6 +8,7 @@ import server/row_ids { Id }
 import server/verbs { Verbs }
 import ./access { Bearer, Mailroom }
 import ./counts
+import ./doubts
 import ./inputs { Paging }
 import ./moves
 import ./needs
@@ -23,7 +24,7 @@ const longest_empty = 24h
 // A claimed spare is stale if nobody has seen its cupboard for this long.
 const longest_unseen = 24h * 90
 
-type Reason = empty_printer | stale
+type Reason = empty_printer | untraced | stale
 Reason is Json
 Reason is Row
 
@@ -82,17 +83,20 @@ fn list_checks(_: Mailroom, area: Area, paging: Paging) -> Page<Check> {
     select floor_id, sku, quantity, claimed,
       array_remove(array[
         case when has_empty_printer then 'empty_printer' end,
+        case when has_untraced then 'untraced' end,
         case when is_stale then 'stale' end], null) as reasons,
       case when has_empty_printer then 1 when claimed > 0 then 2 else 3 end as rank
     from (
       select cupboard.*,
         exists (select 1 from {waits()} wait
           where wait.floor_id = cupboard.floor_id and wait.sku = cupboard.sku) as has_empty_printer,
+        exists (select 1 from {doubts.of_replacements()}
+          where doubt.floor_id = cupboard.floor_id and doubt.sku = cupboard.sku) as has_untraced,
         claimed > 0 and not exists (select 1 from {sightings()} sighting
           where sighting.floor_id = cupboard.floor_id and sighting.sku = cupboard.sku
             and seen_at > {Clock.now() - longest_unseen}) as is_stale
       from {cupboards(area)} cupboard) judged
-    where has_empty_printer or is_stale
+    where has_empty_printer or has_untraced or is_stale
     """
   db.page<Check>(rows, "rank, floor_id, sku", paging.page())
 }

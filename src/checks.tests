@@ -243,3 +243,82 @@ test "a printer that has read 0 for a day never waits on a cupboard that isn't l
     expect waits_seen > 0
   })
 }
+
+// ## Untraced replacements
+
+fn replace_yesterday(printer: TestPrinter) {
+  report(printer, day * 2, 60, 0)
+  report(printer, day, 100, 10)
+}
+
+// Floor 2 has 2, floor 3 has 1 and the other building has 1. Printer 1 is on floor 1, and has had
+// an untraced replacement.
+fn with_untraced(scene: fn()) {
+  with_building(() => {
+    for (floor_id, quantity) in [(2, 2), (3, 1), (5, 1)] { deliver(floor_id, "K1", quantity) }
+    replace_yesterday(printer_on(1))
+    expect column("/replacements", "sku") == ["null"]
+    expect listed() == ["2: 0 of 2 K1, untraced", "3: 0 of 1 K1, untraced"]
+    scene()
+  })
+}
+
+test "a count ends its own cupboard's doubt, and a late delivery ends the replacement's others" {
+  with_untraced(() => {
+    _ = count(2, "K1", 2)
+    expect listed() == ["3: 0 of 1 K1, untraced"]
+
+    _ = count(2, "K1", 1)
+    deliver_ago(1, 1, day * 3)
+    expect column("/replacements", "sku") == ["K1"] and listed() == []
+  })
+}
+
+type Exit = written_off | moved | installed | fetched
+
+test "a doubt ends for good with its cupboard's last spare, however that goes" {
+  exit = each(Exit.all)
+  with_untraced(() => {
+    for left in [1, 0] {
+      match exit {
+        :written_off => expect admin().post("/write-offs", scenes.lot(2, "K1", 1)).status() == 204
+        :moved => expect send_move(2, 5, "K1", 1).status() == 201
+        :installed => printer_on(2).report([60, 100])
+        :fetched => printer_on(4).report([4, 100])
+      }
+
+      expect scenes.spares(2, "K1") == left and listed("?floor_id=2").size == left
+    }
+
+    deliver(2, "K1", 1)
+    expect listed() == ["3: 0 of 1 K1, untraced"]
+  })
+}
+
+test "a doubt stays with its cupboard, whatever becomes of the printer, its model or one spare" {
+  with_untraced(() => {
+    expect admin().post("/printers/1/relocate", `{"floor_id":5}`).status() == 200
+    expect admin().post("/printers/1/retire", "").status() == 200
+    expect admin().put("/models/1/skus", `{"skus":["K2"]}`).status() == 200
+    _ = send_move(2, 4, "K1", 1)
+    expect admin().post("/moves/1/arrive", "").status() == 200
+    deliver(3, "K1", 2)
+    expect listed() == ["2: 0 of 1 K1, untraced", "3: 0 of 3 K1, untraced"]
+  })
+}
+
+test "the list has the claimed cupboards first, and can be paged and narrowed" {
+  with_building(() => {
+    for floor_id in [3, 2, 5] {
+      for sku in ["K2", "K1"] { deliver(floor_id, sku, 1) }
+    }
+
+    printer_on(3).report([4])
+    expect admin().put("/models/1/skus", `{"skus":["K1","K2"]}`).status() == 200
+    for _ in 0..2 { replace_yesterday(printer_on(1)) }
+    expect column("/checks?limit=1", "floor_id") == ["3", "2", "2", "3"]
+    expect column("/checks?limit=1", "sku") == ["K1", "K1", "K2", "K2"]
+    expect listed("?floor_id=3") == ["3: 1 of 1 K1, untraced", "3: 0 of 1 K2, untraced"]
+    expect listed("?building_id=1") == listed() and listed("?building_id=2") == []
+  })
+}

@@ -10,6 +10,7 @@ import server/verbs { Verbs }
 import ./access { Bearer, Facilities, Mailroom }
 import ./catalog
 import ./counts
+import ./doubts
 import ./inputs { Paging }
 import ./needs
 import ./places { Area, Floors }
@@ -57,6 +58,7 @@ fn record_count(_: Mailroom, edit tx: Tx, count: Count) -> Correction {
   }
 
   counts.save(edit tx, floor.id, count.sku, max(surplus, 0), now)
+  doubts.end_for_cupboard(edit tx, floor.id, count.sku)
   needs.plan(edit tx, floor.building_id)
   Correction { found: max(surplus, 0), missing: max(-surplus, 0) }
 }
@@ -69,6 +71,7 @@ fn write_off(_: Facilities, edit tx: Tx, wanted: WriteOff) {
   catalog.check_sku(edit tx, wanted.sku)
   picked = stock.pick(edit tx, floor.id, wanted.sku, wanted.quantity)
   stock.write_off(edit tx, picked)
+  doubts.end_if_empty(edit tx, floor.id, wanted.sku)
   needs.plan(edit tx, floor.building_id)
 }
 

@@ -338,5 +338,20 @@ pub Migrations is db.Schema {
         """,
     ),
     db.step("add_slot_zero_came_in_at", "alter table slot add column zero_came_in_at timestamptz"),
+
+    // One with no replacement is from a rise. A cupboard has at most one of those.
+    db.step(
+      "create_doubt",
+      """
+        create table doubt (
+          id bigserial primary key,
+          floor_id bigint not null references floor,
+          sku text not null references cartridge_type (sku),
+          replacement_id bigint references replacement,
+          unique (floor_id, sku, replacement_id));
+        create unique index rise_doubted_once on doubt (floor_id, sku) where replacement_id is null;
+        create index doubt_by_replacement on doubt (replacement_id)
+        """,
+    ),
   ]
 }

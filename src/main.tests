@@ -36,6 +36,10 @@ fn building_of(floor_id: Int) -> Int {
 
 fn is_same_building(a: Int, b: Int) -> Bool { building_of(a) == building_of(b) }
 
+fn floors_near(floor_id: Int) -> List<Int> {
+  [1, 2, 3, 4].filter(other => is_same_building(other, floor_id))
+}
+
 // Which of a color's two types fit a model, and in what order.
 type Fitting = first | second | both | both_reversed
 
@@ -185,6 +189,10 @@ fn World.replace(edit self, which: WhichBay, level: FirstSeen) {
   claimed = @skus_for(bay).filter(sku => need.sku == sku)
   cupboard: Int? = if need.stage == "in_cupboard" { need.source_floor_id } else { none }
   sku = @books.install(machine.floor_id, @skus_for(bay), claimed, cupboard)
+  if sku is none {
+    @books.doubt(floors_near(machine.floor_id), @skus_for(bay), @books.replacements.size)
+  }
+
   @books.replacements.push(Replacement {
     bay: which,
     floor_id: machine.floor_id,
@@ -308,6 +316,8 @@ fn World.take_step(edit self, action: Action) {
       scenarios.move_clock(scenarios.day * 49)
     }
   }
+
+  @books.end_doubts()
 }
 
 // ## The rules
@@ -406,7 +416,9 @@ fn World.check_rules(self) {
 fn World.check_for(self, pile: Pile, needs: [Need]) -> Check? {
   Pile { floor_id, sku, quantity } = pile
   claimed = claims_on(needs, "in_cupboard", floor_id, sku)
+  doubts = @books.doubts.filter(doubt => doubt.floor_id == floor_id and doubt.sku == sku)
   var reasons = List<Text>()
+  if not doubts.is_empty() { reasons.push("untraced") }
   if claimed > 0 and not @books.is_seen_since(floor_id, sku, Clock.now() - scenarios.day * 90) {
     reasons.push("stale")
   }

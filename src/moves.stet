@@ -11,6 +11,7 @@ import server/tables
 import server/verbs { Verbs }
 import ./access { Bearer, Facilities, Mailroom }
 import ./catalog
+import ./doubts
 import ./inputs { Paging }
 import ./needs
 import ./places { Area, Floors }
@@ -69,6 +70,7 @@ fn send(_: Mailroom, edit tx: Tx, new: NewMove) -> Created<Move> {
     """))
   picked = stock.pick(edit tx, from.id, new.sku, new.quantity)
   stock.send(edit tx, picked, move.id.value, to.id)
+  doubts.end_if_empty(edit tx, from.id, new.sku)
   needs.plan_both(edit tx, from.building_id, to.building_id)
   Created(move)
 }

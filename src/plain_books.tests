@@ -16,6 +16,9 @@ fn Count.has_seen(self, floor_id: Int, sku: Str, arrived_at: Moment) -> Bool {
 // A delivery, or a move that's been marked as arrived, which goes by when it was sent.
 pub data Arrival { floor_id: Int, sku: Text, at: Moment }
 
+// `replacement` is its position in the list of those.
+pub data Doubt { floor_id: Int, sku: Text, replacement: Int }
+
 // Each list has the oldest first.
 pub data Books {
   cartridges: List<Cartridge> = [],
@@ -23,6 +26,7 @@ pub data Books {
   counts: List<Count> = [],
   finds: List<Count> = [],  // One for each cartridge that was found, until a delivery matches it.
   arrivals: List<Arrival> = [],
+  doubts: List<Doubt> = [],
 }
 
 pub fn Books.count(self, floor_id: Int, sku: Str, place: Place = :cupboard) -> Int {
@@ -69,6 +73,7 @@ pub fn Books.add_late(edit self, floor_id: Int, sku: Str, at: Moment, bays: [Int
 
 pub fn Books.record_count(edit self, floor_id: Int, sku: Str, quantity: Int, at: Moment) {
   @counts.push(Count { floor_id, sku, at })
+  @doubts.retain(doubt => doubt.floor_id != floor_id or doubt.sku != sku)
   while @count(floor_id, sku) > quantity { @write_off(floor_id, sku) }
   while @count(floor_id, sku) < quantity {
     first_move = @cartridges
@@ -121,4 +126,20 @@ pub fn Books.install(
   }
 
   none
+}
+
+// Puts in doubt each cupboard on those floors that has a spare of one of those types.
+pub fn Books.doubt(edit self, floor_ids: [Int], skus: [Text], replacement: Int) {
+  for floor_id in floor_ids {
+    for sku in skus {
+      if @count(floor_id, sku) > 0 { @doubts.push(Doubt { floor_id, sku, replacement }) }
+    }
+  }
+}
+
+// Ends the doubts on cupboards that are now empty, and from replacements that are now traced.
+pub fn Books.end_doubts(edit self) {
+  @doubts = @doubts.filter(
+    doubt => @count(doubt.floor_id, doubt.sku) > 0 and @replacements[doubt.replacement].sku is none
+  )
 }

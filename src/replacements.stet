@@ -9,6 +9,7 @@ import server/tables
 import server/verbs { Verbs }
 import ./access { Bearer, Facilities }
 import ./catalog
+import ./doubts
 import ./inputs { Paging }
 import ./needs
 import ./places { Area, Floors }
@@ -42,13 +43,24 @@ pub fn record(edit tx: Tx, printer: Printer, color: Color, at: Moment) {
     stock.install.calls.size == if spare_choice.choose returned none { 0 } else { 1 }
   }
 
+  // It puts cupboards in doubt just when it's untraced.
+  claim if succeeds {
+    (doubts.add_for_replacement(_, printer, color, _) returned _)
+      == (spare_choice.choose returned none)
+  }
+
   taker = find_taker(edit tx, printer, color)
-  cartridge_id = spare_choice.choose(taker, find_piles(edit tx, taker))?.oldest_id
-  if cartridge_id is some(id) { stock.install(edit tx, id, printer.floor_id) }
-  tx.execute("""
+  chosen = spare_choice.choose(taker, find_piles(edit tx, taker))
+  if chosen is some(pile) {
+    stock.install(edit tx, pile.oldest_id, printer.floor_id)
+    doubts.end_if_empty(edit tx, Id<Floors>(pile.floor_id), pile.sku)
+  }
+
+  id = row.required(tx.execute_one<Int>("""
     insert into {Replacements.rows()} (printer_id, color, floor_id, replaced_at, cartridge_id)
-    values ({printer.id}, {color}, {printer.floor_id}, {at}, {cartridge_id})
-    """)
+    values ({printer.id}, {color}, {printer.floor_id}, {at}, {chosen?.oldest_id}) returning id
+    """))
+  if chosen is none { doubts.add_for_replacement(edit tx, printer, color, id) }
 }
 
 fn find_taker(edit tx: Tx, printer: Printer, color: Color) -> Taker {
@@ -102,6 +114,7 @@ pub fn trace_to(edit tx: Tx, delivery: Delivery, untraced: [Int]) {
     )
     stock.install(edit tx, cartridge_id, delivery.floor_id)
     tx.must_change("update {Replacements.rows()} set cartridge_id = {cartridge_id} where id = {id}")
+    doubts.end_for_replacement(edit tx, id)
   }
 }
 

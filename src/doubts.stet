@@ -1,0 +1,55 @@
+// When a printer shows toner that the books can't explain, a spare may have gone unnoticed. The
+// cupboards that it could have come from are then in doubt, until they're counted or empty.
+import sql { Row }
+import server/db { Tx }
+import server/row_ids { Id }
+import server/tables
+import ./catalog
+import ./places { Area, Floors }
+import ./printers { Printer }
+import ./stock
+import ./toner { Color }
+
+pub type Doubts {}
+Doubts is tables.Shared { name = "doubt" }
+
+pub fn of_replacements() -> sql.Rows<Doubts> {
+  Doubts.rows().where("replacement_id is not null").read_only()
+}
+
+data Cupboard is Row { floor_id: Id<Floors>, sku: Text }
+
+fn with_spare_for(printer: Printer, color: Color, area: Area) -> sql.Rows<Cupboard> {
+  """
+    select distinct floor_id, cartridge.sku
+    from {stock.spares()}
+    join {places.floors_in(area)} on floor.id = cartridge.floor_id
+    join {catalog.fits()} on fit.sku = cartridge.sku
+    where fit.model_id = {printer.model_id} and fit.color = {color}
+    """
+}
+
+// An untraced cartridge may have come from any floor of the building.
+pub fn add_for_replacement(edit tx: Tx, printer: Printer, color: Color, replacement_id: Int) {
+  building = Area { building_id: places.find_floor(edit tx, printer.floor_id).building_id }
+  tx.execute("""
+    insert into {Doubts.rows()} (floor_id, sku, replacement_id)
+    select floor_id, sku, {replacement_id} from {with_spare_for(printer, color, building)} cupboard
+    """)
+}
+
+pub fn end_for_replacement(edit tx: Tx, replacement_id: Int) {
+  tx.execute("delete from {Doubts.rows()} where replacement_id = {replacement_id}")
+}
+
+pub fn end_for_cupboard(edit tx: Tx, floor_id: Id<Floors>, sku: Str) {
+  tx.execute("delete from {Doubts.rows()} where floor_id = {floor_id} and sku = {sku}")
+}
+
+// Whatever takes spares from a cupboard calls this, so that no doubt falls on the next ones there.
+pub fn end_if_empty(edit tx: Tx, floor_id: Id<Floors>, sku: Str) {
+  tx.execute("""
+    delete from {Doubts.rows()} where floor_id = {floor_id} and sku = {sku} and not exists (
+      select 1 from {stock.spares()} where cartridge.floor_id = {floor_id} and cartridge.sku = {sku})
+    """)
+}
