@@ -24,7 +24,7 @@ const longest_empty = 24h
 // A claimed spare is stale if nobody has seen its cupboard for this long.
 const longest_unseen = 24h * 90
 
-type Reason = empty_printer | untraced | stale
+type Reason = empty_printer | untraced | unexplained_rise | stale
 Reason is Json
 Reason is Row
 
@@ -84,6 +84,7 @@ fn list_checks(_: Mailroom, area: Area, paging: Paging) -> Page<Check> {
       array_remove(array[
         case when has_empty_printer then 'empty_printer' end,
         case when has_untraced then 'untraced' end,
+        case when has_rise then 'unexplained_rise' end,
         case when is_stale then 'stale' end], null) as reasons,
       case when has_empty_printer then 1 when claimed > 0 then 2 else 3 end as rank
     from (
@@ -92,11 +93,13 @@ fn list_checks(_: Mailroom, area: Area, paging: Paging) -> Page<Check> {
           where wait.floor_id = cupboard.floor_id and wait.sku = cupboard.sku) as has_empty_printer,
         exists (select 1 from {doubts.of_replacements()}
           where doubt.floor_id = cupboard.floor_id and doubt.sku = cupboard.sku) as has_untraced,
+        exists (select 1 from {doubts.of_rises()}
+          where doubt.floor_id = cupboard.floor_id and doubt.sku = cupboard.sku) as has_rise,
         claimed > 0 and not exists (select 1 from {sightings()} sighting
           where sighting.floor_id = cupboard.floor_id and sighting.sku = cupboard.sku
             and seen_at > {Clock.now() - longest_unseen}) as is_stale
       from {cupboards(area)} cupboard) judged
-    where has_empty_printer or has_untraced or is_stale
+    where has_empty_printer or has_untraced or has_rise or is_stale
     """
   db.page<Check>(rows, "rank, floor_id, sku", paging.page())
 }

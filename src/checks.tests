@@ -1,6 +1,7 @@
 import json { Json }
 import keys
 import random
+import tasks
 import server/scenarios { day }
 import server/test_db
 import ./database
@@ -320,5 +321,76 @@ test "the list has the claimed cupboards first, and can be paged and narrowed" {
     expect column("/checks?limit=1", "sku") == ["K1", "K1", "K2", "K2"]
     expect listed("?floor_id=3") == ["3: 1 of 1 K1, untraced", "3: 0 of 1 K2, untraced"]
     expect listed("?building_id=1") == listed() and listed("?building_id=2") == []
+  })
+}
+
+// ## Unexplained rises
+
+fn rise_from_20(printer: TestPrinter, level: Int) {
+  report(printer, day * 2, 20, 0)
+  report(printer, day * 2 - 1h, level, 10)
+}
+
+test "a rise that's no replacement puts its own floor's spare in doubt, until that's counted" {
+  with_building(() => {
+    for floor_id in [1, 2] { deliver(floor_id, "K1", 1) }
+    rise_from_20(printer_on(1), 45)
+    expect listed() == ["1: 0 of 1 K1, unexplained_rise"] and column("/replacements", "id") == []
+
+    _ = count(1, "K1", 0)
+    expect listed() == []
+  })
+}
+
+test "a rise on a floor with no spare that fits puts the rest of its building in doubt" {
+  with_building(() => {
+    for floor_id in [2, 3, 5] { deliver(floor_id, "K1", 1) }
+    deliver(1, "K2", 1)
+    _ = send_move(3, 1, "K1", 1)
+    rise_from_20(printer_on(1), 45)
+    expect listed() == ["2: 0 of 1 K1, unexplained_rise"]
+  })
+}
+
+test "a rise of 24, a first level, a return from 0 and a replacement put nothing in doubt" {
+  with_building(() => {
+    for floor_id in [1, 2] { deliver(floor_id, "K1", 2) }
+    rise_from_20(printer_on(1), 44)
+    printer_on(1).report([0, 60, 0, -1, 60, 100])
+    expect listed() == [] and column("/replacements", "sku") == ["K1"]
+  })
+}
+
+test "two printers that rise at once both get through, and give their reason once" {
+  with_building(() => {
+    deliver(1, "K1", 1)
+    pair = [printer_on(1), printer_on(2)]
+    for printer in pair { report(printer, day, 20, 0) }
+    simulate(only: [], () => { _ = tasks.map_index(2, i => report(pair[i], 0s, 45, 0)) })
+    expect listed() == ["1: 0 of 1 K1, unexplained_rise"]
+  })
+}
+
+test "an empty printer's cupboard comes first, and each gives its reasons in order" {
+  with_building(() => {
+    for floor_id in [1, 2] { deliver(floor_id, "K1", 1) }
+    deliver_ago(3, 1, day * 91)
+    printer_on(2).report([4])
+    empty = printer_on(3)
+    read_0_for_23_hours(empty)
+    report(empty, day, none, 200)
+    replace_yesterday(printer_on(4))
+    expect listed() == [
+      "3: 1 of 1 K1, empty_printer untraced stale",
+      "2: 1 of 1 K1, untraced",
+      "1: 0 of 1 K1, untraced",
+    ]
+    expect column("/orders", "id") == []
+    expect scenes.add_staff("mailroom").get("/checks").body == admin().get("/checks").body
+    expect empty.client.get("/checks").status() == 403
+
+    rise_from_20(printer_on(3), 45)
+    expect listed()[0] == "3: 1 of 1 K1, empty_printer untraced unexplained_rise stale"
+    expect column("/checks?limit=1", "floor_id") == ["3", "2", "1"]
   })
 }

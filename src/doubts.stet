@@ -17,6 +17,8 @@ pub fn of_replacements() -> sql.Rows<Doubts> {
   Doubts.rows().where("replacement_id is not null").read_only()
 }
 
+pub fn of_rises() -> sql.Rows<Doubts> { Doubts.rows().where("replacement_id is null").read_only() }
+
 data Cupboard is Row { floor_id: Id<Floors>, sku: Text }
 
 fn with_spare_for(printer: Printer, color: Color, area: Area) -> sql.Rows<Cupboard> {
@@ -29,12 +31,30 @@ fn with_spare_for(printer: Printer, color: Color, area: Area) -> sql.Rows<Cupboa
     """
 }
 
+fn building_of(edit tx: Tx, printer: Printer) -> Area {
+  Area { building_id: places.find_floor(edit tx, printer.floor_id).building_id }
+}
+
 // An untraced cartridge may have come from any floor of the building.
 pub fn add_for_replacement(edit tx: Tx, printer: Printer, color: Color, replacement_id: Int) {
-  building = Area { building_id: places.find_floor(edit tx, printer.floor_id).building_id }
+  building = building_of(edit tx, printer)
   tx.execute("""
     insert into {Doubts.rows()} (floor_id, sku, replacement_id)
     select floor_id, sku, {replacement_id} from {with_spare_for(printer, color, building)} cupboard
+    """)
+}
+
+// If a rise was a new cartridge, it's from the printer's own floor, unless that had none.
+pub fn add_for_rise(edit tx: Tx, printer: Printer, color: Color) {
+  own_floor = Area { floor_id: printer.floor_id }
+  has_spare = tx.one<Cupboard>(
+    "select * from {with_spare_for(printer, color, own_floor)} cupboard limit 1"
+  ) is not none
+  area = if has_spare { own_floor } else { building_of(edit tx, printer) }
+  tx.execute("""
+    insert into {Doubts.rows()} (floor_id, sku)
+    select floor_id, sku from {with_spare_for(printer, color, area)} cupboard
+    on conflict do nothing
     """)
 }
 

@@ -84,6 +84,14 @@ pub fn Gauge.is_replaced_by(self, sample: Sample) -> Bool {
   has_jumped and could_be_new and level >= @set_aside + jump
 }
 
+// Whether the level has jumped without a replacement. It may still be a new cartridge's.
+pub fn Gauge.is_unexplained_rise(self, sample: Sample) -> Bool {
+  @level > 0
+    and sample.level is some(level)
+    and level >= @level + jump
+    and not @is_replaced_by(sample)
+}
+
 pub fn Gauge.after(self, sample: Sample) -> Gauge {
   pages_at_level = @pages_at_level + sample.printed
   level = sample.level

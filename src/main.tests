@@ -57,6 +57,7 @@ type Action =
   | replace(WhichBay, FirstSeen)
   | reinsert(WhichBay)
   | swap_back(WhichBay)
+  | shake(WhichBay)
   | relocate(WhichMachine, FloorId)
   | retire(WhichMachine)
   | refit(WhichModel, Fitting, Fitting)
@@ -131,7 +132,7 @@ data Machine {
 data Model { id: Int, skus: List<Text> }
 
 // One color of one machine.
-data Bay { machine: Int, color: Color, level: Int = 4 }
+data Bay { machine: Int, color: Color, level: Int = 4, last_above_0: Int = 4 }
 
 data World {
   models: List<Model>,
@@ -160,7 +161,9 @@ fn World.skus_for(self, bay: Bay) -> List<Text> {
 // The bay's machine prints some pages, and then reports all of its levels.
 fn World.report(edit self, which: WhichBay, level: Int, printed: Int = 0, is_new: Bool = false) {
   @minutes += 1
+  has_jumped = level >= @bays[which].last_above_0 + 25
   @bays[which].level = level
+  if level > 0 { @bays[which].last_above_0 = level }
   bay = @bays[which]
   @machines[bay.machine].pages += printed
   machine = @machines[bay.machine]
@@ -170,7 +173,13 @@ fn World.report(edit self, which: WhichBay, level: Int, printed: Int = 0, is_new
     expect reply.status() == 401
   } else {
     expect reply.json_at("replaced") == if is_new { "[\"{bay.color.name}\"]" } else { "[]" }
+    if has_jumped and not is_new { @doubt_rise(machine.floor_id, @skus_for(bay)) }
   }
+}
+
+fn World.doubt_rise(edit self, floor_id: Int, skus: [Text]) {
+  has_spare = skus.any(sku => @books.count(floor_id, sku) > 0)
+  @books.doubt(if has_spare { [floor_id] } else { floors_near(floor_id) }, skus, none)
 }
 
 fn World.run_low(edit self, which: WhichBay) { @report(which, 4, printed: 3000) }
@@ -236,6 +245,10 @@ fn World.take_step(edit self, action: Action) {
 
     // One that comes back reading 95 or more may pass for new, as rule 1 allows.
     :swap_back(which) => for level in [4, min(@bays[which].level, 94)] { @report(which, level) }
+    :shake(which) => {
+      @run_low(which)
+      @report(which, 29)
+    }
     :refit(which, black, cyan) => {
       edit model = @models[which]
       has_cyan = model.skus.any(sku => color_of(sku) == :cyan)
@@ -418,7 +431,8 @@ fn World.check_for(self, pile: Pile, needs: [Need]) -> Check? {
   claimed = claims_on(needs, "in_cupboard", floor_id, sku)
   doubts = @books.doubts.filter(doubt => doubt.floor_id == floor_id and doubt.sku == sku)
   var reasons = List<Text>()
-  if not doubts.is_empty() { reasons.push("untraced") }
+  if doubts.any(doubt => doubt.replacement is not none) { reasons.push("untraced") }
+  if doubts.any(doubt => doubt.replacement is none) { reasons.push("unexplained_rise") }
   if claimed > 0 and not @books.is_seen_since(floor_id, sku, Clock.now() - scenarios.day * 90) {
     reasons.push("stale")
   }
@@ -517,7 +531,7 @@ test "a move that ends in another building changes the claims there" {
 fn draw_action(edit rng: random.Rng) -> Action {
   (bay, machine, floor_id) = (rng.below(8), rng.below(6), 1 + rng.below(4))
   (kind, few) = (Kind.all[rng.below(4)], 1 + rng.below(2))
-  match rng.below(35) {
+  match rng.below(37) {
     0..=3 => :run_low(bay)
     4..=10 => :replace(bay, 29 + rng.below(72))
     11 => :reinsert(bay)
@@ -534,6 +548,7 @@ fn draw_action(edit rng: random.Rng) -> Action {
     29 | 30 => :place_order
     31 => :deliver_before_counts(floor_id, kind, few, rng.below(4))
     32 | 33 => :let_weeks_pass
+    34 | 35 => :shake(bay)
     else => :cancel_order
   }
 }

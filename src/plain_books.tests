@@ -16,8 +16,8 @@ fn Count.has_seen(self, floor_id: Int, sku: Str, arrived_at: Moment) -> Bool {
 // A delivery, or a move that's been marked as arrived, which goes by when it was sent.
 pub data Arrival { floor_id: Int, sku: Text, at: Moment }
 
-// `replacement` is its position in the list of those.
-pub data Doubt { floor_id: Int, sku: Text, replacement: Int }
+// `replacement` is its position in the list of those, or none for a rise.
+pub data Doubt { floor_id: Int, sku: Text, replacement: Int? }
 
 // Each list has the oldest first.
 pub data Books {
@@ -129,7 +129,7 @@ pub fn Books.install(
 }
 
 // Puts in doubt each cupboard on those floors that has a spare of one of those types.
-pub fn Books.doubt(edit self, floor_ids: [Int], skus: [Text], replacement: Int) {
+pub fn Books.doubt(edit self, floor_ids: [Int], skus: [Text], replacement: Int?) {
   for floor_id in floor_ids {
     for sku in skus {
       if @count(floor_id, sku) > 0 { @doubts.push(Doubt { floor_id, sku, replacement }) }
@@ -140,6 +140,7 @@ pub fn Books.doubt(edit self, floor_ids: [Int], skus: [Text], replacement: Int) 
 // Ends the doubts on cupboards that are now empty, and from replacements that are now traced.
 pub fn Books.end_doubts(edit self) {
   @doubts = @doubts.filter(
-    doubt => @count(doubt.floor_id, doubt.sku) > 0 and @replacements[doubt.replacement].sku is none
+    doubt => @count(doubt.floor_id, doubt.sku) > 0
+      and not (doubt.replacement is some(at) and @replacements[at].sku is not none)
   )
 }

@@ -10,6 +10,7 @@ import server/tables
 import server/verbs { Verbs }
 import ./access { Bearer, Device, Facilities }
 import ./catalog { Bay }
+import ./doubts
 import ./gauge { Sample }
 import ./inputs { Paging }
 import ./meter { Advance, Meter }
@@ -186,6 +187,16 @@ fn update_slot(edit tx: Tx, printer: Printer, color: Color, sample: Sample, now:
     replacements.record.calls.size == if result == :replaced { 1 } else { 0 }
   }
 
+  // It puts cupboards in doubt for a level that's 25 over the last one above 0 and isn't a
+  // replacement, and for no other.
+  claim if succeeds {
+    any find_or_add_slot returned stored {
+      last = stored.slot.gauge.level
+      (doubts.add_for_rise(_, printer, color) returned _)
+        == (last > 0 and (sample.level else 0) >= last + 25 and result != :replaced)
+    }
+  }
+
   // The next reading is judged by the gauge that this one leaves.
   claim if succeeds { save_slot returned _ }
   claim before save_slot(_, loaded, saved) {
@@ -252,6 +263,7 @@ fn update_slot(edit tx: Tx, printer: Printer, color: Color, sample: Sample, now:
   before = stored.slot
   after = before.after(color, sample, now.pace, now.read_at, came_in_at: Clock.now())
   save_slot(edit tx, stored, after)
+  if before.gauge.is_unexplained_rise(sample) { doubts.add_for_rise(edit tx, printer, color) }
 
   is_replaced = before.gauge.is_replaced_by(sample)
   if not is_replaced and before.is_running_out == after.is_running_out {
