@@ -6,7 +6,7 @@ import server/scenarios { day }
 import server/test_db
 import ./database
 import ./main
-import ./scenes { TestPrinter, admin, column, count, deliver, send_move }
+import ./scenes { TestPrinter, admin, balance, column, count, deliver, send_move }
 
 with scenarios
 with Keys, KeyChecks = scenes.test_keys()
@@ -266,10 +266,10 @@ fn with_untraced(scene: fn()) {
 
 test "a count ends its own cupboard's doubt, and a late delivery ends the replacement's others" {
   with_untraced(() => {
-    _ = count(2, "K1", 2)
+    expect count(2, "K1", 2) == `{"found":0,"missing":0,"traced":0}`
     expect listed() == ["3: 0 of 1 K1, untraced"]
 
-    _ = count(2, "K1", 1)
+    expect count(2, "K1", 1) == `{"found":0,"missing":1,"traced":0}`
     deliver_ago(1, 1, day * 3)
     expect column("/replacements", "sku") == ["K1"] and listed() == []
   })
@@ -337,7 +337,7 @@ test "a rise that's no replacement puts its own floor's spare in doubt, until th
     rise_from_20(printer_on(1), 45)
     expect listed() == ["1: 0 of 1 K1, unexplained_rise"] and column("/replacements", "id") == []
 
-    _ = count(1, "K1", 0)
+    expect count(1, "K1", 0) == `{"found":0,"missing":1,"traced":0}`
     expect listed() == []
   })
 }
@@ -392,5 +392,81 @@ test "an empty printer's cupboard comes first, and each gives its reasons in ord
     rise_from_20(printer_on(3), 45)
     expect listed()[0] == "3: 1 of 1 K1, empty_printer untraced unexplained_rise stale"
     expect column("/checks?limit=1", "floor_id") == ["3", "2", "1"]
+  })
+}
+
+// ## Counts that trace
+
+test "a spare that a count finds missing accounts for an untraced replacement" {
+  with_untraced(() => {
+    expect count(2, "K1", 0) == `{"found":0,"missing":2,"traced":1}`
+    expect column("/replacements", "sku") == ["K1"] and listed() == []
+    expect balance("K1") == "4 = 1 installed + 2 spare + 0 moving + 1 written off"
+  })
+}
+
+test "a write-off traces nothing, and a late delivery doesn't trace what a count has" {
+  with_untraced(() => {
+    expect admin().post("/write-offs", scenes.lot(3, "K1", 1)).status() == 204
+    deliver(3, "K1", 1)
+    expect listed() == ["2: 0 of 2 K1, untraced"]
+
+    expect count(2, "K1", 1) == `{"found":0,"missing":1,"traced":1}`
+    deliver_ago(1, 1, day * 3)
+    expect scenes.spares(1, "K1") == 1
+    expect balance("K1") == "6 = 1 installed + 4 spare + 0 moving + 1 written off"
+  })
+}
+
+test "a count traces the replacement that was made first, even if it was reported last" {
+  with_untraced(() => {
+    earlier = printer_on(4)
+    report(earlier, day * 6, 60, 0)
+    report(earlier, day * 5, 100, 10)
+    expect count(2, "K1", 1) == `{"found":0,"missing":1,"traced":1}`
+    expect column("/replacements?floor_id=4", "sku") == ["K1"]
+    expect column("/replacements?floor_id=1", "sku") == ["null"]
+    expect listed() == ["3: 0 of 1 K1, untraced"]
+  })
+}
+
+test "two counts at once can't both trace one replacement" {
+  with_untraced(() => {
+    answers = simulate(only: [], () => tasks.map_index(2, i => count(2 + i, "K1", 0)))
+    expect answers.count(answer => answer.contains(`"traced":1`)) == 1
+    expect balance("K1") == "4 = 1 installed + 1 spare + 0 moving + 2 written off"
+  })
+}
+
+test "a count and a late delivery at once can't both trace one replacement" {
+  with_untraced(() => {
+    (answer, _) =
+      simulate(only: [], () => tasks.all(() => count(2, "K1", 1), () => deliver_ago(1, 1, day * 3)))
+    expect balance("K1")
+      == if answer.contains(`"traced":1`) {
+        "5 = 1 installed + 4 spare + 0 moving + 0 written off"
+      } else {
+        "5 = 1 installed + 3 spare + 0 moving + 1 written off"
+      }
+
+    expect listed() == []
+  })
+}
+
+test "a reading that races a write-off leaves no doubt on the cupboard that was emptied" {
+  with_building(() => {
+    deliver(2, "K1", 1)
+    printer = printer_on(1)
+    report(printer, day, 60, 0)
+    (status, _) = simulate(
+      only: [],
+      () => tasks.all(
+        () => admin().post("/write-offs", scenes.lot(2, "K1", 1)).status(),
+        () => report(printer, 0s, 100, 10),
+      ),
+    )
+
+    deliver(2, "K1", 1)
+    expect status == 204 and listed() == []
   })
 }

@@ -14,6 +14,7 @@ import ./doubts
 import ./inputs { Paging }
 import ./needs
 import ./places { Area, Floors }
+import ./replacements
 import ./stock { Quantity }
 import ./toner { Sku }
 
@@ -36,7 +37,9 @@ fn list_spares(_: Mailroom, area: Area, paging: Paging) -> Page<Spares> {
 }
 
 data Count is Json { floor_id: Id<Floors>, sku: Sku, quantity: Size }
-data Correction is Json { found: Int, missing: Int }
+
+// `traced` is how many of the missing were installed for untraced replacements.
+data Correction is Json { found: Int, missing: Int, traced: Int }
 
 // Makes the books agree with what someone has seen. This is also how to enter the opening stock.
 fn record_count(_: Mailroom, edit tx: Tx, count: Count) -> Correction {
@@ -48,19 +51,21 @@ fn record_count(_: Mailroom, edit tx: Tx, count: Count) -> Correction {
     surplus -= stock.arrive_early(edit tx, floor.id, count.sku, surplus)
   }
 
+  var traced = 0
   if surplus > 0 {
     found =
       error.check_field("quantity", Quantity.of(surplus), "is over 1000 more than the books have")
     _ = stock.deliver(edit tx, floor.id, count.sku, found, now, is_found: true)
   } else if surplus < 0 {
     missing = stock.pick(edit tx, floor.id, count.sku, -surplus)
-    stock.write_off(edit tx, missing)
+    traced = replacements.trace_missing(edit tx, floor.id, count.sku, missing)
+    stock.write_off(edit tx, missing[traced..])
   }
 
   counts.save(edit tx, floor.id, count.sku, max(surplus, 0), now)
   doubts.end_for_cupboard(edit tx, floor.id, count.sku)
   needs.plan(edit tx, floor.building_id)
-  Correction { found: max(surplus, 0), missing: max(-surplus, 0) }
+  Correction { found: max(surplus, 0), missing: max(-surplus, 0), traced }
 }
 
 data WriteOff is Json { floor_id: Id<Floors>, sku: Sku, quantity: Quantity }

@@ -11,9 +11,12 @@ test "a count adds what's found, and writes off what's missing" {
   with_server(() => {
     office = make_office()
     deliver(office.ground, "K1", 2)
-    expect admin().post("/counts", lot(office.ground, "K1", 5)).body == `{"found":3,"missing":0}`
-    expect admin().post("/counts", lot(office.ground, "K1", 5)).body == `{"found":0,"missing":0}`
-    expect admin().post("/counts", lot(office.ground, "K1", 1)).body == `{"found":0,"missing":4}`
+    expect admin().post("/counts", lot(office.ground, "K1", 5)).body
+      == `{"found":3,"missing":0,"traced":0}`
+    expect admin().post("/counts", lot(office.ground, "K1", 5)).body
+      == `{"found":0,"missing":0,"traced":0}`
+    expect admin().post("/counts", lot(office.ground, "K1", 1)).body
+      == `{"found":0,"missing":4,"traced":0}`
     expect balance("K1") == "5 = 0 installed + 1 spare + 0 moving + 4 written off"
     expect column("/deliveries", "is_found") == ["true", "false"]
     expect admin().post("/counts", lot(office.ground, "K1", -1)).status() == 400

@@ -353,5 +353,12 @@ pub Migrations is db.Schema {
         create index doubt_by_replacement on doubt (replacement_id)
         """,
     ),
+
+    // Its column is unique too, so no cartridge is traced to two replacements.
+    db_rules.on_update(
+      "traced_once",
+      "replacement",
+      "old.cartridge_id is null or new.cartridge_id is not distinct from old.cartridge_id",
+    ),
   ]
 }

@@ -90,3 +90,16 @@ test "a cartridge that's been used can't be deleted and come back as a spare" {
     expect broken == "cartridge_stays_on_the_books"
   })
 }
+
+test "a replacement keeps its one cartridge, and shares it with no other" {
+  with_server(() => {
+    office = make_office()
+    deliver(office.ground, "K1", 1)
+    deliver(office.annex, "K1", 1)
+    for _ in 0..2 { make_printer(office.mono, office.ground).report([4, 100]) }
+    expect column("/replacements", "sku") == ["null", "K1"]
+    expect broken_by("update replacement set cartridge_id = 2 where id = 1") == "traced_once"
+    expect broken_by("update replacement set cartridge_id = null where id = 1") == "traced_once"
+    expect broken_by("update replacement set cartridge_id = 1 where id = 2") == "it already exists"
+  })
+}

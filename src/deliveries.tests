@@ -82,7 +82,7 @@ test "a delivery from before an empty count closes its order, and the printer ge
     make_printer(office.mono, office.ground).report([4])
     expect admin().post("/orders/1/place", "").status() == 200
     scenarios.move_clock(day)
-    expect count(office.ground, "K1", 0) == `{"found":0,"missing":0}`
+    expect count(office.ground, "K1", 0) == `{"found":0,"missing":0,"traced":0}`
     deliver_ago(office.ground, 1, 1h)
     expect column("/orders", "status") == ["delivered", "raised"]
     expect balance("K1") == "1 = 0 installed + 0 spare + 0 moving + 1 written off"

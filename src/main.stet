@@ -27,7 +27,9 @@ import ./stock
 import ./stranded
 
 // A spare is only ever installed for a replacement, and only a reading makes one of those.
-claim never uses stock.install except [replacements.record, replacements.trace_to]
+claim never uses stock.install except [replacements.record, replacements.trace_one]
+claim never uses replacements.trace_one except [replacements.trace_to, replacements.trace_missing]
+claim never uses replacements.trace_missing except [cupboards.record_count]
 claim never uses replacements.record except [readings.update_slot]
 claim never uses readings.update_slot except [readings.add_reading]
 

@@ -55,6 +55,7 @@ fn Fitting.skus(self, letter: Str) -> List<Text> {
 type Action =
   | run_low(WhichBay)
   | replace(WhichBay, FirstSeen)
+  | replace_early(WhichBay)
   | reinsert(WhichBay)
   | swap_back(WhichBay)
   | shake(WhichBay)
@@ -184,9 +185,13 @@ fn World.doubt_rise(edit self, floor_id: Int, skus: [Text]) {
 
 fn World.run_low(edit self, which: WhichBay) { @report(which, 4, printed: 3000) }
 
+fn World.shake(edit self, which: WhichBay) {
+  @run_low(which)
+  @report(which, 29)
+}
+
 // Which spare it uses depends on what the server had it claim, and `check_rules` checks that.
 fn World.replace(edit self, which: WhichBay, level: FirstSeen) {
-  @run_low(which)
   bay = @bays[which]
   machine = @machines[bay.machine]
   needs = list<Need>("/needs")
@@ -194,9 +199,9 @@ fn World.replace(edit self, which: WhichBay, level: FirstSeen) {
   if machine.is_retired { return }
 
   need = needs.first_where(n => n.printer_id == machine.printer.id and n.color == bay.color)
-    else panic("a bay that's low has a need")
-  claimed = @skus_for(bay).filter(sku => need.sku == sku)
-  cupboard: Int? = if need.stage == "in_cupboard" { need.source_floor_id } else { none }
+  expect (need is not none) == (bay.level == 4)
+  claimed = @skus_for(bay).filter(sku => need?.sku == sku)
+  cupboard: Int? = if need?.stage == "in_cupboard" { need?.source_floor_id } else { none }
   sku = @books.install(machine.floor_id, @skus_for(bay), claimed, cupboard)
   if sku is none {
     @books.doubt(floors_near(machine.floor_id), @skus_for(bay), @books.replacements.size)
@@ -240,15 +245,21 @@ fn act(path: Str) { expect admin().post(path, "").status() == 200 }
 fn World.take_step(edit self, action: Action) {
   match action {
     :run_low(which) => @run_low(which)
-    :replace(which, level) => @replace(which, level)
+    :replace(which, level) => {
+      @run_low(which)
+      @replace(which, level)
+    }
+
+    // With no need it has no claim, so a spare from another floor is untraced.
+    :replace_early(which) => {
+      if @bays[which].level is not 29..=75 { @shake(which) }
+      @replace(which, 100)
+    }
     :reinsert(which) => for level in [0, @bays[which].level] { @report(which, level) }
 
     // One that comes back reading 95 or more may pass for new, as rule 1 allows.
     :swap_back(which) => for level in [4, min(@bays[which].level, 94)] { @report(which, level) }
-    :shake(which) => {
-      @run_low(which)
-      @report(which, 29)
-    }
+    :shake(which) => @shake(which)
     :refit(which, black, cyan) => {
       edit model = @models[which]
       has_cyan = model.skus.any(sku => color_of(sku) == :cyan)
@@ -288,9 +299,9 @@ fn World.take_step(edit self, action: Action) {
       (held, sent) =
         (@books.count(floor_id, kind.sku()), @books.count(floor_id, kind.sku(), :in_transit))
       (found, missing) = (max(quantity - held - sent, 0), max(held - quantity, 0))
-      expect scenes.count(floor_id, kind.sku(), quantity)
-        == "\{\"found\":{found},\"missing\":{missing}}"
-      @books.record_count(floor_id, kind.sku(), quantity, Clock.now())
+      correction = scenes.count(floor_id, kind.sku(), quantity)
+      traced = @books.record_count(floor_id, kind.sku(), quantity, Clock.now())
+      expect correction == "\{\"found\":{found},\"missing\":{missing},\"traced\":{traced}}"
       scenarios.move_clock(1h)
     }
     :write_off(floor_id, kind) => {
@@ -531,7 +542,7 @@ test "a move that ends in another building changes the claims there" {
 fn draw_action(edit rng: random.Rng) -> Action {
   (bay, machine, floor_id) = (rng.below(8), rng.below(6), 1 + rng.below(4))
   (kind, few) = (Kind.all[rng.below(4)], 1 + rng.below(2))
-  match rng.below(37) {
+  match rng.below(38) {
     0..=3 => :run_low(bay)
     4..=10 => :replace(bay, 29 + rng.below(72))
     11 => :reinsert(bay)
@@ -549,6 +560,7 @@ fn draw_action(edit rng: random.Rng) -> Action {
     31 => :deliver_before_counts(floor_id, kind, few, rng.below(4))
     32 | 33 => :let_weeks_pass
     34 | 35 => :shake(bay)
+    36 => :replace_early(bay)
     else => :cancel_order
   }
 }
@@ -583,5 +595,29 @@ test "a cupboard's counts stand, whatever is recorded after them" {
   set_time_limit(5m)
   var rng = random.new(each(1..=6)), actions = List<Action>()
   for _ in 0..60 { actions.push(draw_cupboard_action(edit rng)) }
+  play(actions)
+}
+
+// These keep spares on floors 2 and 3, while the printers on floor 1 get cartridges from nowhere.
+fn draw_doubt_action(edit rng: random.Rng) -> Action {
+  (bay, floor_id) = ([0, 0, 4, 4, 1][rng.below(5)], 2 + rng.below(2))
+  (kind, few) = ([Kind.k1, :k2][rng.below(2)], 1 + rng.below(2))
+  match rng.below(18) {
+    0..=4 => :replace_early(bay)
+    5..=8 => :count(floor_id, kind, rng.below(3))
+    9..=11 => :deliver(floor_id, kind, few)
+    12 => :deliver_late(1, kind, few, rng.below(21))
+    13 => :write_off(floor_id, kind)
+    14 => :send(floor_id, 1 + rng.below(4), kind)
+    15 => :end_move(is_lost: false)
+    16 => :run_low(bay)
+    else => :let_weeks_pass
+  }
+}
+
+test "counts and late deliveries trace each replacement once, whatever is in doubt" {
+  set_time_limit(5m)
+  var rng = random.new(each(1..=4)), actions = List<Action>()
+  for _ in 0..60 { actions.push(draw_doubt_action(edit rng)) }
   play(actions)
 }

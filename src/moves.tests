@@ -70,7 +70,7 @@ test "a move that's counted before it's ended isn't counted twice, or lost" {
     office = make_office()
     deliver(office.ground, "K1", 2)
     id = send_move(office.ground, office.first, "K1", 2).int_at("id")
-    expect scenes.count(office.first, "K1", 3) == `{"found":1,"missing":0}`
+    expect scenes.count(office.first, "K1", 3) == `{"found":1,"missing":0,"traced":0}`
     expect balance("K1") == "3 = 0 installed + 3 spare + 0 moving + 0 written off"
     expect end_move(verb, id) == 200 and spares(office.first, "K1") == 3
     expect balance("K1") == "3 = 0 installed + 3 spare + 0 moving + 0 written off"
@@ -83,7 +83,7 @@ test "a count takes its extra from the oldest move, and leaves the rest in trans
     for floor in [office.ground, office.annex] { deliver(floor, "K1", 2) }
     older = send_move(office.annex, office.first, "K1", 2).int_at("id")
     newer = send_move(office.ground, office.first, "K1", 2).int_at("id")
-    expect scenes.count(office.first, "K1", 3) == `{"found":0,"missing":0}`
+    expect scenes.count(office.first, "K1", 3) == `{"found":0,"missing":0,"traced":0}`
     expect end_move("lose", older) == 200
     expect balance("K1") == "4 = 0 installed + 3 spare + 1 moving + 0 written off"
     expect end_move("arrive", newer) == 200 and spares(office.first, "K1") == 4
@@ -99,7 +99,7 @@ test "a move that arrives just as it's counted is in the cupboard once" {
       tasks.all(() => end_move("arrive", id), () => scenes.count(office.first, "K1", 2))
     })
 
-    expect status == 200 and correction == `{"found":0,"missing":0}`
+    expect status == 200 and correction == `{"found":0,"missing":0,"traced":0}`
     expect balance("K1") == "2 = 0 installed + 2 spare + 0 moving + 0 written off"
   })
 }

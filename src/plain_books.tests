@@ -71,8 +71,17 @@ pub fn Books.add_late(edit self, floor_id: Int, sku: Str, at: Moment, bays: [Int
   }
 }
 
-pub fn Books.record_count(edit self, floor_id: Int, sku: Str, quantity: Int, at: Moment) {
+// Returns how many replacements it traced.
+pub fn Books.record_count(edit self, floor_id: Int, sku: Str, quantity: Int, at: Moment) -> Int {
   @counts.push(Count { floor_id, sku, at })
+  var traced = 0
+  for replacement in 0..@replacements.size {
+    if @count(floor_id, sku) > quantity and @doubts.has(Doubt { floor_id, sku, replacement }) {
+      @replacements[replacement].sku = @install(floor_id, [sku], [], none)
+      traced += 1
+    }
+  }
+
   @doubts.retain(doubt => doubt.floor_id != floor_id or doubt.sku != sku)
   while @count(floor_id, sku) > quantity { @write_off(floor_id, sku) }
   while @count(floor_id, sku) < quantity {
@@ -86,6 +95,8 @@ pub fn Books.record_count(edit self, floor_id: Int, sku: Str, quantity: Int, at:
       @finds.push(Count { floor_id, sku, at })
     }
   }
+
+  traced
 }
 
 pub fn Books.write_off(edit self, floor_id: Int, sku: Str) {

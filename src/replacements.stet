@@ -112,10 +112,31 @@ pub fn trace_to(edit tx: Tx, delivery: Delivery, untraced: [Int]) {
         "select id from {stock.spares()} where delivery_id = {delivery.id} order by id limit 1"
       )
     )
-    stock.install(edit tx, cartridge_id, delivery.floor_id)
-    tx.must_change("update {Replacements.rows()} set cartridge_id = {cartridge_id} where id = {id}")
-    doubts.end_for_replacement(edit tx, id)
+    trace_one(edit tx, Untraced { id, floor_id: delivery.floor_id }, cartridge_id)
   }
+}
+
+// Takes the first of the spares that are missing from a cupboard to have gone to the replacements
+// that have it in doubt, oldest first. Returns how many did.
+pub fn trace_missing(edit tx: Tx, floor_id: Id<Floors>, sku: Sku, missing: [Int]) -> Int {
+  untraced = tx.all<Untraced>("""
+    select replacement.id, replacement.floor_id from {Replacements.rows()}
+    join {doubts.of_replacements()} on doubt.replacement_id = replacement.id
+    where cartridge_id is null and doubt.floor_id = {floor_id} and doubt.sku = {sku}
+    order by replaced_at, replacement.id limit {missing.size}
+    """)
+  for at, replacement in untraced { trace_one(edit tx, replacement, missing[at]) }
+  untraced.size
+}
+
+data Untraced is Row { id: Int, floor_id: Id<Floors> }
+
+fn trace_one(edit tx: Tx, replacement: Untraced, cartridge_id: Int) {
+  stock.install(edit tx, cartridge_id, replacement.floor_id)
+  tx.must_change(
+    "update {Replacements.rows()} set cartridge_id = {cartridge_id} where id = {replacement.id}"
+  )
+  doubts.end_for_replacement(edit tx, replacement.id)
 }
 
 data Replacement is Row {
