@@ -154,6 +154,37 @@ def largest_requests():
         timed(f"GET {path}", lambda: call("GET", path))
 
 
+def many_doubts():
+    """Ten printers get 1,000 cartridges from nowhere, and 120 cupboards could have given each."""
+    skus = [f"D{n}" for n in range(10)]
+    for sku in skus:
+        call("POST", "/cartridge-types", {"sku": sku, "color": "black", "rated_pages": 3000})
+    model = call("POST", "/models", {"name": "Doubtful", "skus": skus})["id"]
+    building = call("POST", "/buildings", {"name": "East"})["id"]
+    home, *others = [call("POST", "/floors", {"building_id": building, "name": str(n)})["id"] for n in range(13)]
+    cupboards = [{"floor_id": floor, "sku": sku} for floor in others for sku in skus]
+    for cupboard in cupboards:
+        call("POST", "/deliveries", {**cupboard, "quantity": 1})
+    call("POST", "/deliveries", {**cupboards[0], "quantity": 1000})
+
+    def replace_often(printer):
+        for n, level in enumerate([50, 100] * 100 + [20, 45]):
+            taken_at = (START + datetime.timedelta(minutes=n)).isoformat()
+            reading = {"taken_at": taken_at, "page_count": n // 2 * 3000, "levels": {"black": level}}
+            call("POST", "/readings", reading, printer[1], printer[0])
+
+    together("printers replaced 100 times", replace_often, [add_printer(home, model) for _ in range(10)])
+    shown = {"claimed": 0, "reasons": ["untraced", "unexplained_rise"]}
+    checks = timed("GET /checks, in two pages", lambda: listed("/checks"))
+    assert checks == [{**c, **shown, "quantity": 1001 if c == cupboards[0] else 1} for c in cupboards]
+
+    before = totals()
+    answer = timed("largest trace", lambda: call("POST", "/counts", {**cupboards[0], "quantity": 0}))
+    assert answer == {"found": 0, "missing": 1001, "traced": 1000}
+    assert totals() - before == collections.Counter(installed=1000, written_off=1)
+    assert [check["reasons"] for check in listed("/checks")] == [["unexplained_rise"]] * 119
+
+
 servers = [
     subprocess.Popen([os.environ["PROGRAM"]], env={**os.environ, "ADMIN_TOKEN": ADMIN, "PORT": str(port)})
     for port in PORTS
@@ -162,6 +193,7 @@ try:
     wait_until_up()
     busy_printers()
     largest_requests()
+    many_doubts()
 finally:
     for server in servers:
         server.terminate()
