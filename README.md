@@ -50,7 +50,8 @@ facilities may. `ADMIN_TOKEN` is an admin's.
 |-|-|-|
 | A printer | `POST /readings` | `taken_at`, `page_count`, and `levels` from 0 to 100 for `black`, `cyan`, `magenta` and `yellow`. A level that's unknown is null or left out |
 | Mailroom | `POST /deliveries` | `floor_id`, `sku`, `quantity`, and `arrived_at` if it's recorded late |
-| | `POST /counts` | `floor_id`, `sku`, and the `quantity` that's really there. Use it for the opening stock too |
+| | `POST /counts` | `floor_id`, `sku`, and the `quantity` that's really there. Use it for the opening stock too. It answers how many were `found`, how many `missing`, and how many of those it `traced` |
+| | `GET /checks` | The cupboards to count, each with `floor_id`, `sku`, the `quantity` on the books, how many are `claimed`, and its `reasons` |
 | | `POST /moves`, `/moves/:id/arrive` | `from_floor_id`, `to_floor_id`, `sku`, `quantity` |
 | | `GET /spares`, `/suggested-moves` | What's in each cupboard, and what to carry where |
 | | `GET /deliveries`, `/moves`, `/buildings`, `/floors`, `/cartridge-types`, `/models` | |
@@ -117,11 +118,29 @@ spare that's gone, and it holds back an order until someone counts that cupboard
 
 ## When the books are wrong
 
-A cartridge that's on the books and isn't there holds back an order, so staff have two things to do:
+A cartridge that's on the books and isn't there holds back an order, so staff have three things to do:
+- **Work through `GET /checks` every day,** and count each cupboard on it, even if you find it as the books say.
 - **Count a cupboard that you find empty** (`POST /counts`). Its spare may have been fetched for another floor,
   or gone into a printer unnoticed.
 - **Cancel an order that isn't coming** (`POST /orders/:id/cancel`). A placed order never lapses, and a move
   doesn't close it. If it's still needed, another is raised.
+
+A cupboard is one type on one floor. Those with an empty printer are listed first, then others with a claim, and
+then the rest.
+
+| Reason | Why it's listed |
+|-|-|
+| `empty_printer` | A printer that has read 0 for 24 hours claims a spare there, and it hasn't been counted since the first 0 came in |
+| `untraced` | A printer in its building got a cartridge that the books couldn't trace, and it had a spare that fits |
+| `unexplained_rise` | A level rose 25 or more without a replacement, and it had a spare that fits. It's on that printer's floor, or in its building if that floor had none |
+| `stale` | A spare there is claimed, and it has had no count, delivery or arrived move in 90 days |
+
+The middle two last until the cupboard is counted or has none left, and `untraced` also ends when its replacement
+is traced. The spares that a count finds missing are first taken to have gone to the untraced replacements that
+have that cupboard in doubt, and only the rest are written off. There are two limits:
+- **A spare that goes with no sign in any reading is only caught by `empty_printer` and `stale`.**
+- **A count's trace is a guess,** since that spare may have gone elsewhere. If the cartridge was really from a
+  delivery that's recorded later, it's then booked as a spare, so count that cupboard too.
 
 A count stands against a delivery that had arrived by then and is recorded afterward, and against a move
 that's ended afterward. But **a late delivery with no `arrived_at` can still be counted twice,** since it's
@@ -169,10 +188,14 @@ src/replacements.stet, src/spare_choice.stet and src/main.stet):
   only tested.
 - Each of the model's colors is judged once, by its own level, rating and saved gauge, for the printer
   that signed in. One replacement is recorded if the gauge finds one, and otherwise none.
-- A replacement uses at most one cartridge. That fits, and is from its floor's cupboard, or else in transit
-  to that floor, or else from the cupboard that it claimed. It only uses none if none of those was found.
+- As it's recorded, a replacement uses at most one cartridge. That fits, and is from its floor's cupboard, or
+  else in transit to that floor, or else from the cupboard that it claimed. It only uses none if none of those
+  was found.
 - No other route records a replacement. The only other code that installs a cartridge matches a late
-  delivery with untraced replacements, and that's only tested.
+  delivery, or a count's missing spares, with untraced replacements, and that's only tested.
+- A reading asks for cupboards to be put in doubt for each replacement that uses no cartridge, and for each
+  level that's 25 or more over the last one above 0 and isn't a replacement. Which cupboards those are, and
+  when their doubts end, is only tested.
 
 **Proved,** of needs and claims (src/slot.stet, src/readings.stet, src/allocation.stet and src/needs.stet):
 - A color that reads 1 to 5, or still reads 0 after an hour, is running out. A need is opened when a
@@ -192,6 +215,7 @@ done with the answers. That those find and write the right rows is only tested.
 - Each cartridge that was delivered is in exactly one place: installed, in a cupboard, in transit or
   written off. One that's installed or written off stays so. Those of a late delivery that a count had
   already found are on the books as that count's, and matching them is only tested.
+- A replacement has one cartridge at most, which never changes, and no two have the same one.
 - No order is raised, or stays raised, while a compatible, unclaimed spare is in its building. No
   printer has two raised orders for one color, or leaves one behind when it moves.
 - Each claim has a cartridge or a placed order of its own, which fits its printer and is in or bound for
@@ -203,7 +227,8 @@ token, or one that ended while its request was arriving.
 **Only tested:** reading a request and which of its levels is which color's, signing in, refusing a token
 that has ended, which role may call what, that each change ends by planning its building, raising and
 withdrawing the orders that a plan asks for, late deliveries, that a count stands against those and against
-moves, forecasts' dates (also with no level, or after a dip), suggested moves and the stranded list. Random
-runs with black and color printers compare the server with a plain version of the books after every step
-(src/main.tests). Other tests have requests that race, crashes and lost replies. test/busy_company.py runs
-two copies of the built server under load.
+moves, forecasts' dates (also with no level, or after a dip), suggested moves, the stranded list and the list of
+cupboards to count. Random runs with black and color printers compare the server with a plain version of the
+books after every step (src/main.tests). Others check that a printer that has read 0 for a day only waits on a
+cupboard that's listed or has been counted since (src/checks.tests). Other tests have requests that race, crashes
+and lost replies. test/busy_company.py runs two copies of the built server under load.
