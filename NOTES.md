@@ -1,7 +1,12 @@
 # Notes
 
 ## Open questions about the spec
-None.
+- **Should a delivery be voided once its cartridges have been installed or moved, and its floor has too few
+  others?** The ticket doesn't list that refusal, but taking them off `delivered` would break rule 3, so it gets
+  409. The other choice is to make those replacements untraced again, and take back the moves.
+- **Should a void take off spares that a count has seen since?** It does, as the ticket says, apart from those
+  that have already been written off. So after a delivery of 2 and a count of 2, a void leaves 0, and an order may
+  be raised until the cupboard is counted again. The other choice is to book those 2 as found.
 
 ## Rules that must always hold
 1. Taking a cartridge out and putting it back never uses up a spare, except that an old cartridge may pass
@@ -25,6 +30,8 @@ None.
 13. A printer that has read 0 for a day never waits on a spare in a cupboard, unless that cupboard is listed
     in `GET /checks` or has been counted since.
 14. A replacement is traced to one cartridge at most, and a cartridge to one replacement.
+15. A void delivery adds nothing to the balance, and holds back no order.
+16. Voiding a delivery never reopens an order that another delivery closed.
 
 ## Other rules
 **Replacements**
@@ -120,6 +127,20 @@ None.
 - A delivery, a move or a write-off has up to 1,000 cartridges, and a count can find up to 1,000 more
   than the floor has or has been sent. A model takes up to 100 types, and its colors can't change.
 
+**Voiding a delivery**
+- It takes as many cartridges off the books as the delivery put on. They aren't written off, and it stays listed
+  with its quantity. One that's already void, or that a count booked, gets 409.
+- Cartridges of one type are alike, so any of its floor's spares will do. So will those that have been written off
+  on that floor since its `arrived_at`, or that it brought, and those come off `written_off`.
+- The spares go first, unless the cupboard has been counted since its `arrived_at`. Then the written-off ones go
+  first, earliest first, so that a mistake which a count has corrected isn't corrected twice.
+- If those two together are too few, it gets 409 `too_few_spares`. No replacement or move is ever undone.
+- Cartridges that it was matched with stay on the books as a count's, and another late delivery can match them.
+  They go back to the earliest matched finds since its `arrived_at`.
+- The orders that it closed are `placed` again, even if another delivery since could have closed them. One that
+  was recorded before deliveries could be voided reopens none.
+- A void isn't a count, so it only ends a cupboard's doubts if it leaves none there.
+
 **Cupboards to count**
 - A cupboard is one type on one floor. Being listed changes no spare, claim or order.
 - `empty_printer` lasts while a color that has read 0 for 24 hours or more claims a spare there, and the cupboard
@@ -136,6 +157,7 @@ None.
   follow a spare that's moved.
 - Once a replacement is traced, by a count or a late delivery, its doubts end on every cupboard.
 - `stale` lasts while a spare there is claimed, and in the last 90 days the cupboard has had no count, no delivery
-  (by `arrived_at`), and no move to it that's marked as arrived (by `sent_at`). A move from it doesn't count.
+  that isn't void (by `arrived_at`), and no move to it that's marked as arrived (by `sent_at`). A move from it
+  doesn't count.
 - Replacements and rises from before the service had this list put nothing in doubt. A 0 from before then is
   taken to have come in at its `taken_at`.
