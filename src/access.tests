@@ -15,6 +15,7 @@ const mailroom_routes: List<Text> = [
   "GET /models",
   "GET /deliveries",
   "POST /deliveries",
+  "POST /deliveries/9/void",
   "GET /spares",
   "GET /checks",
   "POST /counts",

@@ -62,7 +62,7 @@ data Sighting is Row { floor_id: Id<Floors>, sku: Text, seen_at: Moment }
 fn sightings() -> sql.Rows<Sighting> {
   """
     select floor_id, sku, counted_at as seen_at from {counts.all()}
-    union all select floor_id, sku, arrived_at from {stock.deliveries()}
+    union all select floor_id, sku, arrived_at from {stock.standing_deliveries()}
     union all select to_floor_id, sku, sent_at from {moves.arrived()}
     """
 }

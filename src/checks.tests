@@ -102,6 +102,18 @@ test "a cupboard stays stale through other types, other floors and moves that ha
   })
 }
 
+test "a void delivery no longer keeps its cupboard from being stale" {
+  with_building(() => {
+    deliver_ago(1, 1, day * 91)
+    printer_on(1).report([4])
+    expect listed() == ["1: 1 of 1 K1, stale"]
+
+    deliver(1, "K1", 1)
+    expect listed() == []
+    expect scenes.void(2) == 200 and listed() == ["1: 1 of 1 K1, stale"]
+  })
+}
+
 // ## Empty printers
 
 fn read_0_for_23_hours(printer: TestPrinter) {
@@ -290,6 +302,20 @@ test "a doubt ends for good with its cupboard's last spare, however that goes" {
 
       expect scenes.spares(2, "K1") == left and listed("?floor_id=2").size == left
     }
+
+    deliver(2, "K1", 1)
+    expect listed() == ["3: 0 of 1 K1, untraced"]
+  })
+}
+
+test "a void only ends a cupboard's doubts if it leaves none there" {
+  with_building(() => {
+    for floor_id in [2, 3, 3] { deliver(floor_id, "K1", 1) }
+    replace_yesterday(printer_on(1))
+    expect listed() == ["2: 0 of 1 K1, untraced", "3: 0 of 2 K1, untraced"]
+
+    expect scenes.void(1) == 200 and scenes.void(3) == 200
+    expect listed() == ["3: 0 of 1 K1, untraced"]
 
     deliver(2, "K1", 1)
     expect listed() == ["3: 0 of 1 K1, untraced"]

@@ -93,7 +93,7 @@ data Balance is Json, Row {
 fn list_balances(_: Facilities, paging: Paging) -> Page<Balance> {
   rows: sql.Rows<Balance> = """
     select cartridge_type.sku, counted.*,
-      (select coalesce(sum(quantity - matched), 0)::bigint from {stock.deliveries()}
+      (select coalesce(sum(quantity - matched), 0)::bigint from {stock.standing_deliveries()}
         where delivery.sku = cartridge_type.sku) as delivered
     from {catalog.types()}, lateral (
       select count(*) filter (where place = 'installed') as installed,

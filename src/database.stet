@@ -360,5 +360,28 @@ pub Migrations is db.Schema {
       "replacement",
       "old.cartridge_id is null or new.cartridge_id is not distinct from old.cartridge_id",
     ),
+
+    // `voided_by` needn't be the delivery that brought it, since cartridges of one type are alike.
+    db.step(
+      "add_delivery_is_void",
+      """
+        alter table delivery add column is_void boolean not null default false;
+        alter table cartridge add column voided_by bigint,
+          add foreign key (sku, voided_by) references delivery (sku, id),
+          drop constraint cartridge_place_check,
+          add constraint cartridge_place_check
+            check (place in ('cupboard', 'in_transit', 'installed', 'written_off', 'voided')),
+          add constraint voided_has_delivery check ((place = 'voided') = (voided_by is not null));
+        create index cartridge_by_void on cartridge (voided_by) where voided_by is not null
+        """,
+    ),
+    db_rules.always(
+      "void_adds_nothing",
+      "delivery",
+      """
+        (select count(*) from cartridge where voided_by = delivery.id)
+          = case when is_void then quantity - matched else 0 end
+        """,
+    ),
   ]
 }

@@ -103,3 +103,16 @@ test "a replacement keeps its one cartridge, and shares it with no other" {
     expect broken_by("update replacement set cartridge_id = 1 where id = 2") == "it already exists"
   })
 }
+
+test "a void delivery has taken back just as many as it added, and no other has taken any" {
+  with_server(() => {
+    floor = make_office().ground
+    for _ in 0..2 { deliver(floor, "K1", 1) }
+    expect scenes.void(1) == 200
+    rule = "void_adds_nothing"
+    expect broken_by("update delivery set is_void = true where id = 2") == rule
+    expect broken_by("update delivery set is_void = false where id = 1") == rule
+    expect broken_by("update cartridge set place = 'voided', voided_by = 1 where id = 2") == rule
+    expect broken_by("update cartridge set place = 'voided', voided_by = 2 where id = 2") == rule
+  })
+}

@@ -3,7 +3,8 @@ import tasks
 import server/scenarios { day }
 import server/test_db
 import ./scenes {
-  add_staff, admin, balance, column, count, deliver, make_office, make_printer, spares, with_server,
+  add_staff, admin, balance, column, count, deliver, make_office, make_printer, spares, void,
+  with_server,
 }
 
 with scenarios
@@ -140,5 +141,127 @@ test "the database refuses to lose or invent a cartridge" {
     }
 
     expect balance("K1") == "2 = 1 installed + 1 spare + 0 moving + 0 written off"
+  })
+}
+
+// ## Voiding
+
+test "a void delivery comes off the spares and the balance once, and stays listed" {
+  with_server(() => {
+    floor = make_office().ground
+    for quantity in [2, 50] { deliver(floor, "K1", quantity) }
+    reply = admin().post("/deliveries/2/void", "")
+    expect reply.status() == 200
+    expect reply.int_at("quantity") == 50 and reply.json_at("is_void") == "true"
+    expect spares(floor, "K1") == 2
+    expect balance("K1") == "2 = 0 installed + 2 spare + 0 moving + 0 written off"
+    expect column("/deliveries", "quantity") == ["50", "2"]
+    expect column("/deliveries", "is_void") == ["true", "false"]
+
+    expect void(2) == 409 and spares(floor, "K1") == 2
+  })
+}
+
+test "a printer that had claimed a void delivery gets an order" {
+  with_server(() => {
+    office = make_office()
+    deliver(office.ground, "K1", 1)
+    make_printer(office.mono, office.ground).report([4])
+    expect column("/orders", "status") == []
+    expect void(1) == 200 and column("/orders", "status") == ["raised"]
+  })
+}
+
+test "a printer that had claimed a void delivery claims another floor's spare, if there is one" {
+  with_server(() => {
+    office = make_office()
+    for floor in [office.ground, office.first] { deliver(floor, "K1", 1) }
+    make_printer(office.mono, office.ground).report([4])
+    expect void(1) == 200
+    expect scenes.suggested_moves() == ["1 K1 from 2 to 1"] and column("/orders", "status") == []
+  })
+}
+
+test "the mailroom can void a delivery, but not an unknown one or one that a count booked" {
+  with_server(() => {
+    office = make_office()
+    expect count(office.ground, "K1", 3) == `{"found":3,"missing":0,"traced":0}`
+    expect void(1) == 409 and spares(office.ground, "K1") == 3
+    expect void(2) == 404
+
+    deliver(office.ground, "K1", 1)
+    printer = make_printer(office.mono, office.ground)
+    expect printer.client.post("/deliveries/2/void", "").status() == 403
+    expect add_staff("mailroom").post("/deliveries/2/void", "").status() == 200
+  })
+}
+
+test "either copy of a delivery that was recorded twice can be voided after a cartridge is used" {
+  with_server(() => {
+    office = make_office()
+    for _ in 0..2 { deliver(office.ground, "K1", 2) }
+    make_printer(office.mono, office.ground).report([4, 100])
+    expect void(each(1, 2)) == 200
+    expect balance("K1") == "2 = 1 installed + 1 spare + 0 moving + 0 written off"
+  })
+}
+
+fn books() -> List<Text> {
+  ["/deliveries", "/spares", "/balance", "/orders", "/needs", "/replacements", "/checks"].map(
+    path => admin().get(path).body
+  )
+}
+
+type Use = installed | sent | moved
+
+test "a delivery can't be voided while its floor has too few, and the refusal changes nothing" {
+  with_server(() => {
+    office = make_office()
+    deliver(office.ground, "K1", 50)
+    deliver(office.ground, "K2", 1)
+    deliver(office.first, "K1", 1)
+    how = each(Use.all)
+    match how {
+      :installed => make_printer(office.mono, office.ground).report([4, 100])
+      :sent | :moved => _ = scenes.send_move(office.ground, office.second, "K1", 1)
+    }
+
+    if how == :moved { expect admin().post("/moves/1/arrive", "").status() == 200 }
+    before = books()
+    refusal = admin().post("/deliveries/1/void", "")
+    expect refusal.status() == 409 and refusal.contains("too_few_spares") and books() == before
+
+    deliver(office.ground, "K1", 5)
+    expect void(1) == 200 and spares(office.ground, "K1") == 4
+  })
+}
+
+test "two voids of one delivery at once take it back once" {
+  with_server(() => {
+    floor = make_office().ground
+    for _ in 0..2 { deliver(floor, "K1", 2) }
+    expect simulate(only: [], () => tasks.map_index(2, _ => void(2))).sorted() == [200, 409]
+    expect balance("K1") == "2 = 0 installed + 2 spare + 0 moving + 0 written off"
+  })
+}
+
+test "a void and a replacement at once can't both take the last spare" {
+  with_server(() => {
+    office = make_office()
+    deliver(office.ground, "K1", 1)
+    printer = make_printer(office.mono, office.ground)
+    printer.report([4])
+    (status, _) = simulate(
+      only: [],
+      () => tasks.all(() => void(1), () => printer.post(day * 100 + 1m, 0, `{"black":100}`)),
+    )
+
+    if status == 200 {
+      expect column("/replacements", "sku") == ["null"]
+      expect balance("K1") == "0 = 0 installed + 0 spare + 0 moving + 0 written off"
+    } else {
+      expect status == 409
+      expect balance("K1") == "1 = 1 installed + 0 spare + 0 moving + 0 written off"
+    }
   })
 }

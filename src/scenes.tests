@@ -143,6 +143,9 @@ pub fn deliver_late(floor_id: Int, sku: Str, quantity: Int, after: Duration) -> 
   admin().post("/deliveries", body.put("arrived_at", began() + after).finish()).status()
 }
 
+// Voids a delivery, and returns the status.
+pub fn void(id: Int) -> Int { admin().post("/deliveries/{id}/void", "").status() }
+
 // Records a count, and returns the correction.
 pub fn count(floor_id: Int, sku: Str, quantity: Int) -> Text {
   reply = admin().post("/counts", lot(floor_id, sku, quantity))

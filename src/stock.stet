@@ -1,4 +1,4 @@
-// The books. Each cartridge that was delivered has one row, which is always in exactly one place.
+// The books. Each cartridge that was recorded has one row, which is always in exactly one place.
 // Only this module writes those rows, and the database refuses to lose one.
 import error
 import json { Json }
@@ -12,7 +12,7 @@ import ./toner { Sku }
 
 pub type Quantity = Int where 1 <= it <= 1000
 
-pub type Place = cupboard | in_transit | installed | written_off
+pub type Place = cupboard | in_transit | installed | written_off | voided
 pub Place is Json
 pub Place is Row
 
@@ -33,6 +33,9 @@ Cartridges is tables.Shared {
 
 pub fn deliveries() -> sql.Rows<Deliveries> { Deliveries.rows().read_only() }
 
+// Those that haven't been voided.
+pub fn standing_deliveries() -> sql.Rows<Deliveries> { deliveries().where("not is_void") }
+
 pub fn cartridges() -> sql.Rows<Cartridges> { Cartridges.rows().read_only() }
 
 pub fn spares() -> sql.Rows<Cartridges> { cartridges().where("place = 'cupboard'") }
@@ -49,6 +52,7 @@ pub data Delivery is Json, Row {
   quantity: Int,
   arrived_at: Moment,
   is_found: Bool,  // Whether a count turned these up, and the mailroom hadn't recorded them.
+  is_void: Bool,
 }
 
 // Puts new cartridges in a floor's cupboard, apart from the `matched` ones that a count has found.
@@ -71,6 +75,30 @@ pub fn deliver(
     from generate_series(1, {quantity - matched})
     """)
   delivery
+}
+
+// Takes as many cartridges off the books as a delivery put on. If its own have gone, any others of
+// that type on its floor will do.
+pub fn void(edit tx: Tx, delivery: Delivery) -> Delivery {
+  added = row.required(tx.execute_one<Int>("""
+    update {Deliveries.rows()} set is_void = true where id = {delivery.id} returning quantity - matched
+    """))
+  ids = tx.all<Int>("""
+    select id from {spares()} where floor_id = {delivery.floor_id} and sku = {delivery.sku}
+    order by delivery_id <> {delivery.id}, id limit {added}
+    """)
+  if ids.size < added {
+    fail error.conflict(
+      "It added {added}, and its floor has only {ids.size} left to take back.",
+      code: "too_few_spares",
+    )
+  }
+
+  tx.execute("""
+    update {Cartridges.rows()} set place = 'voided', voided_by = {delivery.id}, since = now()
+    where id = any({ids})
+    """)
+  Delivery { ..delivery, is_void: true }
 }
 
 // Returns the ids of the spares that a delivery brought, oldest first.
