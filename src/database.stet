@@ -383,5 +383,23 @@ pub Migrations is db.Schema {
           = case when is_void then quantity - matched else 0 end
         """,
     ),
+
+    // It's null for an order that was closed before this step, so no void reopens that.
+    db.step(
+      "add_order_closed_by",
+      """
+        alter table toner_order add column closed_by bigint references delivery,
+          add constraint closed_is_delivered check (closed_by is null or status = 'delivered');
+        create index order_by_delivery on toner_order (closed_by) where closed_by is not null
+        """,
+    ),
+    db_rules.on_update(
+      "reopened_by_its_own_void",
+      "toner_order",
+      """
+        old.status <> 'delivered'
+          or exists (select 1 from delivery where delivery.id = old.closed_by and is_void)
+        """,
+    ),
   ]
 }

@@ -116,3 +116,14 @@ test "a void delivery has taken back just as many as it added, and no other has 
     expect broken_by("update cartridge set place = 'voided', voided_by = 2 where id = 2") == rule
   })
 }
+
+test "an order is only reopened once the delivery that closed it is void" {
+  with_claim_and_order(() => {
+    expect admin().post("/orders/1/place", "").status() == 200
+    for _ in 0..2 { deliver(1, "K1", 1) }
+    expect scenes.void(6) == 200
+    rule = "reopened_by_its_own_void"
+    expect broken_by("update toner_order set status = 'placed', closed_by = null") == rule
+    expect broken_by("update toner_order set closed_by = 6") == rule
+  })
+}

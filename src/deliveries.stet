@@ -70,6 +70,7 @@ fn void_delivery(_: Mailroom, edit tx: Tx, id: Id<Deliveries>) -> Delivery {
   }
 
   voided = stock.void(edit tx, delivery)
+  orders.reopen(edit tx, delivery)
   doubts.end_if_empty(edit tx, delivery.floor_id, delivery.sku)
   needs.plan(edit tx, places.find_floor(edit tx, delivery.floor_id).building_id)
   voided

@@ -74,7 +74,16 @@ pub fn receive(edit tx: Tx, floor: Floor, delivery: Delivery) {
     where sku = {delivery.sku} and raised_at <= {delivery.arrived_at + inputs.clock_error}
     order by floor_id <> {floor.id}, toner_order.id limit {delivery.quantity}
     """)
-  tx.execute("update {Orders.rows()} set status = 'delivered' where id = any({ids})")
+  tx.execute("""
+    update {Orders.rows()} set status = 'delivered', closed_by = {delivery.id} where id = any({ids})
+    """)
+}
+
+// The orders that a void delivery had closed are still to come.
+pub fn reopen(edit tx: Tx, delivery: Delivery) {
+  tx.execute(
+    "update {Orders.rows()} set status = 'placed', closed_by = null where closed_by = {delivery.id}"
+  )
 }
 
 // ## Routes

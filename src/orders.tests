@@ -2,7 +2,9 @@ import keys
 import tasks
 import server/scenarios
 import server/test_db
-import ./scenes { admin, column, deliver, make_office, make_printer, with_server }
+import ./database
+import ./main
+import ./scenes { admin, column, deliver, make_office, make_printer, void, with_server }
 
 with scenarios
 with Keys, KeyChecks = scenes.test_keys()
@@ -223,5 +225,83 @@ test "a delivery closes all the orders that it can have been for, and none from 
     in_time = [30, 20, 10].count(raised_ago => raised_ago + 5 >= ago)
     expect statuses()[..in_time].count(status => status == "delivered") == min(quantity, in_time)
     expect statuses()[in_time..] == List.filled(3 - in_time, "placed")
+  })
+}
+
+// ## Void deliveries
+
+test "a void delivery's order is placed again, and the right delivery closes it" {
+  with_server(() => {
+    office = make_office()
+    make_printer(office.mono, office.ground).report([4])
+    expect act("place", 1) == 200
+    deliver(office.first, "K1", 1)
+    expect statuses() == ["delivered"] and scenes.suggested_moves() == ["1 K1 from 2 to 1"]
+
+    expect void(1) == 200
+    expect statuses() == ["placed"] and column("/needs", "stage") == ["on_order"]
+    expect scenes.suggested_moves() == []
+
+    deliver(office.ground, "K1", 1)
+    expect statuses() == ["delivered"]
+    expect void(1) == 409 and statuses() == ["delivered"]
+  })
+}
+
+fn with_two_placed(scene: fn()) {
+  with_server(() => {
+    office = make_office()
+    for _ in 0..2 { make_printer(office.mono, office.ground).report([4]) }
+    expect act("place", 1) == 200 and act("place", 2) == 200
+    scene()
+  })
+}
+
+test "a void reopens the order that its own delivery closed, and not another's" {
+  with_two_placed(() => {
+    for _ in 0..2 { deliver(1, "K1", 1) }
+    (voided, other) = each((2, 1), (1, 2))
+    expect void(voided) == 200 and statuses().size == 2
+    expect column("/orders?status=placed", "id") == ["{voided}"]
+    expect column("/orders?status=delivered", "id") == ["{other}"]
+  })
+}
+
+test "a void reopens every order that its delivery closed" {
+  with_two_placed(() => {
+    deliver(1, "K1", 50)
+    expect void(1) == 200 and statuses() == ["placed", "placed"]
+  })
+}
+
+test "a void that races the right delivery leaves each order closed by that one, or placed" {
+  with_two_placed(() => {
+    deliver(2, "K1", 1)
+    (status, _) = simulate(only: [], () => tasks.all(() => void(1), () => deliver(1, "K1", 1)))
+    expect status == 200 and statuses().sorted() == ["delivered", "placed"]
+    expect column("/needs", "stage") == ["in_cupboard", "on_order"]
+  })
+}
+
+// What an earlier version saved for an order, and the delivery that closed it.
+const closed_order: Sql = """
+  insert into building (name) values ('North');
+  insert into floor (building_id, name) values (1, '1');
+  insert into cartridge_type (sku, color, rated_pages) values ('K1', 'black', 3000);
+  insert into model (name) values ('Mono');
+  insert into fit values (1, 'K1', 'black', 0);
+  insert into printer (name, model_id, floor_id) values ('Printer', 1, 1);
+  insert into toner_order (status, printer_id, color, floor_id, sku) values ('delivered', 1, 'black', 1, 'K1');
+  with added as (
+    insert into delivery (floor_id, sku, quantity, arrived_at) values (1, 'K1', 1, now()) returning *)
+  insert into cartridge (delivery_id, sku, floor_id, place, since)
+  select id, sku, floor_id, 'cupboard', arrived_at from added
+  """
+
+test "a delivery from before an upgrade can be voided, and reopens no order" {
+  test_db.run(main.main, database.Migrations.steps[..36], inserts: [closed_order], () => {
+    expect column("/deliveries", "is_void") == ["false"]
+    expect void(1) == 200 and statuses() == ["delivered"]
+    expect scenes.balance("K1") == "0 = 0 installed + 0 spare + 0 moving + 0 written off"
   })
 }
