@@ -401,5 +401,15 @@ pub Migrations is db.Schema {
           or exists (select 1 from delivery where delivery.id = old.closed_by and is_void)
         """,
     ),
+
+    // A void may take back a cartridge that was written off, but that's never a spare again.
+    db_rules.on_update(
+      "used_stays_used_or_voided",
+      "cartridge",
+      """
+        old.place in ('cupboard', 'in_transit') or (old.place = 'written_off' and new.place = 'voided')
+        """,
+    ),
+    db_rules.drop("used_stays_used"),
   ]
 }

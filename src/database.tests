@@ -127,3 +127,26 @@ test "an order is only reopened once the delivery that closed it is void" {
     expect broken_by("update toner_order set closed_by = 6") == rule
   })
 }
+
+test "a cartridge that's written off can only be voided, and one that's installed or voided stays so" {
+  with_server(() => {
+    office = make_office()
+    for _ in 0..3 { deliver(office.ground, "K1", 1) }
+    make_printer(office.mono, office.ground).report([4, 100])
+    expect admin().post("/write-offs", scenes.lot(office.ground, "K1", 1)).status() == 204
+    expect scenes.void(3) == 200
+    rule = "used_stays_used_or_voided"
+    expect broken_by("update cartridge set place = 'cupboard' where id = 2") == rule
+    expect broken_by("update cartridge set place = 'installed' where id = 2") == rule
+    expect broken_by("""
+      with voided as (update delivery set is_void = true where id = 1)
+      update cartridge set place = 'voided', voided_by = 1 where id = 1
+      """)
+      == rule
+    expect broken_by("""
+      with restored as (update delivery set is_void = false where id = 3)
+      update cartridge set place = 'cupboard', voided_by = null where id = 3
+      """)
+      == rule
+  })
+}

@@ -69,7 +69,9 @@ fn void_delivery(_: Mailroom, edit tx: Tx, id: Id<Deliveries>) -> Delivery {
     fail error.conflict("A count booked it, so correct it with another.", code: "found_by_count")
   }
 
-  voided = stock.void(edit tx, delivery)
+  is_counted =
+    counts.is_counted_since(edit tx, delivery.floor_id, delivery.sku, delivery.arrived_at)
+  voided = stock.void(edit tx, delivery, is_counted)
   orders.reopen(edit tx, delivery)
   doubts.end_if_empty(edit tx, delivery.floor_id, delivery.sku)
   needs.plan(edit tx, places.find_floor(edit tx, delivery.floor_id).building_id)

@@ -236,6 +236,89 @@ test "a delivery can't be voided while its floor has too few, and the refusal ch
   })
 }
 
+// A scene's clock stands still, so each of these lets a minute pass first.
+fn count_later(floor_id: Int, quantity: Int) {
+  scenarios.move_clock(1m)
+  _ = count(floor_id, "K1", quantity)
+}
+
+fn write_off_later(floor_id: Int, quantity: Int) {
+  scenarios.move_clock(1m)
+  expect admin().post("/write-offs", scenes.lot(floor_id, "K1", quantity)).status() == 204
+}
+
+test "a mistake that was counted or written off can be voided, even if its time was ahead" {
+  with_server(() => {
+    floor = make_office().ground
+    deliver_ago(floor, 50, each(0m, -4m))
+    if each(true, false) { count_later(floor, 0) } else { write_off_later(floor, 50) }
+    expect balance("K1") == "50 = 0 installed + 0 spare + 0 moving + 50 written off"
+    expect void(1) == 200
+    expect balance("K1") == "0 = 0 installed + 0 spare + 0 moving + 0 written off"
+  })
+}
+
+test "a mistake that a count has corrected isn't corrected twice" {
+  with_server(() => {
+    office = make_office()
+    for _ in 0..2 { deliver(office.ground, "K1", 2) }
+    count_later(office.ground, 2)
+    make_printer(office.mono, office.ground).report([4])
+    expect void(each(1, 2)) == 200 and column("/orders", "status") == []
+    expect balance("K1") == "2 = 0 installed + 2 spare + 0 moving + 0 written off"
+  })
+}
+
+test "a damaged spare stays written off when the void delivery's are still in the cupboard" {
+  with_server(() => {
+    floor = make_office().ground
+    for quantity in [50, 5] { deliver(floor, "K1", quantity) }
+    write_off_later(floor, 1)
+    expect void(1) == 200
+    expect balance("K1") == "5 = 0 installed + 4 spare + 0 moving + 1 written off"
+  })
+}
+
+test "a void takes spares that a count has seen, and no write-off from before or from elsewhere" {
+  with_server(() => {
+    office = make_office()
+    for floor in [office.ground, office.first] { deliver(floor, "K1", 3) }
+    count_later(office.ground, 0)
+    scenarios.move_clock(1m)
+    deliver(office.ground, "K1", 2)
+    count_later(office.ground, 2)
+    count_later(office.first, 0)
+    expect void(3) == 200
+    expect balance("K1") == "6 = 0 installed + 0 spare + 0 moving + 6 written off"
+  })
+}
+
+test "a void leaves a later mistake's write-offs for that one's void" {
+  with_server(() => {
+    floor = make_office().ground
+    deliver(floor, "K1", 2)
+    for _ in 0..2 {
+      scenarios.move_clock(1m)
+      deliver(floor, "K1", 1)
+      count_later(floor, 2)
+    }
+
+    expect void(2) == 200 and void(3) == 200
+    expect balance("K1") == "2 = 0 installed + 2 spare + 0 moving + 0 written off"
+  })
+}
+
+test "a count stands against a void at the same time, if it finds that nothing came" {
+  with_server(() => {
+    floor = make_office().ground
+    for quantity in [2, 50] { deliver(floor, "K1", quantity) }
+    scenarios.move_clock(1m)
+    (status, _) = simulate(only: [], () => tasks.all(() => void(2), () => count(floor, "K1", 2)))
+    expect status == 200
+    expect balance("K1") == "2 = 0 installed + 2 spare + 0 moving + 0 written off"
+  })
+}
+
 test "two voids of one delivery at once take it back once" {
   with_server(() => {
     floor = make_office().ground

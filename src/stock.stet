@@ -77,15 +77,20 @@ pub fn deliver(
   delivery
 }
 
-// Takes as many cartridges off the books as a delivery put on. If its own have gone, any others of
-// that type on its floor will do.
-pub fn void(edit tx: Tx, delivery: Delivery) -> Delivery {
+// Takes as many cartridges off the books as a delivery put on, from its floor's spares and from
+// those that have been written off there since. If it's been counted since, that count has already
+// written off what never came, so those go first.
+pub fn void(edit tx: Tx, delivery: Delivery, is_counted: Bool) -> Delivery {
   added = row.required(tx.execute_one<Int>("""
     update {Deliveries.rows()} set is_void = true where id = {delivery.id} returning quantity - matched
     """))
   ids = tx.all<Int>("""
-    select id from {spares()} where floor_id = {delivery.floor_id} and sku = {delivery.sku}
-    order by delivery_id <> {delivery.id}, id limit {added}
+    select id from {cartridges()}
+    where floor_id = {delivery.floor_id} and sku = {delivery.sku} and (place = 'cupboard'
+      or (place = 'written_off' and (since >= {delivery.arrived_at} or delivery_id = {delivery.id})))
+    order by (place = 'written_off') <> {is_counted}, case when place = 'written_off' then since end,
+      delivery_id <> {delivery.id}, id
+    limit {added}
     """)
   if ids.size < added {
     fail error.conflict(
