@@ -136,7 +136,7 @@
   first, earliest first, so that a mistake which a count has corrected isn't corrected twice.
 - If those two together are too few, it gets 409 `too_few_spares`. No replacement or move is ever undone.
 - Cartridges that it was matched with stay on the books as a count's, and another late delivery can match them.
-  They go back to the earliest matched finds since its `arrived_at`.
+  Every other delivery keeps as many matches as it had, with the earliest finds that it can have been.
 - The orders that it closed are `placed` again, even if another delivery since could have closed them. One that
   was recorded before deliveries could be voided reopens none.
 - A void isn't a count, so it only ends a cupboard's doubts if it leaves none there.

@@ -5,6 +5,7 @@ import server/db { Tx }
 import server/row_ids { Id }
 import server/tables
 import ./places { Floors }
+import ./stock { Delivery }
 import ./toner { Sku }
 
 pub type Counts {}
@@ -45,4 +46,20 @@ pub fn match_found(edit tx: Tx, floor_id: Id<Floors>, sku: Sku, at: Moment, most
   }
 
   matched
+}
+
+// Matches a cupboard's finds afresh with the deliveries that still stand, each with as many as it
+// had. That frees a void delivery's, for the right one to match.
+pub fn match_again(edit tx: Tx, floor_id: Id<Floors>, sku: Sku) {
+  deliveries = stock.standing_deliveries().where("floor_id = {floor_id} and sku = {sku}")
+
+  // What a count found is the delivery that it booked, which has the count's own time.
+  tx.execute("""
+    update {Counts.rows()} set unmatched = (select coalesce(sum(quantity), 0) from {deliveries}
+      where is_found and arrived_at = cupboard_count.counted_at)
+    where floor_id = {floor_id} and sku = {sku}
+    """)
+  for late in tx.all<Delivery>("select * from {deliveries} where matched > 0 order by id") {
+    _ = match_found(edit tx, floor_id, sku, late.arrived_at, late.matched)
+  }
 }

@@ -72,6 +72,7 @@ fn void_delivery(_: Mailroom, edit tx: Tx, id: Id<Deliveries>) -> Delivery {
   is_counted =
     counts.is_counted_since(edit tx, delivery.floor_id, delivery.sku, delivery.arrived_at)
   voided = stock.void(edit tx, delivery, is_counted)
+  if delivery.matched > 0 { counts.match_again(edit tx, delivery.floor_id, delivery.sku) }
   orders.reopen(edit tx, delivery)
   doubts.end_if_empty(edit tx, delivery.floor_id, delivery.sku)
   needs.plan(edit tx, places.find_floor(edit tx, delivery.floor_id).building_id)

@@ -236,7 +236,7 @@ test "a delivery can't be voided while its floor has too few, and the refusal ch
   })
 }
 
-// A scene's clock stands still, so each of these lets a minute pass first.
+// Each of these lets a minute pass first.
 fn count_later(floor_id: Int, quantity: Int) {
   scenarios.move_clock(1m)
   _ = count(floor_id, "K1", quantity)
@@ -305,6 +305,47 @@ test "a void leaves a later mistake's write-offs for that one's void" {
 
     expect void(2) == 200 and void(3) == 200
     expect balance("K1") == "2 = 0 installed + 2 spare + 0 moving + 0 written off"
+  })
+}
+
+test "voiding a late delivery leaves what a count found, for the right one to match" {
+  with_server(() => {
+    floor = make_office().ground
+    _ = count(floor, "K1", 5)
+    deliver_ago(floor, each(3, 5, 50), day)
+    expect void(2) == 200
+    expect balance("K1") == "5 = 0 installed + 5 spare + 0 moving + 0 written off"
+
+    deliver_ago(floor, 6, day)
+    expect balance("K1") == "6 = 0 installed + 5 spare + 0 moving + 1 written off"
+  })
+}
+
+test "a void gives each count back its own finds, and none that another delivery needs" {
+  with_server(() => {
+    floor = make_office().ground
+    for quantity in [0, 2, 5] { count_later(floor, quantity) }
+    for quantity in [1, 4] { deliver_ago(floor, quantity, day) }
+    expect void(4) == 200
+
+    // This came between the last two counts, so it can only be the 3 that the last one found.
+    deliver_ago(floor, 4, 30s)
+    expect balance("K1") == "6 = 0 installed + 5 spare + 0 moving + 1 written off"
+
+    deliver_ago(floor, 2, day)
+    expect balance("K1") == "7 = 0 installed + 5 spare + 0 moving + 2 written off"
+  })
+}
+
+test "a wrong quantity that a count has seen is put right by a void, a count and the right one" {
+  with_server(() => {
+    floor = make_office().ground
+    deliver_ago(floor, each(1, 50), day)
+    count_later(floor, 5)
+    expect void(1) == 200
+    count_later(floor, 5)
+    deliver_ago(floor, 5, day)
+    expect balance("K1") == "5 = 0 installed + 5 spare + 0 moving + 0 written off"
   })
 }
 

@@ -45,7 +45,7 @@ pub fn unused() -> sql.Rows<Cartridges> {
   cartridges().where("place in ('cupboard', 'in_transit')")
 }
 
-pub data Delivery is Json, Row {
+pub data Delivery is Row {
   id: Id<Deliveries>,
   floor_id: Id<Floors>,
   sku: Text,
@@ -53,7 +53,11 @@ pub data Delivery is Json, Row {
   arrived_at: Moment,
   is_found: Bool,  // Whether a count turned these up, and the mailroom hadn't recorded them.
   is_void: Bool,
+  matched: Int = 0,  // How many of its cartridges a count had already put on the books.
 }
+
+pub Delivery is Json { skip matched }
+pub Delivery is row_ids.Searchable
 
 // Puts new cartridges in a floor's cupboard, apart from the `matched` ones that a count has found.
 pub fn deliver(
@@ -81,9 +85,7 @@ pub fn deliver(
 // those that have been written off there since. If it's been counted since, that count has already
 // written off what never came, so those go first.
 pub fn void(edit tx: Tx, delivery: Delivery, is_counted: Bool) -> Delivery {
-  added = row.required(tx.execute_one<Int>("""
-    update {Deliveries.rows()} set is_void = true where id = {delivery.id} returning quantity - matched
-    """))
+  added = delivery.quantity - delivery.matched
   ids = tx.all<Int>("""
     select id from {cartridges()}
     where floor_id = {delivery.floor_id} and sku = {delivery.sku} and (place = 'cupboard'
@@ -103,7 +105,9 @@ pub fn void(edit tx: Tx, delivery: Delivery, is_counted: Bool) -> Delivery {
     update {Cartridges.rows()} set place = 'voided', voided_by = {delivery.id}, since = now()
     where id = any({ids})
     """)
-  Delivery { ..delivery, is_void: true }
+  voided = Delivery { ..delivery, is_void: true }
+  tx.save(Deliveries.rows(), delivery, voided)
+  voided
 }
 
 // Returns the ids of the spares that a delivery brought, oldest first.
