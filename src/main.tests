@@ -3,7 +3,7 @@ import json { Json }
 import keys
 import random
 import server/scenarios
-import ./plain_books { Arrival, Books, Place, Replacement }
+import ./plain_books { Arrival, Books, Delivery, Place, Replacement }
 import ./scenes { TestPrinter, admin, lot, make_office, make_printer, with_server }
 import ./toner { Color }
 
@@ -19,6 +19,7 @@ type Kind = k1 | k2 | c1 | c2
 type Counted = Int where 0 <= it <= 3
 type MinutesLate = Int where 0 <= it <= 20
 type CountsLate = Int where 0 <= it <= 3
+type DeliveriesAgo = Int where 0 <= it <= 3
 type Few = Int where 1 <= it <= 2
 
 // What a new cartridge is down to when it's first reported. The old one read 4.
@@ -65,6 +66,7 @@ type Action =
   | deliver(FloorId, Kind, Few)
   | deliver_late(FloorId, Kind, Few, MinutesLate)
   | deliver_before_counts(FloorId, Kind, Few, CountsLate)
+  | void(DeliveriesAgo)
   | count(FloorId, Kind, Counted)
   | write_off(FloorId, Kind)
   | send(FloorId, FloorId, Kind)
@@ -85,6 +87,7 @@ fn list<T: Json + Owned>(path: Str) -> List<T> {
 }
 
 data Listed is Json { id: Int }
+data Recorded is Json { id: Int, quantity: Int, is_found: Bool, is_void: Bool }
 data Pile is Json { floor_id: Int, sku: Text, quantity: Int }
 
 data Order is Json {
@@ -142,6 +145,7 @@ data World {
   minutes: Int = 0,
   books: Books = Books {},
   placed: List<Order> = [],
+  closed: List<(Order, Int)> = [],  // Each has the position of the delivery that closed it.
   sent: Map<Int, Arrival> = Map(),  // Each move, by its id.
 }
 
@@ -223,6 +227,21 @@ fn World.close_order(edit self, floor_id: Int, sku: Str, arrived_at: Moment) {
     .filter(order => order.raised_at <= arrived_at + 5m)
   closed = open.min_by(order => (order.floor_id != floor_id, order.id)) else return
   @placed.retain(order => order.id != closed.id)
+  @closed.push((closed, @books.deliveries.size - 1))
+}
+
+fn World.void(edit self, ago: DeliveriesAgo) {
+  delivery = list<Recorded>("/deliveries").get(ago) else return
+  which = @books.deliveries.size - 1 - ago
+  is_voided = @books.void(which)
+  expect scenes.void(delivery.id) == if is_voided { 200 } else { 409 }
+  if not is_voided { return }
+
+  for (order, by) in @closed {
+    if by == which { @placed.push(order) }
+  }
+
+  @closed.retain(((_, by)) => by != which)
 }
 
 fn World.deliver_late(edit self, floor_id: Int, sku: Str, quantity: Int, arrived_at: Moment) {
@@ -232,7 +251,7 @@ fn World.deliver_late(edit self, floor_id: Int, sku: Str, quantity: Int, arrived
     expect scenes.spares(floor_id, sku) == before
   }
 
-  @books.arrivals.push(Arrival { floor_id, sku, at: arrived_at })
+  @books.deliveries.push(Delivery { floor_id, sku, quantity, at: arrived_at })
   fitting = List.filled_by(@bays.size, at => Int(at)).filter(at => @skus_for(@bays[at]).has(sku))
   for _ in 0..quantity {
     @books.add_late(floor_id, sku, arrived_at, fitting)
@@ -243,6 +262,7 @@ fn World.deliver_late(edit self, floor_id: Int, sku: Str, quantity: Int, arrived
 fn act(path: Str) { expect admin().post(path, "").status() == 200 }
 
 fn World.take_step(edit self, action: Action) {
+  began = Clock.now()
   match action {
     :run_low(which) => @run_low(which)
     :replace(which, level) => {
@@ -282,7 +302,7 @@ fn World.take_step(edit self, action: Action) {
     }
     :deliver(floor_id, kind, quantity) => {
       scenes.deliver(floor_id, kind.sku(), quantity)
-      @books.arrivals.push(Arrival { floor_id, sku: kind.sku(), at: Clock.now() })
+      @books.deliveries.push(Delivery { floor_id, sku: kind.sku(), quantity, at: Clock.now() })
       for _ in 0..quantity {
         @books.add(floor_id, kind.sku())
         @close_order(floor_id, kind.sku(), Clock.now())
@@ -294,6 +314,7 @@ fn World.take_step(edit self, action: Action) {
     // An hour passes after each count, so this came before that many of the latest.
     :deliver_before_counts(floor_id, kind, quantity, late) =>
       @deliver_late(floor_id, kind.sku(), quantity, Clock.now() - 1h * late - 30m)
+    :void(ago) => @void(ago)
     :count(floor_id, kind, quantity) => {
       // Only what's beyond all that the floor has, or has been sent, is new to the books.
       (held, sent) =
@@ -342,6 +363,7 @@ fn World.take_step(edit self, action: Action) {
   }
 
   @books.end_doubts()
+  @books.date_write_offs(began)
 }
 
 // ## The rules
@@ -366,6 +388,8 @@ fn World.check_books(self, piles: [Pile]) {
   expect piles.sum(pile => pile.quantity) == @books.cartridges.count(c => c.place == :cupboard)
   expect list<Traced>("/replacements").reversed()
     == @books.replacements.map(r => Traced { floor_id: r.floor_id, sku: r.sku })
+  expect list<Recorded>("/deliveries").map(d => (d.quantity, d.is_found, d.is_void))
+    == @books.deliveries.reversed().map(d => (d.quantity, d.is_found, d.is_void))
   expect list<Order>("/orders?status=placed") == @placed.sorted_by(order => order.id)
 }
 
@@ -542,7 +566,7 @@ test "a move that ends in another building changes the claims there" {
 fn draw_action(edit rng: random.Rng) -> Action {
   (bay, machine, floor_id) = (rng.below(8), rng.below(6), 1 + rng.below(4))
   (kind, few) = (Kind.all[rng.below(4)], 1 + rng.below(2))
-  match rng.below(38) {
+  match rng.below(40) {
     0..=3 => :run_low(bay)
     4..=10 => :replace(bay, 29 + rng.below(72))
     11 => :reinsert(bay)
@@ -561,6 +585,7 @@ fn draw_action(edit rng: random.Rng) -> Action {
     32 | 33 => :let_weeks_pass
     34 | 35 => :shake(bay)
     36 => :replace_early(bay)
+    37 | 38 => :void(rng.below(4))
     else => :cancel_order
   }
 }
@@ -619,5 +644,24 @@ test "counts and late deliveries trace each replacement once, whatever is in dou
   set_time_limit(5m)
   var rng = random.new(each(1..=4)), actions = List<Action>()
   for _ in 0..60 { actions.push(draw_doubt_action(edit rng)) }
+  play(actions)
+}
+
+// These void deliveries of floor 2's K2, between the orders, counts and losses that a void has to
+// allow for.
+fn draw_void_action(edit rng: random.Rng) -> Action {
+  match rng.below(12) {
+    0..=3 => :void(rng.below(4))
+    4 | 5 => :deliver(2, :k2, 1 + rng.below(2))
+    6 => :place_order
+    7 => [Action.run_low(3), :replace_early(4), :let_weeks_pass][rng.below(3)]
+    else => draw_cupboard_action(edit rng)
+  }
+}
+
+test "a void takes back just what its delivery added, whatever has happened since" {
+  set_time_limit(5m)
+  var rng = random.new(each(1..=6)), actions = List.filled(4, Action.place_order)
+  for _ in 0..80 { actions.push(draw_void_action(edit rng)) }
   play(actions)
 }

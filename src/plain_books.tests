@@ -2,7 +2,25 @@
 
 pub type Place = cupboard | in_transit | installed | written_off
 
-pub data Cartridge { sku: Text, floor_id: Int, place: Place = :cupboard, move_id: Int? = none }
+// `delivery` is the position of the one that brought it.
+pub data Cartridge {
+  sku: Text,
+  floor_id: Int,
+  delivery: Int,
+  place: Place = :cupboard,
+  move_id: Int? = none,
+  written_off_at: Moment? = none,
+}
+
+pub data Delivery {
+  floor_id: Int,
+  sku: Text,
+  quantity: Int,
+  at: Moment,
+  matched: Int = 0,
+  is_found: Bool = false,
+  is_void: Bool = false,
+}
 
 // `bay` is one color of one printer. `sku` is none if the replacement is untraced.
 pub data Replacement { bay: Int, floor_id: Int, at: Moment, sku: Text? }
@@ -13,7 +31,7 @@ fn Count.has_seen(self, floor_id: Int, sku: Str, arrived_at: Moment) -> Bool {
   @floor_id == floor_id and @sku == sku and @at > arrived_at
 }
 
-// A delivery, or a move that's been marked as arrived, which goes by when it was sent.
+// A move that's been marked as arrived, which goes by when it was sent.
 pub data Arrival { floor_id: Int, sku: Text, at: Moment }
 
 // `replacement` is its position in the list of those, or none for a rise.
@@ -22,6 +40,7 @@ pub data Doubt { floor_id: Int, sku: Text, replacement: Int? }
 // Each list has the oldest first.
 pub data Books {
   cartridges: List<Cartridge> = [],
+  deliveries: List<Delivery> = [],
   replacements: List<Replacement> = [],
   counts: List<Count> = [],
   finds: List<Count> = [],  // One for each cartridge that was found, until a delivery matches it.
@@ -37,8 +56,9 @@ fn Books.oldest(self, floor_id: Int, skus: [Text], place: Place = :cupboard) -> 
   @cartridges.find_where(c => c.floor_id == floor_id and skus.has(c.sku) and c.place == place)
 }
 
-pub fn Books.add(edit self, floor_id: Int, sku: Str) {
-  @cartridges.push(Cartridge { sku, floor_id })
+// Adds a cartridge of the latest delivery.
+pub fn Books.add(edit self, floor_id: Int, sku: Str, place: Place = :cupboard) {
+  @cartridges.push(Cartridge { sku, floor_id, delivery: @deliveries.size - 1, place })
 }
 
 pub fn Books.is_counted_since(self, floor_id: Int, sku: Str, at: Moment) -> Bool {
@@ -47,10 +67,11 @@ pub fn Books.is_counted_since(self, floor_id: Int, sku: Str, at: Moment) -> Bool
 
 pub fn Books.is_seen_since(self, floor_id: Int, sku: Str, at: Moment) -> Bool {
   @is_counted_since(floor_id, sku, at)
+    or @deliveries.any(d => d.floor_id == floor_id and d.sku == sku and d.at > at and not d.is_void)
     or @arrivals.any(a => a.floor_id == floor_id and a.sku == sku and a.at > at)
 }
 
-// Adds a cartridge that came at that time, and fits those bays.
+// Adds a cartridge of the latest delivery, which came at that time, and fits those bays.
 pub fn Books.add_late(edit self, floor_id: Int, sku: Str, at: Moment, bays: [Int]) {
   for edit earlier in @replacements {
     if earlier.sku is none
@@ -58,16 +79,64 @@ pub fn Books.add_late(edit self, floor_id: Int, sku: Str, at: Moment, bays: [Int
         and earlier.at >= at
         and bays.has(earlier.bay) {
       earlier.sku = sku
-      return @cartridges.push(Cartridge { sku, floor_id, place: :installed })
+      return @add(floor_id, sku, :installed)
     }
   }
 
   if not @is_counted_since(floor_id, sku, at) {
     @add(floor_id, sku)
-  } else if @finds.find_where(count => count.has_seen(floor_id, sku, at)) is some(same) {
-    _ = @finds.remove(same)
+  } else if @match_find(floor_id, sku, at) {
+    @deliveries[@deliveries.size - 1].matched += 1
   } else {
-    @cartridges.push(Cartridge { sku, floor_id, place: :written_off })
+    @add(floor_id, sku, :written_off)
+  }
+}
+
+fn Books.match_find(edit self, floor_id: Int, sku: Str, at: Moment) -> Bool {
+  same = @finds.find_where(count => count.has_seen(floor_id, sku, at)) else return false
+  _ = @finds.remove(same)
+  true
+}
+
+// Returns false if it's refused.
+pub fn Books.void(edit self, which: Int) -> Bool {
+  delivery = copy @deliveries[which]
+  if delivery.is_void or delivery.is_found { return false }
+
+  here = @cartridges
+    .filter(c => c.floor_id == delivery.floor_id and c.sku == delivery.sku)
+    .sorted_by(c => c.delivery != which)
+  spares = here.filter(c => c.place == :cupboard)
+  gone = here
+    .filter(c => c.written_off_at is some(at) and (at >= delivery.at or c.delivery == which))
+    .sorted_by(c => c.written_off_at else panic("it's written off"))
+  is_counted = @is_counted_since(delivery.floor_id, delivery.sku, delivery.at)
+  in_order = if is_counted { gone + spares } else { spares + gone }
+  added = delivery.quantity - delivery.matched
+  if in_order.size < added { return false }
+
+  for taken in in_order[..added] {
+    _ = @cartridges.remove(@cartridges.find(taken) else panic("it's in the list"))
+  }
+
+  @deliveries[which].is_void = true
+  @match_afresh()
+  true
+}
+
+fn Books.match_afresh(edit self) {
+  @finds = @deliveries
+    .filter(d => d.is_found)
+    .flat_map(d => List.filled(d.quantity, Count { floor_id: d.floor_id, sku: d.sku, at: d.at }))
+  for d in @deliveries.filter(d => not d.is_void) {
+    for _ in 0..d.matched { expect @match_find(d.floor_id, d.sku, d.at) }
+  }
+}
+
+// Gives that time to the cartridges that have just been written off.
+pub fn Books.date_write_offs(edit self, at: Moment) {
+  for edit c in @cartridges {
+    if c.place == :written_off and c.written_off_at is none { c.written_off_at = at }
   }
 }
 
@@ -84,6 +153,11 @@ pub fn Books.record_count(edit self, floor_id: Int, sku: Str, quantity: Int, at:
 
   @doubts.retain(doubt => doubt.floor_id != floor_id or doubt.sku != sku)
   while @count(floor_id, sku) > quantity { @write_off(floor_id, sku) }
+  found = quantity - @count(floor_id, sku) - @count(floor_id, sku, :in_transit)
+  if found > 0 {
+    @deliveries.push(Delivery { floor_id, sku, quantity: found, at, is_found: true })
+  }
+
   while @count(floor_id, sku) < quantity {
     first_move = @cartridges
       .filter(c => c.floor_id == floor_id and c.sku == sku and c.place == :in_transit)
@@ -105,7 +179,7 @@ pub fn Books.write_off(edit self, floor_id: Int, sku: Str) {
 
 pub fn Books.send(edit self, from: Int, to: Int, sku: Str, move_id: Int) {
   at = @oldest(from, [sku]) else panic("the cupboard has one")
-  @cartridges[at] = Cartridge { sku, floor_id: to, place: :in_transit, move_id }
+  @cartridges[at] = Cartridge { ..@cartridges[at], floor_id: to, place: :in_transit, move_id }
 }
 
 pub fn Books.end_move(edit self, move_id: Int, place: Place) {
