@@ -185,6 +185,39 @@ def many_doubts():
     assert [check["reasons"] for check in listed("/checks")] == [["unexplained_rise"]] * 119
 
 
+def largest_voids():
+    """A delivery of 1,000 closes every order in a building, and is voided with each of its effects."""
+    call("POST", "/cartridge-types", {"sku": "V", "color": "black", "rated_pages": 3000})
+    model = call("POST", "/models", {"name": "Voided", "skus": ["V"]})["id"]
+    building = call("POST", "/buildings", {"name": "West"})["id"]
+    floor = call("POST", "/floors", {"building_id": building, "name": "1"})["id"]
+    printers = [add_printer(floor, model) for _ in range(100 * SCALE)]
+    report_all(printers, 0, 0, 4, ["black"])
+    orders = f"/orders?floor_id={floor}"
+    for order in listed(orders):
+        call("POST", f"/orders/{order['id']}/place")
+    placed, before, lot = listed(orders), totals(), {"floor_id": floor, "sku": "V", "quantity": 1000}
+
+    def void(name, delivery):
+        assert timed(name, lambda: call("POST", f"/deliveries/{delivery['id']}/void", copy=1))["is_void"]
+
+    delivery = call("POST", "/deliveries", lot)
+    assert listed(f"{orders}&status=placed") == []
+    void("largest void", delivery)
+    assert totals() == before and listed(orders) == placed
+
+    delivery = call("POST", "/deliveries", lot)
+    call("POST", "/counts", {**lot, "quantity": 0})
+    void("largest void, all written off", delivery)
+    assert totals() == before and listed(f"{orders}&status=placed") == placed
+
+    call("POST", "/counts", lot)
+    before, late = totals(), {**lot, "arrived_at": START.isoformat()}
+    void("largest void, all matched", call("POST", "/deliveries", late))
+    call("POST", "/deliveries", late)
+    assert totals() == before
+
+
 servers = [
     subprocess.Popen([os.environ["PROGRAM"]], env={**os.environ, "ADMIN_TOKEN": ADMIN, "PORT": str(port)})
     for port in PORTS
@@ -194,6 +227,7 @@ try:
     busy_printers()
     largest_requests()
     many_doubts()
+    largest_voids()
 finally:
     for server in servers:
         server.terminate()
