@@ -14,7 +14,8 @@ that's forecast to run out claims the nearest spare in its building, or else get
 
 That serves http://127.0.0.1:8080 on a development database, and needs Postgres 14 or later to be
 installed. To use your own database, set `DATABASE_URL` and run `tmp/main`. `HOST`, `PORT` and `HOSTS`
-(the names that it answers to) are optional. Any number of copies can share a database.
+(the names that it answers to) are optional. Any number of copies can share a database. A build from before
+deliveries could be voided still runs on it, but takes a void delivery for a real one in its balance and lists.
 
 On an empty database, this sets up a printer on one floor and a spare on another:
 
@@ -50,6 +51,7 @@ facilities may. `ADMIN_TOKEN` is an admin's.
 |-|-|-|
 | A printer | `POST /readings` | `taken_at`, `page_count`, and `levels` from 0 to 100 for `black`, `cyan`, `magenta` and `yellow`. A level that's unknown is null or left out |
 | Mailroom | `POST /deliveries` | `floor_id`, `sku`, `quantity`, and `arrived_at` if it's recorded late |
+| | `POST /deliveries/:id/void` | No body. It takes back a delivery that was recorded by mistake, which is then listed with `is_void` true |
 | | `POST /counts` | `floor_id`, `sku`, and the `quantity` that's really there. Use it for the opening stock too. It answers how many were `found`, how many `missing`, and how many of those it `traced` |
 | | `GET /checks` | The cupboards to count, each with `floor_id`, `sku`, the `quantity` on the books, how many are `claimed`, and its `reasons` |
 | | `POST /moves`, `/moves/:id/arrive` | `from_floor_id`, `to_floor_id`, `sku`, `quantity` |
@@ -115,6 +117,24 @@ Otherwise a new cartridge is still missed if its first level is:
 
 Two replacements between one reading and the next count as one at most. After a miss, the books show a
 spare that's gone, and it holds back an order until someone counts that cupboard (`POST /counts`).
+
+## How to correct a delivery
+
+If one was recorded twice, or with the wrong floor, type or quantity:
+1. **Void it** (`POST /deliveries/:id/void`, with its `id` from `GET /deliveries`). Its cartridges come off its floor's
+   spares and off `delivered`, and the orders that it closed are `placed` again. Of two copies, void the later,
+   since the earlier one closed the orders that really came.
+2. **Count that cupboard again,** if it has had a count, a write-off or a replacement since the delivery arrived.
+3. **Record the right one,** if there is one, with the `arrived_at` when it really came.
+
+A mistake that has already been counted or written off can still be voided, and then comes off `written_off`.
+A delivery that was recorded before there were voids reopens no orders. A void can't be undone, and these get 409:
+
+| `code` | What to do |
+|-|-|
+| `wrong_status` | Nothing, since it's already void |
+| `found_by_count` | A count booked it (`is_found`), so count again |
+| `too_few_spares` | Some were installed or moved, and the floor has too few left. Move them back, or record the right delivery first if it's for that cupboard, and then void this one. Have facilities cancel any reopened order that has really come. Failing that, count the cupboard |
 
 ## When the books are wrong
 
@@ -213,8 +233,12 @@ done with the answers. That those find and write the right rows is only tested.
 
 **Checked by the database** at every commit (src/database.stet):
 - Each cartridge that was delivered is in exactly one place: installed, in a cupboard, in transit or
-  written off. One that's installed or written off stays so. Those of a late delivery that a count had
-  already found are on the books as that count's, and matching them is only tested.
+  written off. One that's installed stays so, and one that's written off can only be voided. Those of a late
+  delivery that a count had already found are on the books as that count's, and matching them is only tested.
+- A void delivery has taken as many cartridges of its type off the books as it put on, for good, and nothing
+  else takes any off. Which ones it takes, and that the balance leaves it out, is only tested.
+- A delivered order can't change unless the delivery that closed it is void. That a void reopens all of its own
+  is only tested.
 - A replacement has one cartridge at most, which never changes, and no two have the same one.
 - No order is raised, or stays raised, while a compatible, unclaimed spare is in its building. No
   printer has two raised orders for one color, or leaves one behind when it moves.
@@ -227,7 +251,7 @@ token, or one that ended while its request was arriving.
 **Only tested:** reading a request and which of its levels is which color's, signing in, refusing a token
 that has ended, which role may call what, that each change ends by planning its building, raising and
 withdrawing the orders that a plan asks for, late deliveries, that a count stands against those and against
-moves, forecasts' dates (also with no level, or after a dip), suggested moves, the stranded list and the list of
+moves, voids, forecasts' dates (also with no level, or after a dip), suggested moves, the stranded list and the list of
 cupboards to count. Random runs with black and color printers compare the server with a plain version of the
 books after every step (src/main.tests). Others check that a printer that has read 0 for a day only waits on a
 cupboard that's listed or has been counted since (src/checks.tests). Other tests have requests that race, crashes

@@ -70,7 +70,7 @@ fn record_count(_: Mailroom, edit tx: Tx, count: Count) -> Correction {
 
 data WriteOff is Json { floor_id: Id<Floors>, sku: Sku, quantity: Quantity }
 
-// For spares that are damaged, sent back, recycled or were recorded by mistake.
+// For spares that are damaged, sent back or recycled.
 fn write_off(_: Facilities, edit tx: Tx, wanted: WriteOff) {
   floor = places.find_floor(edit tx, wanted.floor_id)
   catalog.check_sku(edit tx, wanted.sku)
