@@ -127,6 +127,8 @@ fn set_up(name: Str) -> Customer {
   printer.report([4])
   order_id = admin().get("/orders?floor_id={floors[0]}").int_at("items.0.id")
   _ = admin().post("/orders/{order_id}/place", "")
+  mistake = scenes.create("/deliveries", scenes.lot(floors[0], sku, 1))
+  _ = scenes.void(mistake)
   scenes.deliver(floors[1], sku, 3)
   _ = scenes.send_move(floors[1], floors[0], sku, 1)
   Customer {
