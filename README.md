@@ -174,36 +174,40 @@ It can bring an early order, spoil that cartridge's forecast, or pass an old car
 Pages *explain* a fall in level if they could have caused it at three times the rated use. A level
 *reads as new* if it's 95 or more, or the pages since the reading just before explain its fall from 100.
 
-**Proved,** of when a cartridge comes back (src/gauge_rules.stet and src/reading_rules.stet):
-- A cartridge that has shown a level, is taken out, and comes back reading up to 24 points higher
-  isn't a replacement, however long it was out, and even if old readings arrive late or the counter is
-  reset. There's one exception. If the printer had printed a third of the pages that the cartridge had
-  left since its last report, and it comes back reading 95 or more, it may be taken for a new one.
-- Nor is it a replacement if it was swapped for one that's at least 25 points emptier, provided that
-  the pages since the reading just before don't explain that fall, and the emptier one's level only
-  falls. There's one exception. If all the pages since its level was *first* shown do explain the fall,
-  and it comes back reading as new, it may be taken for a new one.
-- If any number of such emptier ones go in and out while the counter moves on by less than a twelfth of
-  the rated pages, its return only counts if it's 95 or more, or the pages since it was last seen
-  explain that level's fall from 100.
+**Proved,** of a cartridge that has shown a level, leaves the printer, and comes back reading no more than 24 points
+higher (src/gauge_rules.stet and src/reading_rules.stet):
+- **Taken out and put back.** If the printer reads 0 or no level meanwhile, it isn't a replacement, however long
+  it was out, and even if old readings arrive late or the counter is reset. The exception is one that comes back
+  reading 95 or more, if the pages since it was last seen explain its fall to 0.
+- **Swapped for one that's at least 25 points emptier, and put back.** It isn't a replacement if the pages since
+  the reading just before the swap don't explain that fall, and the emptier one's level only falls. The exception
+  is one that comes back reading as new, if its level had stood still for enough pages to explain the fall.
+- **Swapped with several such emptier ones,** within a twelfth of the rated pages. Its return only counts if it
+  reads 95 or more, or the pages since it was last seen explain that level's fall from 100.
 
-Those exceptions can use a spare, and so can a swap whose fall is smaller, or is explained by the pages, and
-a cartridge that reads 25 higher once it's shaken. That's the limit in rule 1 of NOTES.md: an old cartridge
-may pass for a new one where levels and pages can't tell them apart.
+In any other case an old cartridge may pass for a new one, and use a spare. Besides those exceptions, that includes
+a swap whose fall is under 25 or is explained by the pages, a cartridge that reads 25 higher once it's shaken, and
+**one that's put back after a new one has been in the printer.**
 
-**Proved,** of what counts as a replacement (src/gauge.stet and src/gauge_rules.stet). A *jump* is a
-level that's at least 25 over the last one above 0, and over any cartridge that was swapped out:
-- A jump to under 70 counts if, and only if, it reads as new.
-- A jump to 70 or more counts if, and only if, it reads as new or is also 25 over any cartridge that
-  may have been swapped out.
-- No other level counts, except 95 or more after a cartridge is believed to have run dry.
+**Proved,** of what counts as a replacement (src/gauge.stet and src/gauge_rules.stet):
 - Every replacement is counted, and nothing else is, in a printer whose first level is above 0 and that
   has always kept to the three conditions under "How often a printer has to report".
+- In any printer, a replacement has to be a *jump*: at least 25 over the last level above 0, and 25 over a
+  cartridge that's remembered as swapped out. The exception is 95 or more after one is believed to have run dry.
+- A jump that reads as new always counts.
+- Any other jump counts if, and only if, it's to 70 or more, and is 25 over a cartridge that's remembered as
+  possibly swapped out, if there is one.
+
+These rules go by what the service remembers of earlier readings: how long a level has stood still, whether a
+cartridge ran dry, and which was swapped out. Beyond the cases above, that it remembers those rightly is only tested.
+It remembers only the fullest swapped-out cartridge, and forgets that once a level is as high again, or jumps to
+less than 25 below it.
 
 **Proved,** of the way from a reading to a spare (src/meter.stet, src/reading_rules.stet, src/readings.stet,
 src/replacements.stet, src/spare_choice.stet and src/main.stet):
-- A reading is only judged if it's later than its printer's last. Its pages are how far the counter has
-  risen since that one, or above a count that it had fallen from and is back at. They're none if it fell.
+- A valid reading is judged if, and only if, it's later than its printer's last. Its pages are how far the counter
+  has risen since then, and none if it fell. If it's back at a count that it had fallen from, they're only
+  the pages above that count.
 - A counter that falls for one reading and comes back adds no pages that weren't printed. Longer falls are
   only tested.
 - Each of the model's colors is judged once, by its own level, rating and saved gauge, for the printer
@@ -218,23 +222,26 @@ src/replacements.stet, src/spare_choice.stet and src/main.stet):
   when their doubts end, is only tested.
 
 **Proved,** of needs and claims (src/slot.stet, src/readings.stet, src/allocation.stet and src/needs.stet):
-- A color that reads 1 to 5, or still reads 0 after an hour, is running out. A need is opened when a
-  color starts running out, and closed when it stops.
+- A color that reads 1 to 5, or still reads 0 after an hour, is running out. That it's running out any earlier,
+  by its forecast, is only tested, and so is the forecast's date.
+- A need is opened when a color starts running out, and closed when it stops.
 - A need is marked as urgent while its last given level is 5 or less. That those claim first is only tested.
 - An unmeasured cyan, magenta or yellow that reads over 25 isn't running out. While its last level above 0
   is over 25 it has no forecast, and only a 0 can make it run out. When a color counts as measured is only
   tested.
 - A printer only claims a cartridge that fits it, and no cartridge is claimed twice.
-- A printer is only left without one when every cartridge that fits it has been claimed.
-- When a building is planned, an order is asked for each need that's left without, and for no other.
+- A printer is only left without one when every cartridge in its building that fits it has been claimed.
+- An order is asked for each need that's left without, and for no other.
 
-**The proofs stop at the SQL.** They show which values go to the functions that load and save, and what's
-done with the answers. That those find and write the right rows is only tested.
+The last three hold of the needs and cartridges that a building's plan is given. That it's given all of them, and is
+made again after every change, is only tested.
+
+**The proofs stop at the SQL.** Finding and writing the right rows is only tested, apart from the checks below.
 
 **Checked by the database** at every commit (src/database.stet):
-- Each cartridge that was delivered is in exactly one place: installed, in a cupboard, in transit or
-  written off. One that's installed stays so, and one that's written off can only be voided. Those of a late
-  delivery that a count had already found are on the books as that count's, and matching them is only tested.
+- Each cartridge that was delivered and isn't voided is in exactly one place: installed, in a cupboard, in transit or
+  written off. One that's installed stays so, and one that's written off can only be voided. Which of a late
+  delivery's cartridges a count had already put on the books is only tested.
 - A void delivery has taken as many cartridges of its type off the books as it put on, for good, and nothing
   else takes any off. Which ones it takes, and that the balance leaves it out, is only tested.
 - A delivered order can't change unless the delivery that closed it is void. That a void reopens all of its own
@@ -249,9 +256,9 @@ done with the answers. That those find and write the right rows is only tested.
 token, or one that ended while its request was arriving.
 
 **Only tested:** reading a request and which of its levels is which color's, signing in, refusing a token
-that has ended, which role may call what, that each change ends by planning its building, raising and
-withdrawing the orders that a plan asks for, late deliveries, that a count stands against those and against
-moves, voids, forecasts' dates (also with no level, or after a dip), suggested moves, the stranded list and the list of
+that has ended, which role may call what, raising and withdrawing the orders that a plan asks for,
+late deliveries, that a count stands against those and against moves, voids, the balance's sums,
+forecasts' dates (also with no level, or after a dip), suggested moves, the stranded list and the list of
 cupboards to count. Random runs with black and color printers compare the server with a plain version of the
 books after every step (src/main.tests). Others check that a printer that has read 0 for a day only waits on a
 cupboard that's listed or has been counted since (src/checks.tests). Other tests have requests that race, crashes
