@@ -61,3 +61,66 @@ Each of these follows README.md or NOTES.md, and I saw each. The most harmful co
   claims the spare that it has already used, gets no order, and no cupboard is listed yet.
 - **Two limits that README.md gives:** a count that finds 5 and then its delivery with no `arrived_at` make 10, and one
   page count of 4,294,967,295 has a printer at 90 running out, even after two true counts.
+
+## 2027-01-08, a second review, at 452b025
+
+I read the server's code, and drove it over HTTP on Postgres, where the review above didn't.
+- I simulated 300 printers for 300 days each, against the toner that they really had. Their gauges moved in steps of 1 to 25,
+  and some were shaken, jittered, gave no level or had their counters reset. Nearly every miss was on a gauge with steps of 20 or 25.
+- I cut two copies' database connections 204 times amid 1,000 writes that were retried. Each was saved just once.
+- I upgraded a database from cec21ac with two copies starting together, and ran cec21ac and f2cae7b on it again. Nothing was lost.
+- Nothing was wrong with 200 readings at once, tokens that end while a body is arriving, one key used for another route or by
+  another caller, relocation, stranded spares, or pages of one item. With 5,000 printers, all of `/checks` took 6 s to page through.
+
+The type is again black and rated for 3,000 pages, unless it says otherwise.
+
+### Bugs
+The first two break the same rules as bugs 1 and 3 above, on inputs that a cure for just those could miss.
+1. **A printer that reports regularly, but not daily, is forecast by a pace of over four weeks, and gets no order in time.**
+   - Input: it reports every 13 days, and reads 42 at 0, 42 at 0, 42 at 0, and today 12 at 900. There are no spares.
+   - Right: a raised order. NOTES.md says that the pace is that of "the last two to four weeks". It has 360 pages left, which
+     is 11.2 days at its pace over four whole weeks, and 5.6 over two.
+   - Seen: it's forecast 15.6 days, with no need and no order. Without the first reading, it's 10.4 days and has its order.
+     One that reports every 6.99 days also gets none, after five readings of 43 at 0 and then 13 at 900.
+2. **A swapped-out cartridge uses up a spare when it's put back, though no new one was ever in the printer.**
+   - Input: the floor has 3 spares. On five days in a row a printer reads 90 at 0, 20 at 0 (a swap), 66 at 0 (another used
+     one), 40 at 780, and 90 at 780 (the first is back).
+   - Right: no replacement, and 3 spares. NOTES.md says, "Until that cartridge is back, only a level 25 above its own is a
+     replacement". The 66 was 24 lower after no pages, and a new one couldn't read 90 after none.
+   - Seen: `"replaced": ["black"]`, 1 installed and 2 spares. With 65 in place of 66 it's right. README.md's proved section
+     describes this forgetting, but NOTES.md has no such exception, so the owner may prefer to change the rule.
+3. **In a large company, changing a common model's types can time out every time.**
+   - Input: 100 buildings have 10 floors each. Each floor has five printers of one color model, and 2 spares of each of its
+     four types. 3,000 of those printers read 4 for black. There are 300 other models, each with one printer and its own type,
+     and one floor has 5,000 more of each of the four types. After an `analyze` in Postgres, `PUT /models/:id/skus` gives the
+     color model a new black type in place of its old one.
+   - Right: 200 within a few seconds. With 100 other models and without that floor's stock, it takes 3 s.
+   - Seen: 503 after 31 s, and the types don't change. Without that floor's stock it took 28 s. On a similar database, with
+     12,000 needs for that model, all ten tries at dropping a type got 503, even from an idle server. Readings that came in
+     meanwhile waited up to 28 s. It takes an unusually large company, but no limit rules that out.
+
+### For the owner to decide
+I saw each of these, and neither README.md nor NOTES.md rules it out. The most harmful come first.
+- **A move that nobody ends holds back an order for good.** The only spare is sent from floor 2 to floor 3. A printer on floor 1
+  has read 0 for 29 days, and has no order and no suggested move, and `/checks` is empty. README.md's "three things to do" leave
+  out moves. The same goes for a placed order whose cartridge came unrecorded, was found by a count and has been used up.
+  Should every printer that's been empty for a day be listed somewhere?
+- **A delivery that's dated at midnight is written off whole if its cupboard was counted earlier that day.** An order is raised and
+  placed today, and the floor is counted at 0. Then 50 arrive, and are recorded with today's date at 00:00. The answer is an ordinary
+  201, but there are 0 spares and 50 written off, and the order stays `placed`. Should the answer say what was written off?
+- **A gauge that rounds down to quarters can have every replacement missed.** Three cartridges in turn read 100, 75 after 100
+  pages, 50 after 800, 25 after 1,600 and 0 after 2,300, and a fourth reads 100. None is a replacement, since each first step is
+  taken for a swap. All 3 spares stay on the books, though their cupboard is listed. In the simulation, one had 1 of 20 counted.
+- **A false page count of 0 in a printer's first reading spoils that whole cartridge's forecast.** It reads 90 at 0, next day 90 at
+  50,000, and then prints 30 pages a day. It gets an order at 90. At 6, with six days left, it's forecast 125 days and has no
+  order. That's the fault that rule 12 mended for later readings, and README.md only warns of a count that's falsely high.
+- **Shaking a cartridge withdraws its order.** At 30 pages a day, one goes from 33 at 0 to 3 at 900, and an order is raised. The
+  next day it's shaken, and reads 22 at 930. It's forecast 62 days, though even a true 22 would last 22, and the order is withdrawn.
+- **A dip of under 25 still brings an order at 90.** A cyan that's rated for 2,000 reads 90 at 0, and three days later 90, 70 and 90
+  within minutes, all at 600. Its order is still raised two days later, at 89 at 1,000. Only a fall of 25 or more is undone.
+- **A late delivery can leave a spare that isn't there, and isn't listed.** It's for floor 2, and is recorded after its cartridge
+  went into a printer on floor 1. Or it's for floor 1, and that printer had claimed floor 2's spare, which is booked as used instead.
+  Either way the printer's next need claims the one that's gone.
+- **A move that's recorded after a count is counted twice.** Two are carried to floor 2, counted there, and only then recorded as
+  sent and arrived. Floor 2 has 4, and 4 are delivered. README.md says that a count stands against "a move that's ended afterward",
+  which only holds if it was recorded as sent before the count.
