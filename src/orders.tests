@@ -274,6 +274,41 @@ test "a void reopens every order that its delivery closed" {
   })
 }
 
+// The printer is on floor 2. Its order's delivery was recorded on floor 1, and then on floor 2.
+fn with_wrong_floor_voided(scene: fn(scenes.TestPrinter)) {
+  with_server(() => {
+    printer = make_printer(make_office().mono, 2)
+    _ = printer.post(0s, 0, `{"black":4}`)
+    expect act("place", 1) == 200
+    for floor in [1, 2] { deliver(floor, "K1", 1) }
+    expect void(1) == 200 and statuses() == ["delivered"]
+    scene(printer)
+  })
+}
+
+test "an order that has come stays delivered through a void, so the next one is raised" {
+  with_wrong_floor_voided(printer => {
+    _ = printer.post(1h, 10, `{"black":100}`)
+    _ = printer.post(2h, 3000, `{"black":0}`)
+    expect statuses() == ["delivered", "raised"]
+  })
+}
+
+test "an order is placed again once the delivery that took it over is void too" {
+  with_wrong_floor_voided(_ => { expect void(2) == 200 and statuses() == ["placed"] })
+}
+
+test "a later delivery takes over its own floor's order, and no more than it has cartridges" {
+  with_server(() => {
+    office = make_office()
+    for floor in [1, 2] { make_printer(office.mono, floor).report([4]) }
+    expect act("place", 1) == 200 and act("place", 2) == 200
+    deliver(3, "K1", 2)
+    deliver(2, "K1", 1)
+    expect void(1) == 200 and statuses() == ["placed", "delivered"]
+  })
+}
+
 test "a void that races the right delivery leaves each order closed by that one, or placed" {
   with_two_placed(() => {
     deliver(2, "K1", 1)
