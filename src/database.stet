@@ -411,5 +411,21 @@ pub Migrations is db.Schema {
         """,
     ),
     db_rules.drop("used_stays_used"),
+
+    // An order that's placed again holds back the next, so it mustn't be one that has come.
+    db_rules.on_update(
+      "reopened_has_not_come",
+      "toner_order",
+      """
+        old.status <> 'delivered' or new.status = 'delivered' or not exists (
+          select 1 from floor home
+          join floor nearby on nearby.building_id = home.building_id
+          join delivery on delivery.floor_id = nearby.id
+          where home.id = new.floor_id and delivery.sku = new.sku and delivery.id > old.closed_by
+            and not delivery.is_void and not delivery.is_found
+            and new.raised_at <= delivery.arrived_at + interval '5 minutes'
+            and delivery.quantity > (select count(*) from toner_order where closed_by = delivery.id))
+        """,
+    ),
   ]
 }

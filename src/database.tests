@@ -128,6 +128,19 @@ test "an order is only reopened once the delivery that closed it is void" {
   })
 }
 
+test "an order isn't reopened while a later delivery has a cartridge left over for it" {
+  with_claim_and_order(() => {
+    expect admin().post("/orders/1/place", "").status() == 200
+    for floor in [2, 1] { deliver(floor, "K1", 1) }
+    broken = broken_by("""
+      with voided as (update delivery set is_void = true where id = 5),
+      taken as (update cartridge set place = 'voided', voided_by = 5 where delivery_id = 5)
+      update toner_order set status = 'placed', closed_by = null
+      """)
+    expect broken == "reopened_has_not_come"
+  })
+}
+
 test "a cartridge that's written off can only be voided, and one that's installed or voided stays so" {
   with_server(() => {
     office = make_office()

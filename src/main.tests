@@ -219,15 +219,18 @@ fn World.replace(edit self, which: WhichBay, level: FirstSeen) {
   })
 }
 
-// Each cartridge that's delivered closes a placed order that had been raised by then, for its own
-// floor if there is one.
-fn World.close_order(edit self, floor_id: Int, sku: Str, arrived_at: Moment) {
-  open = @placed
-    .filter(order => order.sku == sku and is_same_building(order.floor_id, floor_id))
-    .filter(order => order.raised_at <= arrived_at + 5m)
-  closed = open.min_by(order => (order.floor_id != floor_id, order.id)) else return
-  @placed.retain(order => order.id != closed.id)
-  @closed.push((closed, @books.deliveries.size - 1))
+// Each cartridge that a delivery has left over closes one of these placed orders that had been
+// raised when it came, for its own floor if there is one. `which` is the delivery's position.
+fn World.close_orders(edit self, which: Int, orders: [Order]) {
+  Delivery { floor_id, sku, quantity, at, .. } = @books.deliveries[which]
+  for _ in @closed.count(((_, by)) => by == which)..quantity {
+    open = @placed
+      .filter(order => order.sku == sku and is_same_building(order.floor_id, floor_id))
+      .filter(order => order.raised_at <= at + 5m and orders.has(order))
+    closed = open.min_by(order => (order.floor_id != floor_id, order.id)) else return
+    @placed.retain(order => order.id != closed.id)
+    @closed.push((closed, which))
+  }
 }
 
 fn World.void(edit self, ago: DeliveriesAgo) {
@@ -237,11 +240,13 @@ fn World.void(edit self, ago: DeliveriesAgo) {
   expect scenes.void(delivery.id) == if is_voided { 200 } else { 409 }
   if not is_voided { return }
 
-  for (order, by) in @closed {
-    if by == which { @placed.push(order) }
-  }
-
+  reopened = @closed.filter(((_, by)) => by == which).map(((order, _)) => order)
+  @placed += reopened
   @closed.retain(((_, by)) => by != which)
+  for later in which + 1..@books.deliveries.size {
+    Delivery { is_void, is_found, .. } = @books.deliveries[later]
+    if not is_void and not is_found { @close_orders(later, reopened) }
+  }
 }
 
 fn World.deliver_late(edit self, floor_id: Int, sku: Str, quantity: Int, arrived_at: Moment) {
@@ -253,10 +258,8 @@ fn World.deliver_late(edit self, floor_id: Int, sku: Str, quantity: Int, arrived
 
   @books.deliveries.push(Delivery { floor_id, sku, quantity, at: arrived_at })
   fitting = List.filled_by(@bays.size, at => Int(at)).filter(at => @skus_for(@bays[at]).has(sku))
-  for _ in 0..quantity {
-    @books.add_late(floor_id, sku, arrived_at, fitting)
-    @close_order(floor_id, sku, arrived_at)
-  }
+  for _ in 0..quantity { @books.add_late(floor_id, sku, arrived_at, fitting) }
+  @close_orders(@books.deliveries.size - 1, @placed)
 }
 
 fn act(path: Str) { expect admin().post(path, "").status() == 200 }
@@ -303,10 +306,8 @@ fn World.take_step(edit self, action: Action) {
     :deliver(floor_id, kind, quantity) => {
       scenes.deliver(floor_id, kind.sku(), quantity)
       @books.deliveries.push(Delivery { floor_id, sku: kind.sku(), quantity, at: Clock.now() })
-      for _ in 0..quantity {
-        @books.add(floor_id, kind.sku())
-        @close_order(floor_id, kind.sku(), Clock.now())
-      }
+      for _ in 0..quantity { @books.add(floor_id, kind.sku()) }
+      @close_orders(@books.deliveries.size - 1, @placed)
     }
     :deliver_late(floor_id, kind, quantity, late) =>
       @deliver_late(floor_id, kind.sku(), quantity, scenes.began() + 1m * (@minutes - late))
@@ -663,5 +664,29 @@ test "a void takes back just what its delivery added, whatever has happened sinc
   set_time_limit(5m)
   var rng = random.new(each(1..=6)), actions = List.filled(4, Action.place_order)
   for _ in 0..80 { actions.push(draw_void_action(edit rng)) }
+  play(actions)
+}
+
+// These keep orders for K2 placed on floors 1 and 2, while deliveries to any floor come and go.
+fn draw_order_actions(edit rng: random.Rng) -> List<Action> {
+  var actions = List.filled_by(3, n => Action.count(n + 1, :k2, 0))
+  actions.grow_by(5, :place_order)
+  for _ in 0..4 {
+    (floor_id, few) = (1 + rng.below(4), 1 + rng.below(2))
+    actions.push(match rng.below(8) {
+      0 => :count(floor_id, :k2, 3)
+      1 => :deliver_before_counts(floor_id, :k2, few, 3)
+      else => :deliver(floor_id, :k2, few)
+    })
+  }
+
+  for _ in 0..3 { actions.push(:void(1 + rng.below(3))) }
+  actions
+}
+
+test "a void only reopens the orders that no later delivery can have brought" {
+  set_time_limit(5m)
+  var rng = random.new(each(1..=4)), actions: List<Action> = [:refit(0, :second, :first)]
+  for _ in 0..4 { actions += draw_order_actions(edit rng) }
   play(actions)
 }
