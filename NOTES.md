@@ -32,6 +32,8 @@
 14. A replacement is traced to one cartridge at most, and a cartridge to one replacement.
 15. A void delivery adds nothing to the balance, and holds back no order.
 16. Voiding a delivery never reopens an order that another delivery closed.
+17. A void never reopens an order that a later, standing delivery could have closed with a cartridge that it had
+    left over.
 
 ## Other rules
 **Replacements**
@@ -137,8 +139,10 @@
 - If those two together are too few, it gets 409 `too_few_spares`. No replacement or move is ever undone.
 - Cartridges that it was matched with stay on the books as a count's, and another late delivery can match them.
   Every other delivery keeps as many matches as it had, with the earliest finds that it can have been.
-- The orders that it closed are `placed` again, even if another delivery since could have closed them. One that
-  was recorded before deliveries could be voided reopens none.
+- An order that it closed stays `delivered` if a standing delivery that was recorded after it could have closed that
+  order, and has closed fewer than it has cartridges. That one has then closed it. The earliest recorded goes first,
+  and takes its own floor's orders and then the oldest. A count's find closes none.
+- Its other orders are `placed` again. One that was recorded before deliveries could be voided reopens none.
 - A void isn't a count, so it only ends a cupboard's doubts if it leaves none there.
 
 **Cupboards to count**

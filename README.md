@@ -122,8 +122,8 @@ spare that's gone, and it holds back an order until someone counts that cupboard
 
 If one was recorded twice, or with the wrong floor, type or quantity:
 1. **Void it** (`POST /deliveries/:id/void`, with its `id` from `GET /deliveries`). Its cartridges come off its floor's
-   spares and off `delivered`, and the orders that it closed are `placed` again. Of two copies, void the later,
-   since the earlier one closed the orders that really came.
+   spares and off `delivered`, and the orders that it closed are `placed` again. But an order stays `delivered`
+   if a delivery that was recorded later has a cartridge left over for it.
 2. **Count that cupboard again,** if it has had a count, a write-off or a replacement since the delivery arrived.
 3. **Record the right one,** if there is one, with the `arrived_at` when it really came.
 
@@ -134,7 +134,7 @@ A delivery that was recorded before there were voids reopens no orders. A void c
 |-|-|
 | `wrong_status` | Nothing, since it's already void |
 | `found_by_count` | A count booked it (`is_found`), so count again |
-| `too_few_spares` | Some were installed or moved, and the floor has too few left. Move them back, or record the right delivery first if it's for that cupboard, and then void this one. Have facilities cancel any reopened order that has really come. Failing that, count the cupboard |
+| `too_few_spares` | Some were installed or moved, and the floor has too few left. Move them back, or record the right delivery first if it's for that cupboard, and then void this one. Failing that, count the cupboard |
 
 ## When the books are wrong
 
@@ -244,8 +244,9 @@ made again after every change, is only tested.
   delivery's cartridges a count had already put on the books is only tested.
 - A void delivery has taken as many cartridges of its type off the books as it put on, for good, and nothing
   else takes any off. Which ones it takes, and that the balance leaves it out, is only tested.
-- A delivered order can't change unless the delivery that closed it is void. That a void reopens all of its own
-  is only tested.
+- A delivered order can't change unless the delivery that closed it is void. It can't be reopened while a later,
+  standing delivery has a cartridge left over that could have closed it. Which delivery takes it over, and that a
+  void reopens all the rest, is only tested.
 - A replacement has one cartridge at most, which never changes, and no two have the same one.
 - No order is raised, or stays raised, while a compatible, unclaimed spare is in its building. No
   printer has two raised orders for one color, or leaves one behind when it moves.

@@ -73,9 +73,10 @@ fn void_delivery(_: Mailroom, edit tx: Tx, id: Id<Deliveries>) -> Delivery {
     counts.is_counted_since(edit tx, delivery.floor_id, delivery.sku, delivery.arrived_at)
   voided = stock.void(edit tx, delivery, is_counted)
   if delivery.matched > 0 { counts.match_again(edit tx, delivery.floor_id, delivery.sku) }
-  orders.reopen(edit tx, delivery)
+  building_id = places.find_floor(edit tx, delivery.floor_id).building_id
+  orders.take_back(edit tx, building_id, voided)
   doubts.end_if_empty(edit tx, delivery.floor_id, delivery.sku)
-  needs.plan(edit tx, places.find_floor(edit tx, delivery.floor_id).building_id)
+  needs.plan(edit tx, building_id)
   voided
 }
 

@@ -6,6 +6,7 @@ import json { Json }
 import sql { Row }
 import server/db { Page, Tx }
 import server/http
+import server/row
 import server/row_ids { Id }
 import server/tables
 import server/verbs { Verbs }
@@ -65,25 +66,56 @@ pub fn raise_only(edit tx: Tx, building_id: Id<Buildings>, wanted: [Wanted]) {
 }
 
 // A delivery closes as many of its building's placed orders for that type as it has cartridges.
-// Those for its own floor go first, and then the oldest. It can't have been for one that was raised
-// after it arrived.
 pub fn receive(edit tx: Tx, floor: Floor, delivery: Delivery) {
+  _ = close(edit tx, placed(), floor.building_id, delivery, delivery.quantity)
+}
+
+// Has a delivery close up to `most` of `orders`, and returns how many. Those for its own floor go
+// first, and then the oldest. It can't have been for one that was raised after it arrived.
+fn close(
+  edit tx: Tx,
+  orders: sql.Rows<Orders>,
+  building_id: Id<Buildings>,
+  delivery: Delivery,
+  most: Int,
+) -> Int {
   ids = tx.all<Int>("""
-    select toner_order.id from {placed()}
-    join {places.floors_in(Area { building_id: floor.building_id })} on floor.id = toner_order.floor_id
+    select toner_order.id from {orders}
+    join {places.floors_in(Area { building_id })} on floor.id = toner_order.floor_id
     where sku = {delivery.sku} and raised_at <= {delivery.arrived_at + inputs.clock_error}
-    order by floor_id <> {floor.id}, toner_order.id limit {delivery.quantity}
+    order by floor_id <> {delivery.floor_id}, toner_order.id limit {most}
     """)
   tx.execute("""
     update {Orders.rows()} set status = 'delivered', closed_by = {delivery.id} where id = any({ids})
     """)
+  ids.size
 }
 
-// The orders that a void delivery had closed are still to come.
-pub fn reopen(edit tx: Tx, delivery: Delivery) {
-  tx.execute(
-    "update {Orders.rows()} set status = 'placed', closed_by = null where closed_by = {delivery.id}"
-  )
+// `left_over` is how many more cartridges a delivery has than orders that it has closed.
+data Surplus is Row { delivery: Delivery, left_over: Int }
+
+// The orders that a void delivery had closed go to the later ones that can have brought them,
+// earliest first. The rest are still to come.
+pub fn take_back(edit tx: Tx, building_id: Id<Buildings>, voided: Delivery) {
+  orders = Orders.rows().where("closed_by = {voided.id}")
+  var left = row.required(tx.one<Int>("select count(*) from {orders}"))
+  if left == 0 { return }
+
+  surpluses = tx.all<Surplus>("""
+    select * from (
+      select delivery.*, quantity - (select count(*) from {Orders.rows()}
+        where toner_order.closed_by = delivery.id) as left_over
+      from {stock.standing_deliveries()}
+      join {places.floors_in(Area { building_id })} on floor.id = delivery.floor_id
+      where sku = {voided.sku} and delivery.id > {voided.id} and not is_found) later
+    where left_over > 0 order by id
+    """)
+  for later in surpluses {
+    left -= close(edit tx, orders.read_only(), building_id, later.delivery, later.left_over)
+    if left == 0 { return }
+  }
+
+  tx.execute("update {orders} set status = 'placed', closed_by = null")
 }
 
 // ## Routes

@@ -309,6 +309,36 @@ test "a later delivery takes over its own floor's order, and no more than it has
   })
 }
 
+test "an order isn't taken over by a find, or by a delivery that can't have been for it" {
+  with_two_placed(() => {
+    deliver(1, "K1", 2)
+    _ = scenes.count(2, "K1", 1)
+    deliver(1, "K2", 1)
+    deliver(4, "K1", 1)
+    expect scenes.deliver_late(3, "K1", 1, 0s) == 201
+    deliver(3, "K1", 1)
+    expect void(6) == 200 and void(1) == 200 and statuses() == ["placed", "placed"]
+  })
+}
+
+test "the earliest of the later deliveries takes over an order, even from one to its own floor" {
+  with_two_placed(() => {
+    deliver(2, "K1", 2)
+    deliver(3, "K1", 1)
+    deliver(1, "K1", 2)
+    expect void(1) == 200 and statuses() == ["delivered", "delivered"]
+    expect void(3) == 200 and statuses() == ["delivered", "placed"]
+  })
+}
+
+test "orders stay delivered whichever wins a race between a void and the right delivery" {
+  with_two_placed(() => {
+    deliver(2, "K1", 2)
+    (status, _) = simulate(only: [], () => tasks.all(() => void(1), () => deliver(1, "K1", 2)))
+    expect status == 200 and statuses() == ["delivered", "delivered"]
+  })
+}
+
 test "a void that races the right delivery leaves each order closed by that one, or placed" {
   with_two_placed(() => {
     deliver(2, "K1", 1)
