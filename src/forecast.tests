@@ -202,6 +202,44 @@ test "a measured color that dips goes back to its measure, even after a restart"
   })
 }
 
+// Sends a new black printer's readings of (day, level, page count). It's rated for 3,000 pages.
+fn report_black(readings: [(Int, Level, Int)]) -> TestPrinter {
+  office = scenes.make_office()
+  printer = scenes.make_printer(office.mono, office.ground)
+  for (n, level, page_count) in readings {
+    expect printer.post(day * n, page_count, "\{\"black\":{level}}").json_at("replaced") == "[]"
+  }
+
+  printer
+}
+
+fn runs_out_between(earliest: Duration, latest: Duration) -> Bool {
+  runs_out(:black) is some(at) and earliest <= at <= latest
+}
+
+test "a printer that's back from a long silence is forecast by its last weeks, and gets its order" {
+  with_server(() => {
+    var readings: List<(Int, Level, Int)> = [(-120, 60, 0)]
+    for n in 0..=10 { readings.push((n - 10, 60 - 5 * n, 150 * n)) }
+    _ = report_black(readings)
+    expect runs_out_between(day * 28 / 10, day * 56 / 10) and statuses() == ["raised"]
+  })
+}
+
+test "a printer that reports every 13 days is forecast by its last weeks, and gets its order" {
+  with_server(() => {
+    _ = report_black([(-39, 42, 0), (-26, 42, 0), (-13, 42, 0), (0, 12, 900)])
+    expect runs_out_between(day * 56 / 10, day * 112 / 10) and statuses() == ["raised"]
+  })
+}
+
+test "the pages between two readings that are months apart are spread evenly" {
+  with_server(() => {
+    _ = report_black([(-60, 90, 0), (0, 30, 1800)])
+    expect runs_out(:black) == day * 30 and statuses() == []
+  })
+}
+
 // What an earlier version saved for a printer that read 60 at 300, and then no level at 1,000.
 const quiet_printer: Sql = """
   insert into building (name) values ('North');
