@@ -78,6 +78,8 @@
 - A forecast is the pages left over the printer's pace in the last two to four weeks. Pages left go by
   the rating until the color is measured, if README.md's rule for color lets it have a forecast. There's
   none before a day has passed with some printing, or for more than ten years ahead.
+- However seldom a printer reports, those weeks are the ones before its latest reading, or all of its readings if
+  they cover less. Pages count as spread evenly between two readings, and over each span that an older build saved.
 - Pages that are printed while a level stands still use up to one step of the gauge. That's the smallest
   fall that it has ever shown, or 10 points if that's more or it has never fallen.
 - When a level falls 25 points or more between two readings, and then rises 25 or more without a replacement,

@@ -427,5 +427,12 @@ pub Migrations is db.Schema {
             and delivery.quantity > (select count(*) from toner_order where closed_by = delivery.id))
         """,
     ),
+    db.step(
+      "add_meter_gap",
+      """
+        alter table meter add column gap_since timestamptz,
+          add column gap_pages bigint not null default 0
+        """,
+    ),
   ]
 }

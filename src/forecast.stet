@@ -9,16 +9,26 @@ const day = 24h
 
 // ## A printer's pace
 
-// The pages printed in two spans, which both end at the last reading. When the short one is two
-// weeks old it becomes the long one, so a forecast goes by the last two to four weeks.
-pub data Pace { long_since: Moment, long_pages: Int, short_since: Moment, short_pages: Int }
+// The pages printed in two spans, which both end at the last reading. The short one becomes the
+// long one at the first reading that finds it two weeks old. The gap is from the reading before
+// that one to `short_since`, and may be of any length.
+pub data Pace {
+  long_since: Moment,
+  long_pages: Int,
+  short_since: Moment,
+  short_pages: Int,
+  gap_since: Moment? = none,
+  gap_pages: Int = 0,
+}
+
 pub Pace is Row
 
 pub fn Pace.starting(at: Moment) -> Pace {
   Pace { long_since: at, long_pages: 0, short_since: at, short_pages: 0 }
 }
 
-pub fn Pace.after(self, printed: PageCount, at: Moment) -> Pace {
+// The pages were printed between the reading at `since` and the one `at`.
+pub fn Pace.after(self, printed: PageCount, since: Moment, at: Moment) -> Pace {
   short_pages = @short_pages + printed
   if at - @short_since >= day * 14 {
     return Pace {
@@ -26,21 +36,50 @@ pub fn Pace.after(self, printed: PageCount, at: Moment) -> Pace {
       long_pages: short_pages,
       short_since: at,
       short_pages: 0,
+      gap_since: since,
+      gap_pages: printed,
     }
   }
 
   Pace { ..self, long_pages: @long_pages + printed, short_pages }
 }
 
-// When that many more pages will have been printed. It's none until there's a day to go by, since
-// one large job says little, and for a printer so idle that it would be over ten years away.
+// That many pages in that many seconds.
+data Rate { pages: i128, seconds: i128 }
+
+// The rate of the last two to four weeks, or of all the readings if they cover less.
+fn Pace.rate(self, now: Moment) -> Rate {
+  oldest = now - day * 28
+  if @long_since >= oldest {
+    return Rate { pages: @long_pages, seconds: (now - @long_since).seconds() }
+  }
+
+  // If an older build began this span, all that's known is its pages until `short_since`.
+  (gap_since, gap_pages) = match @gap_since {
+    some(since) if since >= @long_since => (since, @gap_pages)
+    else => (@long_since, @long_pages - @short_pages)
+  }
+
+  // The gap began in the long span's first two weeks, so that's over two weeks ago.
+  if gap_since >= oldest {
+    return Rate { pages: gap_pages + @short_pages, seconds: (now - gap_since).seconds() }
+  }
+
+  // The gap's pages are spread evenly. Both sides are scaled by its length, so none is rounded off.
+  (whole, part) = (i128((@short_since - gap_since).ms()), i128((@short_since - oldest).ms()))
+  Rate { pages: part * gap_pages + whole * @short_pages, seconds: whole * (now - oldest).seconds() }
+}
+
+// When that many more pages will have been printed, if the last reading is `now`. It's none until
+// there's a day to go by, since one large job says little, and for a printer so idle that it would
+// be over ten years away.
 pub fn Pace.time_to_print(self, pages: Int, now: Moment) -> Moment? {
   require pages >= 0
   claim if result is some(at) { at >= now }
 
-  span = now - @long_since
-  if span < day or @long_pages <= 0 { return none }
-  seconds = i128(pages) * span.seconds() / @long_pages
+  rate = @rate(now)
+  if now - @long_since < day or rate.pages <= 0 { return none }
+  seconds = rate.seconds * pages / rate.pages
   if seconds > (day * 3650).seconds() { return none }
   now + Duration.from_seconds(Int(seconds))
 }

@@ -263,6 +263,17 @@ test "a printer that stopped giving a level before an upgrade has those pages co
   })
 }
 
+test "a pace from before an upgrade is cut to four weeks too" {
+  test_db.run(main.main, database.Migrations.steps[..25], inserts: [quiet_printer], () => {
+    token = scenes.admin().post("/printers/1/token", "").text_at("token")
+    printer = TestPrinter { id: 1, client: scenes.with_token("printer", token) }
+
+    // Those have 750 of its first 1,000 pages, and 90 more, which is 30 a day.
+    _ = printer.post(day * 33, 1090, `{}`)
+    expect runs_out(:black) == day * 33 + day * (1800 - 790) / 30
+  })
+}
+
 // Saves what an earlier version did when it forecast printer 1's cyan by its rating.
 fn save_early_order() {
   with db.Pool = db.new_pool(), db.Db = test_db.of_scene() {

@@ -52,8 +52,6 @@ pub fn advance(previous: Meter?, read_at: Moment, page_count: PageCount) -> Adva
 
   var fell_from = before.fell_from.filter(count => count > page_count)
   if page_count < before.page_count { fell_from.push(before.page_count) }
-  Advance {
-    meter: Meter { read_at, page_count, pace: before.pace.after(printed, read_at), fell_from },
-    printed,
-  }
+  pace = before.pace.after(printed, before.read_at, read_at)
+  Advance { meter: Meter { read_at, page_count, pace, fell_from }, printed }
 }

@@ -10,8 +10,8 @@ type Reading = (Moment, Int, PageCount)
 // The cartridge is black, and rated for 3,000 pages.
 fn slot_after(readings: [Reading]) -> Slot {
   var slot = Slot {}, pace = Pace.starting(readings[0].0)
-  for (at, level, printed) in readings {
-    pace = pace.after(printed, at)
+  for n, (at, level, printed) in readings {
+    if n > 0 { pace = pace.after(printed, readings[n - 1].0, at) }
     slot = slot.after(:black, Sample { level: Level.of(level), printed, rated: 3000 }, pace, at, at)
   }
 
@@ -123,8 +123,9 @@ test "any readings leave a slot that's running out if it reads 1 to 5" (
 ) {
   var slot = Slot {}, at = on_day(0), pace = Pace.starting(on_day(0))
   for step in steps {
+    since = at
     at = at + Duration.from_seconds(step.wait)
-    pace = pace.after(step.printed, at)
+    pace = pace.after(step.printed, since, at)
     slot =
       slot.after(color, Sample { level: step.level, printed: step.printed, rated }, pace, at, at)
     if step.level is some(level) and 1 <= level <= 5 { expect slot.is_running_out }
@@ -148,7 +149,7 @@ test "whatever its gauge's steps, a cartridge is running out in its last week, a
     pages_left = full * per_point - daily * n
     level = pages_left.ceil_div(step * per_point) * step
     printed = if n == 0 { 0 } else { daily }
-    pace = pace.after(printed, on_day(n))
+    pace = pace.after(printed, on_day(n - 1), on_day(n))
     slot = slot.after(color, Sample { level, printed, rated: 3000 }, pace, on_day(n), on_day(n))
 
     // Until it has fallen some way, nothing says how long it lasts.
@@ -173,7 +174,7 @@ test "whenever its level stops being given, a cartridge is running out in its la
     is_given = slot.gauge.level > last_given or n == 0
     level = if is_given { Level.of(max(pages_left.ceil_div(per_point), 0)) } else { none }
     printed = if n == 0 { 0 } else { daily }
-    pace = pace.after(printed, on_day(n))
+    pace = pace.after(printed, on_day(n - 1), on_day(n))
     slot = slot.after(color, Sample { level, printed, rated: 3000 }, pace, on_day(n), on_day(n))
 
     if is_given { continue }
