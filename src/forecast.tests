@@ -240,6 +240,25 @@ test "the pages between two readings that are months apart are spread evenly" {
   })
 }
 
+test "a cartridge that's shaken keeps its measure and its order" {
+  with_server(() => {
+    printer = report_black([(0, 33, 0), (30, 3, 900)])
+    expect statuses() == ["raised"]
+    _ = printer.post(day * 31, 930, `{"black":22}`)
+    expect runs_out(:black) == day * (31 + 22) and statuses() == ["raised"]
+  })
+}
+
+test "a cartridge that's shaken keeps its order until it reads over 25, whatever its forecast" {
+  with_server(() => {
+    printer = report_black([(0, 33, 0), (90, 3, 900), (91, 25, 910)])
+    expect runs_out(:black) == day * (91 + 75) and statuses() == ["raised"]
+    expect column("/forecasts", "is_running_out") == ["true"]
+    _ = printer.post(day * 92, 920, `{"black":26}`)
+    expect statuses() == ["withdrawn"]
+  })
+}
+
 // What an earlier version saved for a printer that read 60 at 300, and then no level at 1,000.
 const quiet_printer: Sql = """
   insert into building (name) values ('North');
