@@ -34,6 +34,7 @@
 16. Voiding a delivery never reopens an order that another delivery closed.
 17. A void never reopens an order that a later, standing delivery could have closed with a cartridge that it had
     left over.
+18. A color that has read 1 to 5 has a cartridge set aside, on its way or ordered until it reads over 25.
 
 ## Other rules
 **Replacements**
@@ -94,6 +95,8 @@
   already stopped when the service began to count these, they're all the pages since its level last changed.
 - A color is running out at 5 points, or within 14 days of its forecast. It stays so until it's above 5
   with a forecast of over 28 days or none. A replacement, a swap or a rise of 25 points is judged afresh.
+- But one that has read 1 to 5 stays running out until it reads over 25, and meanwhile no level above 5 measures its
+  pages per cartridge. That leaves out one that was already back above 5 when the service began to keep this.
 - A 0 is running out if the pages since the level last changed could have emptied it, or if a reading
   an hour later has a 0 or no level, and none in between was above 0.
 - This is judged at each reading, so a silent printer starts no need, even once its forecast has passed.

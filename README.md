@@ -94,6 +94,9 @@ measures it too low.
 A gauge that moves in steps of over 10 points is forecast by the pages between its steps, once it has been
 seen to take one. If it's first seen on its last step, it may get no order until it reads 0.
 
+**Shaking a cartridge doesn't withdraw its order.** A color that has read 1 to 5 stays running out until it reads
+over 25, whatever its forecast, and meanwhile no level above 5 measures it.
+
 While a printer gives no level for a color, every page that it prints comes off that color's pages left.
 
 ## How often a printer has to report
@@ -221,9 +224,12 @@ src/replacements.stet, src/spare_choice.stet and src/main.stet):
   level that's 25 or more over the last one above 0 and isn't a replacement. Which cupboards those are, and
   when their doubts end, is only tested.
 
-**Proved,** of needs and claims (src/slot.stet, src/readings.stet, src/allocation.stet and src/needs.stet):
+**Proved,** of needs and claims (src/slot.stet, src/slot_rules.stet, src/readings.stet, src/allocation.stet and
+src/needs.stet):
 - A color that reads 1 to 5, or still reads 0 after an hour, is running out. That it's running out any earlier,
   by its forecast, is only tested, and so is the forecast's date.
+- Once it has read 1 to 5, it stays running out until it reads over 25, and meanwhile no level above 5 changes its
+  pages per cartridge.
 - A need is opened when a color starts running out, and closed when it stops.
 - A need is marked as urgent while its last given level is 5 or less. That those claim first is only tested.
 - An unmeasured cyan, magenta or yellow that reads over 25 isn't running out. While its last level above 0

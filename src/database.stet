@@ -434,5 +434,9 @@ pub Migrations is db.Schema {
           add column gap_pages bigint not null default 0
         """,
     ),
+    db.step(
+      "add_slot_is_shaken",
+      "alter table slot add column is_shaken boolean not null default false",
+    ),
   ]
 }

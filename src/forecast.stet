@@ -78,7 +78,7 @@ pub fn Pace.time_to_print(self, pages: Int, now: Moment) -> Moment? {
   claim if result is some(at) { at >= now }
 
   rate = @rate(now)
-  if now - @long_since < day or rate.pages <= 0 { return none }
+  if rate.seconds < day.seconds() or rate.pages <= 0 { return none }
   seconds = rate.seconds * pages / rate.pages
   if seconds > (day * 3650).seconds() { return none }
   now + Duration.from_seconds(Int(seconds))

@@ -254,6 +254,8 @@ test "a cartridge that's shaken keeps its order until it reads over 25, whatever
     printer = report_black([(0, 33, 0), (90, 3, 900), (91, 25, 910)])
     expect runs_out(:black) == day * (91 + 75) and statuses() == ["raised"]
     expect column("/forecasts", "is_running_out") == ["true"]
+    _ = printer.post(day * 91 + 1h, 910, `{"black":24}`)
+    expect statuses() == ["raised"]
     _ = printer.post(day * 92, 920, `{"black":26}`)
     expect statuses() == ["withdrawn"]
   })

@@ -214,6 +214,16 @@ fn update_slot(edit tx: Tx, printer: Printer, color: Color, sample: Sample, now:
     }
   }
 
+  // It stays so until it reads over 25. src/slot_rules.stet follows that through many readings.
+  claim before save_slot(_, loaded, saved) {
+    is_low = 1 <= saved.gauge.level <= if loaded.slot.has_run_low() { 25 } else { 5 }
+    saved.has_run_low() == is_low
+      and (not is_low or saved.is_running_out)
+      and (not is_low
+        or saved.gauge.level <= 5
+        or saved.wear.measured_yield == loaded.slot.wear.measured_yield)
+  }
+
   // A color has a need for just as long as it's running out.
   claim before needs.close { needs.open never called }
   claim needs.open.calls.size + needs.set_urgent.calls.size <= 1

@@ -18,6 +18,9 @@ pub data Slot {
   // was saved.
   zero_came_in_at: Moment? = none,
 
+  // Whether its last level above 0 is over 5, though none has been over 25 since one was 1 to 5.
+  is_shaken: Bool = false,
+
   runs_out_at: Moment? = none,
   is_running_out: Bool = false,
 }
@@ -26,6 +29,9 @@ pub Slot is Row
 
 // Whether the last level that was given is 5 or less, 0 included.
 pub fn Slot.is_urgent(self) -> Bool { @zero_since is not none or 1 <= @gauge.level <= 5 }
+
+// Whether it has read 1 to 5, and not over 25 since.
+pub fn Slot.has_run_low(self) -> Bool { @is_shaken or 1 <= @gauge.level <= 5 }
 
 // `pace` already includes this reading, which was taken `at`.
 pub fn Slot.after(
@@ -47,7 +53,7 @@ pub fn Slot.after(
 
   gauge = @gauge.after(sample)
   is_other_cartridge = @gauge.shows_another_cartridge(sample)
-  wear = if @gauge.is_replaced_by(sample) {
+  var wear = if @gauge.is_replaced_by(sample) {
     @wear.replaced(gauge.level)
   } else {
     worn = if is_other_cartridge {
@@ -58,6 +64,10 @@ pub fn Slot.after(
 
     worn.without_dips(@wear, @gauge.level, gauge.level)
   }
+
+  // Shaking a cartridge raises its level, but adds no toner.
+  is_shaken = @has_run_low() and 5 < gauge.level <= 25
+  if is_shaken { wear.measured_yield = @wear.measured_yield }
 
   (zero_since, zero_came_in_at) = match sample.level {
     some(0) if @zero_since is none => (some(at), some(came_in_at))
@@ -73,6 +83,7 @@ pub fn Slot.after(
     pages_with_no_level,
     zero_since,
     zero_came_in_at,
+    is_shaken,
   }
 
   may_be_used_up = gauge.may_be_used_up(sample.rated)
@@ -88,7 +99,8 @@ pub fn Slot.after(
 
     was_running_out = @is_running_out and not is_other_cartridge
     time_left = slot.runs_out_at.map(end => end - at)
-    slot.is_running_out = forecast.is_running_out(gauge.level, time_left, was_running_out)
+    slot.is_running_out =
+      is_shaken or forecast.is_running_out(gauge.level, time_left, was_running_out)
   }
 
   slot

@@ -227,6 +227,19 @@ test "a replacement keeps what a fall measured, whatever the next cartridge does
   expect measures_after(replaced + [(100, 800), (20, 0), (90, 0)]) == (1000, 70)
 }
 
+test "a shaken cartridge is measured again once it's back at 5, or over 25" {
+  shaken: List<(Int, PageCount)> = [(45, 0), (25, 600), (5, 600), (20, 100), (10, 100)]
+  expect measures_after(shaken).0 == 3000
+  expect measures_after(shaken + [(5, 200)]).0 == 4000
+  expect measures_after(shaken + [(26, 120)]).0 == 8000
+}
+
+test "only a level of 1 to 5 keeps a color running out, and only until one over 25" {
+  expect slot_after_daily([(5, 0), (25, 0), (20, 0)]).is_running_out
+  expect not slot_after_daily([(5, 0), (26, 0), (20, 0)]).is_running_out
+  expect not slot_after_daily([(6, 0), (0, 0), (0, 0), (20, 0)]).is_running_out
+}
+
 type Fall = Int where 0 <= it <= 30
 type SomePages = Int where 0 <= it <= 1500
 type Drop = Int where 25 <= it <= 60

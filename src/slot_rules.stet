@@ -18,6 +18,8 @@ pub fn is_misled_by_shaking(before: Slot, color: Color, low: News, later: [News]
 
   var slot = before.after(color, low.sample, low.pace, low.at, low.came_in_at)
   for news in later {
+    invariant slot.has_run_low() and 1 <= slot.gauge.level <= 25
+
     next = slot.after(color, news.sample, news.pace, news.at, news.came_in_at)
     is_measured = next.wear.measured_yield != slot.wear.measured_yield
     if not next.is_running_out or (is_measured and (news.sample.level else 0) > 5) { return true }
