@@ -107,6 +107,39 @@ test "a cartridge that's swapped out and back uses no spare, though its level ha
   })
 }
 
+test "a swapped-out cartridge uses no spare when it's put back after a new one" {
+  (last, replaced): (Int, List<Int>) = each((75, [100]), (98, [100, 98]))
+  with_server(() => {
+    office = make_office()
+    deliver(office.ground, "K1", 3)
+    readings = [
+      (75, 0),
+      (40, 0),
+      (10, 900),
+      (100, 900),
+      (70, 1800),
+      (40, 2700),
+      (10, 3600),
+      (last, 3620),
+    ]
+    expect report_daily(make_printer(office.mono, office.ground), readings) == replaced
+    expect spares(office.ground, "K1") == 3 - replaced.size
+    expect column("/checks", "reasons") == if last == 75 { ["[unexplained_rise]"] } else { [] }
+  })
+}
+
+test "a swapped-out cartridge uses no spare after another used one, and is then no longer expected" {
+  with_server(() => {
+    office = make_office()
+    deliver(office.ground, "K1", 3)
+    printer = make_printer(office.mono, office.ground)
+    expect report_daily(printer, [(90, 0), (20, 0), (66, 0), (40, 780), (90, 800)]) == []
+    expect spares(office.ground, "K1") == 3
+    expect report_daily(printer, [(10, 3200), (80, 3210)], first_day: 5) == [80]
+    expect spares(office.ground, "K1") == 2
+  })
+}
+
 // Each case is a printer's readings of (level, page count), and the levels that are replacements.
 const jumps_to_under_70: List<(List<(Int, Int)>, List<Int>)> = [
   ([(2, 0), (62, 380)], [62]),
