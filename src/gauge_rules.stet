@@ -75,6 +75,27 @@ spec fn only_falls(samples: [Sample]) -> Bool {
   }
 }
 
+// After the same swap, any cartridges at all go in and out, new or used, for any time. Returns
+// whether the first is counted when it comes back. It's none if that seems to have happened
+// already, as a rise of 25 that wasn't a replacement has ended no more than 10 below it.
+pub fn counts_late_return(before: Gauge, other: Sample, between: [Sample], back: Sample) -> Bool? {
+  require other.level is some(low) and 0 < low <= before.level - 25
+  require other.printed * 300 < (before.level - (other.level else 0)) * other.rated
+  require (back.level else 0) <= before.level + 24
+
+  claim if result == some(true) { back.reads_as_new() }
+
+  var gauge = before.after(other)
+  for sample in between {
+    level = sample.level else 0
+    is_like_it = level >= gauge.level + 25 and level >= before.level - 10
+    if is_like_it and not gauge.is_replaced_by(sample) { return none }
+    gauge = gauge.after(sample)
+  }
+
+  gauge.is_replaced_by(back)
+}
+
 // ## A printer that reports often enough has no replacement missed
 
 // What happened between two readings.
