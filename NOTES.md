@@ -46,10 +46,11 @@
 - Pages could have caused a fall if they would at three times the rated use. The rating is that of the
   model's first cartridge of that color.
 - A fall of 25 points is a swap if the pages since the higher level was first shown can't explain it.
-  Until that cartridge is back, only a level 25 above its own is a replacement. So a printer has to send
-  true page counts.
-- If those pages explain it, but not the ones since the reading just before, it's a swap or a gauge's big
-  step. Until the higher level is back, a replacement has to be 25 above it, or read as a new cartridge
+  Only a level 25 above that cartridge's is then a replacement, until one is as high again, or jumps to less than 25
+  below it. So a printer has to send true page counts.
+- If those pages explain it, but not the ones since the reading just before, it's a swap or a gauge's big step.
+- The fullest cartridge that was, or may have been, swapped out is expected until one rise of 25 or more that isn't a
+  replacement ends no more than 10 below it. Meanwhile a replacement has to be 25 above it, or read as a new cartridge
   would: 95 or more, or what the pages since the reading just before could bring a full one down to.
 - Some gauges do fall in big steps, so the jump after such a fall counts if it reads as new, even if it was
   the old cartridge coming back. An example is 100 at 0, 100 at 2,600, 10 at 2,601, 100 at 2,601 (level at

@@ -114,9 +114,16 @@ Otherwise a new cartridge is still missed if its first level is:
 - Under 70, with too few pages since the reading just before. That happens if the counter fell or has
   just passed a count that it once fell from, toner went at over three times the rated use, the cartridge
   was part used, or the pages were reported in an earlier reading that gave no level.
-- Less than 25 over a cartridge that was swapped out and may come back.
-- Under 95, with too few pages since the reading just before, and less than 25 over a level from which
-  the gauge had suddenly fallen 25 points or more. That fall may have been a swap too.
+- Less than 25 over a cartridge that was swapped out, if no level since has been as high or has jumped to less than
+  25 below it.
+- Under 95, with too few pages since the reading just before, and less than 25 over a cartridge that's still
+  *expected back*. That's the fullest from which the gauge suddenly fell 25 points or more, which may have been a swap.
+
+**Which cartridge is expected back is a guess.** It's expected until one rise of 25 or more that isn't a replacement
+ends no more than 10 below it, however many others go in meanwhile. So if it was thrown away, a later spare that
+doesn't read as new can be taken for it, and is missed. And if another used one is taken for it, or several were out,
+one that's put back after that can use a spare. A missed rise lists its cupboard in `GET /checks`, but a spare that's
+wrongly used lists nothing, and only a count brings it back.
 
 Two replacements between one reading and the next count as one at most. After a miss, the books show a
 spare that's gone, and it holds back an order until someone counts that cupboard (`POST /counts`).
@@ -187,10 +194,13 @@ higher (src/gauge_rules.stet and src/reading_rules.stet):
   is one that comes back reading as new, if its level had stood still for enough pages to explain the fall.
 - **Swapped with several such emptier ones,** within a twelfth of the rated pages. Its return only counts if it
   reads 95 or more, or the pages since it was last seen explain that level's fall from 100.
+- **Swapped for one that's at least 25 points emptier, and put back after any others, new or used.** If the pages
+  since the reading just before the swap don't explain that fall, its return only counts if it reads as new. That
+  holds until a rise of 25 that isn't a replacement ends no more than 10 below it.
 
 In any other case an old cartridge may pass for a new one, and use a spare. Besides those exceptions, that includes
 a swap whose fall is under 25 or is explained by the pages, a cartridge that reads 25 higher once it's shaken, and
-**one that's put back after a new one has been in the printer.**
+**one that was taken out for a new one, and is put back later.**
 
 **Proved,** of what counts as a replacement (src/gauge.stet and src/gauge_rules.stet):
 - Every replacement is counted, and nothing else is, in a printer whose first level is above 0 and that
@@ -198,13 +208,11 @@ a swap whose fall is under 25 or is explained by the pages, a cartridge that rea
 - In any printer, a replacement has to be a *jump*: at least 25 over the last level above 0, and 25 over a
   cartridge that's remembered as swapped out. The exception is 95 or more after one is believed to have run dry.
 - A jump that reads as new always counts.
-- Any other jump counts if, and only if, it's to 70 or more, and is 25 over a cartridge that's remembered as
-  possibly swapped out, if there is one.
+- Any other jump counts if, and only if, it's to 70 or more, and is 25 over the cartridge that's expected back,
+  if there is one.
 
 These rules go by what the service remembers of earlier readings: how long a level has stood still, whether a
 cartridge ran dry, and which was swapped out. Beyond the cases above, that it remembers those rightly is only tested.
-It remembers only the fullest swapped-out cartridge, and forgets that once a level is as high again, or jumps to
-less than 25 below it.
 
 **Proved,** of the way from a reading to a spare (src/meter.stet, src/reading_rules.stet, src/readings.stet,
 src/replacements.stet, src/spare_choice.stet and src/main.stet):

@@ -9,6 +9,9 @@ import ./toner { Level, PageCount, RatedPages }
 // A rise of less than this many points is the same cartridge, shaken or misread.
 pub const jump = 25
 
+// A cartridge that's put back may read this many points lower than it did.
+const drift = 10
+
 // A new cartridge reads at least this, unless enough was printed to bring it lower.
 const nearly_full = 70
 
@@ -37,10 +40,13 @@ pub data Gauge {
   state: State = :out,
   level: Level = 0,         // The last level above 0, or 0 if there has never been one.
   pages_at_level: Int = 0,  // The pages that were printed since that level was first shown.
-  set_aside: Level = 0,     // The level of a cartridge that was swapped for an emptier one, or 0.
 
-  // The same, but going only by the pages since the reading before the fall. If earlier pages
-  // explain that fall, it may have been a swap, or one step of a gauge that moves in big steps.
+  // The level of a cartridge that was surely swapped for an emptier one, or 0. Not even a level
+  // that reads as new counts unless it's fuller, so this is forgotten at any sign that it's back.
+  set_aside: Level = 0,
+
+  // The fullest that was or may have been, and is still expected back. If earlier pages explain a
+  // fall, it may have been a swap, or one step of a gauge that moves in big steps.
   maybe_set_aside: Level = 0,
 }
 
@@ -109,8 +115,8 @@ pub fn Gauge.after(self, sample: Sample) -> Gauge {
     } else {
       0
     },
-    set_aside: @set_aside_after(@set_aside, level, pages_at_level, sample.rated),
-    maybe_set_aside: @set_aside_after(@maybe_set_aside, level, sample.printed, sample.rated),
+    set_aside: @set_aside_after(level, pages_at_level, sample.rated),
+    maybe_set_aside: @maybe_set_aside_after(level, sample),
   }
 }
 
@@ -136,11 +142,23 @@ fn Gauge.has_run_dry(self, sample: Sample) -> Bool {
   @state == :showing and explains(sample.printed, @level, sample.rated)
 }
 
-// The level that may come back once `level` is shown, if `aside` was that before.
-fn Gauge.set_aside_after(self, aside: Level, level: Level, pages: Int, rated: RatedPages) -> Level {
+// Whether `level` is a big fall that those pages don't explain.
+fn Gauge.is_swapped_for(self, level: Level, pages: Int, rated: RatedPages) -> Bool {
   fall = @level - level
-  if fall >= jump and not explains(pages, fall, rated) { return max(aside, @level) }
+  fall >= jump and not explains(pages, fall, rated)
+}
 
-  is_back = level >= aside or (level >= @level + jump and level + jump > aside)
-  if is_back { 0 } else { aside }
+fn Gauge.set_aside_after(self, level: Level, pages: Int, rated: RatedPages) -> Level {
+  if @is_swapped_for(level, pages, rated) { return max(@set_aside, @level) }
+
+  may_be_back = level >= @set_aside or (level >= @level + jump and level + jump > @set_aside)
+  if may_be_back { 0 } else { @set_aside }
+}
+
+fn Gauge.maybe_set_aside_after(self, level: Level, sample: Sample) -> Level {
+  expected = max(@maybe_set_aside, @set_aside)  // The earliest builds only saved the second.
+  if @is_swapped_for(level, sample.printed, sample.rated) { return max(expected, @level) }
+
+  is_back = @is_unexplained_rise(sample) and level >= expected - drift
+  if is_back { 0 } else { expected }
 }

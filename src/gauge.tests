@@ -65,7 +65,8 @@ test "a new cartridge counts once, however often it's swapped with the old one" 
 }
 
 test "a cartridge that's fuller than the one set aside is new" {
-  expect replacements([(60, 0), (10, 0), (100, 0), (5, 2800), (80, 0)]) == [2, 4]
+  expect replacements([(60, 0), (10, 0), (100, 0), (5, 2800), (85, 0)]) == [2, 4]
+  expect replacements([(60, 0), (10, 0), (100, 0), (5, 2800), (80, 0)]) == [2]
 }
 
 test "a gauge that moves in big steps isn't taken for a swap" {
@@ -84,6 +85,21 @@ test "after a fall that may have been a step, a level that a new cartridge would
   expect replacements(fallen + [(94, 0)]) == []
   expect replacements(fallen + [(95, 0)]) == [3]
   expect replacements(fallen + [(80, 200)]) == [3]
+}
+
+test "a swapped-out cartridge is expected until one rise ends no more than 10 below it" {
+  swapped: List<(Int, PageCount)> = [(90, 0), (20, 0)]
+  next: List<(Int, PageCount)> = [(5, 2700), (90, 0)]
+  expect replacements(swapped + [(80, 0)] + next) == [4]
+  expect replacements(swapped + [(79, 0)] + next) == []
+  expect replacements(swapped + [(66, 0), (90, 0)] + next) == []
+}
+
+test "a cartridge that may have been swapped out is still expected after a new one" {
+  renewed: List<(Int, PageCount)> = [(60, 0), (60, 2000), (20, 0), (100, 0), (5, 2800)]
+  expect replacements(renewed + [(84, 159)]) == [3]
+  expect replacements(renewed + [(84, 160)]) == [3, 5]
+  expect replacements(renewed + [(85, 0)]) == [3, 5]
 }
 
 test "a full cartridge after one that ran dry unseen is a replacement" {

@@ -87,6 +87,8 @@ pub fn counts_late_return(before: Gauge, other: Sample, between: [Sample], back:
 
   var gauge = before.after(other)
   for sample in between {
+    invariant gauge.maybe_set_aside >= before.level
+
     level = sample.level else 0
     is_like_it = level >= gauge.level + 25 and level >= before.level - 10
     if is_like_it and not gauge.is_replaced_by(sample) { return none }
