@@ -349,6 +349,51 @@ test "a wrong quantity that a count has seen is put right by a void, a count and
   })
 }
 
+test "the spares that a count has seen stay through a void, as finds for the right one to match" {
+  with_server(() => {
+    office = make_office()
+    arrived = Clock.now() - 1h - scenes.began()
+    expect scenes.deliver_late(office.ground, "K1", 50, arrived) == 201
+    count_later(office.ground, 5)
+    make_printer(office.mono, office.ground).report([4])
+    expect void(1) == 200
+    expect column("/deliveries", "quantity") == ["5", "50"]
+    expect column("/deliveries", "is_found") == ["true", "false"]
+
+    for is_put_right in [false, true] {
+      if is_put_right {
+        expect scenes.deliver_late(office.ground, "K1", 5, arrived) == 201
+      }
+
+      expect spares(office.ground, "K1") == 5 and column("/orders", "status") == []
+      expect balance("K1") == "5 = 0 installed + 5 spare + 0 moving + 0 written off"
+    }
+  })
+}
+
+test "a counted cupboard can still have too few for a void" {
+  with_server(() => {
+    office = make_office()
+    deliver(office.ground, "K1", 2)
+    make_printer(office.mono, office.ground).report([4, 100])
+    count_later(office.ground, 1)
+    before = books()
+    refusal = admin().post("/deliveries/1/void", "")
+    expect refusal.status() == 409 and refusal.contains("too_few_spares") and books() == before
+  })
+}
+
+test "whichever of two late copies is voided, the other is matched with what the count found" {
+  (first, voided) = each((5, 2), (5, 3), (50, 2))
+  with_server(() => {
+    floor = make_office().ground
+    _ = count(floor, "K1", 5)
+    for quantity in [first, 5] { deliver_ago(floor, quantity, day) }
+    expect void(voided) == 200
+    expect balance("K1") == "5 = 0 installed + 5 spare + 0 moving + 0 written off"
+  })
+}
+
 test "a count stands against a void at the same time, if it finds that nothing came" {
   with_server(() => {
     floor = make_office().ground
