@@ -438,5 +438,17 @@ pub Migrations is db.Schema {
       "add_slot_is_shaken",
       "alter table slot add column is_shaken boolean not null default false",
     ),
+
+    // A count stands against a void, as it does against a late delivery.
+    db_rules.on_update(
+      "counted_spares_stay",
+      "cartridge",
+      """
+        old.place <> 'cupboard' or new.place <> 'voided' or not exists (
+          select 1 from delivery
+          join cupboard_count seen on seen.floor_id = delivery.floor_id and seen.sku = delivery.sku
+          where delivery.id = new.voided_by and seen.counted_at > delivery.arrived_at)
+        """,
+    ),
   ]
 }

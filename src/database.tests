@@ -117,6 +117,19 @@ test "a void delivery has taken back just as many as it added, and no other has 
   })
 }
 
+test "a void can't take a spare from a cupboard that's been counted since" {
+  with_server(() => {
+    floor = make_office().ground
+    deliver(floor, "K1", 1)
+    _ = scenes.count(floor, "K1", 1)
+    broken = broken_by("""
+      with voided as (update delivery set is_void = true)
+      update cartridge set place = 'voided', voided_by = 1
+      """)
+    expect broken == "counted_spares_stay"
+  })
+}
+
 test "an order is only reopened once the delivery that closed it is void" {
   with_claim_and_order(() => {
     expect admin().post("/orders/1/place", "").status() == 200

@@ -1,4 +1,5 @@
 import keys
+import random
 import tasks
 import server/scenarios { day }
 import server/test_db
@@ -391,6 +392,36 @@ test "whichever of two late copies is voided, the other is matched with what the
     for quantity in [first, 5] { deliver_ago(floor, quantity, day) }
     expect void(voided) == 200
     expect balance("K1") == "5 = 0 installed + 5 spare + 0 moving + 0 written off"
+  })
+}
+
+type Entry = mistake | late_mistake | void_one | right_one | count
+
+// This goes by what really came, which is one delivery yesterday. Every count sees just that.
+test "once each mistake is void, in any order, the books have just what came" {
+  set_time_limit(5m)
+  var rng = random.new(each(1..=40))
+  came = 1 + rng.below(6)
+  entries = List.filled_by(12, _ => Entry.all[rng.below(5)])
+  with_server(() => {
+    floor = make_office().ground
+    var mistakes = List<Int>(), is_recorded = false
+    for entry in entries + [Entry.right_one] + List.filled(entries.size, Entry.void_one) {
+      scenarios.move_clock(1m)
+      match entry {
+        :mistake | :late_mistake => {
+          deliver_ago(floor, 1 + rng.below(6), if entry == :mistake { 0s } else { day })
+          mistakes.push(admin().get("/deliveries").int_at("items.0.id"))
+        }
+        :void_one => if not mistakes.is_empty() {
+          expect void(mistakes.remove(rng.below(mistakes.size))) == 200
+        }
+        :right_one => if not replace(edit is_recorded, true) { deliver_ago(floor, came, day) }
+        :count => _ = count(floor, "K1", came)
+      }
+    }
+
+    expect balance("K1") == "{came} = 0 installed + {came} spare + 0 moving + 0 written off"
   })
 }
 
