@@ -1,12 +1,7 @@
 # Notes
 
 ## Open questions about the spec
-- **Should a delivery be voided once its cartridges have been installed or moved, and its floor has too few
-  others?** The ticket doesn't list that refusal, but taking them off `delivered` would break rule 3, so it gets
-  409. The other choice is to make those replacements untraced again, and take back the moves.
-- **Should a void take off spares that a count has seen since?** It does, as the ticket says, apart from those
-  that have already been written off. So after a delivery of 2 and a count of 2, a void leaves 0, and an order may
-  be raised until the cupboard is counted again. The other choice is to book those 2 as found.
+None.
 
 ## Rules that must always hold
 1. Taking a cartridge out and putting it back never uses up a spare, except that an old cartridge may pass
@@ -35,6 +30,7 @@
 17. A void never reopens an order that a later, standing delivery could have closed with a cartridge that it had
     left over.
 18. A color that has read 1 to 5 has a cartridge set aside, on its way or ordered until it reads over 25.
+19. Voiding a delivery that arrived before a count never changes what's in that cupboard.
 
 ## Other rules
 **Replacements**
@@ -143,8 +139,17 @@
 - The spares go first, unless the cupboard has been counted since its `arrived_at`. Then the written-off ones go
   first, earliest first, so that a mistake which a count has corrected isn't corrected twice.
 - If those two together are too few, it gets 409 `too_few_spares`. No replacement or move is ever undone.
-- Cartridges that it was matched with stay on the books as a count's, and another late delivery can match them.
-  Every other delivery keeps as many matches as it had, with the earliest finds that it can have been.
+- In a cupboard that's been counted since, the spares that it would take stay, as finds of the first such count. They're
+  listed as a delivery with `is_found` true and that count's time.
+- Cartridges that it was matched with stay on the books as a count's. Every other delivery keeps its matches, with
+  the earliest finds that it can have been.
+- The finds that a void makes or frees can be matched by any standing late delivery that arrived before their count.
+  For one that's already recorded, earliest first, they replace cartridges that it wrote off as it was recorded. No
+  other find does that, and no other write-off is replaced.
+- If a void takes a late delivery's write-offs, that one gets those that are left of the void one's own. They're what
+  a void delivery wrote off, and what was written off from its arrival until its first count.
+- A delivery from before the service saved which were late is taken to be so, if all of its cartridges were installed or
+  written off at one moment, after a count since it arrived.
 - An order that it closed stays `delivered` if a standing delivery that was recorded after it could have closed that
   order, and has closed fewer than it has cartridges. That one has then closed it. The earliest recorded goes first,
   and takes its own floor's orders and then the oldest. A count's find closes none.

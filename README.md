@@ -16,6 +16,8 @@ That serves http://127.0.0.1:8080 on a development database, and needs Postgres 
 installed. To use your own database, set `DATABASE_URL` and run `tmp/main`. `HOST`, `PORT` and `HOSTS`
 (the names that it answers to) are optional. Any number of copies can share a database. A build from before
 deliveries could be voided still runs on it, but takes a void delivery for a real one in its balance and lists.
+One from before a count stood against a void answers 500 to a void that would take counted spares, or reopen an
+order that has come.
 
 On an empty database, this sets up a printer on one floor and a spare on another:
 
@@ -134,10 +136,13 @@ If one was recorded twice, or with the wrong floor, type or quantity:
 1. **Void it** (`POST /deliveries/:id/void`, with its `id` from `GET /deliveries`). Its cartridges come off its floor's
    spares and off `delivered`, and the orders that it closed are `placed` again. But an order stays `delivered`
    if a delivery that was recorded later has a cartridge left over for it.
-2. **Count that cupboard again,** if it has had a count, a write-off or a replacement since the delivery arrived.
+2. **Count that cupboard again,** if it has had a write-off or a replacement since the delivery arrived.
 3. **Record the right one,** if there is one, with the `arrived_at` when it really came.
 
 A mistake that has already been counted or written off can still be voided, and then comes off `written_off`.
+**A count stands against a void.** If the cupboard has been counted since the delivery arrived, its spares stay. Any that
+the void would have taken are listed as found by that count, and the right delivery is matched with them.
+
 A delivery that was recorded before there were voids reopens no orders. A void can't be undone, and these get 409:
 
 | `code` | What to do |
@@ -154,6 +159,14 @@ A cartridge that's on the books and isn't there holds back an order, so staff ha
   or gone into a printer unnoticed.
 - **Cancel an order that isn't coming** (`POST /orders/:id/cancel`). A placed order never lapses, and a move
   doesn't close it. If it's still needed, another is raised.
+
+The books go wrong less often if staff also:
+- **Record each move promptly, and end it promptly.** One that's recorded after its cartridges were counted on their
+  new floor is counted twice. One that nobody ends holds back an order, and isn't listed in `GET /checks`.
+- **Give `arrived_at` its true time of day.** A delivery that's dated at midnight comes before all of that day's
+  counts, so what those didn't find is written off.
+- **Count a cupboard after recording its delivery late.** Some of its cartridges may have gone to another floor's
+  printer meanwhile.
 
 A cupboard is one type on one floor. Those with an empty printer are listed first, then others with a claim, and
 then the rest.
@@ -173,7 +186,7 @@ have that cupboard in doubt, and only the rest are written off. There are two li
   delivery that's recorded later, it's then booked as a spare, so count that cupboard too.
 
 A count stands against a delivery that had arrived by then and is recorded afterward, and against a move
-that's ended afterward. But **a late delivery with no `arrived_at` can still be counted twice,** since it's
+that was recorded before it and is ended afterward. But **a late delivery with no `arrived_at` can still be counted twice,** since it's
 taken to have just come.
 
 A page count that falls and comes back adds no pages. But **a page count that's falsely high is believed.**
@@ -254,10 +267,14 @@ made again after every change, is only tested.
 
 **Checked by the database** at every commit (src/database.stet):
 - Each cartridge that was delivered and isn't voided is in exactly one place: installed, in a cupboard, in transit or
-  written off. One that's installed stays so, and one that's written off can only be voided. Which of a late
+  written off. One that's installed stays so, and one that's written off can only leave the books, by a void or by
+  being matched with a find. Which of a late
   delivery's cartridges a count had already put on the books is only tested.
-- A void delivery has taken as many cartridges of its type off the books as it put on, for good, and nothing
-  else takes any off. Which ones it takes, and that the balance leaves it out, is only tested.
+- A void delivery has taken as many cartridges of its type off the books as it put on, for good. The only
+  others that come off are write-offs that a late delivery is matched for. Which ones those are, how many spares a void
+  books as found, and that the balance leaves it out, is only tested.
+- No spare is voided for a delivery whose cupboard has been counted since it arrived. That its void adds none is only
+  tested.
 - A delivered order can't change unless the delivery that closed it is void. It can't be reopened while a later,
   standing delivery has a cartridge left over that could have closed it. Which delivery takes it over, and that a
   void reopens all the rest, is only tested.
@@ -273,7 +290,7 @@ token, or one that ended while its request was arriving.
 **Only tested:** reading a request and which of its levels is which color's, signing in, refusing a token
 that has ended, which role may call what, raising and withdrawing the orders that a plan asks for,
 late deliveries, that a count stands against those and against moves, voids, the balance's sums,
-forecasts' dates (also with no level, or after a dip), suggested moves, the stranded list and the list of
+a printer's pace, forecasts' dates (also with no level, or after a dip), suggested moves, the stranded list and the list of
 cupboards to count. Random runs with black and color printers compare the server with a plain version of the
 books after every step (src/main.tests). Others check that a printer that has read 0 for a day only waits on a
 cupboard that's listed or has been counted since (src/checks.tests). Other tests have requests that race, crashes

@@ -450,5 +450,56 @@ pub Migrations is db.Schema {
           where delivery.id = new.voided_by and seen.counted_at > delivery.arrived_at)
         """,
     ),
+
+    // `written_off_by` is the late delivery that a write-off is charged to. If that's then matched
+    // with a find, the cartridge's place is `matched`, and it's off the books.
+    db.step(
+      "add_cartridge_written_off_by",
+      """
+        alter table cartridge add column written_off_by bigint,
+          add foreign key (sku, written_off_by) references delivery (sku, id),
+          drop constraint cartridge_place_check,
+          add constraint cartridge_place_check
+            check (place in ('cupboard', 'in_transit', 'installed', 'written_off', 'voided', 'matched')),
+          add constraint matched_has_delivery check (place <> 'matched' or written_off_by is not null);
+        create index cartridge_by_write_off on cartridge (written_off_by) where written_off_by is not null
+        """,
+    ),
+    db_rules.on_update(
+      "used_is_never_spare_again",
+      "cartridge",
+      """
+        old.place in ('cupboard', 'in_transit') or (old.place = 'written_off'
+          and (new.place in ('voided', 'matched')
+            or (new.place = 'written_off' and new.floor_id = old.floor_id and new.since = old.since)))
+        """,
+    ),
+    db_rules.drop("used_stays_used_or_voided"),
+
+    // It wasn't saved which deliveries were late. But a late one's cartridges were all installed or
+    // written off at one moment, after a count that came after it arrived.
+    db.step(
+      "fill_written_off_by",
+      """
+        update cartridge set written_off_by = delivery_id
+        where place = 'written_off' and delivery_id in (
+          select gone.id from (
+            select delivery.*, min(own.since) as gone_at from delivery
+            join cartridge own on own.delivery_id = delivery.id and own.place <> 'voided'
+            where not delivery.is_found group by delivery.id
+            having min(own.since) = max(own.since) and bool_and(own.floor_id = delivery.floor_id)) gone
+          join cupboard_count seen on seen.floor_id = gone.floor_id and seen.sku = gone.sku
+          where gone.arrived_at < seen.counted_at and seen.counted_at < gone.gone_at)
+        """,
+    ),
+    db_rules.always(
+      "delivered_are_booked_or_matched",
+      "delivery",
+      """
+        quantity = matched + (select count(*) from cartridge where delivery_id = delivery.id)
+          - (select count(*) from cartridge where written_off_by = delivery.id and place = 'matched')
+        """,
+    ),
+    db_rules.drop("delivered_are_on_the_books_once"),
   ]
 }

@@ -154,16 +154,19 @@ test "an order isn't reopened while a later delivery has a cartridge left over f
   })
 }
 
-test "a cartridge that's written off can only be voided, and one that's installed or voided stays so" {
+test "a cartridge that's written off can only leave the books, and one that's installed or voided stays so" {
   with_server(() => {
     office = make_office()
     for _ in 0..3 { deliver(office.ground, "K1", 1) }
     make_printer(office.mono, office.ground).report([4, 100])
     expect admin().post("/write-offs", scenes.lot(office.ground, "K1", 1)).status() == 204
     expect scenes.void(3) == 200
-    rule = "used_stays_used_or_voided"
+    rule = "used_is_never_spare_again"
     expect broken_by("update cartridge set place = 'cupboard' where id = 2") == rule
     expect broken_by("update cartridge set place = 'installed' where id = 2") == rule
+    expect broken_by("update cartridge set floor_id = 2 where id = 2") == rule
+    expect broken_by("update cartridge set place = 'matched', written_off_by = 2 where id = 2")
+      == "delivered_are_booked_or_matched"
     expect broken_by("""
       with voided as (update delivery set is_void = true where id = 1)
       update cartridge set place = 'voided', voided_by = 1 where id = 1

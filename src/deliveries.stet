@@ -39,8 +39,8 @@ fn add_delivery(_: Mailroom, edit tx: Tx, new: NewDelivery) -> Created<Delivery>
 
   // A count since it arrived has seen all that's left of it, and the rest is gone. One with no time
   // comes after every count, even if another server's clock timed that.
-  is_counted =
-    new.arrived_at is not none and counts.is_counted_since(edit tx, floor.id, new.sku, arrived_at)
+  is_counted = new.arrived_at is not none
+    and counts.first_since(edit tx, floor.id, new.sku, arrived_at) is not none
   matched = if is_counted {
     counts.match_found(edit tx, floor.id, new.sku, arrived_at, new.quantity - untraced.size)
   } else {
@@ -49,10 +49,7 @@ fn add_delivery(_: Mailroom, edit tx: Tx, new: NewDelivery) -> Created<Delivery>
 
   delivery = stock.deliver(edit tx, floor.id, new.sku, new.quantity, arrived_at, matched: matched)
   replacements.trace_to(edit tx, delivery, untraced)
-  if is_counted {
-    gone = stock.left_of(edit tx, delivery)
-    stock.write_off(edit tx, gone)
-  }
+  if is_counted { stock.write_off_rest(edit tx, delivery) }
 
   orders.receive(edit tx, floor, delivery)
   needs.plan(edit tx, floor.building_id)
@@ -69,10 +66,10 @@ fn void_delivery(_: Mailroom, edit tx: Tx, id: Id<Deliveries>) -> Delivery {
     fail error.conflict("A count booked it, so correct it with another.", code: "found_by_count")
   }
 
-  is_counted =
-    counts.is_counted_since(edit tx, delivery.floor_id, delivery.sku, delivery.arrived_at)
-  voided = stock.void(edit tx, delivery, is_counted)
-  if delivery.matched > 0 { counts.match_again(edit tx, delivery.floor_id, delivery.sku) }
+  counted_at = counts.first_since(edit tx, delivery.floor_id, delivery.sku, delivery.arrived_at)
+  voided = stock.void(edit tx, delivery, counted_at)
+  if counted_at is not none { counts.match_again(edit tx, delivery.floor_id, delivery.sku) }
+
   building_id = places.find_floor(edit tx, delivery.floor_id).building_id
   orders.take_back(edit tx, building_id, voided)
   doubts.end_if_empty(edit tx, delivery.floor_id, delivery.sku)

@@ -1,8 +1,11 @@
 import keys
 import random
+import sql
 import tasks
 import server/scenarios { day }
 import server/test_db
+import ./database
+import ./main
 import ./scenes {
   add_staff, admin, balance, column, count, deliver, make_office, make_printer, spares, void,
   with_server,
@@ -280,7 +283,7 @@ test "a damaged spare stays written off when the void delivery's are still in th
   })
 }
 
-test "a void takes spares that a count has seen, and no write-off from before or from elsewhere" {
+test "a void takes no spare that a count has seen, and no write-off from before or from elsewhere" {
   with_server(() => {
     office = make_office()
     for floor in [office.ground, office.first] { deliver(floor, "K1", 3) }
@@ -290,7 +293,7 @@ test "a void takes spares that a count has seen, and no write-off from before or
     count_later(office.ground, 2)
     count_later(office.first, 0)
     expect void(3) == 200
-    expect balance("K1") == "6 = 0 installed + 0 spare + 0 moving + 6 written off"
+    expect balance("K1") == "8 = 0 installed + 2 spare + 0 moving + 6 written off"
   })
 }
 
@@ -392,6 +395,81 @@ test "whichever of two late copies is voided, the other is matched with what the
     for quantity in [first, 5] { deliver_ago(floor, quantity, day) }
     expect void(voided) == 200
     expect balance("K1") == "5 = 0 installed + 5 spare + 0 moving + 0 written off"
+  })
+}
+
+test "whichever two of three late copies are voided, the last is matched with what was found" {
+  (first, second) = each((2, 3), (2, 4), (3, 2), (3, 4), (4, 2), (4, 3))
+  with_server(() => {
+    floor = make_office().ground
+    _ = count(floor, "K1", 5)
+    for _ in 0..3 { deliver_ago(floor, 5, day) }
+    expect void(first) == 200 and void(second) == 200
+    expect balance("K1") == "5 = 0 installed + 5 spare + 0 moving + 0 written off"
+  })
+}
+
+test "two of three late copies can be voided at once" {
+  with_server(() => {
+    floor = make_office().ground
+    _ = count(floor, "K1", 5)
+    for _ in 0..3 { deliver_ago(floor, 5, day) }
+    expect simulate(only: [], () => tasks.all(() => void(2), () => void(4))) == (200, 200)
+    expect balance("K1") == "5 = 0 installed + 5 spare + 0 moving + 0 written off"
+  })
+}
+
+test "a void's finds are the first count's, so a delivery that came after that can't match them" {
+  with_server(() => {
+    floor = make_office().ground
+    deliver(floor, "K1", 2)
+    for _ in 0..2 { count_later(floor, 2) }
+    expect void(1) == 200
+    deliver_ago(floor, 2, 30s)
+    expect balance("K1") == "4 = 0 installed + 2 spare + 0 moving + 2 written off"
+  })
+}
+
+test "a void's finds replace what a late delivery wrote off, but no other finds or write-offs do" {
+  with_server(() => {
+    floor = make_office().ground
+    deliver(floor, "K1", 4)
+    count_later(floor, 0)
+    (late, written_off) = each((1, 4), (5, 7))
+    deliver_ago(floor, late, day)
+    scenarios.move_clock(1m)
+    deliver(floor, "K1", 2)
+    count_later(floor, 3)
+    expect void(3) == 200
+    expect balance("K1")
+      == "{3 + written_off} = 0 installed + 3 spare + 0 moving + {written_off} written off"
+  })
+}
+
+// What an earlier version saved for a delivery of 2 that a count wrote off, another count that
+// found 5, and late deliveries of 5 and 4.
+const late_copies: Sql = """
+  insert into building (name) values ('North');
+  insert into floor (building_id, name) values (1, '1');
+  insert into cartridge_type (sku, color, rated_pages) values ('K1', 'black', 3000);
+  insert into cupboard_count (floor_id, sku, counted_at, unmatched)
+  values (1, 'K1', '2027-02-02Z', 0), (1, 'K1', '2027-02-04Z', 0);
+  with added as (
+    insert into delivery (floor_id, sku, quantity, arrived_at, is_found, matched)
+    values (1, 'K1', 2, '2027-02-01Z', false, 0), (1, 'K1', 5, '2027-02-04Z', true, 0),
+      (1, 'K1', 5, '2027-02-03Z', false, 5), (1, 'K1', 4, '2027-02-03Z', false, 0))
+  insert into cartridge (delivery_id, sku, floor_id, place, since)
+  select delivery_id, 'K1', 1, place, since::timestamptz
+  from (values (1, 2, 'written_off', '2027-02-02Z'), (2, 5, 'cupboard', '2027-02-04Z'),
+    (4, 4, 'written_off', '2027-02-05Z')) lot (delivery_id, quantity, place, since),
+    generate_series(1, quantity)
+  """
+
+test "a late delivery from before an upgrade is matched with what a void frees too" {
+  test_db.run(main.main, database.Migrations.steps[..42], inserts: [late_copies], () => {
+    expect balance("K1") == "11 = 0 installed + 5 spare + 0 moving + 6 written off"
+    expect void(3) == 200
+    expect balance("K1") == "7 = 0 installed + 5 spare + 0 moving + 2 written off"
   })
 }
 

@@ -10,6 +10,7 @@ pub data Cartridge {
   place: Place = :cupboard,
   move_id: Int? = none,
   written_off_at: Moment? = none,
+  written_off_by: Int? = none,  // The position of the late delivery whose write-off it is.
 }
 
 pub data Delivery {
@@ -89,6 +90,7 @@ pub fn Books.add_late(edit self, floor_id: Int, sku: Str, at: Moment, bays: [Int
     @deliveries[@deliveries.size - 1].matched += 1
   } else {
     @add(floor_id, sku, :written_off)
+    @cartridges[@cartridges.size - 1].written_off_by = @deliveries.size - 1
   }
 }
 
@@ -115,18 +117,62 @@ pub fn Books.void(edit self, which: Int) -> Bool {
   added = delivery.quantity - delivery.matched
   if in_order.size < added { return false }
 
-  for taken in in_order[..added] {
-    _ = @cartridges.remove(@cartridges.find(taken) else panic("it's in the list"))
+  taken = if is_counted { gone.first_items(added) } else { in_order[..added] }
+  for each in taken {
+    _ = @cartridges.remove(@cartridges.find(each) else panic("it's in the list"))
   }
 
   @deliveries[which].is_void = true
+  Count { floor_id, sku, at } = @counts.first_where(
+    count => count.has_seen(delivery.floor_id, delivery.sku, delivery.at)
+  ) else return true
+  if taken.size < added {
+    @deliveries.push(Delivery { floor_id, sku, quantity: added - taken.size, at, is_found: true })
+  }
+
+  // Another late delivery keeps its number of write-offs, if the void one has left enough.
+  owners =
+    taken.filter_map(c => c.written_off_by).filter(by => not @deliveries[by].is_void).sorted()
+  left = gone[taken.size..].filter(c => match c.written_off_by {
+    some(by) => @deliveries[by].is_void
+    none => c.written_off_at is some(then) and then <= at
+  })
+
+  for n, each in left.first_items(owners.size) {
+    @cartridges[@cartridges.find(each) else panic("it's in the list")].written_off_by = owners[n]
+  }
+
+  unmatched = copy @finds
   @match_afresh()
+  var freed = copy @finds
+  for find in unmatched {
+    _ = freed.remove(freed.find(find) else panic("it's still unmatched"))
+  }
+
+  for late in 0..@deliveries.size { @match_write_offs(late, edit freed) }
   true
+}
+
+fn Books.match_write_offs(edit self, which: Int, edit freed: List<Count>) {
+  late = copy @deliveries[which]
+  if late.is_void { return }
+  own = @cartridges
+    .filter(c => c.written_off_by == which)
+    .sorted_by(c => c.written_off_at else panic("it's written off"))
+  for each in own {
+    _ = freed.remove(
+      freed.find_where(find => find.has_seen(late.floor_id, late.sku, late.at)) else return
+    )
+    expect @match_find(late.floor_id, late.sku, late.at)
+    @deliveries[which].matched += 1
+    _ = @cartridges.remove(@cartridges.find(each) else panic("it's in the list"))
+  }
 }
 
 fn Books.match_afresh(edit self) {
   @finds = @deliveries
     .filter(d => d.is_found)
+    .sorted_by(d => d.at)
     .flat_map(d => List.filled(d.quantity, Count { floor_id: d.floor_id, sku: d.sku, at: d.at }))
   for d in @deliveries.filter(d => not d.is_void) {
     for _ in 0..d.matched { expect @match_find(d.floor_id, d.sku, d.at) }

@@ -12,7 +12,9 @@ import ./toner { Sku }
 
 pub type Quantity = Int where 1 <= it <= 1000
 
-pub type Place = cupboard | in_transit | installed | written_off | voided
+// The last two are off the books. A `matched` one was written off by a late delivery, and has
+// turned out to be one that a count found.
+pub type Place = cupboard | in_transit | installed | written_off | voided | matched
 pub Place is Json
 pub Place is Row
 
@@ -81,38 +83,114 @@ pub fn deliver(
   delivery
 }
 
-// Takes as many cartridges off the books as a delivery put on, from its floor's spares and from
-// those that have been written off there since. If it's been counted since, that count has already
-// written off what never came, so those go first.
-pub fn void(edit tx: Tx, delivery: Delivery, is_counted: Bool) -> Delivery {
-  added = delivery.quantity - delivery.matched
-  ids = tx.all<Int>("""
-    select id from {cartridges()}
-    where floor_id = {delivery.floor_id} and sku = {delivery.sku} and (place = 'cupboard'
+// A delivery's floor's spares, and those that have been written off there since it arrived.
+fn voidable_for(delivery: Delivery) -> sql.Rows<Cartridges> {
+  cartridges().where("""
+    floor_id = {delivery.floor_id} and sku = {delivery.sku} and (place = 'cupboard'
       or (place = 'written_off' and (since >= {delivery.arrived_at} or delivery_id = {delivery.id})))
+    """)
+}
+
+data Cartridge is Row { id: Int, place: Place }
+
+// Takes as many cartridges off the books as a delivery put on. `counted_at` is when its cupboard
+// was first counted after it arrived. That count has already written off what never came, so those
+// go first, and the spares stay as its finds.
+pub fn void(edit tx: Tx, delivery: Delivery, counted_at: Moment?) -> Delivery {
+  (added, is_counted) = (delivery.quantity - delivery.matched, counted_at is not none)
+  taken = tx.all<Cartridge>("""
+    select id, place from {voidable_for(delivery)}
     order by (place = 'written_off') <> {is_counted}, case when place = 'written_off' then since end,
       delivery_id <> {delivery.id}, id
     limit {added}
     """)
-  if ids.size < added {
+  if taken.size < added {
     fail error.conflict(
-      "It added {added}, and its floor has only {ids.size} left to take back.",
+      "It added {added}, and its floor has only {taken.size} left to take back.",
       code: "too_few_spares",
     )
   }
 
+  ids = taken.filter(each => each.place == :written_off or not is_counted).map(each => each.id)
   tx.execute("""
     update {Cartridges.rows()} set place = 'voided', voided_by = {delivery.id}, since = now()
     where id = any({ids})
     """)
   voided = Delivery { ..delivery, is_void: true }
   tx.save(Deliveries.rows(), delivery, voided)
+  if counted_at is some(at) {
+    if ids.size < added { book_as_found(edit tx, voided, added - ids.size, at) }
+    hand_over_write_offs(edit tx, voided, at)
+  }
+
   voided
 }
 
-// Returns the ids of the spares that a delivery brought, oldest first.
-pub fn left_of(edit tx: Tx, delivery: Delivery) -> List<Int> {
-  tx.all<Int>("select id from {spares()} where delivery_id = {delivery.id} order by id")
+// Books that many spares as found by the count `at`. They're in the cupboard already, so the find's
+// own rows are voided in their place.
+fn book_as_found(edit tx: Tx, voided: Delivery, quantity: Int, at: Moment) {
+  find_id = row.required(tx.execute_one<Int>("""
+    insert into {Deliveries.rows()} (floor_id, sku, quantity, arrived_at, is_found)
+    values ({voided.floor_id}, {voided.sku}, {quantity}, {at}, true) returning id
+    """))
+  tx.execute("""
+    insert into {Cartridges.rows()} (delivery_id, sku, floor_id, place, voided_by, since)
+    select {find_id}, {voided.sku}, {voided.floor_id}, 'voided', {voided.id}, now()
+    from generate_series(1, {quantity})
+    """)
+}
+
+// A void takes the earliest write-offs, which may be another late delivery's. That one gets those
+// that are left of the void one's own, which it or the count `at` wrote off.
+fn hand_over_write_offs(edit tx: Tx, voided: Delivery, at: Moment) {
+  owners = tx.all<Int>("""
+    select written_off_by from {cartridges()}
+    join {standing_deliveries()} on delivery.id = cartridge.written_off_by
+    where voided_by = {voided.id} order by written_off_by
+    """)
+  ids = tx.all<Int>("""
+    select cartridge.id from {voidable_for(voided)}
+    left join {deliveries()} on delivery.id = cartridge.written_off_by
+    where place = 'written_off' and coalesce(delivery.is_void, since <= {at})
+    order by since, cartridge.id limit {owners.size}
+    """)
+  for n, id in ids {
+    tx.must_change("update {Cartridges.rows()} set written_off_by = {owners[n]} where id = {id}")
+  }
+}
+
+// Writes off the spares that a late delivery has just brought.
+pub fn write_off_rest(edit tx: Tx, late: Delivery) {
+  tx.execute("""
+    update {Cartridges.rows()} set place = 'written_off', written_off_by = {late.id}, since = now()
+    where delivery_id = {late.id} and place = 'cupboard'
+    """)
+}
+
+// A late delivery, and how many of the cartridges that it wrote off still are so.
+pub data Shortfall is Row { late: Delivery, written_off: Int }
+
+// Returns those of a cupboard's standing deliveries, earliest recorded first.
+pub fn shortfalls(edit tx: Tx, floor_id: Id<Floors>, sku: Str) -> List<Shortfall> {
+  tx.all<Shortfall>("""
+    select delivery.*, gone.written_off from {standing_deliveries()}
+    join (select written_off_by, count(*) as written_off from {cartridges()}
+      where cartridge.floor_id = {floor_id} and place = 'written_off' and cartridge.sku = {sku}
+      group by written_off_by) gone on gone.written_off_by = delivery.id
+    order by delivery.id
+    """)
+}
+
+// That many of the cartridges that a late delivery wrote off are ones that a count found.
+pub fn match_write_offs(edit tx: Tx, late: Delivery, quantity: Int) {
+  ids = tx.all<Int>("""
+    select id from {cartridges()} where written_off_by = {late.id} and place = 'written_off'
+    order by since, id limit {quantity}
+    """)
+  tx.execute(
+    "update {Cartridges.rows()} set place = 'matched', since = now() where id = any({ids})"
+  )
+  tx.save(Deliveries.rows(), late, Delivery { ..late, matched: late.matched + quantity })
 }
 
 // `floor_id` is the printer's.
