@@ -214,8 +214,21 @@ def largest_voids():
     call("POST", "/counts", lot)
     before, late = totals(), {**lot, "arrived_at": START.isoformat()}
     void("largest void, all matched", call("POST", "/deliveries", late))
-    call("POST", "/deliveries", late)
+    first = call("POST", "/deliveries", late)
     assert totals() == before
+
+    _, third = [call("POST", "/deliveries", late) for _ in range(2)]
+    void("largest void, all another copy's write-offs", third)
+    void("largest void, all matched again", first)
+    assert totals() == before
+
+    delivery = call("POST", "/deliveries", lot)
+    call("POST", "/counts", {**lot, "quantity": 2000})
+    for _ in placed:
+        call("POST", "/deliveries", {**lot, "quantity": 1})
+    before = totals()
+    void("largest void, all counted, with each order taken over", delivery)
+    assert totals() == before and listed(f"{orders}&status=placed") == []
 
 
 servers = [
