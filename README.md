@@ -136,7 +136,7 @@ If one was recorded twice, or with the wrong floor, type or quantity:
 1. **Void it** (`POST /deliveries/:id/void`, with its `id` from `GET /deliveries`). Its cartridges come off its floor's
    spares and off `delivered`, and the orders that it closed are `placed` again. But an order stays `delivered`
    if a delivery that was recorded later has a cartridge left over for it.
-2. **Count that cupboard again,** if it has had a write-off or a replacement since the delivery arrived.
+2. **Count that cupboard again,** if it has had a count, a write-off or a replacement since the delivery arrived.
 3. **Record the right one,** if there is one, with the `arrived_at` when it really came.
 
 A mistake that has already been counted or written off can still be voided, and then comes off `written_off`.
@@ -186,8 +186,8 @@ have that cupboard in doubt, and only the rest are written off. There are two li
   delivery that's recorded later, it's then booked as a spare, so count that cupboard too.
 
 A count stands against a delivery that had arrived by then and is recorded afterward, and against a move
-that was recorded before it and is ended afterward. But **a late delivery with no `arrived_at` can still be counted twice,** since it's
-taken to have just come.
+that was recorded before it and is ended afterward. But **a late delivery with no `arrived_at` can still be counted
+twice,** since it's taken to have just come.
 
 A page count that falls and comes back adds no pages. But **a page count that's falsely high is believed.**
 It can bring an early order, spoil that cartridge's forecast, or pass an old cartridge off as a new one.
@@ -268,8 +268,7 @@ made again after every change, is only tested.
 **Checked by the database** at every commit (src/database.stet):
 - Each cartridge that was delivered and isn't voided is in exactly one place: installed, in a cupboard, in transit or
   written off. One that's installed stays so, and one that's written off can only leave the books, by a void or by
-  being matched with a find. Which of a late
-  delivery's cartridges a count had already put on the books is only tested.
+  being matched with a find. Which of a late delivery's cartridges a count had already put on the books is only tested.
 - A void delivery has taken as many cartridges of its type off the books as it put on, for good. The only
   others that come off are write-offs that a late delivery is matched for. Which ones those are, how many spares a void
   books as found, and that the balance leaves it out, is only tested.
@@ -290,8 +289,8 @@ token, or one that ended while its request was arriving.
 **Only tested:** reading a request and which of its levels is which color's, signing in, refusing a token
 that has ended, which role may call what, raising and withdrawing the orders that a plan asks for,
 late deliveries, that a count stands against those and against moves, voids, the balance's sums,
-a printer's pace, forecasts' dates (also with no level, or after a dip), suggested moves, the stranded list and the list of
-cupboards to count. Random runs with black and color printers compare the server with a plain version of the
+a printer's pace, forecasts' dates (also with no level, or after a dip), suggested moves, the stranded list and the
+list of cupboards to count. Random runs with black and color printers compare the server with a plain version of the
 books after every step (src/main.tests). Others check that a printer that has read 0 for a day only waits on a
 cupboard that's listed or has been counted since (src/checks.tests). Other tests have requests that race, crashes
 and lost replies. test/busy_company.py runs two copies of the built server under load.
