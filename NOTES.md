@@ -5,32 +5,26 @@ None.
 
 ## Rules that must always hold
 1. Taking a cartridge out and putting it back never uses up a spare, except that an old cartridge may pass
-   for a new one where levels and pages can't tell them apart.
+   for a new one where levels and pages can't tell them apart. A level under 70 is never a replacement unless
+   enough pages were printed to bring a full cartridge down to it.
 2. No order is raised while a compatible, unclaimed spare is in the same building.
-3. Cartridges delivered equal those installed, in cupboards, in transit and written off.
+3. Cartridges delivered equal those installed, in cupboards, in transit and written off. A void delivery adds
+   nothing to that balance, and holds back no order.
 4. No spare is promised to two printers, or to one that it doesn't fit.
-5. A printer that's running out always has a cartridge set aside, on its way or ordered, and never
-   two orders waiting to be placed for one color.
-6. A printer's token reports for that printer and does nothing else, and stops working when the
-   printer is retired.
-7. A level under 70 is never a replacement unless enough pages were printed to bring a full cartridge
-   down to it.
-8. An unmeasured cyan, magenta or yellow that reads over 25 has no claim and no raised order after that
+5. A color that's running out always has a cartridge set aside, on its way or ordered, and never two orders
+   waiting to be placed. That includes one that still reads 0 after an hour, and one that has read 1 to 5, until it
+   reads over 25.
+6. A printer's token reports for that printer and does nothing else. A token that's replaced, or whose printer
+   is retired or whose account is removed, stops working, even for a request that was still arriving.
+7. An unmeasured cyan, magenta or yellow that reads over 25 has no claim and no raised order after that
    reading.
-9. A color that reads 1 to 5, or still reads 0 after an hour, always has a cartridge set aside, on its
-   way or ordered.
-10. A token that's replaced, or whose account is removed, can't finish a request that was still arriving.
-11. Recording a delivery that arrived before a count never changes what's in that cupboard.
-12. A page count that falls for one reading and comes back adds no pages that weren't printed.
-13. A printer that has read 0 for a day never waits on a spare in a cupboard, unless that cupboard is listed
+8. Recording or voiding a delivery that arrived before a count never changes what's in that cupboard.
+9. A page count that falls for one reading and comes back adds no pages that weren't printed.
+10. A printer that has read 0 for a day never waits on a spare in a cupboard, unless that cupboard is listed
     in `GET /checks` or has been counted since.
-14. A replacement is traced to one cartridge at most, and a cartridge to one replacement.
-15. A void delivery adds nothing to the balance, and holds back no order.
-16. Voiding a delivery never reopens an order that another delivery closed.
-17. A void never reopens an order that a later, standing delivery could have closed with a cartridge that it had
-    left over.
-18. A color that has read 1 to 5 has a cartridge set aside, on its way or ordered until it reads over 25.
-19. Voiding a delivery that arrived before a count never changes what's in that cupboard.
+11. A replacement is traced to one cartridge at most, and a cartridge to one replacement.
+12. A void never reopens an order that another delivery closed, or that a later, standing delivery could have
+    closed with a cartridge that it had left over.
 
 ## Other rules
 **Replacements**

@@ -1,4 +1,4 @@
-// Rules 1 and 12 in terms of what a printer sends: times, page counts and levels. Like those in
+// Rules 1 and 9 in terms of what a printer sends: times, page counts and levels. Like those in
 // gauge_rules, each story starts from any earlier history, and the server doesn't call it.
 import ./gauge { Gauge, Sample }
 import ./meter { Meter }
