@@ -200,6 +200,21 @@ test "the mailroom can void a delivery, but not an unknown one or one that a cou
   })
 }
 
+test "a void can be retried with its key, and each refusal has its code" {
+  with_server(() => {
+    office = make_office()
+    for _ in 0..2 { deliver(office.ground, "K1", 2) }
+    _ = count(office.first, "K1", 1)
+    retrying = admin().with_header("idempotency-key", "mistake 1")
+    for _ in 0..2 {
+      expect retrying.post("/deliveries/1/void", "").status() == 200
+    }
+
+    expect is_refused(1, "wrong_status") and is_refused(3, "found_by_count")
+    expect spares(office.ground, "K1") == 2 and spares(office.first, "K1") == 1
+  })
+}
+
 test "either copy of a delivery that was recorded twice can be voided after a cartridge is used" {
   with_server(() => {
     office = make_office()
@@ -214,6 +229,24 @@ fn books() -> List<Text> {
   ["/deliveries", "/spares", "/balance", "/orders", "/needs", "/replacements", "/checks"].map(
     path => admin().get(path).body
   )
+}
+
+// Whether a void gets 409 with that code, and changes nothing.
+fn is_refused(id: Int, code: Str) -> Bool {
+  before = books()
+  refusal = admin().post("/deliveries/{id}/void", "")
+  refusal.status() == 409 and refusal.contains(code) and books() == before
+}
+
+test "a delivery can't be voided once its cartridge has been lost in a move" {
+  with_server(() => {
+    office = make_office()
+    deliver(office.ground, "K1", 1)
+    expect scenes.send_move(office.ground, office.first, "K1", 1).status() == 201
+    expect admin().post("/moves/1/lose", "").status() == 200
+    expect is_refused(1, "too_few_spares")
+    expect balance("K1") == "1 = 0 installed + 0 spare + 0 moving + 1 written off"
+  })
 }
 
 type Use = installed | sent | moved
@@ -231,9 +264,7 @@ test "a delivery can't be voided while its floor has too few, and the refusal ch
     }
 
     if how == :moved { expect admin().post("/moves/1/arrive", "").status() == 200 }
-    before = books()
-    refusal = admin().post("/deliveries/1/void", "")
-    expect refusal.status() == 409 and refusal.contains("too_few_spares") and books() == before
+    expect is_refused(1, "too_few_spares")
 
     deliver(office.ground, "K1", 5)
     expect void(1) == 200 and spares(office.ground, "K1") == 4
@@ -381,9 +412,7 @@ test "a counted cupboard can still have too few for a void" {
     deliver(office.ground, "K1", 2)
     make_printer(office.mono, office.ground).report([4, 100])
     count_later(office.ground, 1)
-    before = books()
-    refusal = admin().post("/deliveries/1/void", "")
-    expect refusal.status() == 409 and refusal.contains("too_few_spares") and books() == before
+    expect is_refused(1, "too_few_spares")
   })
 }
 
@@ -406,6 +435,17 @@ test "whichever two of three late copies are voided, the last is matched with wh
     for _ in 0..3 { deliver_ago(floor, 5, day) }
     expect void(first) == 200 and void(second) == 200
     expect balance("K1") == "5 = 0 installed + 5 spare + 0 moving + 0 written off"
+  })
+}
+
+test "the finds that a void frees, from two counts, are shared among the late deliveries left" {
+  with_server(() => {
+    floor = make_office().ground
+    for quantity in [2, 5] { count_later(floor, quantity) }
+    for quantity in [5, 3, 4] { deliver_ago(floor, quantity, day) }
+    expect balance("K1") == "12 = 0 installed + 5 spare + 0 moving + 7 written off"
+    expect void(3) == 200
+    expect balance("K1") == "7 = 0 installed + 5 spare + 0 moving + 2 written off"
   })
 }
 

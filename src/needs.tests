@@ -89,6 +89,24 @@ test "a printer that's nearly empty takes the only spare from one with days left
   })
 }
 
+test "a shaken cartridge gives up its spare to one that's nearly empty, and gets an order" {
+  with_server(() => {
+    office = make_office()
+    deliver(office.second, "K1", 1)
+    (a, b) = (make_printer(office.mono, office.ground), make_printer(office.mono, office.first))
+    a.report([4])
+    b.report([5])
+    expect column("/needs", "stage") == ["in_cupboard", "null"]
+    expect column("/orders?status=raised", "printer_id") == ["{b.id}"]
+
+    a.report([22])
+    expect column("/needs", "stage") == ["null", "in_cupboard"]
+    expect column("/forecasts", "is_running_out") == ["true", "true"]
+    expect column("/orders", "status") == ["withdrawn", "raised"]
+    expect column("/orders", "printer_id") == ["{b.id}", "{a.id}"]
+  })
+}
+
 // It has two days left, and stays running out at any level up to 20.
 fn printer_at_20(model_id: Int, floor_id: Int) -> scenes.TestPrinter {
   printer = make_printer(model_id, floor_id)

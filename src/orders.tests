@@ -136,6 +136,22 @@ test "a placed order never lapses, and a move doesn't close it" {
   })
 }
 
+test "a placed order stays in the building that its printer has left, and its spare is stranded" {
+  with_server(() => {
+    office = make_office()
+    make_printer(office.mono, office.ground).report([4])
+    expect act("place", 1) == 200
+    expect admin().post("/printers/1/relocate", "\{\"floor_id\":{office.annex}}").status() == 200
+    expect statuses() == ["placed", "raised"]
+    expect column("/orders", "floor_id") == ["{office.ground}", "{office.annex}"]
+
+    deliver(office.first, "K1", 1)
+    expect statuses() == ["delivered", "raised"]
+    expect admin().get("/stranded").json_at("items")
+      == `[{"floor_id":2,"sku":"K1","quantity":1,"retired_printer_ids":[],"usable_in_building_ids":[2]}]`
+  })
+}
+
 test "a silent printer starts no need, though its forecast has passed" {
   with_server(() => {
     office = make_office()

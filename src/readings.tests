@@ -31,6 +31,17 @@ test "a wrong clock can't shut out later readings" {
   })
 }
 
+test "a reading may be up to a year old, or five minutes ahead" {
+  with_server(() => {
+    printer = make_printer(make_office().mono, 1)
+    now = Clock.now() - scenes.began()
+    answers = [day * -366, day * -364, 4m, 6m].map(
+      off => printer.post(now + off, 0, `{"black":50}`).status()
+    )
+    expect answers == [400, 200, 200, 400]
+  })
+}
+
 test "each color is replaced by itself, even across a restart" {
   with_server(() => {
     office = make_office()
