@@ -1,5 +1,4 @@
-// The mailroom records what it has taken to each floor, and voids what it recorded by mistake.
-import error
+// The mailroom records what it has taken to each floor. src/voids.stet takes back a mistake.
 import json { Json }
 import server/db { Page, Tx }
 import server/http { Created }
@@ -8,19 +7,17 @@ import server/verbs { Verbs }
 import ./access { Bearer, Mailroom }
 import ./catalog
 import ./counts
-import ./doubts
 import ./inputs { Paging }
 import ./needs
 import ./orders
 import ./places { Area, Floors }
 import ./replacements
-import ./stock { Deliveries, Delivery, Quantity }
+import ./stock { Delivery, Quantity }
 import ./toner { Sku }
 
 pub fn add_routes(edit router: http.Router<Bearer>) {
   router.change("POST /deliveries", add_delivery)
   router.read("GET /deliveries", list_deliveries)
-  router.change("POST /deliveries/:id/void", void_delivery)
 }
 
 data NewDelivery is Json {
@@ -54,27 +51,6 @@ fn add_delivery(_: Mailroom, edit tx: Tx, new: NewDelivery) -> Created<Delivery>
   orders.receive(edit tx, floor, delivery)
   needs.plan(edit tx, floor.building_id)
   Created(delivery)
-}
-
-fn void_delivery(_: Mailroom, edit tx: Tx, id: Id<Deliveries>) -> Delivery {
-  delivery = error.found(tx.find<Delivery>(stock.deliveries(), id))
-  if delivery.is_void {
-    fail error.conflict("It's already void.", code: "wrong_status")
-  }
-
-  if delivery.is_found {
-    fail error.conflict("A count booked it, so correct it with another.", code: "found_by_count")
-  }
-
-  counted_at = counts.first_since(edit tx, delivery.floor_id, delivery.sku, delivery.arrived_at)
-  voided = stock.void(edit tx, delivery, counted_at)
-  if counted_at is not none { counts.match_again(edit tx, delivery.floor_id, delivery.sku) }
-
-  building_id = places.find_floor(edit tx, delivery.floor_id).building_id
-  orders.take_back(edit tx, building_id, voided)
-  doubts.end_if_empty(edit tx, delivery.floor_id, delivery.sku)
-  needs.plan(edit tx, building_id)
-  voided
 }
 
 fn list_deliveries(_: Mailroom, area: Area, paging: Paging) -> Page<Delivery> {

@@ -25,6 +25,7 @@ import ./readings
 import ./replacements
 import ./stock
 import ./stranded
+import ./voids
 
 // A spare is only ever installed for a replacement, and only a reading makes one of those.
 claim never uses stock.install except [replacements.record, replacements.trace_one]
@@ -45,6 +46,7 @@ fn add_routes(edit router: http.Router<Bearer>) {
   printers.add_routes(edit router)
   readings.add_routes(edit router)
   deliveries.add_routes(edit router)
+  voids.add_routes(edit router)
   cupboards.add_routes(edit router)
   replacements.add_routes(edit router)
   needs.add_routes(edit router)

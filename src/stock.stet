@@ -61,6 +61,9 @@ pub data Delivery is Row {
 pub Delivery is Json { skip matched }
 pub Delivery is row_ids.Searchable
 
+// How many cartridges it has put on the books.
+pub fn Delivery.added(self) -> Int { @quantity - @matched }
+
 // Puts new cartridges in a floor's cupboard, apart from the `matched` ones that a count has found.
 pub fn deliver(
   edit tx: Tx,
@@ -71,92 +74,63 @@ pub fn deliver(
   is_found: Bool = false,
   matched: Int = 0,
 ) -> Delivery {
-  delivery = row.required(tx.execute_one<Delivery>("""
-    insert into {Deliveries.rows()} (floor_id, sku, quantity, arrived_at, is_found, matched)
-    values ({floor_id}, {sku}, {quantity}, {arrived_at}, {is_found}, {matched}) returning *
-    """))
-  tx.execute("""
-    insert into {Cartridges.rows()} (delivery_id, sku, floor_id, place, since)
-    select {delivery.id}, {sku}, {floor_id}, 'cupboard', {delivery.arrived_at}
-    from generate_series(1, {quantity - matched})
-    """)
+  delivery = add_delivery(edit tx, floor_id, sku, quantity, arrived_at, is_found, matched)
+  add_cartridges(edit tx, delivery, :cupboard, since: delivery.arrived_at)
   delivery
 }
 
-// A delivery's floor's spares, and those that have been written off there since it arrived.
-fn voidable_for(delivery: Delivery) -> sql.Rows<Cartridges> {
-  cartridges().where("""
-    floor_id = {delivery.floor_id} and sku = {delivery.sku} and (place = 'cupboard'
-      or (place = 'written_off' and (since >= {delivery.arrived_at} or delivery_id = {delivery.id})))
+fn add_delivery(
+  edit tx: Tx,
+  floor_id: Id<Floors>,
+  sku: Str,
+  quantity: Int,
+  arrived_at: Moment,
+  is_found: Bool,
+  matched: Int = 0,
+) -> Delivery {
+  row.required(tx.execute_one<Delivery>("""
+    insert into {Deliveries.rows()} (floor_id, sku, quantity, arrived_at, is_found, matched)
+    values ({floor_id}, {sku}, {quantity}, {arrived_at}, {is_found}, {matched}) returning *
+    """))
+}
+
+fn add_cartridges(
+  edit tx: Tx,
+  delivery: Delivery,
+  place: Place,
+  since: Moment,
+  voided_by: Id<Deliveries>? = none,
+) {
+  tx.execute("""
+    insert into {Cartridges.rows()} (delivery_id, sku, floor_id, place, since, voided_by)
+    select {delivery.id}, {delivery.sku}, {delivery.floor_id}, {place}, {since}, {voided_by}
+    from generate_series(1, {delivery.added()})
     """)
 }
 
-data Cartridge is Row { id: Int, place: Place }
-
-// Takes as many cartridges off the books as a delivery put on. `counted_at` is when its cupboard
-// was first counted after it arrived. That count has already written off what never came, so those
-// go first, and the spares stay as its finds.
-pub fn void(edit tx: Tx, delivery: Delivery, counted_at: Moment?) -> Delivery {
-  (added, is_counted) = (delivery.quantity - delivery.matched, counted_at is not none)
-  taken = tx.all<Cartridge>("""
-    select id, place from {voidable_for(delivery)}
-    order by (place = 'written_off') <> {is_counted}, case when place = 'written_off' then since end,
-      delivery_id <> {delivery.id}, id
-    limit {added}
-    """)
-  if taken.size < added {
-    fail error.conflict(
-      "It added {added}, and its floor has only {taken.size} left to take back.",
-      code: "too_few_spares",
-    )
-  }
-
-  ids = taken.filter(each => each.place == :written_off or not is_counted).map(each => each.id)
+// Marks a delivery as void, and takes those cartridges off the books for it.
+pub fn void(edit tx: Tx, delivery: Delivery, ids: [Int]) -> Delivery {
   tx.execute("""
     update {Cartridges.rows()} set place = 'voided', voided_by = {delivery.id}, since = now()
     where id = any({ids})
     """)
   voided = Delivery { ..delivery, is_void: true }
   tx.save(Deliveries.rows(), delivery, voided)
-  if counted_at is some(at) {
-    if ids.size < added { book_as_found(edit tx, voided, added - ids.size, at) }
-    hand_over_write_offs(edit tx, voided, at)
-  }
-
   voided
 }
 
-// Books that many spares as found by the count `at`. They're in the cupboard already, so the find's
-// own rows are voided in their place.
-fn book_as_found(edit tx: Tx, voided: Delivery, quantity: Int, at: Moment) {
-  find_id = row.required(tx.execute_one<Int>("""
-    insert into {Deliveries.rows()} (floor_id, sku, quantity, arrived_at, is_found)
-    values ({voided.floor_id}, {voided.sku}, {quantity}, {at}, true) returning id
-    """))
-  tx.execute("""
-    insert into {Cartridges.rows()} (delivery_id, sku, floor_id, place, voided_by, since)
-    select {find_id}, {voided.sku}, {voided.floor_id}, 'voided', {voided.id}, now()
-    from generate_series(1, {quantity})
-    """)
+// Books that many of a void delivery's spares as found by the count `at`. They're in the cupboard
+// already, so the find's own cartridges are voided in their place.
+pub fn keep_as_found(edit tx: Tx, voided: Delivery, quantity: Int, at: Moment) {
+  find = add_delivery(edit tx, voided.floor_id, voided.sku, quantity, at, is_found: true)
+  add_cartridges(edit tx, find, :voided, since: Clock.now(), voided_by: voided.id)
 }
 
-// A void takes the earliest write-offs, which may be another late delivery's. That one gets those
-// that are left of the void one's own, which it or the count `at` wrote off.
-fn hand_over_write_offs(edit tx: Tx, voided: Delivery, at: Moment) {
-  owners = tx.all<Int>("""
-    select written_off_by from {cartridges()}
-    join {standing_deliveries()} on delivery.id = cartridge.written_off_by
-    where voided_by = {voided.id} order by written_off_by
-    """)
-  ids = tx.all<Int>("""
-    select cartridge.id from {voidable_for(voided)}
-    left join {deliveries()} on delivery.id = cartridge.written_off_by
-    where place = 'written_off' and coalesce(delivery.is_void, since <= {at})
-    order by since, cartridge.id limit {owners.size}
-    """)
-  for n, id in ids {
-    tx.must_change("update {Cartridges.rows()} set written_off_by = {owners[n]} where id = {id}")
-  }
+// Makes a cartridge that's written off one of that late delivery's write-offs.
+pub fn charge_write_off(edit tx: Tx, cartridge_id: Int, late_id: Id<Deliveries>) {
+  tx.must_change(
+    "update {Cartridges.rows()} set written_off_by = {late_id} where id = {cartridge_id}"
+  )
 }
 
 // Writes off the spares that a late delivery has just brought.
