@@ -5,7 +5,7 @@ import server/db { Tx }
 import server/row_ids { Id }
 import server/tables
 import ./places { Floors }
-import ./stock { Delivery, Shortfall }
+import ./stock { Delivery }
 import ./toner { Sku }
 
 pub type Counts {}
@@ -30,70 +30,79 @@ pub fn first_since(edit tx: Tx, floor_id: Id<Floors>, sku: Sku, at: Moment) -> M
   tx.one<Moment>("select counted_at from {since(floor_id, sku, at)} order by counted_at limit 1")
 }
 
-data Find is Row { id: Int, counted_at: Moment, unmatched: Int }
+// ## Matching finds with late deliveries
 
-// Takes up to `most` of the cartridges that were found since `at` to be a delivery's, and returns
-// how many. The earliest go first, since a later find may be of a delivery that came later.
+// How many of the cartridges that one count found no delivery has accounted for.
+pub data Find is Row { id: Int, counted_at: Moment, unmatched: Int }
+
+// Takes up to `most` cartridges from the finds that came after a delivery arrived, and returns how
+// many. `finds` has the earliest first, since a later one may be of a delivery that came later.
+pub fn take_earliest(edit finds: [Find], arrived_at: Moment, most: Int) -> Int {
+  var taken = 0
+  for edit find in finds {
+    if find.counted_at <= arrived_at { continue }
+    share = min(find.unmatched, most - taken)
+    find.unmatched -= share
+    taken += share
+  }
+
+  taken
+}
+
+// Matches a delivery that arrived `at` with up to `most` found cartridges, and returns how many.
 pub fn match_found(edit tx: Tx, floor_id: Id<Floors>, sku: Sku, at: Moment, most: Int) -> Int {
-  finds = tx.all<Find>("""
+  saved = tx.all<Find>("""
     select id, counted_at, unmatched from {since(floor_id, sku, at)}
     where unmatched > 0 order by counted_at, id limit {most}
     """)
-  var matched = 0
-  for find in finds {
-    same = min(find.unmatched, most - matched)
-    tx.save(Counts.rows(), find, Find { ..find, unmatched: find.unmatched - same })
-    matched += same
-  }
-
+  var finds = copy saved
+  matched = take_earliest(edit finds, at, most)
+  save_finds(edit tx, saved, finds)
   matched
 }
 
-// After a void, lets the late deliveries that stand have the finds that it made or freed, in place
-// of cartridges that they wrote off.
-pub fn match_again(edit tx: Tx, floor_id: Id<Floors>, sku: Sku) {
-  before = finds_in(edit tx, floor_id, sku)
-  redo_matches(edit tx, floor_id, sku)
-  var freed = finds_in(edit tx, floor_id, sku)
-  for at, find in before { freed[at].unmatched -= find.unmatched }
+// `found` is all that a count has found, matched or not.
+data Tally is Row { saved: Find, found: Int }
 
-  for shortfall in stock.shortfalls(edit tx, floor_id, sku) {
-    Shortfall { late, written_off } = shortfall
-    var matched = 0
-    for edit find in freed {
-      if find.counted_at <= late.arrived_at { continue }
-      same = min(find.unmatched, written_off - matched)
-      find.unmatched -= same
-      matched += same
-    }
-
-    if matched > 0 {
-      _ = match_found(edit tx, floor_id, sku, late.arrived_at, matched)
-      stock.match_write_offs(edit tx, late, matched)
-    }
-  }
-}
-
-// Returns one for each of a cupboard's counts, earliest first.
-fn finds_in(edit tx: Tx, floor_id: Id<Floors>, sku: Sku) -> List<Find> {
-  tx.all<Find>("""
-    select id, counted_at, unmatched from {Counts.rows()}
-    where floor_id = {floor_id} and sku = {sku} order by counted_at, id
-    """)
-}
-
-// Matches a cupboard's finds afresh with the deliveries that still stand, each with as many as it
-// had.
-fn redo_matches(edit tx: Tx, floor_id: Id<Floors>, sku: Sku) {
+// After a void, matches a cupboard's finds afresh with the deliveries that still stand, each with
+// as many as it had. Returns the finds that the void has made or freed, earliest first.
+//
+// A delivery saves how many it was matched with, but not which. So the only way to learn what a
+// void has freed is to match again without it, and see how many more each count has left.
+pub fn rematch(edit tx: Tx, floor_id: Id<Floors>, sku: Sku) -> List<Find> {
   deliveries = stock.standing_deliveries().where("floor_id = {floor_id} and sku = {sku}")
 
   // What a count found is booked as deliveries that have the count's own time.
-  tx.execute("""
-    update {Counts.rows()} set unmatched = (select coalesce(sum(quantity), 0) from {deliveries}
-      where is_found and arrived_at = cupboard_count.counted_at)
-    where floor_id = {floor_id} and sku = {sku}
+  tallies = tx.all<Tally>("""
+    select id, counted_at, unmatched, (select coalesce(sum(quantity), 0)::bigint from {deliveries}
+      where is_found and arrived_at = cupboard_count.counted_at) as found
+    from {Counts.rows()} where floor_id = {floor_id} and sku = {sku} order by counted_at, id
     """)
+  saved = tallies.map(tally => tally.saved)
+  var finds = tallies.map(tally => Find { ..tally.saved, unmatched: tally.found })
   for late in tx.all<Delivery>("select * from {deliveries} where matched > 0 order by id") {
-    _ = match_found(edit tx, floor_id, sku, late.arrived_at, late.matched)
+    _ = take_earliest(edit finds, late.arrived_at, late.matched)
   }
+
+  save_finds(edit tx, saved, finds)
+  List.filled_by(finds.size, at => Find {
+    ..finds[at],
+    unmatched: finds[at].unmatched - saved[at].unmatched,
+  })
+}
+
+// Saves those that differ, in one statement, since a delivery may be matched with 1,000 counts.
+fn save_finds(edit tx: Tx, before: [Find], after: [Find]) {
+  var ids = List<Int>(), unmatched = List<Int>()
+  for at, find in after {
+    if find == before[at] { continue }
+    ids.push(find.id)
+    unmatched.push(find.unmatched)
+  }
+
+  if ids.is_empty() { return }
+  tx.execute("""
+    update {Counts.rows()} set unmatched = ({unmatched}::int8[])[array_position({ids}::int8[], id)]
+    where id = any({ids})
+    """)
 }

@@ -141,20 +141,6 @@ pub fn write_off_rest(edit tx: Tx, late: Delivery) {
     """)
 }
 
-// A late delivery, and how many of the cartridges that it wrote off still are so.
-pub data Shortfall is Row { late: Delivery, written_off: Int }
-
-// Returns those of a cupboard's standing deliveries, earliest recorded first.
-pub fn shortfalls(edit tx: Tx, floor_id: Id<Floors>, sku: Str) -> List<Shortfall> {
-  tx.all<Shortfall>("""
-    select delivery.*, gone.written_off from {standing_deliveries()}
-    join (select written_off_by, count(*) as written_off from {cartridges()}
-      where cartridge.floor_id = {floor_id} and place = 'written_off' and cartridge.sku = {sku}
-      group by written_off_by) gone on gone.written_off_by = delivery.id
-    order by delivery.id
-    """)
-}
-
 // That many of the cartridges that a late delivery wrote off are ones that a count found.
 pub fn match_write_offs(edit tx: Tx, late: Delivery, quantity: Int) {
   ids = tx.all<Int>("""

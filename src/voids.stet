@@ -1,7 +1,7 @@
 // The mailroom voids a delivery that it recorded by mistake, which takes as many cartridges off the
 // books as that put on. Cartridges of one type are alike, so they needn't be the ones it brought.
 import error
-import sql
+import sql { Row }
 import server/db { Tx }
 import server/http
 import server/row_ids { Id }
@@ -67,7 +67,7 @@ fn void_counted(edit tx: Tx, delivery: Delivery, counted_at: Moment) -> Delivery
   }
 
   hand_over_write_offs(edit tx, voided, counted_at)
-  counts.match_again(edit tx, voided.floor_id, voided.sku)
+  match_freed_finds(edit tx, voided)
   voided
 }
 
@@ -125,4 +125,33 @@ fn hand_over_write_offs(edit tx: Tx, voided: Delivery, counted_at: Moment) {
     order by since, cartridge.id limit {owners.size}
     """)
   for n, cartridge_id in left { stock.charge_write_off(edit tx, cartridge_id, owners[n]) }
+}
+
+// The late deliveries that stand get the finds that the void has made or freed, in place of
+// cartridges that they wrote off. No other find replaces a write-off.
+fn match_freed_finds(edit tx: Tx, voided: Delivery) {
+  var freed = counts.rematch(edit tx, voided.floor_id, voided.sku)
+  for shortfall in shortfalls(edit tx, voided) {
+    Shortfall { late, written_off } = shortfall
+    quantity = counts.take_earliest(edit freed, late.arrived_at, written_off)
+    if quantity > 0 {
+      _ = counts.match_found(edit tx, late.floor_id, late.sku, late.arrived_at, quantity)
+      stock.match_write_offs(edit tx, late, quantity)
+    }
+  }
+}
+
+// A late delivery, and how many of the cartridges that it wrote off still are so.
+data Shortfall is Row { late: Delivery, written_off: Int }
+
+// Returns those of the standing deliveries to a void one's cupboard, earliest recorded first.
+fn shortfalls(edit tx: Tx, voided: Delivery) -> List<Shortfall> {
+  tx.all<Shortfall>("""
+    select delivery.*, gone.written_off from {stock.standing_deliveries()}
+    join (select written_off_by, count(*) as written_off from {stock.cartridges()}
+      where cartridge.floor_id = {voided.floor_id} and cartridge.sku = {voided.sku}
+        and place = 'written_off'
+      group by written_off_by) gone on gone.written_off_by = delivery.id
+    order by delivery.id
+    """)
 }
