@@ -32,25 +32,32 @@ fn add_delivery(_: Mailroom, edit tx: Tx, new: NewDelivery) -> Created<Delivery>
   inputs.check_recent("arrived_at", arrived_at)
   floor = places.find_floor(edit tx, new.floor_id)
   catalog.check_sku(edit tx, new.sku)
-  untraced = replacements.find_untraced(edit tx, floor.id, new.sku, arrived_at, new.quantity)
 
-  // A count since it arrived has seen all that's left of it, and the rest is gone. One with no time
-  // comes after every count, even if another server's clock timed that.
+  // One with no time comes after every count, even if another server's clock timed that.
   is_counted = new.arrived_at is not none
     and counts.first_since(edit tx, floor.id, new.sku, arrived_at) is not none
-  matched = if is_counted {
-    counts.match_found(edit tx, floor.id, new.sku, arrived_at, new.quantity - untraced.size)
-  } else {
-    0
-  }
-
-  delivery = stock.deliver(edit tx, floor.id, new.sku, new.quantity, arrived_at, matched: matched)
-  replacements.trace_to(edit tx, delivery, untraced)
-  if is_counted { stock.write_off_rest(edit tx, delivery) }
+  delivery = book(edit tx, new, arrived_at, is_counted)
 
   orders.receive(edit tx, floor, delivery)
   needs.plan(edit tx, floor.building_id)
   Created(delivery)
+}
+
+// Its cartridges first account for the untraced replacements since it arrived, and the others are
+// spares. But if a count has seen all that's left of it, they're that count's finds, or are gone.
+fn book(edit tx: Tx, new: NewDelivery, arrived_at: Moment, is_counted: Bool) -> Delivery {
+  NewDelivery { floor_id, sku, quantity, .. } = new
+  untraced = replacements.find_untraced(edit tx, floor_id, sku, arrived_at, quantity)
+  matched = if is_counted {
+    counts.match_found(edit tx, floor_id, sku, arrived_at, quantity - untraced.size)
+  } else {
+    0
+  }
+
+  delivery = stock.deliver(edit tx, floor_id, sku, quantity, arrived_at, matched: matched)
+  replacements.trace_to(edit tx, delivery, untraced)
+  if is_counted { stock.write_off_rest(edit tx, delivery) }
+  delivery
 }
 
 fn list_deliveries(_: Mailroom, area: Area, paging: Paging) -> Page<Delivery> {

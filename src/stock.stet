@@ -12,11 +12,10 @@ import ./toner { Sku }
 
 pub type Quantity = Int where 1 <= it <= 1000
 
-// The last two are off the books. A `matched` one was written off by a late delivery, and has
-// turned out to be one that a count found.
-pub type Place = cupboard | in_transit | installed | written_off | voided | matched
-pub Place is Json
-pub Place is Row
+// The last two are off the books. A `duplicate` was written off by a late delivery, and has turned
+// out to be a second row for a cartridge that a count found.
+pub type Place = cupboard | in_transit | installed | written_off | voided | duplicate
+pub Place is Row { duplicate as "matched" }
 
 pub type Deliveries {}
 Deliveries is tables.Shared { name = "delivery" }
@@ -46,6 +45,8 @@ pub fn spares() -> sql.Rows<Cartridges> { cartridges().where("place = 'cupboard'
 pub fn unused() -> sql.Rows<Cartridges> {
   cartridges().where("place in ('cupboard', 'in_transit')")
 }
+
+// ## Deliveries
 
 pub data Delivery is Row {
   id: Id<Deliveries>,
@@ -108,50 +109,7 @@ fn add_cartridges(
     """)
 }
 
-// Marks a delivery as void, and takes those cartridges off the books for it.
-pub fn void(edit tx: Tx, delivery: Delivery, ids: [Int]) -> Delivery {
-  tx.execute("""
-    update {Cartridges.rows()} set place = 'voided', voided_by = {delivery.id}, since = now()
-    where id = any({ids})
-    """)
-  voided = Delivery { ..delivery, is_void: true }
-  tx.save(Deliveries.rows(), delivery, voided)
-  voided
-}
-
-// Books that many of a void delivery's spares as found by the count `at`. They're in the cupboard
-// already, so the find's own cartridges are voided in their place.
-pub fn keep_as_found(edit tx: Tx, voided: Delivery, quantity: Int, at: Moment) {
-  find = add_delivery(edit tx, voided.floor_id, voided.sku, quantity, at, is_found: true)
-  add_cartridges(edit tx, find, :voided, since: Clock.now(), voided_by: voided.id)
-}
-
-// Makes a cartridge that's written off one of that late delivery's write-offs.
-pub fn charge_write_off(edit tx: Tx, cartridge_id: Int, late_id: Id<Deliveries>) {
-  tx.must_change(
-    "update {Cartridges.rows()} set written_off_by = {late_id} where id = {cartridge_id}"
-  )
-}
-
-// Writes off the spares that a late delivery has just brought.
-pub fn write_off_rest(edit tx: Tx, late: Delivery) {
-  tx.execute("""
-    update {Cartridges.rows()} set place = 'written_off', written_off_by = {late.id}, since = now()
-    where delivery_id = {late.id} and place = 'cupboard'
-    """)
-}
-
-// That many of the cartridges that a late delivery wrote off are ones that a count found.
-pub fn match_write_offs(edit tx: Tx, late: Delivery, quantity: Int) {
-  ids = tx.all<Int>("""
-    select id from {cartridges()} where written_off_by = {late.id} and place = 'written_off'
-    order by since, id limit {quantity}
-    """)
-  tx.execute(
-    "update {Cartridges.rows()} set place = 'matched', since = now() where id = any({ids})"
-  )
-  tx.save(Deliveries.rows(), late, Delivery { ..late, matched: late.matched + quantity })
-}
+// ## Spares, in and out of cupboards
 
 // `floor_id` is the printer's.
 pub fn install(edit tx: Tx, cartridge_id: Int, floor_id: Id<Floors>) {
@@ -213,4 +171,53 @@ pub fn end_transit(edit tx: Tx, move_id: Int, place: Place) {
     update {Cartridges.rows()} set place = {place}, move_id = null, since = now()
     where move_id = {move_id}
     """)
+}
+
+// ## Late deliveries, which a count has already seen
+
+// Writes off the spares that a late delivery has just brought.
+pub fn write_off_rest(edit tx: Tx, late: Delivery) {
+  tx.execute("""
+    update {Cartridges.rows()} set place = 'written_off', written_off_by = {late.id}, since = now()
+    where delivery_id = {late.id} and place = 'cupboard'
+    """)
+}
+
+// That many of the cartridges that a late delivery wrote off are ones that a count found.
+pub fn match_write_offs(edit tx: Tx, late: Delivery, quantity: Int) {
+  ids = tx.all<Int>("""
+    select id from {cartridges()} where written_off_by = {late.id} and place = 'written_off'
+    order by since, id limit {quantity}
+    """)
+  tx.execute(
+    "update {Cartridges.rows()} set place = {Place.duplicate}, since = now() where id = any({ids})"
+  )
+  tx.save(Deliveries.rows(), late, Delivery { ..late, matched: late.matched + quantity })
+}
+
+// Makes a cartridge that's written off one of that late delivery's write-offs.
+pub fn charge_write_off(edit tx: Tx, cartridge_id: Int, late_id: Id<Deliveries>) {
+  tx.must_change(
+    "update {Cartridges.rows()} set written_off_by = {late_id} where id = {cartridge_id}"
+  )
+}
+
+// ## Voids, whose steps are in src/voids.stet
+
+// Marks a delivery as void, and takes those cartridges off the books for it.
+pub fn void(edit tx: Tx, delivery: Delivery, ids: [Int]) -> Delivery {
+  tx.execute("""
+    update {Cartridges.rows()} set place = 'voided', voided_by = {delivery.id}, since = now()
+    where id = any({ids})
+    """)
+  voided = Delivery { ..delivery, is_void: true }
+  tx.save(Deliveries.rows(), delivery, voided)
+  voided
+}
+
+// Books that many of a void delivery's spares as found by the count `at`. They're in the cupboard
+// already, so the find's own cartridges are voided in their place.
+pub fn keep_as_found(edit tx: Tx, voided: Delivery, quantity: Int, at: Moment) {
+  find = add_delivery(edit tx, voided.floor_id, voided.sku, quantity, at, is_found: true)
+  add_cartridges(edit tx, find, :voided, since: Clock.now(), voided_by: voided.id)
 }
