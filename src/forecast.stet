@@ -7,6 +7,21 @@ import ./toner { Color, Level, PageCount, RatedPages }
 
 const day = 24h
 
+// A color at this level or less is running out, whatever its forecast.
+pub const nearly_empty = 5
+
+// Shaking raises a cartridge's level, but adds no toner. A nearly empty one may then read this.
+const highest_when_shaken = 25
+
+// An unmeasured cyan, magenta or yellow only goes by its rating at this level or less.
+const highest_by_rating = 25
+
+// It takes a fall of this many points to measure how long a cartridge lasts.
+const least_fall_measured = 10
+
+// A level that stands still may hide this many points of use, even in a gauge with finer steps.
+const least_unseen = 10
+
 // ## A printer's pace
 
 // The pages printed in two spans, which both end at the last reading. The short one becomes the
@@ -91,6 +106,9 @@ pub fn Pace.time_to_print(self, pages: Int, now: Moment) -> Moment? {
 pub data Fall { lowest: Level, measured_yield: Int?, step: Level? }
 pub Fall is Json { is_saved = true }
 
+// Only levels above 0 make a fall or a rise.
+fn Fall.is_undone_by(self, level: Level) -> Bool { @lowest > 0 and level >= @lowest + jump }
+
 // How far the cartridge in a printer has gone since it was first seen.
 pub data Wear {
   first_level: Level = 0,
@@ -114,17 +132,21 @@ pub fn Wear.restarted(self, level: Level) -> Wear {
   Wear { ..self, first_level: level, pages_since_first: 0 }
 }
 
-// The cartridge has gone from the level `was` to `level`. A level that stays the same says nothing
-// of the yield, as some printers only report it in steps of 10 or 25. For the same reason a fall
-// over a few pages is no measure, since the cartridge may have been first seen just before a step.
-pub fn Wear.after(self, printed: PageCount, was: Level, level: Level, rated: RatedPages) -> Wear {
+// The cartridge has printed that many more pages, and gone from the level `was` to `level`.
+pub fn Wear.after(self, printed: PageCount, was: Level, level: Level) -> Wear {
   var wear = Wear { ..self, pages_since_first: @pages_since_first + printed }
   if level < was { wear.step = min(was - level, @step else 100) }
-  if level != was and @first_level - level >= 10 and wear.pages_since_first > rated / 20 {
-    wear.measured_yield = wear.pages_since_first * 100 / (@first_level - level)
-  }
-
   wear
+}
+
+// Measures the yield by a level that has gone from `was` to `level`. One that stays the same says
+// nothing, as some printers only report it in steps of 10 or 25. For the same reason a fall over a
+// few pages is no measure, since the cartridge may have been first seen just before a step.
+pub fn Wear.measure(edit self, was: Level, level: Level, rated: RatedPages) {
+  fall = @first_level - level
+  if level != was and fall >= least_fall_measured and @pages_since_first > rated / 20 {
+    @measured_yield = @pages_since_first * 100 / fall
+  }
 }
 
 // The level has gone from `was` to `level` with no replacement, and `before` is the wear until
@@ -134,7 +156,7 @@ pub fn Wear.without_dips(self, before: Wear, was: Level, level: Level) -> Wear {
   var wear = copy self, falls = copy @falls.value
   if was - level >= jump {
     falls.push(Fall { lowest: level, measured_yield: before.measured_yield, step: before.step })
-  } else if falls.find_where(fall => level >= fall.lowest + jump) is some(at) {
+  } else if falls.find_where(fall => fall.is_undone_by(level)) is some(at) {
     wear = Wear {
       ..@restarted(level),
       measured_yield: falls[at].measured_yield,
@@ -156,27 +178,38 @@ pub fn Wear.replaced(self, level: Level) -> Wear {
 // A printer's pages may be nearly all black, so a rating says little of how fast another color
 // goes. Until that's measured, the rating only stands in for it once the cartridge is low.
 pub fn Wear.can_forecast(self, color: Color, level: Level) -> Bool {
-  color == :black or @measured_yield is not none or level <= 25
+  color == :black or @measured_yield is not none or level <= highest_by_rating
 }
 
 // `pages_at_level` have been printed since the printer first showed `level`. Those use up to one of
-// its steps, or 10 points if that's more. If the level still hasn't fallen, this color isn't being
-// used.
+// its steps, or `least_unseen` if that's more. If the level still hasn't fallen, this color isn't
+// being used.
 pub fn Wear.pages_left(self, level: Level, pages_at_level: Int, rated: RatedPages) -> Int {
   whole = @measured_yield else rated
-  most_unseen = whole * max(@step else 0, 10) / 100
+  most_unseen = whole * max(@step else 0, least_unseen) / 100
   max(whole * level / 100 - min(pages_at_level, most_unseen), 0)
 }
 
 // ## When to find another cartridge
 
+// Whether a level is only this high because a cartridge that had run low has been shaken.
+pub fn looks_shaken(had_run_low: Bool, level: Level) -> Bool {
+  had_run_low and nearly_empty < level <= highest_when_shaken
+}
+
 // A printer's own warning comes at 10 to 25 points, which in a quiet printer is months too early.
-// So this goes by the date. Once a cartridge is needed it stays so until the forecast has doubled,
-// or a quiet day would withdraw an order that the next day raises again.
-pub fn is_running_out(level: Level, time_left: Duration?, was_running_out: Bool) -> Bool {
-  claim if level <= 5 or (time_left is some(left) and left <= 336h) { result }
-  claim if result and level > 5 { time_left is some(left) and left <= 672h }
+// So unless a cartridge has run low, which shaking doesn't undo, this goes by the date. Once one is
+// needed it stays so until the forecast has doubled, or a quiet day would withdraw an order that
+// the next day raises again.
+pub fn is_running_out(
+  level: Level,
+  is_shaken: Bool,
+  time_left: Duration?,
+  was_running_out: Bool,
+) -> Bool {
+  claim if level <= 5 or is_shaken or (time_left is some(left) and left <= 336h) { result }
+  claim if result and level > 5 and not is_shaken { time_left is some(left) and left <= 672h }
 
   notice = if was_running_out { day * 28 } else { day * 14 }
-  level <= 5 or (time_left is some(left) and left <= notice)
+  level <= nearly_empty or is_shaken or (time_left is some(left) and left <= notice)
 }
