@@ -43,14 +43,18 @@ pub data Gauge {
 
   // The level of a cartridge that was surely swapped for an emptier one, or 0. Not even a level
   // that reads as new counts unless it's fuller, so this is forgotten at any sign that it's back.
-  set_aside: Level = 0,
+  surely_swapped_out: Level = 0,
 
-  // The fullest that was or may have been, and is still expected back. If earlier pages explain a
-  // fall, it may have been a swap, or one step of a gauge that moves in big steps.
-  maybe_set_aside: Level = 0,
+  // The level of the fullest that was or may have been swapped out, or 0. If earlier pages explain
+  // a fall, it may only have been a gauge's big step. So this doesn't hold back a level that reads
+  // as new, and is kept until a rise looks like that very cartridge's return.
+  expected_back: Level = 0,
 }
 
-pub Gauge is Row
+pub Gauge is Row {
+  surely_swapped_out as "set_aside"
+  expected_back as "maybe_set_aside"
+}
 
 // Whether printing that many pages could have lowered the level by `fall` points.
 fn explains(pages: Int, fall: Int, rated: RatedPages) -> Bool {
@@ -64,30 +68,31 @@ pub fn Gauge.is_replaced_by(self, sample: Sample) -> Bool {
       and (level >= 70 or sample.printed * 300 >= (100 - level) * sample.rated)
   }
 
-  // If enough was, it has to be 25 over the last level and any cartridge that was set aside.
+  // If enough was, it has to be 25 over the last level and any cartridge surely swapped out.
   claim if sample.level is some(level)
       and level < 70
       and sample.printed * 300 >= (100 - level) * sample.rated {
-    result == (@level > 0 and level >= max(@level, @set_aside) + 25)
+    result == (@level > 0 and level >= max(@level, @surely_swapped_out) + 25)
   }
 
   // So has a level of 70 or more. If it's lower than a full cartridge would be by now, it also has
-  // to be 25 over any that may have been set aside.
+  // to be 25 over any that's expected back.
   claim if sample.level is some(level) and level >= 70 and @level > 0 and level >= @level + 25 {
     result
-      == (level >= @set_aside + 25 and (sample.reads_as_new() or level >= @maybe_set_aside + 25))
+      == (level >= @surely_swapped_out + 25
+        and (sample.reads_as_new() or level >= @expected_back + 25))
   }
 
   // Without such a jump, only 95 or more counts, and only after a cartridge has run dry.
   claim if sample.level is some(level) and (@level == 0 or level < @level + 25) {
-    result == (@state == :dry and level >= 95 and level >= @set_aside + 25)
+    result == (@state == :dry and level >= 95 and level >= @surely_swapped_out + 25)
   }
 
   level = sample.level else return false
   has_jumped = (@level > 0 and level >= @level + jump) or (@state == :dry and level >= full)
-  could_be_unused = level >= full or explains(sample.printed, 100 - level, sample.rated)
-  could_be_new = could_be_unused or (level >= nearly_full and level >= @maybe_set_aside + jump)
-  has_jumped and could_be_new and level >= @set_aside + jump
+  reads_as_new = level >= full or explains(sample.printed, 100 - level, sample.rated)
+  is_too_full_to_be_old = level >= nearly_full and level >= @expected_back + jump
+  has_jumped and (reads_as_new or is_too_full_to_be_old) and level >= @surely_swapped_out + jump
 }
 
 // Whether the level has jumped without a replacement. It may still be a new cartridge's.
@@ -115,8 +120,8 @@ pub fn Gauge.after(self, sample: Sample) -> Gauge {
     } else {
       0
     },
-    set_aside: @set_aside_after(level, pages_at_level, sample.rated),
-    maybe_set_aside: @maybe_set_aside_after(level, sample),
+    surely_swapped_out: @surely_swapped_out_after(level, pages_at_level, sample.rated),
+    expected_back: @expected_back_after(level, sample),
   }
 }
 
@@ -124,7 +129,7 @@ pub fn Gauge.after(self, sample: Sample) -> Gauge {
 pub fn Gauge.shows_another_cartridge(self, sample: Sample) -> Bool {
   next = @after(sample)
   @is_replaced_by(sample)
-    or next.set_aside != @set_aside
+    or next.surely_swapped_out != @surely_swapped_out
     or next.level >= @level + jump
     or (@level == 0 and next.level > 0)
 }
@@ -148,15 +153,18 @@ fn Gauge.is_swapped_for(self, level: Level, pages: Int, rated: RatedPages) -> Bo
   fall >= jump and not explains(pages, fall, rated)
 }
 
-fn Gauge.set_aside_after(self, level: Level, pages: Int, rated: RatedPages) -> Level {
-  if @is_swapped_for(level, pages, rated) { return max(@set_aside, @level) }
+fn Gauge.surely_swapped_out_after(self, level: Level, pages: Int, rated: RatedPages) -> Level {
+  if @is_swapped_for(level, pages, rated) { return max(@surely_swapped_out, @level) }
 
-  may_be_back = level >= @set_aside or (level >= @level + jump and level + jump > @set_aside)
-  if may_be_back { 0 } else { @set_aside }
+  may_be_back =
+    level >= @surely_swapped_out or (level >= @level + jump and level + jump > @surely_swapped_out)
+  if may_be_back { 0 } else { @surely_swapped_out }
 }
 
-fn Gauge.maybe_set_aside_after(self, level: Level, sample: Sample) -> Level {
-  expected = max(@maybe_set_aside, @set_aside)  // The earliest builds only saved the second.
+fn Gauge.expected_back_after(self, level: Level, sample: Sample) -> Level {
+  // Builds from before the step add_slot_maybe_set_aside only saved a sure swap, and left
+  // `expected_back` at 0.
+  expected = max(@expected_back, @surely_swapped_out)
   if @is_swapped_for(level, sample.printed, sample.rated) { return max(expected, @level) }
 
   is_back = @is_unexplained_rise(sample) and level >= expected - drift

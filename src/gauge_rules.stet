@@ -54,8 +54,8 @@ pub fn counts_swap_back(before: Gauge, other: Sample, used: [Sample], back: Samp
   if before.is_replaced_by(other) { return true }
   var gauge = before.after(other)
   for at, sample in used {
-    invariant gauge.maybe_set_aside >= before.level
-    invariant may_be_step or gauge.set_aside >= before.level
+    invariant gauge.expected_back >= before.level
+    invariant may_be_step or gauge.surely_swapped_out >= before.level
     invariant if only_falls(used) {
       every later in at..used.size { (used[later].level else 0) <= gauge.level }
     }
@@ -87,7 +87,7 @@ pub fn counts_late_return(before: Gauge, other: Sample, between: [Sample], back:
 
   var gauge = before.after(other)
   for sample in between {
-    invariant gauge.maybe_set_aside >= before.level
+    invariant gauge.expected_back >= before.level
 
     level = sample.level else 0
     is_like_it = level >= gauge.level + 25 and level >= before.level - 10
@@ -132,7 +132,7 @@ pub fn miscounts(first: Level, stretches: [Stretch], rated: RatedPages) -> Bool 
 
   var gauge = Gauge {}.after(Sample { level: first, printed: 0, rated })
   for at, stretch in stretches {
-    invariant gauge.set_aside == 0
+    invariant gauge.surely_swapped_out == 0
     invariant match if at == 0 { first } else { stretches[at - 1].level } {
       0 => 0 < gauge.level <= 37
       shown => gauge.level == shown and gauge.state == :showing

@@ -98,7 +98,7 @@ pub fn records_return(
   _ = memory.judge(seen, rated)
   for report in away {
     invariant some(memory.gauge.level) == seen.level
-      or memory.gauge.maybe_set_aside >= (seen.level else 0)
+      or memory.gauge.expected_back >= (seen.level else 0)
     invariant memory.meter is some(saved) and saved.page_count >= seen.page_count
 
     _ = memory.judge(report, rated)
