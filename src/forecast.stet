@@ -59,30 +59,41 @@ pub fn Pace.after(self, printed: PageCount, since: Moment, at: Moment) -> Pace {
   Pace { ..self, long_pages: @long_pages + printed, short_pages }
 }
 
+// The pages that were printed from `since` until the short span began.
+data Gap { since: Moment, pages: Int }
+
+// Builds from before the step add_meter_gap saved the two spans alone. So if one of those began the
+// short span, the gap is missing or is an earlier one's, and all of the time before stands in.
+fn Pace.gap(self) -> Gap {
+  match @gap_since {
+    some(since) if since >= @long_since => Gap { since, pages: @gap_pages }
+    else => Gap { since: @long_since, pages: @long_pages - @short_pages }
+  }
+}
+
 // That many pages in that many seconds.
 data Rate { pages: i128, seconds: i128 }
 
-// The rate of the last two to four weeks, or of all the readings if they cover less.
+fn Rate.over(span: Duration, pages: Int) -> Rate { Rate { pages, seconds: span.seconds() } }
+
+// The rate of the last two to four weeks, or of all the readings if they cover less. It goes back
+// as far as it can: to the start of the long span, or else of the gap, or else part way into that.
 fn Pace.rate(self, now: Moment) -> Rate {
   oldest = now - day * 28
-  if @long_since >= oldest {
-    return Rate { pages: @long_pages, seconds: (now - @long_since).seconds() }
-  }
-
-  // If an older build began this span, all that's known is its pages until `short_since`.
-  (gap_since, gap_pages) = match @gap_since {
-    some(since) if since >= @long_since => (since, @gap_pages)
-    else => (@long_since, @long_pages - @short_pages)
-  }
+  if @long_since >= oldest { return Rate.over(now - @long_since, @long_pages) }
 
   // The gap began in the long span's first two weeks, so that's over two weeks ago.
-  if gap_since >= oldest {
-    return Rate { pages: gap_pages + @short_pages, seconds: (now - gap_since).seconds() }
-  }
+  gap = @gap()
+  if gap.since >= oldest { return Rate.over(now - gap.since, gap.pages + @short_pages) }
 
-  // The gap's pages are spread evenly. Both sides are scaled by its length, so none is rounded off.
-  (whole, part) = (i128((@short_since - gap_since).ms()), i128((@short_since - oldest).ms()))
-  Rate { pages: part * gap_pages + whole * @short_pages, seconds: whole * (now - oldest).seconds() }
+  @rate_from_within(gap, oldest, now)
+}
+
+// The rate since `start`, which is inside the gap, whose pages are spread evenly. Both sides are
+// scaled by the gap's length, so that none is rounded off.
+fn Pace.rate_from_within(self, gap: Gap, start: Moment, now: Moment) -> Rate {
+  (whole, part) = (i128((@short_since - gap.since).ms()), i128((@short_since - start).ms()))
+  Rate { pages: part * gap.pages + whole * @short_pages, seconds: whole * (now - start).seconds() }
 }
 
 // When that many more pages will have been printed, if the last reading is `now`. It's none until
