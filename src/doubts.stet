@@ -31,13 +31,13 @@ fn with_spare_for(printer: Printer, color: Color, area: Area) -> sql.Rows<Cupboa
     """
 }
 
-fn building_of(edit tx: Tx, printer: Printer) -> Area {
-  Area { building_id: places.find_floor(edit tx, printer.floor_id).building_id }
+fn whole_building(edit tx: Tx, printer: Printer) -> Area {
+  Area { building_id: places.building_of(edit tx, printer.floor_id) }
 }
 
 // An untraced cartridge may have come from any floor of the building.
 pub fn add_for_replacement(edit tx: Tx, printer: Printer, color: Color, replacement_id: Int) {
-  building = building_of(edit tx, printer)
+  building = whole_building(edit tx, printer)
   tx.execute("""
     insert into {Doubts.rows()} (floor_id, sku, replacement_id)
     select floor_id, sku, {replacement_id} from {with_spare_for(printer, color, building)} cupboard
@@ -50,7 +50,7 @@ pub fn add_for_rise(edit tx: Tx, printer: Printer, color: Color) {
   has_spare = tx.one<Cupboard>(
     "select * from {with_spare_for(printer, color, own_floor)} cupboard limit 1"
   ) is not none
-  area = if has_spare { own_floor } else { building_of(edit tx, printer) }
+  area = if has_spare { own_floor } else { whole_building(edit tx, printer) }
   tx.execute("""
     insert into {Doubts.rows()} (floor_id, sku)
     select floor_id, sku from {with_spare_for(printer, color, area)} cupboard

@@ -89,7 +89,7 @@ fn finish(edit tx: Tx, id: Id<Moves>, is_lost: Bool) -> Move {
   ended = Move { ..move, status: if is_lost { :lost } else { :arrived } }
   tx.save(Moves.rows(), move, ended)
   stock.end_transit(edit tx, id.value, if is_lost { :written_off } else { :cupboard })
-  needs.plan(edit tx, places.find_floor(edit tx, move.to_floor_id).building_id)
+  needs.plan(edit tx, places.building_of(edit tx, move.to_floor_id))
   ended
 }
 

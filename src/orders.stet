@@ -155,6 +155,6 @@ fn change_status(edit tx: Tx, id: Id<Orders>, expected: Status, status: Status) 
 
   changed = Order { ..order, status }
   tx.save(Orders.rows(), order, changed)
-  needs.plan(edit tx, places.find_floor(edit tx, order.floor_id).building_id)
+  needs.plan(edit tx, places.building_of(edit tx, order.floor_id))
   changed
 }

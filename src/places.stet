@@ -73,6 +73,10 @@ pub fn find_floor(edit tx: Tx, id: Id<Floors>) -> Floor {
   tx.find<Floor>(Floors.rows(), id) else fail error.not_found("There's no such floor.")
 }
 
+pub fn building_of(edit tx: Tx, floor_id: Id<Floors>) -> Id<Buildings> {
+  find_floor(edit tx, floor_id).building_id
+}
+
 fn add_floor(_: Facilities, edit tx: Tx, new: NewFloor) -> Created<Floor> {
   building = tx.find<Building>(Buildings.rows(), new.building_id)
     else fail error.not_found("There's no such building.")

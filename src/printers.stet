@@ -108,6 +108,6 @@ fn retire(_: Facilities, edit tx: Tx, id: Id<Printers>) -> Printer {
     "update {Printers.rows()} set retired_at = now(), token_hash = null where id = {id}"
   )
   needs.close_all(edit tx, id)
-  needs.plan(edit tx, places.find_floor(edit tx, printer.floor_id).building_id)
+  needs.plan(edit tx, places.building_of(edit tx, printer.floor_id))
   row.required(tx.find<Printer>(Printers.rows(), id))
 }

@@ -126,7 +126,7 @@ fn add_reading(device: Device, edit tx: Tx, reading: Reading) -> Receipt {
   }
 
   if has_news {
-    needs.plan(edit tx, places.find_floor(edit tx, printer.floor_id).building_id)
+    needs.plan(edit tx, places.building_of(edit tx, printer.floor_id))
   }
 
   receipt

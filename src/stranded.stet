@@ -23,9 +23,9 @@ data Stranded is Json, Row {
 }
 
 // A row for each printer, and each type of cartridge that fits it.
-data Taker is Row { printer_id: Int, building_id: Int, sku: Text, is_retired: Bool }
+data PrinterFit is Row { printer_id: Int, building_id: Int, sku: Text, is_retired: Bool }
 
-fn takers() -> sql.Rows<Taker> {
+fn printer_fits() -> sql.Rows<PrinterFit> {
   """
     select printer.id as printer_id, floor.building_id, fit.sku, retired_at is not null as is_retired
     from {printers.all()}
@@ -37,17 +37,17 @@ fn takers() -> sql.Rows<Taker> {
 fn list_stranded(_: Facilities, area: Area, paging: Paging) -> Page<Stranded> {
   rows: sql.Rows<Stranded> = """
     select floor_id, sku, quantity,
-      array(select printer_id from {takers()} taker
-        where taker.sku = pile.sku and taker.building_id = pile.building_id
+      array(select printer_id from {printer_fits()} fitting
+        where fitting.sku = pile.sku and fitting.building_id = pile.building_id
         order by printer_id) as retired_printer_ids,
-      array(select distinct taker.building_id from {takers()} taker
-        where taker.sku = pile.sku and not is_retired order by 1) as usable_in_building_ids
+      array(select distinct fitting.building_id from {printer_fits()} fitting
+        where fitting.sku = pile.sku and not is_retired order by 1) as usable_in_building_ids
     from (
       select building_id, floor_id, sku, count(*) as quantity
       from {stock.spares()} join {places.floors_in(area)} on floor.id = cartridge.floor_id
       group by building_id, floor_id, sku) pile
-    where not exists (select 1 from {takers()} taker
-      where taker.sku = pile.sku and taker.building_id = pile.building_id and not is_retired)
+    where not exists (select 1 from {printer_fits()} fitting
+      where fitting.sku = pile.sku and fitting.building_id = pile.building_id and not is_retired)
     """
   db.page<Stranded>(rows, "floor_id, sku", paging.page())
 }

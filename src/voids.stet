@@ -25,7 +25,7 @@ fn void_delivery(_: Mailroom, edit tx: Tx, id: Id<Deliveries>) -> Delivery {
     some(counted_at) => void_counted(edit tx, delivery, counted_at)
   }
 
-  building_id = places.find_floor(edit tx, delivery.floor_id).building_id
+  building_id = places.building_of(edit tx, delivery.floor_id)
   orders.take_back(edit tx, building_id, voided)
   doubts.end_if_empty(edit tx, delivery.floor_id, delivery.sku)
   needs.plan(edit tx, building_id)
