@@ -1,5 +1,5 @@
 // Tells the mailroom which cupboards to count. A spare that's on the books and isn't there holds
-// back an order, and staff can't count everything. A cupboard is one type on one floor.
+// back an order, and staff can't count everything.
 import json { Json }
 import sql { Row }
 import server/db { Page }
@@ -12,7 +12,7 @@ import ./doubts
 import ./inputs { Paging }
 import ./moves
 import ./needs
-import ./places { Area, Floors }
+import ./places { Area, Cupboard, Floors }
 import ./readings
 import ./stock
 
@@ -28,10 +28,10 @@ type Reason = empty_printer | untraced | unexplained_rise | stale
 Reason is Json
 Reason is Row
 
-data Cupboard is Row { floor_id: Id<Floors>, sku: Text, quantity: Int, claimed: Int }
+data Claimed is Row { floor_id: Id<Floors>, sku: Text, quantity: Int, claimed: Int }
 
 // Those that have a spare on the books.
-fn cupboards(area: Area) -> sql.Rows<Cupboard> {
+fn cupboards(area: Area) -> sql.Rows<Claimed> {
   """
     select floor_id, sku, count(*) as quantity,
       (select count(*) from {needs.on_spares()}
@@ -41,10 +41,8 @@ fn cupboards(area: Area) -> sql.Rows<Cupboard> {
     """
 }
 
-data Wait is Row { floor_id: Id<Floors>, sku: Text }
-
 // The cupboard that each long-empty color claims, unless it's been counted since the first 0.
-fn waits() -> sql.Rows<Wait> {
+fn waits() -> sql.Rows<Cupboard> {
   """
     select source_floor_id as floor_id, need.sku
     from {needs.on_spares()}
@@ -56,7 +54,7 @@ fn waits() -> sql.Rows<Wait> {
     """
 }
 
-data Sighting is Row { floor_id: Id<Floors>, sku: Text, seen_at: Moment }
+data Sighting is Row { cupboard: Cupboard, seen_at: Moment }
 
 // Each time that someone is known to have been to a cupboard.
 fn sightings() -> sql.Rows<Sighting> {

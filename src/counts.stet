@@ -2,11 +2,9 @@
 // had already arrived, but that's only recorded afterward.
 import sql { Row }
 import server/db { Tx }
-import server/row_ids { Id }
 import server/tables
-import ./places { Floors }
+import ./places { Cupboard }
 import ./stock { Delivery }
-import ./toner { Sku }
 
 pub type Counts {}
 Counts is tables.Shared { name = "cupboard_count" }
@@ -14,20 +12,24 @@ Counts is tables.Shared { name = "cupboard_count" }
 pub fn all() -> sql.Rows<Counts> { Counts.rows().read_only() }
 
 // `found` is how many cartridges it added to the books.
-pub fn save(edit tx: Tx, floor_id: Id<Floors>, sku: Sku, found: Int, at: Moment) {
+pub fn save(edit tx: Tx, cupboard: Cupboard, found: Int, at: Moment) {
   tx.execute("""
     insert into {Counts.rows()} (floor_id, sku, counted_at, unmatched)
-    values ({floor_id}, {sku}, {at}, {found})
+    values ({cupboard.floor_id}, {cupboard.sku}, {at}, {found})
     """)
 }
 
-fn since(floor_id: Id<Floors>, sku: Sku, at: Moment) -> sql.Rows<Counts> {
-  Counts.rows().where("floor_id = {floor_id} and sku = {sku} and counted_at > {at}").read_only()
+fn counts_of(cupboard: Cupboard) -> sql.Rows<Counts> {
+  all().where("floor_id = {cupboard.floor_id} and sku = {cupboard.sku}")
+}
+
+fn since(cupboard: Cupboard, at: Moment) -> sql.Rows<Counts> {
+  counts_of(cupboard).where("counted_at > {at}")
 }
 
 // When a cupboard was first counted after `at`.
-pub fn first_since(edit tx: Tx, floor_id: Id<Floors>, sku: Sku, at: Moment) -> Moment? {
-  tx.one<Moment>("select counted_at from {since(floor_id, sku, at)} order by counted_at limit 1")
+pub fn first_since(edit tx: Tx, cupboard: Cupboard, at: Moment) -> Moment? {
+  tx.one<Moment>("select counted_at from {since(cupboard, at)} order by counted_at limit 1")
 }
 
 // ## Matching finds with late deliveries
@@ -50,9 +52,9 @@ pub fn take_earliest(edit finds: [Find], arrived_at: Moment, most: Int) -> Int {
 }
 
 // Matches a delivery that arrived `at` with up to `most` found cartridges, and returns how many.
-pub fn match_found(edit tx: Tx, floor_id: Id<Floors>, sku: Sku, at: Moment, most: Int) -> Int {
+pub fn match_found(edit tx: Tx, cupboard: Cupboard, at: Moment, most: Int) -> Int {
   saved = tx.all<Find>("""
-    select id, counted_at, unmatched from {since(floor_id, sku, at)}
+    select id, counted_at, unmatched from {since(cupboard, at)}
     where unmatched > 0 order by counted_at, id limit {most}
     """)
   var finds = copy saved
@@ -69,14 +71,15 @@ data Tally is Row { saved: Find, found: Int }
 //
 // A delivery saves how many it was matched with, but not which. So the only way to learn what a
 // void has freed is to match again without it, and see how many more each count has left.
-pub fn rematch(edit tx: Tx, floor_id: Id<Floors>, sku: Sku) -> List<Find> {
-  deliveries = stock.standing_deliveries().where("floor_id = {floor_id} and sku = {sku}")
+pub fn rematch(edit tx: Tx, cupboard: Cupboard) -> List<Find> {
+  deliveries =
+    stock.standing_deliveries().where("floor_id = {cupboard.floor_id} and sku = {cupboard.sku}")
 
   // What a count found is booked as deliveries that have the count's own time.
   tallies = tx.all<Tally>("""
     select id, counted_at, unmatched, (select coalesce(sum(quantity), 0)::bigint from {deliveries}
       where is_found and arrived_at = cupboard_count.counted_at) as found
-    from {Counts.rows()} where floor_id = {floor_id} and sku = {sku} order by counted_at, id
+    from {counts_of(cupboard)} order by counted_at, id
     """)
   saved = tallies.map(tally => tally.saved)
   var finds = tallies.map(tally => Find { ..tally.saved, unmatched: tally.found })

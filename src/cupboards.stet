@@ -1,4 +1,4 @@
-// What's in each floor's cupboard, and where all the other cartridges have gone. Staff can
+// What's in each cupboard, and where all the other cartridges have gone. Staff can
 // correct what has been inferred, by counting a cupboard.
 import error
 import json { Json }
@@ -13,7 +13,7 @@ import ./counts
 import ./doubts
 import ./inputs { Paging }
 import ./needs
-import ./places { Area, Floors }
+import ./places { Area, Cupboard, Floors }
 import ./replacements
 import ./stock { Quantity }
 import ./toner { Sku }
@@ -45,25 +45,24 @@ data Correction is Json { found: Int, missing: Int, traced: Int }
 fn record_count(_: Mailroom, edit tx: Tx, count: Count) -> Correction {
   floor = places.find_floor(edit tx, count.floor_id)
   catalog.check_sku(edit tx, count.sku)
+  cupboard = Cupboard { floor_id: floor.id, sku: count.sku }
   now = Clock.now()
-  var surplus = count.quantity - stock.count(edit tx, floor.id, count.sku)
-  if surplus > 0 {
-    surplus -= stock.arrive_early(edit tx, floor.id, count.sku, surplus)
-  }
+  var surplus = count.quantity - stock.quantity_in(edit tx, cupboard)
+  if surplus > 0 { surplus -= stock.arrive_early(edit tx, cupboard, surplus) }
 
   var traced = 0
   if surplus > 0 {
     found =
       error.check_field("quantity", Quantity.of(surplus), "is over 1000 more than the books have")
-    _ = stock.deliver(edit tx, floor.id, count.sku, found, now, is_found: true)
+    _ = stock.deliver(edit tx, cupboard, found, now, is_found: true)
   } else if surplus < 0 {
-    missing = stock.pick(edit tx, floor.id, count.sku, -surplus)
-    traced = replacements.trace_missing(edit tx, floor.id, count.sku, missing)
+    missing = stock.pick(edit tx, cupboard, -surplus)
+    traced = replacements.trace_missing(edit tx, cupboard, missing)
     stock.write_off(edit tx, missing[traced..])
   }
 
-  counts.save(edit tx, floor.id, count.sku, max(surplus, 0), now)
-  doubts.end_for_cupboard(edit tx, floor.id, count.sku)
+  counts.save(edit tx, cupboard, max(surplus, 0), now)
+  doubts.end_for_cupboard(edit tx, cupboard)
   needs.plan(edit tx, floor.building_id)
   Correction { found: max(surplus, 0), missing: max(-surplus, 0), traced }
 }
@@ -74,9 +73,10 @@ data WriteOff is Json { floor_id: Id<Floors>, sku: Sku, quantity: Quantity }
 fn write_off(_: Facilities, edit tx: Tx, wanted: WriteOff) {
   floor = places.find_floor(edit tx, wanted.floor_id)
   catalog.check_sku(edit tx, wanted.sku)
-  picked = stock.pick(edit tx, floor.id, wanted.sku, wanted.quantity)
+  cupboard = Cupboard { floor_id: floor.id, sku: wanted.sku }
+  picked = stock.pick(edit tx, cupboard, wanted.quantity)
   stock.write_off(edit tx, picked)
-  doubts.end_if_empty(edit tx, floor.id, wanted.sku)
+  doubts.end_if_empty(edit tx, cupboard)
   needs.plan(edit tx, floor.building_id)
 }
 

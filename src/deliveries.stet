@@ -10,7 +10,7 @@ import ./counts
 import ./inputs { Paging }
 import ./needs
 import ./orders
-import ./places { Area, Floors }
+import ./places { Area, Cupboard, Floors }
 import ./replacements
 import ./stock { Delivery, Quantity }
 import ./toner { Sku }
@@ -27,6 +27,8 @@ data NewDelivery is Json {
   arrived_at: Moment? = none,
 }
 
+fn NewDelivery.cupboard(self) -> Cupboard { Cupboard { floor_id: @floor_id, sku: @sku } }
+
 fn add_delivery(_: Mailroom, edit tx: Tx, new: NewDelivery) -> Created<Delivery> {
   arrived_at = new.arrived_at else Clock.now()
   inputs.check_recent("arrived_at", arrived_at)
@@ -35,7 +37,7 @@ fn add_delivery(_: Mailroom, edit tx: Tx, new: NewDelivery) -> Created<Delivery>
 
   // One with no time comes after every count, even if another server's clock timed that.
   is_counted = new.arrived_at is not none
-    and counts.first_since(edit tx, floor.id, new.sku, arrived_at) is not none
+    and counts.first_since(edit tx, new.cupboard(), arrived_at) is not none
   delivery = book(edit tx, new, arrived_at, is_counted)
 
   orders.receive(edit tx, floor, delivery)
@@ -46,15 +48,15 @@ fn add_delivery(_: Mailroom, edit tx: Tx, new: NewDelivery) -> Created<Delivery>
 // Its cartridges first account for the untraced replacements since it arrived, and the others are
 // spares. But if a count has seen all that's left of it, they're that count's finds, or are gone.
 fn book(edit tx: Tx, new: NewDelivery, arrived_at: Moment, is_counted: Bool) -> Delivery {
-  NewDelivery { floor_id, sku, quantity, .. } = new
-  untraced = replacements.find_untraced(edit tx, floor_id, sku, arrived_at, quantity)
+  (cupboard, quantity) = (new.cupboard(), new.quantity)
+  untraced = replacements.find_untraced(edit tx, cupboard, arrived_at, quantity)
   matched = if is_counted {
-    counts.match_found(edit tx, floor_id, sku, arrived_at, quantity - untraced.size)
+    counts.match_found(edit tx, cupboard, arrived_at, quantity - untraced.size)
   } else {
     0
   }
 
-  delivery = stock.deliver(edit tx, floor_id, sku, quantity, arrived_at, matched: matched)
+  delivery = stock.deliver(edit tx, cupboard, quantity, arrived_at, matched: matched)
   replacements.trace_to(edit tx, delivery, untraced)
   if is_counted { stock.write_off_rest(edit tx, delivery) }
   delivery

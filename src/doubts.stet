@@ -1,11 +1,10 @@
 // When a printer shows toner that the books can't explain, a spare may have gone unnoticed. The
 // cupboards that it could have come from are then in doubt, until they're counted or empty.
-import sql { Row }
+import sql
 import server/db { Tx }
-import server/row_ids { Id }
 import server/tables
 import ./catalog
-import ./places { Area, Floors }
+import ./places { Area, Cupboard }
 import ./printers { Printer }
 import ./stock
 import ./toner { Color }
@@ -18,8 +17,6 @@ pub fn of_replacements() -> sql.Rows<Doubts> {
 }
 
 pub fn of_rises() -> sql.Rows<Doubts> { Doubts.rows().where("replacement_id is null").read_only() }
-
-data Cupboard is Row { floor_id: Id<Floors>, sku: Text }
 
 fn with_spare_for(printer: Printer, color: Color, area: Area) -> sql.Rows<Cupboard> {
   """
@@ -62,14 +59,16 @@ pub fn end_for_replacement(edit tx: Tx, replacement_id: Int) {
   tx.execute("delete from {Doubts.rows()} where replacement_id = {replacement_id}")
 }
 
-pub fn end_for_cupboard(edit tx: Tx, floor_id: Id<Floors>, sku: Str) {
-  tx.execute("delete from {Doubts.rows()} where floor_id = {floor_id} and sku = {sku}")
+pub fn end_for_cupboard(edit tx: Tx, cupboard: Cupboard) {
+  tx.execute("""
+    delete from {Doubts.rows()} where floor_id = {cupboard.floor_id} and sku = {cupboard.sku}
+    """)
 }
 
 // Whatever takes spares from a cupboard calls this, so that no doubt falls on the next ones there.
-pub fn end_if_empty(edit tx: Tx, floor_id: Id<Floors>, sku: Str) {
+pub fn end_if_empty(edit tx: Tx, cupboard: Cupboard) {
   tx.execute("""
-    delete from {Doubts.rows()} where floor_id = {floor_id} and sku = {sku} and not exists (
-      select 1 from {stock.spares()} where cartridge.floor_id = {floor_id} and cartridge.sku = {sku})
+    delete from {Doubts.rows()} where floor_id = {cupboard.floor_id} and sku = {cupboard.sku}
+      and not exists (select 1 from {stock.spares_in(cupboard)})
     """)
 }

@@ -14,7 +14,7 @@ import ./catalog
 import ./doubts
 import ./inputs { Paging }
 import ./needs
-import ./places { Area, Floors }
+import ./places { Area, Cupboard, Floors }
 import ./stock { Quantity }
 import ./toner { Sku }
 
@@ -68,9 +68,10 @@ fn send(_: Mailroom, edit tx: Tx, new: NewMove) -> Created<Move> {
     insert into {Moves.rows()} (status, from_floor_id, to_floor_id, sku, quantity, sent_at)
     values ('in_transit', {from.id}, {to.id}, {new.sku}, {new.quantity}, now()) returning *
     """))
-  picked = stock.pick(edit tx, from.id, new.sku, new.quantity)
+  source = Cupboard { floor_id: from.id, sku: new.sku }
+  picked = stock.pick(edit tx, source, new.quantity)
   stock.send(edit tx, picked, move.id.value, to.id)
-  doubts.end_if_empty(edit tx, from.id, new.sku)
+  doubts.end_if_empty(edit tx, source)
   needs.plan_both(edit tx, from.building_id, to.building_id)
   Created(move)
 }

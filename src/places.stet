@@ -1,4 +1,4 @@
-// The company's buildings and their floors. Each floor has one cupboard.
+// The company's buildings, their floors, and the cupboards on those.
 import error
 import json { Json }
 import sql { Row }
@@ -90,3 +90,9 @@ fn add_floor(_: Facilities, edit tx: Tx, new: NewFloor) -> Created<Floor> {
 fn list_floors(_: Mailroom, area: Area, paging: Paging) -> Page<Floor> {
   db.page<Floor>(floors_in(area), "id", paging.page())
 }
+
+// ## Cupboards
+
+// A cupboard is one type of cartridge on one floor, so a floor has one for each type. It has no
+// table, and other rows name it by these two columns.
+pub data Cupboard is Row { floor_id: Id<Floors>, sku: Text }

@@ -12,11 +12,11 @@ import ./catalog
 import ./doubts
 import ./inputs { Paging }
 import ./needs
-import ./places { Area, Floors }
+import ./places { Area, Cupboard, Floors }
 import ./printers { Printer, Printers }
 import ./spare_choice { Pile, Taker }
 import ./stock { Delivery }
-import ./toner { Color, Sku }
+import ./toner { Color }
 
 pub fn add_routes(edit router: http.Router<Bearer>) {
   router.read("GET /replacements", list_replacements)
@@ -53,7 +53,7 @@ pub fn record(edit tx: Tx, printer: Printer, color: Color, at: Moment) {
   chosen = spare_choice.choose(taker, find_piles(edit tx, taker))
   if chosen is some(pile) {
     stock.install(edit tx, pile.oldest_id, printer.floor_id)
-    doubts.end_if_empty(edit tx, Id<Floors>(pile.floor_id), pile.sku)
+    doubts.end_if_empty(edit tx, Cupboard { floor_id: Id<Floors>(pile.floor_id), sku: pile.sku })
   }
 
   id = row.required(tx.execute_one<Int>("""
@@ -84,21 +84,15 @@ fn find_piles(edit tx: Tx, taker: Taker) -> List<Pile> {
     """)
 }
 
-// Returns the ids of up to `most` of a floor's untraced replacements that a delivery can have been
-// used for, oldest first.
-pub fn find_untraced(
-  edit tx: Tx,
-  floor_id: Id<Floors>,
-  sku: Sku,
-  arrived_at: Moment,
-  most: Int,
-) -> List<Int> {
+// Returns the ids of up to `most` of the untraced replacements that a delivery to that cupboard can
+// have been used for, oldest first.
+pub fn find_untraced(edit tx: Tx, cupboard: Cupboard, arrived_at: Moment, most: Int) -> List<Int> {
   tx.all<Int>("""
     select replacement.id from {Replacements.rows()}
     join {printers.all()} on printer.id = replacement.printer_id
     join {catalog.fits()} on fit.model_id = printer.model_id and fit.color = replacement.color
-    where cartridge_id is null and replacement.floor_id = {floor_id}
-      and fit.sku = {sku} and replaced_at >= {arrived_at}
+    where cartridge_id is null and replacement.floor_id = {cupboard.floor_id}
+      and fit.sku = {cupboard.sku} and replaced_at >= {arrived_at}
     order by replaced_at, replacement.id limit {most}
     """)
 }
@@ -118,11 +112,11 @@ pub fn trace_to(edit tx: Tx, delivery: Delivery, untraced: [Int]) {
 
 // Takes the first of the spares that are missing from a cupboard to have gone to the replacements
 // that have it in doubt, oldest first. Returns how many did.
-pub fn trace_missing(edit tx: Tx, floor_id: Id<Floors>, sku: Sku, missing: [Int]) -> Int {
+pub fn trace_missing(edit tx: Tx, cupboard: Cupboard, missing: [Int]) -> Int {
   untraced = tx.all<Untraced>("""
     select replacement.id, replacement.floor_id from {Replacements.rows()}
     join {doubts.of_replacements()} on doubt.replacement_id = replacement.id
-    where cartridge_id is null and doubt.floor_id = {floor_id} and doubt.sku = {sku}
+    where cartridge_id is null and doubt.floor_id = {cupboard.floor_id} and doubt.sku = {cupboard.sku}
     order by replaced_at, replacement.id limit {missing.size}
     """)
   for at, replacement in untraced { trace_one(edit tx, replacement, missing[at]) }

@@ -7,8 +7,7 @@ import server/db { Tx }
 import server/row
 import server/row_ids { Id }
 import server/tables
-import ./places { Floors }
-import ./toner { Sku }
+import ./places { Cupboard, Floors }
 
 pub type Quantity = Int where 1 <= it <= 1000
 
@@ -41,6 +40,10 @@ pub fn cartridges() -> sql.Rows<Cartridges> { Cartridges.rows().read_only() }
 
 pub fn spares() -> sql.Rows<Cartridges> { cartridges().where("place = 'cupboard'") }
 
+pub fn spares_in(cupboard: Cupboard) -> sql.Rows<Cartridges> {
+  spares().where("floor_id = {cupboard.floor_id} and sku = {cupboard.sku}")
+}
+
 // Those that a printer could still use. One that's in transit has the floor that it's going to.
 pub fn unused() -> sql.Rows<Cartridges> {
   cartridges().where("place in ('cupboard', 'in_transit')")
@@ -62,28 +65,28 @@ pub data Delivery is Row {
 pub Delivery is Json { skip matched }
 pub Delivery is row_ids.Searchable
 
+pub fn Delivery.cupboard(self) -> Cupboard { Cupboard { floor_id: @floor_id, sku: @sku } }
+
 // How many cartridges it has put on the books.
 pub fn Delivery.added(self) -> Int { @quantity - @matched }
 
-// Puts new cartridges in a floor's cupboard, apart from the `matched` ones that a count has found.
+// Puts new cartridges in a cupboard, apart from the `matched` ones that a count has found.
 pub fn deliver(
   edit tx: Tx,
-  floor_id: Id<Floors>,
-  sku: Sku,
+  cupboard: Cupboard,
   quantity: Quantity,
   arrived_at: Moment,
   is_found: Bool = false,
   matched: Int = 0,
 ) -> Delivery {
-  delivery = add_delivery(edit tx, floor_id, sku, quantity, arrived_at, is_found, matched)
+  delivery = add_delivery(edit tx, cupboard, quantity, arrived_at, is_found, matched)
   add_cartridges(edit tx, delivery, :cupboard, since: delivery.arrived_at)
   delivery
 }
 
 fn add_delivery(
   edit tx: Tx,
-  floor_id: Id<Floors>,
-  sku: Str,
+  cupboard: Cupboard,
   quantity: Int,
   arrived_at: Moment,
   is_found: Bool,
@@ -91,7 +94,8 @@ fn add_delivery(
 ) -> Delivery {
   row.required(tx.execute_one<Delivery>("""
     insert into {Deliveries.rows()} (floor_id, sku, quantity, arrived_at, is_found, matched)
-    values ({floor_id}, {sku}, {quantity}, {arrived_at}, {is_found}, {matched}) returning *
+    values ({cupboard.floor_id}, {cupboard.sku}, {quantity}, {arrived_at}, {is_found}, {matched})
+    returning *
     """))
 }
 
@@ -119,17 +123,14 @@ pub fn install(edit tx: Tx, cartridge_id: Int, floor_id: Id<Floors>) {
     """)
 }
 
-pub fn count(edit tx: Tx, floor_id: Id<Floors>, sku: Sku) -> Int {
-  row.required(
-    tx.one<Int>("select count(*) from {spares()} where floor_id = {floor_id} and sku = {sku}")
-  )
+// How many spares the books have there.
+pub fn quantity_in(edit tx: Tx, cupboard: Cupboard) -> Int {
+  row.required(tx.one<Int>("select count(*) from {spares_in(cupboard)}"))
 }
 
 // Returns the ids of that many of a cupboard's spares, oldest first.
-pub fn pick(edit tx: Tx, floor_id: Id<Floors>, sku: Sku, quantity: Int) -> List<Int> {
-  ids = tx.all<Int>("""
-    select id from {spares()} where floor_id = {floor_id} and sku = {sku} order by id limit {quantity}
-    """)
+pub fn pick(edit tx: Tx, cupboard: Cupboard, quantity: Int) -> List<Int> {
+  ids = tx.all<Int>("select id from {spares_in(cupboard)} order by id limit {quantity}")
   if ids.size < quantity {
     fail error.conflict("That floor has only {ids.size} on the books.", code: "too_few_spares")
   }
@@ -150,12 +151,12 @@ pub fn send(edit tx: Tx, ids: [Int], move_id: Int, to: Id<Floors>) {
     """)
 }
 
-// Puts up to `most` of those that are in transit to a floor in its cupboard, from the oldest moves
+// Puts up to `most` of those that are in transit to a cupboard in it, from the oldest moves
 // first, and returns how many.
-pub fn arrive_early(edit tx: Tx, floor_id: Id<Floors>, sku: Sku, most: Int) -> Int {
+pub fn arrive_early(edit tx: Tx, cupboard: Cupboard, most: Int) -> Int {
   ids = tx.all<Int>("""
     select id from {cartridges()}
-    where floor_id = {floor_id} and place = 'in_transit' and sku = {sku}
+    where floor_id = {cupboard.floor_id} and place = 'in_transit' and sku = {cupboard.sku}
     order by move_id, id limit {most}
     """)
   tx.execute("""
@@ -218,6 +219,6 @@ pub fn void(edit tx: Tx, delivery: Delivery, ids: [Int]) -> Delivery {
 // Books that many of a void delivery's spares as found by the count `at`. They're in the cupboard
 // already, so the find's own cartridges are voided in their place.
 pub fn keep_as_found(edit tx: Tx, voided: Delivery, quantity: Int, at: Moment) {
-  find = add_delivery(edit tx, voided.floor_id, voided.sku, quantity, at, is_found: true)
+  find = add_delivery(edit tx, voided.cupboard(), quantity, at, is_found: true)
   add_cartridges(edit tx, find, :voided, since: Clock.now(), voided_by: voided.id)
 }

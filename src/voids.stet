@@ -20,14 +20,14 @@ pub fn add_routes(edit router: http.Router<Bearer>) {
 
 fn void_delivery(_: Mailroom, edit tx: Tx, id: Id<Deliveries>) -> Delivery {
   delivery = find_voidable(edit tx, id)
-  voided = match counts.first_since(edit tx, delivery.floor_id, delivery.sku, delivery.arrived_at) {
+  voided = match counts.first_since(edit tx, delivery.cupboard(), delivery.arrived_at) {
     none => void_uncounted(edit tx, delivery)
     some(counted_at) => void_counted(edit tx, delivery, counted_at)
   }
 
   building_id = places.building_of(edit tx, delivery.floor_id)
   orders.take_back(edit tx, building_id, voided)
-  doubts.end_if_empty(edit tx, delivery.floor_id, delivery.sku)
+  doubts.end_if_empty(edit tx, delivery.cupboard())
   needs.plan(edit tx, building_id)
   voided
 }
@@ -77,7 +77,7 @@ fn void_counted(edit tx: Tx, delivery: Delivery, counted_at: Moment) -> Delivery
 fn pick_spares(edit tx: Tx, delivery: Delivery, most: Int) -> List<Int> {
   if most == 0 { return [] }
   tx.all<Int>("""
-    select id from {stock.spares()} where floor_id = {delivery.floor_id} and sku = {delivery.sku}
+    select id from {stock.spares_in(delivery.cupboard())}
     order by delivery_id = {delivery.id} desc, id limit {most}
     """)
 }
@@ -130,12 +130,12 @@ fn hand_over_write_offs(edit tx: Tx, voided: Delivery, counted_at: Moment) {
 // The late deliveries that stand get the finds that the void has made or freed, in place of
 // cartridges that they wrote off. No other find replaces a write-off.
 fn match_freed_finds(edit tx: Tx, voided: Delivery) {
-  var freed = counts.rematch(edit tx, voided.floor_id, voided.sku)
+  var freed = counts.rematch(edit tx, voided.cupboard())
   for shortfall in shortfalls(edit tx, voided) {
     Shortfall { late, written_off } = shortfall
     quantity = counts.take_earliest(edit freed, late.arrived_at, written_off)
     if quantity > 0 {
-      _ = counts.match_found(edit tx, late.floor_id, late.sku, late.arrived_at, quantity)
+      _ = counts.match_found(edit tx, late.cupboard(), late.arrived_at, quantity)
       stock.match_write_offs(edit tx, late, quantity)
     }
   }
