@@ -8,6 +8,7 @@ import server/row_ids { Id }
 import server/verbs { Verbs }
 import ./access { Bearer, Mailroom }
 import ./counts
+import ./cupboards
 import ./doubts
 import ./inputs { Paging }
 import ./moves
@@ -27,19 +28,6 @@ const longest_unseen = 24h * 90
 type Reason = empty_printer | untraced | unexplained_rise | stale
 Reason is Json
 Reason is Row
-
-data Claimed is Row { floor_id: Id<Floors>, sku: Text, quantity: Int, claimed: Int }
-
-// Those that have a spare on the books.
-fn cupboards(area: Area) -> sql.Rows<Claimed> {
-  """
-    select floor_id, sku, count(*) as quantity,
-      (select count(*) from {needs.on_spares()}
-        where need.source_floor_id = cartridge.floor_id and need.sku = cartridge.sku) as claimed
-    from {stock.spares()} join {places.floors_in(area)} on floor.id = cartridge.floor_id
-    group by floor_id, sku
-    """
-}
 
 // The cupboard that each long-empty color claims, unless it's been counted since the first 0.
 fn waits() -> sql.Rows<Cupboard> {
@@ -96,7 +84,7 @@ fn list_checks(_: Mailroom, area: Area, paging: Paging) -> Page<Check> {
         claimed > 0 and not exists (select 1 from {sightings()} sighting
           where sighting.floor_id = cupboard.floor_id and sighting.sku = cupboard.sku
             and seen_at > {Clock.now() - longest_unseen}) as is_stale
-      from {cupboards(area)} cupboard) judged
+      from {cupboards.stocked(area)} cupboard) judged
     where has_empty_printer or has_untraced or has_rise or is_stale
     """
   db.page<Check>(rows, "rank, floor_id, sku", paging.page())

@@ -25,14 +25,25 @@ pub fn add_routes(edit router: http.Router<Bearer>) {
   router.read("GET /balance", list_balances)
 }
 
-data Spares is Json, Row { floor_id: Id<Floors>, sku: Text, quantity: Int }
+// How many spares the books have in a cupboard, and how many of those are claimed.
+pub data Stocked is Row { cupboard: Cupboard, quantity: Int, claimed: Int }
 
-fn list_spares(_: Mailroom, area: Area, paging: Paging) -> Page<Spares> {
-  rows: sql.Rows<Spares> = """
-    select floor_id, sku, count(*) as quantity
+// Those of an area's cupboards that have any. Postgres skips `claimed` for a caller that doesn't
+// read it.
+pub fn stocked(area: Area) -> sql.Rows<Stocked> {
+  """
+    select floor_id, sku, count(*) as quantity,
+      (select count(*) from {needs.on_spares()}
+        where need.source_floor_id = cartridge.floor_id and need.sku = cartridge.sku) as claimed
     from {stock.spares()} join {places.floors_in(area)} on floor.id = cartridge.floor_id
     group by floor_id, sku
     """
+}
+
+data Spares is Json, Row { floor_id: Id<Floors>, sku: Text, quantity: Int }
+
+fn list_spares(_: Mailroom, area: Area, paging: Paging) -> Page<Spares> {
+  rows: sql.Rows<Spares> = "select floor_id, sku, quantity from {stocked(area)} cupboard"
   db.page<Spares>(rows, "floor_id, sku", paging.page())
 }
 

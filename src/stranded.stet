@@ -7,10 +7,10 @@ import server/row_ids { Id }
 import server/verbs { Verbs }
 import ./access { Bearer, Facilities }
 import ./catalog
+import ./cupboards
 import ./inputs { Paging }
 import ./places { Area, Buildings, Floors }
 import ./printers { Printers }
-import ./stock
 
 pub fn add_routes(edit router: http.Router<Bearer>) { router.read("GET /stranded", list_stranded) }
 
@@ -38,16 +38,16 @@ fn list_stranded(_: Facilities, area: Area, paging: Paging) -> Page<Stranded> {
   rows: sql.Rows<Stranded> = """
     select floor_id, sku, quantity,
       array(select printer_id from {printer_fits()} fitting
-        where fitting.sku = pile.sku and fitting.building_id = pile.building_id
+        where fitting.sku = cupboard.sku and fitting.building_id = cupboard.building_id
         order by printer_id) as retired_printer_ids,
       array(select distinct fitting.building_id from {printer_fits()} fitting
-        where fitting.sku = pile.sku and not is_retired order by 1) as usable_in_building_ids
+        where fitting.sku = cupboard.sku and not is_retired order by 1) as usable_in_building_ids
     from (
-      select building_id, floor_id, sku, count(*) as quantity
-      from {stock.spares()} join {places.floors_in(area)} on floor.id = cartridge.floor_id
-      group by building_id, floor_id, sku) pile
+      select floor_id, sku, quantity,
+        (select building_id from {places.floors_in(Area {})} where id = stocked.floor_id) as building_id
+      from {cupboards.stocked(area)} stocked) cupboard
     where not exists (select 1 from {printer_fits()} fitting
-      where fitting.sku = pile.sku and fitting.building_id = pile.building_id and not is_retired)
+      where fitting.sku = cupboard.sku and fitting.building_id = cupboard.building_id and not is_retired)
     """
   db.page<Stranded>(rows, "floor_id, sku", paging.page())
 }
