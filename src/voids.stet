@@ -4,6 +4,7 @@ import error
 import sql { Row }
 import server/db { Tx }
 import server/http
+import server/row
 import server/row_ids { Id }
 import server/verbs { Verbs }
 import ./access { Bearer, Mailroom }
@@ -20,9 +21,12 @@ pub fn add_routes(edit router: http.Router<Bearer>) {
 
 fn void_delivery(_: Mailroom, edit tx: Tx, id: Id<Deliveries>) -> Delivery {
   delivery = find_voidable(edit tx, id)
+  choices = find_choices(edit tx, delivery)
+  check_enough(delivery, choices)
+
   voided = match counts.first_since(edit tx, delivery.cupboard(), delivery.arrived_at) {
-    none => void_uncounted(edit tx, delivery)
-    some(counted_at) => void_counted(edit tx, delivery, counted_at)
+    none => void_uncounted(edit tx, delivery, choices)
+    some(counted_at) => void_counted(edit tx, delivery, choices, counted_at)
   }
 
   building_id = places.building_of(edit tx, delivery.floor_id)
@@ -47,39 +51,35 @@ fn find_voidable(edit tx: Tx, id: Id<Deliveries>) -> Delivery {
 
 // Nobody has counted the cupboard since, so what never came is still among its spares. Those go
 // first, and then write-offs.
-fn void_uncounted(edit tx: Tx, delivery: Delivery) -> Delivery {
-  spares = pick_spares(edit tx, delivery, delivery.added())
-  write_offs = pick_write_offs(edit tx, delivery, delivery.added() - spares.size)
-  check_enough(delivery, spares.size + write_offs.size)
-  stock.void(edit tx, delivery, spares + write_offs)
+fn void_uncounted(edit tx: Tx, delivery: Delivery, choices: Choices) -> Delivery {
+  stock.void(edit tx, delivery, (choices.spares + choices.write_offs).first_items(delivery.added()))
 }
 
 // The first count since has written off what never came, so the write-offs go first. It saw the
-// spares, so those stay as its finds.
-fn void_counted(edit tx: Tx, delivery: Delivery, counted_at: Moment) -> Delivery {
-  write_offs = pick_write_offs(edit tx, delivery, delivery.added())
-  spares = pick_spares(edit tx, delivery, delivery.added() - write_offs.size)
-  check_enough(delivery, write_offs.size + spares.size)
-
-  voided = stock.void(edit tx, delivery, write_offs)
-  if not spares.is_empty() {
-    stock.keep_as_found(edit tx, voided, spares.size, counted_at)
-  }
-
+// spares, so any that would make up the rest stay as its finds.
+fn void_counted(edit tx: Tx, delivery: Delivery, choices: Choices, counted_at: Moment) -> Delivery {
+  voided = stock.void(edit tx, delivery, choices.write_offs)
+  kept = delivery.added() - choices.write_offs.size
+  if kept > 0 { stock.keep_as_found(edit tx, voided, kept, counted_at) }
   hand_over_write_offs(edit tx, voided, counted_at)
   match_freed_finds(edit tx, voided)
   voided
 }
 
-// ## Which cartridges it takes
+// ## Which cartridges it can take
 
-// Returns the ids of up to `most` of its cupboard's spares, its own first.
-fn pick_spares(edit tx: Tx, delivery: Delivery, most: Int) -> List<Int> {
-  if most == 0 { return [] }
-  tx.all<Int>("""
-    select id from {stock.spares_in(delivery.cupboard())}
-    order by delivery_id = {delivery.id} desc, id limit {most}
-    """)
+// Each list has the ids of at most as many cartridges as the delivery added.
+data Choices is Row { spares: List<Int>, write_offs: List<Int> }
+
+// The earliest write-offs come first. Otherwise the delivery's own cartridges do.
+fn find_choices(edit tx: Tx, delivery: Delivery) -> Choices {
+  row.required(tx.one<Choices>("""
+    select
+      array(select id from {stock.spares_in(delivery.cupboard())}
+        order by delivery_id = {delivery.id} desc, id limit {delivery.added()}) as spares,
+      array(select id from {write_offs_for(delivery)}
+        order by since, delivery_id = {delivery.id} desc, id limit {delivery.added()}) as write_offs
+    """))
 }
 
 // Its cupboard's write-offs since it arrived, and any there that it brought.
@@ -90,19 +90,11 @@ fn write_offs_for(delivery: Delivery) -> sql.Rows<Cartridges> {
     """)
 }
 
-// Returns the ids of up to `most` of those, earliest first, and then its own first.
-fn pick_write_offs(edit tx: Tx, delivery: Delivery, most: Int) -> List<Int> {
-  if most == 0 { return [] }
-  tx.all<Int>("""
-    select id from {write_offs_for(delivery)}
-    order by since, delivery_id = {delivery.id} desc, id limit {most}
-    """)
-}
-
-fn check_enough(delivery: Delivery, picked: Int) {
-  if picked < delivery.added() {
+fn check_enough(delivery: Delivery, choices: Choices) {
+  left = choices.spares.size + choices.write_offs.size
+  if left < delivery.added() {
     fail error.conflict(
-      "It added {delivery.added()}, and its floor has only {picked} left to take back.",
+      "It added {delivery.added()}, and its floor has only {left} left to take back.",
       code: "too_few_spares",
     )
   }
