@@ -6,7 +6,7 @@ import server/scenarios { day }
 import server/test_db
 import ./database
 import ./main
-import ./scenes { TestPrinter, admin, balance, column, count, deliver, send_move }
+import ./scenes { TestPrinter, admin, balance, column, count, deliver, deliver_ago, send_move }
 
 with scenarios
 with Keys, KeyChecks = scenes.test_keys()
@@ -29,10 +29,6 @@ fn printer_on(floor_id: Int) -> TestPrinter { scenes.make_printer(1, floor_id) }
 fn report(printer: TestPrinter, ago: Duration, level: Int?, page_count: Int) {
   levels = if level is some(given) { "\{\"black\":{given}}" } else { "\{}" }
   expect printer.post(day * 100 - ago, page_count, levels).json_at("is_new") == "true"
-}
-
-fn deliver_ago(floor_id: Int, quantity: Int, ago: Duration) {
-  expect scenes.deliver_late(floor_id, "K1", quantity, Clock.now() - ago - scenes.began()) == 201
 }
 
 data Shown is Json { floor_id: Int, sku: Text, quantity: Int, claimed: Int, reasons: List<Text> }

@@ -1,7 +1,8 @@
 import keys
 import server/scenarios
 import ./scenes {
-  admin, balance, column, deliver, lot, make_office, make_printer, spares, with_server,
+  admin, balance, column, deliver, lot, make_office, make_printer, order_statuses, spares,
+  with_server,
 }
 
 with scenarios
@@ -30,9 +31,9 @@ test "an empty cupboard releases the order that its spare held back" {
     deliver(office.first, "K1", 1)
     make_printer(office.mono, office.ground).report([4])
     _ = admin().post("/counts", lot(office.first, "K1", 0))
-    expect column("/orders", "status") == ["raised"]
+    expect order_statuses() == ["raised"]
     _ = admin().post("/counts", lot(office.second, "K2", 1))
-    expect column("/orders", "status") == ["withdrawn"]
+    expect order_statuses() == ["withdrawn"]
   })
 }
 
@@ -42,7 +43,7 @@ test "a cartridge that's found isn't taken for an order's delivery" {
     make_printer(office.mono, office.ground).report([4])
     _ = admin().post("/orders/1/place", "")
     _ = admin().post("/counts", lot(office.ground, "K1", 1))
-    expect column("/orders", "status") == ["placed"]
+    expect order_statuses() == ["placed"]
   })
 }
 
@@ -55,6 +56,6 @@ test "only spares that are there can be written off" {
     expect spares(office.ground, "K1") == 2
     expect admin().post("/write-offs", lot(office.ground, "K1", 2)).status() == 204
     expect balance("K1") == "2 = 0 installed + 0 spare + 0 moving + 2 written off"
-    expect column("/orders", "status") == ["raised"]
+    expect order_statuses() == ["raised"]
   })
 }

@@ -7,8 +7,8 @@ import server/test_db
 import ./database
 import ./main
 import ./scenes {
-  add_staff, admin, balance, column, count, deliver, make_office, make_printer, spares, void,
-  with_server,
+  add_staff, admin, balance, column, count, deliver, deliver_ago, make_office, make_printer,
+  order_statuses, spares, void, with_server,
 }
 
 with scenarios
@@ -48,10 +48,6 @@ test "a retry doesn't deliver twice, even if a reply is lost" {
   })
 }
 
-fn deliver_ago(floor_id: Int, quantity: Int, ago: Duration) {
-  expect scenes.deliver_late(floor_id, "K1", quantity, Clock.now() - ago - scenes.began()) == 201
-}
-
 test "a delivery that a count has already found isn't counted twice" {
   with_server(() => {
     floor = make_office().ground
@@ -89,7 +85,7 @@ test "a delivery from before an empty count closes its order, and the printer ge
     scenarios.move_clock(day)
     expect count(office.ground, "K1", 0) == `{"found":0,"missing":0,"traced":0}`
     deliver_ago(office.ground, 1, 1h)
-    expect column("/orders", "status") == ["delivered", "raised"]
+    expect order_statuses() == ["delivered", "raised"]
     expect balance("K1") == "1 = 0 installed + 0 spare + 0 moving + 1 written off"
   })
 }
@@ -171,8 +167,8 @@ test "a printer that had claimed a void delivery gets an order" {
     office = make_office()
     deliver(office.ground, "K1", 1)
     make_printer(office.mono, office.ground).report([4])
-    expect column("/orders", "status") == []
-    expect void(1) == 200 and column("/orders", "status") == ["raised"]
+    expect order_statuses() == []
+    expect void(1) == 200 and order_statuses() == ["raised"]
   })
 }
 
@@ -182,7 +178,7 @@ test "a printer that had claimed a void delivery claims another floor's spare, i
     for floor in [office.ground, office.first] { deliver(floor, "K1", 1) }
     make_printer(office.mono, office.ground).report([4])
     expect void(1) == 200
-    expect scenes.suggested_moves() == ["1 K1 from 2 to 1"] and column("/orders", "status") == []
+    expect scenes.suggested_moves() == ["1 K1 from 2 to 1"] and order_statuses() == []
   })
 }
 
@@ -299,7 +295,7 @@ test "a mistake that a count has corrected isn't corrected twice" {
     for _ in 0..2 { deliver(office.ground, "K1", 2) }
     count_later(office.ground, 2)
     make_printer(office.mono, office.ground).report([4])
-    expect void(each(1, 2)) == 200 and column("/orders", "status") == []
+    expect void(each(1, 2)) == 200 and order_statuses() == []
     expect balance("K1") == "2 = 0 installed + 2 spare + 0 moving + 0 written off"
   })
 }
@@ -400,7 +396,7 @@ test "the spares that a count has seen stay through a void, as finds for the rig
         expect scenes.deliver_late(office.ground, "K1", 5, arrived) == 201
       }
 
-      expect spares(office.ground, "K1") == 5 and column("/orders", "status") == []
+      expect spares(office.ground, "K1") == 5 and order_statuses() == []
       expect balance("K1") == "5 = 0 installed + 5 spare + 0 moving + 0 written off"
     }
   })

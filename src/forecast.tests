@@ -6,7 +6,7 @@ import server/scenarios
 import server/test_db
 import ./database
 import ./main
-import ./scenes { TestPrinter, column, suggested_moves, with_server }
+import ./scenes { TestPrinter, column, order_statuses, suggested_moves, with_server }
 import ./toner { Color }
 
 with scenarios
@@ -52,11 +52,9 @@ fn runs_out(color: Color) -> Duration? {
   panic("each color is listed once its printer has reported")
 }
 
-fn statuses() -> List<Text> { column("/orders", "status") }
-
 fn expect_no_forecast(color: Color) {
   expect runs_out(color) is none and not column("/forecasts", "is_running_out").has("true")
-  expect column("/needs", "id") == [] and not statuses().has("raised")
+  expect column("/needs", "id") == [] and not order_statuses().has("raised")
 }
 
 test "a cyan that falls a point a week from 90 gets no order" {
@@ -64,7 +62,7 @@ test "a cyan that falls a point a week from 90 gets no order" {
     for n in 0..29 {
       expect not watched.report(day * n, 90 - n / 7, 200 * n)
       expect_no_forecast(:cyan)
-      expect statuses() == [] and (runs_out(:black) is not none) == (n > 0)
+      expect order_statuses() == [] and (runs_out(:black) is not none) == (n > 0)
     }
   })
 }
@@ -81,55 +79,55 @@ test "an unmeasured color at 90 doesn't claim a spare" {
 test "an unmeasured color goes by its rating from 25, and the next cartridge has no forecast" {
   with_printer(:cyan, watched => {
     watched.report_daily([26, 26])
-    expect runs_out(:cyan) is none and statuses() == []
+    expect runs_out(:cyan) is none and order_statuses() == []
 
     expect not watched.report(day * 2, 25, 400)
-    expect runs_out(:cyan) == day * 2 + 60h and statuses() == ["raised"]
+    expect runs_out(:cyan) == day * 2 + 60h and order_statuses() == ["raised"]
 
     expect watched.report(day * 3, 100, 600)
     expect_no_forecast(:cyan)
-    expect statuses() == ["withdrawn"]
+    expect order_statuses() == ["withdrawn"]
   })
 }
 
 test "a color has a forecast once it's measured, and so has the next cartridge" {
   with_printer(:cyan, watched => {
     watched.report_daily([60, 51])
-    expect runs_out(:cyan) is none and statuses() == []
+    expect runs_out(:cyan) is none and order_statuses() == []
 
     expect not watched.report(day * 2, 50, 400)
-    expect runs_out(:cyan) == day * (2 + 10) and statuses() == ["raised"]
+    expect runs_out(:cyan) == day * (2 + 10) and order_statuses() == ["raised"]
 
     expect watched.report(day * 3, 100, 600)
-    expect runs_out(:cyan) == day * (3 + 20) and statuses() == ["withdrawn"]
+    expect runs_out(:cyan) == day * (3 + 20) and order_statuses() == ["withdrawn"]
   })
 }
 
 test "an unmeasured color that reads 0 for an hour has an order until it's back" {
   with_printer(:cyan, watched => {
     watched.report_daily([90, 0])
-    expect runs_out(:cyan) is none and statuses() == []
+    expect runs_out(:cyan) is none and order_statuses() == []
 
     expect not watched.report(day + 1h, 0, 200)
-    expect runs_out(:cyan) == day and statuses() == ["raised"]
+    expect runs_out(:cyan) == day and order_statuses() == ["raised"]
 
     expect not watched.report(day * 2, 90, 400)
     expect_no_forecast(:cyan)
-    expect statuses() == ["withdrawn"]
+    expect order_statuses() == ["withdrawn"]
   })
 }
 
 test "an unmeasured color that reads 0 has an order at once if the pages could have emptied it" {
   with_printer(:cyan, watched => {
     watched.report_daily([90, 90, 90, 0])
-    expect runs_out(:cyan) == day * 3 and statuses() == ["raised"]
+    expect runs_out(:cyan) == day * 3 and order_statuses() == ["raised"]
   })
 }
 
 test "black goes by its rating at any level" {
   with_printer(:black, watched => {
     watched.report_daily([90, 90])
-    expect runs_out(:black) == day * (1 + 8) and statuses() == ["raised"]
+    expect runs_out(:black) == day * (1 + 8) and order_statuses() == ["raised"]
     expect column("/orders", "color") == ["black"]
   })
 }
@@ -138,7 +136,7 @@ test "a gauge that moves in quarters gets its order before it reads 0" {
   with_printer(:black, watched => {
     for n in 0..=90 by 5 {
       expect not watched.report(day * n, 100 - n / 25 * 25, 20 * n)
-      expect statuses() == if n < 90 { [] } else { ["raised"] }
+      expect order_statuses() == if n < 90 { [] } else { ["raised"] }
     }
 
     expect runs_out(:black) == day * 100
@@ -154,13 +152,13 @@ test "a printer that stops giving a level gets an order by its pages, until it g
     expect runs_out(:black) == day * (6 + 36)
 
     _ = printer.post(day * 20, 1000, `{}`)
-    expect runs_out(:black) == day * (20 + 22) and statuses() == []
+    expect runs_out(:black) == day * (20 + 22) and order_statuses() == []
 
     _ = printer.post(day * 30, 1500, `{}`)
-    expect runs_out(:black) == day * (30 + 12) and statuses() == ["raised"]
+    expect runs_out(:black) == day * (30 + 12) and order_statuses() == ["raised"]
 
     _ = printer.post(day * 31, 1550, `{"black":60}`)
-    expect runs_out(:black) == day * (31 + 30) and statuses() == ["withdrawn"]
+    expect runs_out(:black) == day * (31 + 30) and order_statuses() == ["withdrawn"]
   })
 }
 
@@ -175,15 +173,15 @@ test "an unmeasured color over 25 has no forecast, however long it gives no leve
 test "an unmeasured color that dips and comes straight back is unmeasured again" {
   with_printer(:cyan, watched => {
     expect not watched.report(0s, 90, 0) and not watched.report(day * 3, 90, 600)
-    expect not watched.report(day * 3 + 6m, 20, 600) and statuses() == ["raised"]
+    expect not watched.report(day * 3 + 6m, 20, 600) and order_statuses() == ["raised"]
 
     expect not watched.report(day * 3 + 12m, 90, 600)
     expect_no_forecast(:cyan)
-    expect statuses() == ["withdrawn"]
+    expect order_statuses() == ["withdrawn"]
 
     expect not watched.report(day * 4, 90, 800)
     expect_no_forecast(:cyan)
-    expect statuses() == ["withdrawn"]
+    expect order_statuses() == ["withdrawn"]
   })
 }
 
@@ -198,7 +196,7 @@ test "a measured color that dips goes back to its measure, even after a restart"
     scenarios.kill()
     scenarios.start([])
     expect not watched.report(day * 21, 80, 2100)
-    expect runs_out(watched.color) == day * (21 + 80) and not statuses().has("raised")
+    expect runs_out(watched.color) == day * (21 + 80) and not order_statuses().has("raised")
   })
 }
 
@@ -222,42 +220,42 @@ test "a printer that's back from a long silence is forecast by its last weeks, a
     var readings: List<(Int, Level, Int)> = [(-120, 60, 0)]
     for n in 0..=10 { readings.push((n - 10, 60 - 5 * n, 150 * n)) }
     _ = report_black(readings)
-    expect runs_out_between(day * 28 / 10, day * 56 / 10) and statuses() == ["raised"]
+    expect runs_out_between(day * 28 / 10, day * 56 / 10) and order_statuses() == ["raised"]
   })
 }
 
 test "a printer that reports every 13 days is forecast by its last weeks, and gets its order" {
   with_server(() => {
     _ = report_black([(-39, 42, 0), (-26, 42, 0), (-13, 42, 0), (0, 12, 900)])
-    expect runs_out_between(day * 56 / 10, day * 112 / 10) and statuses() == ["raised"]
+    expect runs_out_between(day * 56 / 10, day * 112 / 10) and order_statuses() == ["raised"]
   })
 }
 
 test "the pages between two readings that are months apart are spread evenly" {
   with_server(() => {
     _ = report_black([(-60, 90, 0), (0, 30, 1800)])
-    expect runs_out(:black) == day * 30 and statuses() == []
+    expect runs_out(:black) == day * 30 and order_statuses() == []
   })
 }
 
 test "a cartridge that's shaken keeps its measure and its order" {
   with_server(() => {
     printer = report_black([(0, 33, 0), (30, 3, 900)])
-    expect statuses() == ["raised"]
+    expect order_statuses() == ["raised"]
     _ = printer.post(day * 31, 930, `{"black":22}`)
-    expect runs_out(:black) == day * (31 + 22) and statuses() == ["raised"]
+    expect runs_out(:black) == day * (31 + 22) and order_statuses() == ["raised"]
   })
 }
 
 test "a cartridge that's shaken keeps its order until it reads over 25, whatever its forecast" {
   with_server(() => {
     printer = report_black([(0, 33, 0), (90, 3, 900), (91, 25, 910)])
-    expect runs_out(:black) == day * (91 + 75) and statuses() == ["raised"]
+    expect runs_out(:black) == day * (91 + 75) and order_statuses() == ["raised"]
     expect column("/forecasts", "is_running_out") == ["true"]
     _ = printer.post(day * 91 + 1h, 910, `{"black":24}`)
-    expect statuses() == ["raised"]
+    expect order_statuses() == ["raised"]
     _ = printer.post(day * 92, 920, `{"black":26}`)
-    expect statuses() == ["withdrawn"]
+    expect order_statuses() == ["withdrawn"]
   })
 }
 
@@ -280,7 +278,7 @@ test "a printer that stopped giving a level before an upgrade has those pages co
     token = scenes.admin().post("/printers/1/token", "").text_at("token")
     printer = TestPrinter { id: 1, client: scenes.with_token("printer", token) }
     _ = printer.post(day * 30, 1500, `{}`)
-    expect runs_out(:black) == day * (30 + 12) and statuses() == ["raised"]
+    expect runs_out(:black) == day * (30 + 12) and order_statuses() == ["raised"]
   })
 }
 
@@ -311,11 +309,11 @@ test "an unmeasured color's open need ends at the next reading, even one with no
   with_printer(:cyan, watched => {
     watched.report_daily([90])
     save_early_order()
-    expect column("/needs", "color") == ["cyan"] and statuses() == ["raised"]
+    expect column("/needs", "color") == ["cyan"] and order_statuses() == ["raised"]
 
     expect not watched.report(day, each(Level.of(90), Level.of(0), none), 200)
     expect_no_forecast(:cyan)
-    expect statuses() == ["withdrawn"]
+    expect order_statuses() == ["withdrawn"]
   })
 }
 
@@ -340,7 +338,7 @@ test "a color in steady use isn't ordered a month early over 25, or late once it
       level = pages_left.ceil_div(per_point)
       expect not watched.report(day * n, level, daily * n)
 
-      is_ordered = statuses().has("raised")
+      is_ordered = order_statuses().has("raised")
       if level > 25 and pages_left > daily * 28 { expect not is_ordered }
       if level <= first_level - 10 and pages_left <= daily * 7 { expect is_ordered }
     }

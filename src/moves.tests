@@ -2,8 +2,8 @@ import keys
 import tasks
 import server/scenarios
 import ./scenes {
-  admin, balance, column, deliver, make_office, make_printer, send_move, spares, suggested_moves,
-  with_server,
+  admin, balance, column, deliver, make_office, make_printer, order_statuses, send_move, spares,
+  suggested_moves, with_server,
 }
 
 with scenarios
@@ -49,7 +49,7 @@ test "a lost move is written off, and its need is ordered" {
     make_printer(office.mono, office.first).report([4])
     expect end_move("lose", send_move(office.ground, office.first, "K1", 1).int_at("id")) == 200
     expect balance("K1") == "1 = 0 installed + 0 spare + 0 moving + 1 written off"
-    expect column("/orders", "status") == ["raised"]
+    expect order_statuses() == ["raised"]
   })
 }
 

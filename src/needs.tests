@@ -5,7 +5,8 @@ import server/test_db
 import ./database
 import ./main
 import ./scenes {
-  admin, column, deliver, make_office, make_printer, spares, suggested_moves, with_server,
+  admin, column, deliver, make_office, make_printer, order_statuses, spares, suggested_moves,
+  with_server,
 }
 
 with scenarios
@@ -84,7 +85,7 @@ test "a printer that's nearly empty takes the only spare from one with days left
 
     _ = b.post(day * 99, 750, `{"black":5}`)
     expect suggested_moves() == ["1 K1 from {office.second} to {office.first}"]
-    expect column("/orders", "status") == ["withdrawn", "raised"]
+    expect order_statuses() == ["withdrawn", "raised"]
     expect column("/orders", "printer_id") == ["{b.id}", "{a.id}"]
   })
 }
@@ -102,7 +103,7 @@ test "a shaken cartridge gives up its spare to one that's nearly empty, and gets
     a.report([22])
     expect column("/needs", "stage") == ["null", "in_cupboard"]
     expect column("/forecasts", "is_running_out") == ["true", "true"]
-    expect column("/orders", "status") == ["withdrawn", "raised"]
+    expect order_statuses() == ["withdrawn", "raised"]
     expect column("/orders", "printer_id") == ["{b.id}", "{a.id}"]
   })
 }

@@ -4,12 +4,12 @@ import server/scenarios
 import server/test_db
 import ./database
 import ./main
-import ./scenes { admin, column, deliver, make_office, make_printer, void, with_server }
+import ./scenes {
+  admin, column, deliver, make_office, make_printer, order_statuses, void, with_server,
+}
 
 with scenarios
 with Keys, KeyChecks = scenes.test_keys()
-
-fn statuses() -> List<Text> { column("/orders", "status") }
 
 test "an order is held back for each spare in the building, and no more" {
   with_server(() => {
@@ -18,11 +18,11 @@ test "an order is held back for each spare in the building, and no more" {
     deliver(office.ground, "K3", 1)
     deliver(office.annex, "K1", 1)
     make_printer(office.mono, office.ground).report([4])
-    expect statuses() == []
+    expect order_statuses() == []
 
     second = make_printer(office.mono, office.first)
     second.report([4, 3, 0, 2])
-    expect statuses() == ["raised"] and column("/orders", "sku") == ["K1"]
+    expect order_statuses() == ["raised"] and column("/orders", "sku") == ["K1"]
     expect column("/orders?status=raised&floor_id={office.first}", "printer_id") == ["{second.id}"]
   })
 }
@@ -40,9 +40,9 @@ test "an order is withdrawn when a spare turns up, or the need ends" {
     office = make_office()
     make_printer(office.large, office.ground).report([4])
     make_printer(office.color, office.ground).report([4, 100])
-    expect statuses() == ["raised", "withdrawn"]
+    expect order_statuses() == ["raised", "withdrawn"]
     deliver(office.second, "K2", 1)
-    expect statuses() == ["withdrawn", "withdrawn"]
+    expect order_statuses() == ["withdrawn", "withdrawn"]
   })
 }
 
@@ -55,7 +55,7 @@ test "two printers that run low at once share the one spare and one order" {
       tasks.map_index(2, i => pair[i].post(0s, 0, `{"black":4}`).status())
     })
 
-    expect replies == [200, 200] and statuses() == ["raised"]
+    expect replies == [200, 200] and order_statuses() == ["raised"]
     expect column("/needs", "stage").sorted() == ["in_cupboard", "null"]
   })
 }
@@ -68,7 +68,7 @@ test "a delivery that races a low reading leaves no order standing" {
       _ = tasks.all(() => printer.report([4]), () => deliver(office.first, "K1", 1))
     })
 
-    expect not statuses().has("raised") and column("/needs", "stage") == ["in_cupboard"]
+    expect not order_statuses().has("raised") and column("/needs", "stage") == ["in_cupboard"]
   })
 }
 
@@ -78,13 +78,13 @@ test "a placed order isn't raised again, and its delivery closes it" {
   with_server(() => {
     office = make_office()
     for _ in 0..2 { make_printer(office.mono, office.ground).report([4]) }
-    expect act("place", 2) == 200 and statuses() == ["raised", "placed"]
+    expect act("place", 2) == 200 and order_statuses() == ["raised", "placed"]
     expect act("place", 2) == 409 and act("place", 9) == 404
     expect act("place", 1) == 200 and column("/needs", "stage") == ["on_order", "on_order"]
 
     deliver(office.annex, "K1", 1)
     deliver(office.first, "K1", 1)
-    expect statuses() == ["delivered", "placed"]
+    expect order_statuses() == ["delivered", "placed"]
     expect column("/needs", "stage") == ["in_cupboard", "on_order"]
   })
 }
@@ -95,7 +95,7 @@ test "a delivery closes its own floor's order before an older one" {
     for floor in [office.ground, office.first] { make_printer(office.mono, floor).report([4]) }
     expect act("place", 1) == 200 and act("place", 2) == 200
     deliver(office.first, "K1", 1)
-    expect statuses() == ["placed", "delivered"]
+    expect order_statuses() == ["placed", "delivered"]
   })
 }
 
@@ -104,7 +104,7 @@ test "a canceled order is raised again, and a withdrawn one can't be placed" {
     office = make_office()
     make_printer(office.mono, office.ground).report([4])
     expect act("cancel", 1) == 409 and act("place", 1) == 200 and act("cancel", 1) == 200
-    expect statuses() == ["canceled", "raised"]
+    expect order_statuses() == ["canceled", "raised"]
     deliver(office.first, "K2", 1)
     expect act("place", 2) == 409
   })
@@ -118,7 +118,7 @@ test "a placed order that's no longer needed fills the next need" {
     expect act("place", 1) == 200
     first.report([100])
     make_printer(office.mono, office.second).report([4])
-    expect statuses() == ["placed"] and column("/needs", "stage") == ["on_order"]
+    expect order_statuses() == ["placed"] and column("/needs", "stage") == ["on_order"]
   })
 }
 
@@ -132,7 +132,7 @@ test "a placed order never lapses, and a move doesn't close it" {
     deliver(office.annex, "K1", 1)
     move_id = scenes.send_move(office.annex, office.ground, "K1", 1).int_at("id")
     expect admin().post("/moves/{move_id}/arrive", "").status() == 200
-    expect statuses() == ["placed"]
+    expect order_statuses() == ["placed"]
   })
 }
 
@@ -142,11 +142,11 @@ test "a placed order stays in the building that its printer has left, and its sp
     make_printer(office.mono, office.ground).report([4])
     expect act("place", 1) == 200
     expect admin().post("/printers/1/relocate", "\{\"floor_id\":{office.annex}}").status() == 200
-    expect statuses() == ["placed", "raised"]
+    expect order_statuses() == ["placed", "raised"]
     expect column("/orders", "floor_id") == ["{office.ground}", "{office.annex}"]
 
     deliver(office.first, "K1", 1)
-    expect statuses() == ["delivered", "raised"]
+    expect order_statuses() == ["delivered", "raised"]
     expect admin().get("/stranded").json_at("items")
       == `[{"floor_id":2,"sku":"K1","quantity":1,"retired_printer_ids":[],"usable_in_building_ids":[2]}]`
   })
@@ -161,7 +161,7 @@ test "a silent printer starts no need, though its forecast has passed" {
     expect column("/forecasts", "runs_out_at") == ["{scenes.began() + scenarios.day * 42}"]
 
     deliver(office.ground, "K3", 1)  // This plans the building, on day 100.
-    expect column("/needs", "id") == [] and statuses() == []
+    expect column("/needs", "id") == [] and order_statuses() == []
   })
 }
 
@@ -197,7 +197,7 @@ test "a delivery from last month doesn't close today's order, so no second one i
 
     expect act("place", 1) == 200
     expect scenes.deliver_late(office.ground, "K1", 1, scenarios.day * 69) == 201
-    expect column("/replacements", "sku") == ["K1"] and statuses() == ["placed"]
+    expect column("/replacements", "sku") == ["K1"] and order_statuses() == ["placed"]
   })
 }
 
@@ -212,7 +212,7 @@ test "an order's delivery closes it, though it's recorded after its cartridge we
     now = Clock.now() - scenes.began()
     expect printer.post(now - 20m, 0, `{"black":100}`).status() == 200
     expect scenes.deliver_late(office.ground, "K1", 1, now - 30m) == 201
-    expect column("/replacements", "sku") == ["K1"] and statuses() == ["delivered"]
+    expect column("/replacements", "sku") == ["K1"] and order_statuses() == ["delivered"]
   })
 }
 
@@ -239,8 +239,9 @@ test "a delivery closes all the orders that it can have been for, and none from 
     expect scenes.deliver_late(floor_id, "K1", quantity, arrived_at - scenes.began()) == 201
 
     in_time = [30, 20, 10].count(raised_ago => raised_ago + 5 >= ago)
-    expect statuses()[..in_time].count(status => status == "delivered") == min(quantity, in_time)
-    expect statuses()[in_time..] == List.filled(3 - in_time, "placed")
+    expect order_statuses()[..in_time].count(status => status == "delivered")
+      == min(quantity, in_time)
+    expect order_statuses()[in_time..] == List.filled(3 - in_time, "placed")
   })
 }
 
@@ -252,15 +253,15 @@ test "a void delivery's order is placed again, and the right delivery closes it"
     make_printer(office.mono, office.ground).report([4])
     expect act("place", 1) == 200
     deliver(office.first, "K1", 1)
-    expect statuses() == ["delivered"] and scenes.suggested_moves() == ["1 K1 from 2 to 1"]
+    expect order_statuses() == ["delivered"] and scenes.suggested_moves() == ["1 K1 from 2 to 1"]
 
     expect void(1) == 200
-    expect statuses() == ["placed"] and column("/needs", "stage") == ["on_order"]
+    expect order_statuses() == ["placed"] and column("/needs", "stage") == ["on_order"]
     expect scenes.suggested_moves() == []
 
     deliver(office.ground, "K1", 1)
-    expect statuses() == ["delivered"]
-    expect void(1) == 409 and statuses() == ["delivered"]
+    expect order_statuses() == ["delivered"]
+    expect void(1) == 409 and order_statuses() == ["delivered"]
   })
 }
 
@@ -277,7 +278,7 @@ test "a void reopens the order that its own delivery closed, and not another's" 
   with_two_placed(() => {
     for _ in 0..2 { deliver(1, "K1", 1) }
     (voided, other) = each((2, 1), (1, 2))
-    expect void(voided) == 200 and statuses().size == 2
+    expect void(voided) == 200 and order_statuses().size == 2
     expect column("/orders?status=placed", "id") == ["{voided}"]
     expect column("/orders?status=delivered", "id") == ["{other}"]
   })
@@ -286,7 +287,7 @@ test "a void reopens the order that its own delivery closed, and not another's" 
 test "a void reopens every order that its delivery closed" {
   with_two_placed(() => {
     deliver(1, "K1", 50)
-    expect void(1) == 200 and statuses() == ["placed", "placed"]
+    expect void(1) == 200 and order_statuses() == ["placed", "placed"]
   })
 }
 
@@ -297,7 +298,7 @@ fn with_wrong_floor_voided(scene: fn(scenes.TestPrinter)) {
     _ = printer.post(0s, 0, `{"black":4}`)
     expect act("place", 1) == 200
     for floor in [1, 2] { deliver(floor, "K1", 1) }
-    expect void(1) == 200 and statuses() == ["delivered"]
+    expect void(1) == 200 and order_statuses() == ["delivered"]
     scene(printer)
   })
 }
@@ -306,12 +307,12 @@ test "an order that has come stays delivered through a void, so the next one is 
   with_wrong_floor_voided(printer => {
     _ = printer.post(1h, 10, `{"black":100}`)
     _ = printer.post(2h, 3000, `{"black":0}`)
-    expect statuses() == ["delivered", "raised"]
+    expect order_statuses() == ["delivered", "raised"]
   })
 }
 
 test "an order is placed again once the delivery that took it over is void too" {
-  with_wrong_floor_voided(_ => { expect void(2) == 200 and statuses() == ["placed"] })
+  with_wrong_floor_voided(_ => { expect void(2) == 200 and order_statuses() == ["placed"] })
 }
 
 test "a later delivery takes over its own floor's order, and no more than it has cartridges" {
@@ -321,7 +322,7 @@ test "a later delivery takes over its own floor's order, and no more than it has
     expect act("place", 1) == 200 and act("place", 2) == 200
     deliver(3, "K1", 2)
     deliver(2, "K1", 1)
-    expect void(1) == 200 and statuses() == ["placed", "delivered"]
+    expect void(1) == 200 and order_statuses() == ["placed", "delivered"]
   })
 }
 
@@ -333,7 +334,7 @@ test "an order isn't taken over by a find, or by a delivery that can't have been
     deliver(4, "K1", 1)
     expect scenes.deliver_late(3, "K1", 1, 0s) == 201
     deliver(3, "K1", 1)
-    expect void(6) == 200 and void(1) == 200 and statuses() == ["placed", "placed"]
+    expect void(6) == 200 and void(1) == 200 and order_statuses() == ["placed", "placed"]
   })
 }
 
@@ -342,8 +343,8 @@ test "the earliest of the later deliveries takes over an order, even from one to
     deliver(2, "K1", 2)
     deliver(3, "K1", 1)
     deliver(1, "K1", 2)
-    expect void(1) == 200 and statuses() == ["delivered", "delivered"]
-    expect void(3) == 200 and statuses() == ["delivered", "placed"]
+    expect void(1) == 200 and order_statuses() == ["delivered", "delivered"]
+    expect void(3) == 200 and order_statuses() == ["delivered", "placed"]
   })
 }
 
@@ -351,7 +352,7 @@ test "orders stay delivered whichever wins a race between a void and the right d
   with_two_placed(() => {
     deliver(2, "K1", 2)
     (status, _) = simulate(only: [], () => tasks.all(() => void(1), () => deliver(1, "K1", 2)))
-    expect status == 200 and statuses() == ["delivered", "delivered"]
+    expect status == 200 and order_statuses() == ["delivered", "delivered"]
   })
 }
 
@@ -359,7 +360,7 @@ test "a void that races the right delivery leaves each order closed by that one,
   with_two_placed(() => {
     deliver(2, "K1", 1)
     (status, _) = simulate(only: [], () => tasks.all(() => void(1), () => deliver(1, "K1", 1)))
-    expect status == 200 and statuses().sorted() == ["delivered", "placed"]
+    expect status == 200 and order_statuses().sorted() == ["delivered", "placed"]
     expect column("/needs", "stage") == ["in_cupboard", "on_order"]
   })
 }
@@ -382,7 +383,7 @@ const closed_order: Sql = """
 test "a delivery from before an upgrade can be voided, and reopens no order" {
   test_db.run(main.main, database.Migrations.steps[..36], inserts: [closed_order], () => {
     expect column("/deliveries", "is_void") == ["false"]
-    expect void(1) == 200 and statuses() == ["delivered"]
+    expect void(1) == 200 and order_statuses() == ["delivered"]
     expect scenes.balance("K1") == "0 = 0 installed + 0 spare + 0 moving + 0 written off"
   })
 }

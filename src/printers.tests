@@ -1,7 +1,7 @@
 import keys
 import tasks
 import server/scenarios
-import ./scenes { admin, column, deliver, make_office, make_printer, with_server }
+import ./scenes { admin, column, deliver, make_office, make_printer, order_statuses, with_server }
 
 with scenarios
 with Keys, KeyChecks = scenes.test_keys()
@@ -67,7 +67,7 @@ test "a reading that races its printer's retirement leaves no need, and counts o
 
     expect retired == 200 and column("/needs", "id") == []
     expect (reported, scenes.spares(office.ground, "K3")) is (200, 0) | (401, 1)
-    expect column("/orders", "status") == if reported == 200 { ["withdrawn"] } else { [] }
+    expect order_statuses() == if reported == 200 { ["withdrawn"] } else { [] }
   })
 }
 

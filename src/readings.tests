@@ -1,6 +1,6 @@
 import keys
 import server/scenarios { day, kill, start }
-import ./scenes { admin, column, make_office, make_printer, with_server }
+import ./scenes { admin, column, make_office, make_printer, order_statuses, with_server }
 
 with scenarios
 with Keys, KeyChecks = scenes.test_keys()
@@ -109,7 +109,7 @@ fn report_daily(readings: [(Int, Int)]) {
     expect printer.post(day * n, page_count, "\{\"black\":{level}}").body == nothing_replaced
   }
 
-  expect column("/orders", "status") == []
+  expect order_statuses() == []
 }
 
 test "a counter that reads 0 once only counts the pages above where it had been" {

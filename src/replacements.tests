@@ -2,8 +2,8 @@ import keys
 import tasks
 import server/scenarios
 import ./scenes {
-  TestPrinter, admin, balance, column, deliver, deliver_late, make_office, make_printer, spares,
-  with_server,
+  TestPrinter, admin, balance, column, deliver, deliver_late, make_office, make_printer,
+  order_statuses, spares, with_server,
 }
 
 with scenarios
@@ -93,7 +93,7 @@ test "a new cartridge that's first seen under 70 uses the spare, so the next one
     expect balance("K1") == "1 = 1 installed + 0 spare + 0 moving + 0 written off"
 
     expect report_daily(printer, [(24, 2250), (0, 2700)], first_day: 3) == []
-    expect column("/orders", "status") == ["raised"]
+    expect order_statuses() == ["raised"]
   })
 }
 

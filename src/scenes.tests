@@ -143,6 +143,11 @@ pub fn deliver_late(floor_id: Int, sku: Str, quantity: Int, after: Duration) -> 
   admin().post("/deliveries", body.put("arrived_at", began() + after).finish()).status()
 }
 
+// Records a delivery of K1 that came that long before now.
+pub fn deliver_ago(floor_id: Int, quantity: Int, ago: Duration) {
+  expect deliver_late(floor_id, "K1", quantity, Clock.now() - ago - began()) == 201
+}
+
 // Voids a delivery, and returns the status.
 pub fn void(id: Int) -> Int { admin().post("/deliveries/{id}/void", "").status() }
 
@@ -174,6 +179,8 @@ pub fn balance(sku: Str) -> Text {
 
   panic("every type has a balance")
 }
+
+pub fn order_statuses() -> List<Text> { column("/orders", "status") }
 
 pub fn suggested_moves() -> List<Text> {
   fields = ["quantity", "sku", "from_floor_id", "to_floor_id"].map(
