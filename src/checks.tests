@@ -6,7 +6,10 @@ import server/scenarios { day }
 import server/test_db
 import ./database
 import ./main
-import ./scenes { TestPrinter, admin, balance, column, count, deliver, deliver_ago, send_move }
+import ./scenes {
+  TestPrinter, admin, balance, before_start, column, count, deliver, deliver_ago, send_move,
+}
+import ./toner { Level }
 
 with scenarios
 with Keys, KeyChecks = scenes.test_keys()
@@ -24,12 +27,6 @@ fn with_building(scene: fn()) {
 }
 
 fn printer_on(floor_id: Int) -> TestPrinter { scenes.make_printer(1, floor_id) }
-
-// Sends a reading that was taken that long before the scene started.
-fn report(printer: TestPrinter, ago: Duration, level: Int?, page_count: Int) {
-  levels = if level is some(given) { "\{\"black\":{given}}" } else { "\{}" }
-  expect printer.post(day * 100 - ago, page_count, levels).json_at("is_new") == "true"
-}
 
 data Shown is Json { floor_id: Int, sku: Text, quantity: Int, claimed: Int, reasons: List<Text> }
 data Listing is Json { items: List<Shown> }
@@ -113,9 +110,9 @@ test "a void delivery no longer keeps its cupboard from being stale" {
 // ## Empty printers
 
 fn read_0_for_23_hours(printer: TestPrinter) {
-  report(printer, day * 3, 4, 0)
-  report(printer, day * 2, 0, 200)
-  report(printer, day + 1h, 0, 200)
+  expect not printer.report_at(before_start(day * 3), 4, 0)
+  expect not printer.report_at(before_start(day * 2), 0, 200)
+  expect not printer.report_at(before_start(day + 1h), 0, 200)
 }
 
 test "a printer that has read 0 for a day lists each cupboard that it claims, until that's counted" {
@@ -125,7 +122,7 @@ test "a printer that has read 0 for a day lists each cupboard that it claims, un
     read_0_for_23_hours(printer)
     expect listed() == []
 
-    report(printer, day, none, 200)
+    expect not printer.report_at(before_start(day), none, 200)
     expect listed() == ["1: 1 of 1 K1, empty_printer"]
 
     _ = count(1, "K1", 0)
@@ -134,7 +131,7 @@ test "a printer that has read 0 for a day lists each cupboard that it claims, un
     _ = count(2, "K1", 1)
     expect listed() == []
 
-    report(printer, 0s, 0, 200)
+    expect not printer.report_at(before_start(0s), 0, 200)
     expect listed() == [] and column("/orders", "id") == []
   })
 }
@@ -144,7 +141,7 @@ test "a count from before a 0 came in doesn't clear it, though the 0 was taken b
     _ = count(1, "K1", 1)
     printer = printer_on(1)
     read_0_for_23_hours(printer)
-    report(printer, day, 0, 200)
+    expect not printer.report_at(before_start(day), 0, 200)
     expect listed() == ["1: 1 of 1 K1, empty_printer"]
   })
 }
@@ -188,14 +185,13 @@ test "a 0 from before an upgrade is taken to have come in when it was taken" {
     expected: List<Text> = ["2: 1 of 1 K1, empty_printer stale", "1: 1 of 1 K1, stale"]
     expect listed() == expected
 
-    token = admin().post("/printers/1/token", "").text_at("token")
-    report(TestPrinter { id: 1, client: scenes.with_token("printer", token) }, 0s, 0, 0)
+    expect not scenes.sign_in_printer(1).report_at(before_start(0s), 0, 0)
     expect listed() == expected
   })
 }
 
 // A reading that was taken so many hours into a run, and came in at that step of it.
-data Sent { step: Int, hour: Int, level: Int? }
+data Sent { step: Int, hour: Int, level: Level? }
 
 // The step at which the first 0 came in, if these readings end with a day of 0s.
 fn empty_since(sent: [Sent]) -> Int? {
@@ -228,8 +224,9 @@ test "a printer that has read 0 for a day never waits on a cupboard that isn't l
           admin().post("/printers/{printers[which].id}/relocate", "\{\"floor_id\":{floor_id}}")
         else => {
           hour = (sent[which].last()?.hour else 0) + [1, 11, 12, 23, 24][rng.below(5)]
-          level = [some(0), some(0), some(0), some(0), none, none, some(4), some(100)][rng.below(8)]
-          report(printers[which], day * 100 - 1h * hour, level, 0)
+          levels: [Level?; 8] = [0, 0, 0, 0, none, none, 4, 100]
+          level = levels[rng.below(8)]
+          _ = printers[which].report_at(1h * hour, level, 0)
           sent[which].push(Sent { step, hour, level })
         }
       }
@@ -256,8 +253,8 @@ test "a printer that has read 0 for a day never waits on a cupboard that isn't l
 // ## Untraced replacements
 
 fn replace_yesterday(printer: TestPrinter) {
-  report(printer, day * 2, 60, 0)
-  report(printer, day, 100, 10)
+  expect not printer.report_at(before_start(day * 2), 60, 0)
+  expect printer.report_at(before_start(day), 100, 10)
 }
 
 // Floor 2 has 2, floor 3 has 1 and the other building has 1. Printer 1 is on floor 1, and has had
@@ -348,9 +345,9 @@ test "the list has the claimed cupboards first, and can be paged and narrowed" {
 
 // ## Unexplained rises
 
-fn rise_from_20(printer: TestPrinter, level: Int) {
-  report(printer, day * 2, 20, 0)
-  report(printer, day * 2 - 1h, level, 10)
+fn rise_from_20(printer: TestPrinter, level: Level) {
+  expect not printer.report_at(before_start(day * 2), 20, 0)
+  expect not printer.report_at(before_start(day * 2 - 1h), level, 10)
 }
 
 test "a rise that's no replacement puts its own floor's spare in doubt, until that's counted" {
@@ -378,7 +375,7 @@ test "a rise of 24, a first level, a return from 0 and a replacement put nothing
   with_building(() => {
     for floor_id in [1, 2] { deliver(floor_id, "K1", 2) }
     rise_from_20(printer_on(1), 44)
-    printer_on(1).report([0, 60, 0, -1, 60, 100])
+    printer_on(1).report([0, 60, 0, none, 60, 100])
     expect listed() == [] and column("/replacements", "sku") == ["K1"]
   })
 }
@@ -387,8 +384,11 @@ test "two printers that rise at once both get through, and give their reason onc
   with_building(() => {
     deliver(1, "K1", 1)
     pair = [printer_on(1), printer_on(2)]
-    for printer in pair { report(printer, day, 20, 0) }
-    simulate(only: [], () => { _ = tasks.map_index(2, i => report(pair[i], 0s, 45, 0)) })
+    for printer in pair { expect not printer.report_at(before_start(day), 20, 0) }
+    simulate(only: [], () => {
+      _ = tasks.map_index(2, i => pair[i].report_at(before_start(0s), 45, 0))
+    })
+
     expect listed() == ["1: 0 of 1 K1, unexplained_rise"]
   })
 }
@@ -400,7 +400,7 @@ test "an empty printer's cupboard comes first, and each gives its reasons in ord
     printer_on(2).report([4])
     empty = printer_on(3)
     read_0_for_23_hours(empty)
-    report(empty, day, none, 200)
+    expect not empty.report_at(before_start(day), none, 200)
     replace_yesterday(printer_on(4))
     expect listed() == [
       "3: 1 of 1 K1, empty_printer untraced stale",
@@ -443,8 +443,8 @@ test "a write-off traces nothing, and a late delivery doesn't trace what a count
 test "a count traces the replacement that was made first, even if it was reported last" {
   with_untraced(() => {
     earlier = printer_on(4)
-    report(earlier, day * 6, 60, 0)
-    report(earlier, day * 5, 100, 10)
+    expect not earlier.report_at(before_start(day * 6), 60, 0)
+    expect earlier.report_at(before_start(day * 5), 100, 10)
     expect count(2, "K1", 1) == `{"found":0,"missing":1,"traced":1}`
     expect column("/replacements?floor_id=4", "sku") == ["K1"]
     expect column("/replacements?floor_id=1", "sku") == ["null"]
@@ -479,12 +479,12 @@ test "a reading that races a write-off leaves no doubt on the cupboard that was 
   with_building(() => {
     deliver(2, "K1", 1)
     printer = printer_on(1)
-    report(printer, day, 60, 0)
+    expect not printer.report_at(before_start(day), 60, 0)
     (status, _) = simulate(
       only: [],
       () => tasks.all(
         () => admin().post("/write-offs", scenes.lot(2, "K1", 1)).status(),
-        () => report(printer, 0s, 100, 10),
+        () => printer.report_at(before_start(0s), 100, 10),
       ),
     )
 

@@ -12,11 +12,9 @@ import ./toner { Color }
 with scenarios
 with Keys, KeyChecks = scenes.test_keys()
 
-// A new printer on floor 1 of two. It takes a WATCHED of `color`, rated for 2,000 pages. Its
-// `other` color is rated for 20,000, and reads 90 throughout.
-data Watched { printer: TestPrinter, color: Color, other: Color }
-
-fn with_printer(color: Color, scene: fn(Watched)) {
+// The scene gets a new printer on floor 1 of two. It takes a WATCHED of `color`, rated for 2,000
+// pages. Its other color is rated for 20,000, and reads 90 throughout.
+fn with_printer(color: Color, scene: fn(TestPrinter)) {
   with_server(() => {
     other: Color = if color == :black { :cyan } else { :black }
     scenes.make_type("WATCHED", color.name, rated_pages: 2000)
@@ -24,21 +22,9 @@ fn with_printer(color: Color, scene: fn(Watched)) {
     building = scenes.make_building("North")
     for name in ["Ground", "First"] { _ = scenes.make_floor(building, name) }
     printer = scenes.make_printer(scenes.make_model("Duo", ["WATCHED", "OTHER"]), 1)
-    scene(Watched { printer, color, other })
+    scene(TestPrinter { ..printer, color, steady: [(other, 90)] })
     expect not column("/orders", "sku").has("OTHER")
   })
-}
-
-// Sends a reading that was taken that long after `began`, and returns whether it's a replacement.
-fn Watched.report(self, after: Duration, level: Level?, page_count: Int) -> Bool {
-  var levels = json.object().put(@other.name, 90)
-  if level is some(shown) { levels = levels.put(@color.name, shown) }
-  @printer.post(after, page_count, levels.finish()).int_at("replaced.size") > 0
-}
-
-// Reports these levels a day and 200 pages apart. None of them is a replacement.
-fn Watched.report_daily(self, levels: [Level]) {
-  for n, level in levels { expect not @report(day * n, level, 200 * n) }
 }
 
 // How long after `began` the color is forecast to run out.
@@ -60,7 +46,7 @@ fn expect_no_forecast(color: Color) {
 test "a cyan that falls a point a week from 90 gets no order" {
   with_printer(:cyan, watched => {
     for n in 0..29 {
-      expect not watched.report(day * n, 90 - n / 7, 200 * n)
+      expect not watched.report_at(day * n, 90 - n / 7, 200 * n)
       expect_no_forecast(:cyan)
       expect order_statuses() == [] and (runs_out(:black) is not none) == (n > 0)
     }
@@ -70,7 +56,7 @@ test "a cyan that falls a point a week from 90 gets no order" {
 test "an unmeasured color at 90 doesn't claim a spare" {
   with_printer(each(Color.cyan, Color.magenta, Color.yellow), watched => {
     scenes.deliver(2, "WATCHED", 1)
-    watched.report_daily([90, 90])
+    expect watched.report_daily([(90, 0), (90, 200)]) == []
     expect_no_forecast(watched.color)
     expect suggested_moves() == []
   })
@@ -78,13 +64,13 @@ test "an unmeasured color at 90 doesn't claim a spare" {
 
 test "an unmeasured color goes by its rating from 25, and the next cartridge has no forecast" {
   with_printer(:cyan, watched => {
-    watched.report_daily([26, 26])
+    expect watched.report_daily([(26, 0), (26, 200)]) == []
     expect runs_out(:cyan) is none and order_statuses() == []
 
-    expect not watched.report(day * 2, 25, 400)
+    expect not watched.report_at(day * 2, 25, 400)
     expect runs_out(:cyan) == day * 2 + 60h and order_statuses() == ["raised"]
 
-    expect watched.report(day * 3, 100, 600)
+    expect watched.report_at(day * 3, 100, 600)
     expect_no_forecast(:cyan)
     expect order_statuses() == ["withdrawn"]
   })
@@ -92,26 +78,26 @@ test "an unmeasured color goes by its rating from 25, and the next cartridge has
 
 test "a color has a forecast once it's measured, and so has the next cartridge" {
   with_printer(:cyan, watched => {
-    watched.report_daily([60, 51])
+    expect watched.report_daily([(60, 0), (51, 200)]) == []
     expect runs_out(:cyan) is none and order_statuses() == []
 
-    expect not watched.report(day * 2, 50, 400)
+    expect not watched.report_at(day * 2, 50, 400)
     expect runs_out(:cyan) == day * (2 + 10) and order_statuses() == ["raised"]
 
-    expect watched.report(day * 3, 100, 600)
+    expect watched.report_at(day * 3, 100, 600)
     expect runs_out(:cyan) == day * (3 + 20) and order_statuses() == ["withdrawn"]
   })
 }
 
 test "an unmeasured color that reads 0 for an hour has an order until it's back" {
   with_printer(:cyan, watched => {
-    watched.report_daily([90, 0])
+    expect watched.report_daily([(90, 0), (0, 200)]) == []
     expect runs_out(:cyan) is none and order_statuses() == []
 
-    expect not watched.report(day + 1h, 0, 200)
+    expect not watched.report_at(day + 1h, 0, 200)
     expect runs_out(:cyan) == day and order_statuses() == ["raised"]
 
-    expect not watched.report(day * 2, 90, 400)
+    expect not watched.report_at(day * 2, 90, 400)
     expect_no_forecast(:cyan)
     expect order_statuses() == ["withdrawn"]
   })
@@ -119,14 +105,14 @@ test "an unmeasured color that reads 0 for an hour has an order until it's back"
 
 test "an unmeasured color that reads 0 has an order at once if the pages could have emptied it" {
   with_printer(:cyan, watched => {
-    watched.report_daily([90, 90, 90, 0])
+    expect watched.report_daily([(90, 0), (90, 200), (90, 400), (0, 600)]) == []
     expect runs_out(:cyan) == day * 3 and order_statuses() == ["raised"]
   })
 }
 
 test "black goes by its rating at any level" {
   with_printer(:black, watched => {
-    watched.report_daily([90, 90])
+    expect watched.report_daily([(90, 0), (90, 200)]) == []
     expect runs_out(:black) == day * (1 + 8) and order_statuses() == ["raised"]
     expect column("/orders", "color") == ["black"]
   })
@@ -135,7 +121,7 @@ test "black goes by its rating at any level" {
 test "a gauge that moves in quarters gets its order before it reads 0" {
   with_printer(:black, watched => {
     for n in 0..=90 by 5 {
-      expect not watched.report(day * n, 100 - n / 25 * 25, 20 * n)
+      expect not watched.report_at(day * n, 100 - n / 25 * 25, 20 * n)
       expect order_statuses() == if n < 90 { [] } else { ["raised"] }
     }
 
@@ -164,22 +150,22 @@ test "a printer that stops giving a level gets an order by its pages, until it g
 
 test "an unmeasured color over 25 has no forecast, however long it gives no level" {
   with_printer(:cyan, watched => {
-    watched.report_daily([60, 60])
-    expect not watched.report(day * 30, none, 6000)
+    expect watched.report_daily([(60, 0), (60, 200)]) == []
+    expect not watched.report_at(day * 30, none, 6000)
     expect_no_forecast(:cyan)
   })
 }
 
 test "an unmeasured color that dips and comes straight back is unmeasured again" {
   with_printer(:cyan, watched => {
-    expect not watched.report(0s, 90, 0) and not watched.report(day * 3, 90, 600)
-    expect not watched.report(day * 3 + 6m, 20, 600) and order_statuses() == ["raised"]
+    expect not watched.report_at(0s, 90, 0) and not watched.report_at(day * 3, 90, 600)
+    expect not watched.report_at(day * 3 + 6m, 20, 600) and order_statuses() == ["raised"]
 
-    expect not watched.report(day * 3 + 12m, 90, 600)
+    expect not watched.report_at(day * 3 + 12m, 90, 600)
     expect_no_forecast(:cyan)
     expect order_statuses() == ["withdrawn"]
 
-    expect not watched.report(day * 4, 90, 800)
+    expect not watched.report_at(day * 4, 90, 800)
     expect_no_forecast(:cyan)
     expect order_statuses() == ["withdrawn"]
   })
@@ -189,26 +175,21 @@ test "a measured color that dips goes back to its measure, even after a restart"
   with_printer(each(Color.black, Color.cyan), watched => {
     // It prints 100 pages a day, and uses a point for each 100.
     for (n, level) in [(0, 90), (10, 80), (20, 80)] {
-      expect not watched.report(day * n, level, 100 * n)
+      expect not watched.report_at(day * n, level, 100 * n)
     }
 
-    expect not watched.report(day * 20 + 6m, 20, 2000)
+    expect not watched.report_at(day * 20 + 6m, 20, 2000)
     scenarios.kill()
     scenarios.start([])
-    expect not watched.report(day * 21, 80, 2100)
+    expect not watched.report_at(day * 21, 80, 2100)
     expect runs_out(watched.color) == day * (21 + 80) and not order_statuses().has("raised")
   })
 }
 
-// Sends a new black printer's readings of (day, level, page count). It's rated for 3,000 pages.
-fn report_black(readings: [(Int, Level, Int)]) -> TestPrinter {
+// It's rated for 3,000 pages.
+fn black_printer() -> TestPrinter {
   office = scenes.make_office()
-  printer = scenes.make_printer(office.mono, office.ground)
-  for (n, level, page_count) in readings {
-    expect printer.post(day * n, page_count, "\{\"black\":{level}}").json_at("replaced") == "[]"
-  }
-
-  printer
+  scenes.make_printer(office.mono, office.ground)
 }
 
 fn runs_out_between(earliest: Duration, latest: Duration) -> Bool {
@@ -219,28 +200,30 @@ test "a printer that's back from a long silence is forecast by its last weeks, a
   with_server(() => {
     var readings: List<(Int, Level, Int)> = [(-120, 60, 0)]
     for n in 0..=10 { readings.push((n - 10, 60 - 5 * n, 150 * n)) }
-    _ = report_black(readings)
+    expect black_printer().report_on_days(readings) == []
     expect runs_out_between(day * 28 / 10, day * 56 / 10) and order_statuses() == ["raised"]
   })
 }
 
 test "a printer that reports every 13 days is forecast by its last weeks, and gets its order" {
   with_server(() => {
-    _ = report_black([(-39, 42, 0), (-26, 42, 0), (-13, 42, 0), (0, 12, 900)])
+    expect black_printer().report_on_days([(-39, 42, 0), (-26, 42, 0), (-13, 42, 0), (0, 12, 900)])
+      == []
     expect runs_out_between(day * 56 / 10, day * 112 / 10) and order_statuses() == ["raised"]
   })
 }
 
 test "the pages between two readings that are months apart are spread evenly" {
   with_server(() => {
-    _ = report_black([(-60, 90, 0), (0, 30, 1800)])
+    expect black_printer().report_on_days([(-60, 90, 0), (0, 30, 1800)]) == []
     expect runs_out(:black) == day * 30 and order_statuses() == []
   })
 }
 
 test "a cartridge that's shaken keeps its measure and its order" {
   with_server(() => {
-    printer = report_black([(0, 33, 0), (30, 3, 900)])
+    printer = black_printer()
+    expect printer.report_on_days([(0, 33, 0), (30, 3, 900)]) == []
     expect order_statuses() == ["raised"]
     _ = printer.post(day * 31, 930, `{"black":22}`)
     expect runs_out(:black) == day * (31 + 22) and order_statuses() == ["raised"]
@@ -249,7 +232,8 @@ test "a cartridge that's shaken keeps its measure and its order" {
 
 test "a cartridge that's shaken keeps its order until it reads over 25, whatever its forecast" {
   with_server(() => {
-    printer = report_black([(0, 33, 0), (90, 3, 900), (91, 25, 910)])
+    printer = black_printer()
+    expect printer.report_on_days([(0, 33, 0), (90, 3, 900), (91, 25, 910)]) == []
     expect runs_out(:black) == day * (91 + 75) and order_statuses() == ["raised"]
     expect column("/forecasts", "is_running_out") == ["true"]
     _ = printer.post(day * 91 + 1h, 910, `{"black":24}`)
@@ -275,8 +259,7 @@ const quiet_printer: Sql = """
 
 test "a printer that stopped giving a level before an upgrade has those pages come off too" {
   test_db.run(main.main, database.Migrations.steps[..25], inserts: [quiet_printer], () => {
-    token = scenes.admin().post("/printers/1/token", "").text_at("token")
-    printer = TestPrinter { id: 1, client: scenes.with_token("printer", token) }
+    printer = scenes.sign_in_printer(1)
     _ = printer.post(day * 30, 1500, `{}`)
     expect runs_out(:black) == day * (30 + 12) and order_statuses() == ["raised"]
   })
@@ -284,8 +267,7 @@ test "a printer that stopped giving a level before an upgrade has those pages co
 
 test "a pace from before an upgrade is cut to four weeks too" {
   test_db.run(main.main, database.Migrations.steps[..25], inserts: [quiet_printer], () => {
-    token = scenes.admin().post("/printers/1/token", "").text_at("token")
-    printer = TestPrinter { id: 1, client: scenes.with_token("printer", token) }
+    printer = scenes.sign_in_printer(1)
 
     // Those have 750 of its first 1,000 pages, and 90 more, which is 30 a day.
     _ = printer.post(day * 33, 1090, `{}`)
@@ -307,11 +289,11 @@ fn save_early_order() {
 
 test "an unmeasured color's open need ends at the next reading, even one with no level for it" {
   with_printer(:cyan, watched => {
-    watched.report_daily([90])
+    expect watched.report_daily([(90, 0)]) == []
     save_early_order()
     expect column("/needs", "color") == ["cyan"] and order_statuses() == ["raised"]
 
-    expect not watched.report(day, each(Level.of(90), Level.of(0), none), 200)
+    expect not watched.report_at(day, each(Level.of(90), Level.of(0), none), 200)
     expect_no_forecast(:cyan)
     expect order_statuses() == ["withdrawn"]
   })
@@ -336,7 +318,7 @@ test "a color in steady use isn't ordered a month early over 25, or late once it
       pages_left = first_level * per_point - daily * n
       if pages_left <= 0 { break }
       level = pages_left.ceil_div(per_point)
-      expect not watched.report(day * n, level, daily * n)
+      expect not watched.report_at(day * n, level, daily * n)
 
       is_ordered = order_statuses().has("raised")
       if level > 25 and pages_left > daily * 28 { expect not is_ordered }

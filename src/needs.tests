@@ -174,8 +174,7 @@ test "whatever they report, the nearly empty printers are served first, and then
     printers = List.filled_by(4, _ => printer_at_20(office.mono, office.ground))
     var last_given = [20; 4]
     for n, report in reports {
-      levels = if report.level is some(level) { "\{\"black\":{level}}" } else { "\{}" }
-      _ = printers[report.which].post(day + 1m * (n + 1), 300, levels)
+      _ = printers[report.which].report_at(day + 1m * (n + 1), report.level, 300)
       if report.level is some(level) { last_given[report.which] = level }
 
       queue = [0, 1, 2, 3].sorted_by(which => (last_given[which] > 5, which))

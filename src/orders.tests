@@ -191,10 +191,7 @@ test "a delivery from last month doesn't close today's order, so no second one i
   with_server(() => {
     office = make_office()
     printer = make_printer(office.mono, office.ground)
-    for (day, page_count, level) in [(60, 0, 20), (70, 0, 100), (99, 2900, 4)] {
-      _ = printer.post(scenarios.day * day, page_count, "\{\"black\":{level}}")
-    }
-
+    expect printer.report_on_days([(60, 20, 0), (70, 100, 0), (99, 4, 2900)]) == [100]
     expect act("place", 1) == 200
     expect scenes.deliver_late(office.ground, "K1", 1, scenarios.day * 69) == 201
     expect column("/replacements", "sku") == ["K1"] and order_statuses() == ["placed"]

@@ -101,31 +101,27 @@ test "forecasts are listed soonest first, and outlast a counter's reset" {
   })
 }
 
-// Sends black's readings of (level, page count) a day apart, and expects no replacement or order.
-fn report_daily(readings: [(Int, Int)]) {
+// A new printer sends these readings of (level, page count), and gets no replacement or order.
+fn expect_quiet_days(readings: [(Level, Int)]) {
   office = make_office()
-  printer = make_printer(office.mono, office.ground)
-  for n, (level, page_count) in readings {
-    expect printer.post(day * n, page_count, "\{\"black\":{level}}").body == nothing_replaced
-  }
-
+  expect make_printer(office.mono, office.ground).report_daily(readings) == []
   expect order_statuses() == []
 }
 
 test "a counter that reads 0 once only counts the pages above where it had been" {
   with_server(() => {
-    report_daily([(91, 50_000), (91, 50_015), (90, 0), (90, 50_045)])
+    expect_quiet_days([(91, 50_000), (91, 50_015), (90, 0), (90, 50_045)])
     expect column("/forecasts", "runs_out_at") == ["{scenes.began() + day * (3 + 178)}"]
   })
 }
 
 test "a counter that really was reset counts on from there" {
   with_server(() => {
-    report_daily([(91, 50_000), (90, 0), (89, 30)])
+    expect_quiet_days([(91, 50_000), (90, 0), (89, 30)])
     expect column("/forecasts", "runs_out_at") == ["{scenes.began() + day * (2 + 178)}"]
   })
 }
 
 test "a counter that falls and comes back doesn't make a shaken cartridge a new one" {
-  with_server(() => report_daily([(10, 50_000), (10, 0), (40, 50_010)]))
+  with_server(() => expect_quiet_days([(10, 50_000), (10, 0), (40, 50_010)]))
 }

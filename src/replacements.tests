@@ -2,9 +2,10 @@ import keys
 import tasks
 import server/scenarios
 import ./scenes {
-  TestPrinter, admin, balance, column, deliver, deliver_late, make_office, make_printer,
-  order_statuses, spares, with_server,
+  admin, balance, column, deliver, deliver_late, make_office, make_printer, order_statuses, spares,
+  with_server,
 }
+import ./toner { Level }
 
 with scenarios
 with Keys, KeyChecks = scenes.test_keys()
@@ -26,7 +27,7 @@ test "removing and reinserting a cartridge never uses a spare" {
     office = make_office()
     deliver(office.ground, "K1", 2)
     printer = make_printer(office.mono, office.ground)
-    printer.report([80, 0, 80, -1, 0, 83, 4, 0, 30, 80])
+    printer.report([80, 0, 80, none, 0, 83, 4, 0, 30, 80])
     expect spares(office.ground, "K1") == 2 and column("/replacements", "sku") == []
   })
 }
@@ -70,29 +71,15 @@ test "a replacement that's reported after a count still takes its spare" {
   })
 }
 
-// Sends black's readings of (level, page count) a day apart, and returns the levels that were
-// answered as replacements.
-fn report_daily(printer: TestPrinter, readings: [(Int, Int)], first_day: Int = 0) -> List<Int> {
-  var replaced = List<Int>()
-  for at, (level, page_count) in readings {
-    reply = printer.post(scenarios.day * (first_day + at), page_count, "\{\"black\":{level}}")
-    if reply.int_at("replaced.size") == 0 { continue }
-    expect reply.json_at("replaced") == `["black"]`
-    replaced.push(level)
-  }
-
-  replaced
-}
-
 test "a new cartridge that's first seen under 70 uses the spare, so the next one is ordered" {
   with_server(() => {
     office = make_office()
     deliver(office.ground, "K1", 1)
     printer = make_printer(office.mono, office.ground)
-    expect report_daily(printer, [(40, 0), (2, 750), (62, 1500)]) == [62]
+    expect printer.report_daily([(40, 0), (2, 750), (62, 1500)]) == [62]
     expect balance("K1") == "1 = 1 installed + 0 spare + 0 moving + 0 written off"
 
-    expect report_daily(printer, [(24, 2250), (0, 2700)], first_day: 3) == []
+    expect printer.report_daily([(24, 2250), (0, 2700)], first_day: 3) == []
     expect order_statuses() == ["raised"]
   })
 }
@@ -102,17 +89,17 @@ test "a cartridge that's swapped out and back uses no spare, though its level ha
     office = make_office()
     deliver(office.ground, "K1", 1)
     printer = make_printer(office.mono, office.ground)
-    expect report_daily(printer, [(80, 0), (80, 2000), (20, 2000), (80, 2000)]) == []
+    expect printer.report_daily([(80, 0), (80, 2000), (20, 2000), (80, 2000)]) == []
     expect spares(office.ground, "K1") == 1
   })
 }
 
 test "a swapped-out cartridge uses no spare when it's put back after a new one" {
-  (last, replaced): (Int, List<Int>) = each((75, [100]), (98, [100, 98]))
+  (last, replaced): (Level, List<Level>) = each((75, [100]), (98, [100, 98]))
   with_server(() => {
     office = make_office()
     deliver(office.ground, "K1", 3)
-    readings = [
+    readings: List<(Level, Int)> = [
       (75, 0),
       (40, 0),
       (10, 900),
@@ -122,7 +109,7 @@ test "a swapped-out cartridge uses no spare when it's put back after a new one" 
       (10, 3600),
       (last, 3620),
     ]
-    expect report_daily(make_printer(office.mono, office.ground), readings) == replaced
+    expect make_printer(office.mono, office.ground).report_daily(readings) == replaced
     expect spares(office.ground, "K1") == 3 - replaced.size
     expect column("/checks", "reasons") == if last == 75 { ["[unexplained_rise]"] } else { [] }
   })
@@ -133,15 +120,15 @@ test "a swapped-out cartridge uses no spare after another used one, and is then 
     office = make_office()
     deliver(office.ground, "K1", 3)
     printer = make_printer(office.mono, office.ground)
-    expect report_daily(printer, [(90, 0), (20, 0), (66, 0), (40, 780), (90, 800)]) == []
+    expect printer.report_daily([(90, 0), (20, 0), (66, 0), (40, 780), (90, 800)]) == []
     expect spares(office.ground, "K1") == 3
-    expect report_daily(printer, [(10, 3200), (80, 3210)], first_day: 5) == [80]
+    expect printer.report_daily([(10, 3200), (80, 3210)], first_day: 5) == [80]
     expect spares(office.ground, "K1") == 2
   })
 }
 
 // Each case is a printer's readings of (level, page count), and the levels that are replacements.
-const jumps_to_under_70: List<(List<(Int, Int)>, List<Int>)> = [
+const jumps_to_under_70: List<(List<(Level, Int)>, List<Level>)> = [
   ([(2, 0), (62, 380)], [62]),
   ([(2, 0), (62, 379)], []),
   ([(30, 0), (0, 900), (61, 1600)], [61]),
@@ -156,7 +143,7 @@ test "a jump to under 70 only uses the spare if it could be a new cartridge" {
   with_server(() => {
     office = make_office()
     deliver(office.ground, "K1", 1)
-    expect report_daily(make_printer(office.mono, office.ground), readings) == replaced
+    expect make_printer(office.mono, office.ground).report_daily(readings) == replaced
     expect spares(office.ground, "K1") == 1 - replaced.size
   })
 }
@@ -167,22 +154,26 @@ test "pages are counted from the last new reading, and not from a late one or an
     office = make_office()
     deliver(office.ground, "K1", 1)
     printer = make_printer(office.mono, office.ground)
-    expect report_daily(printer, [(2, 9000), (2, 5000)]) == []
-    expect report_daily(printer, [(100, 0), (100, 9000)]) == []
-    expect report_daily(make_printer(office.mono, office.ground), [(90, 0)]) == []
-    _ = report_daily(printer, [(62, page_count)], first_day: 2)
+    expect printer.report_daily([(2, 9000), (2, 5000)]) == []
+    for (n, late_count) in [(0, 0), (1, 9000)] {
+      expect printer.post(scenarios.day * n, late_count, `{"black":100}`).body
+        == `{"is_new":false,"replaced":[]}`
+    }
+
+    expect make_printer(office.mono, office.ground).report_daily([(90, 0)]) == []
+    _ = printer.report_daily([(62, page_count)], first_day: 2)
     expect spares(office.ground, "K1") == left
   })
 }
 
 test "a level under 70 has to be 25 over the last, even after three weeks" {
-  (level, replaced): (Int, List<Int>) = each((45, [45]), (44, []))
+  (level, replaced): (Level, List<Level>) = each((45, [45]), (44, []))
   with_server(() => {
     office = make_office()
     deliver(office.ground, "K1", 1)
     printer = make_printer(office.mono, office.ground)
-    expect report_daily(printer, [(20, 5000)]) == []
-    expect report_daily(printer, [(level, 7200)], first_day: 21) == replaced
+    expect printer.report_daily([(20, 5000)]) == []
+    expect printer.report_daily([(level, 7200)], first_day: 21) == replaced
     expect spares(office.ground, "K1") == 1 - replaced.size
   })
 }
@@ -191,7 +182,7 @@ test "a new cartridge that's first seen under 70 is untraced if its building has
   with_server(() => {
     office = make_office()
     deliver(office.annex, "K1", 1)
-    expect report_daily(make_printer(office.mono, office.ground), [(2, 0), (62, 750)]) == [62]
+    expect make_printer(office.mono, office.ground).report_daily([(2, 0), (62, 750)]) == [62]
     expect column("/replacements", "sku") == ["null"]
     expect balance("K1") == "1 = 0 installed + 1 spare + 0 moving + 0 written off"
   })

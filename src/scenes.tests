@@ -8,6 +8,7 @@ import server/scenarios { Reply, TestClient, as_user }
 import server/test_db
 import ./database
 import ./main
+import ./toner { Color, Level }
 
 const admin_token: Str = "the admin's token for tests"
 
@@ -23,6 +24,8 @@ pub fn with_token(name: Str, token: Str) -> TestClient {
 }
 
 pub fn admin() -> TestClient { with_token("admin", admin_token) }
+
+// ## Setting up
 
 // Adds something as the admin, and returns its id.
 pub fn create(path: Str, body: Str) -> Int {
@@ -82,14 +85,26 @@ pub fn make_office() -> Office {
   }
 }
 
-pub data TestPrinter { id: Int, client: TestClient }
+// The levels that it's given to report are of `color`, and each reading has the `steady` ones too.
+pub data TestPrinter {
+  id: Int,
+  client: TestClient,
+  color: Color = :black,
+  steady: List<(Color, Level)> = [],
+}
 
 pub fn make_printer(model_id: Int, floor_id: Int) -> TestPrinter {
   body = json.object().put("name", "Printer").put("model_id", model_id).put("floor_id", floor_id)
-  id = create("/printers", body.finish())
+  sign_in_printer(create("/printers", body.finish()))
+}
+
+// Gives a printer that's already registered a new token.
+pub fn sign_in_printer(id: Int) -> TestPrinter {
   token = admin().post("/printers/{id}/token", "").text_at("token")
   TestPrinter { id, client: with_token("printer{id}", token) }
 }
+
+// ## Readings
 
 fn scene_start() -> Moment {
   time.parse("2027-03-01T09:00:00Z") else panic("that's a valid time")
@@ -97,6 +112,9 @@ fn scene_start() -> Moment {
 
 // This is well before the scene's clock starts, so that readings can be days apart with no wait.
 pub fn began() -> Moment { scene_start() - scenarios.day * 100 }
+
+// How long after `began` it was, that long before the scene's clock started.
+pub fn before_start(span: Duration) -> Duration { scene_start() - span - began() }
 
 pub fn reading(at: Moment, page_count: Int, levels: Str) -> Text {
   "\{\"taken_at\":\"{at}\",\"page_count\":{page_count},\"levels\":{levels}}"
@@ -107,14 +125,46 @@ pub fn TestPrinter.post(self, after: Duration, page_count: Int, levels: Str) -> 
   @client.post("/readings", reading(began() + after, page_count, levels))
 }
 
-// Reports these levels of black a moment apart, with no pages in between. -1 is no level.
-pub fn TestPrinter.report(self, levels: [Int]) {
+// Sends a level, or none, and returns whether that was a replacement. The reading has to be new.
+// The helpers below all send theirs through this.
+pub fn TestPrinter.report_at(self, after: Duration, level: Level?, page_count: Int) -> Bool {
+  var levels = json.object()
+  for (color, steady) in @steady { levels = levels.put(color.name, steady) }
+  if level is some(given) { levels = levels.put(@color.name, given) }
+
+  reply = @post(after, page_count, levels.finish())
+  is_replaced = reply.int_at("replaced.size") > 0
+  replaced: List<Color> = if is_replaced { [@color] } else { [] }
+  expect reply.status() == 200
+  expect reply.body == json.object().put("is_new", true).put("replaced", replaced).finish()
+  is_replaced
+}
+
+// Reports these levels a moment apart, with no pages in between.
+pub fn TestPrinter.report(self, levels: [Level?]) {
   for level in levels {
     scenarios.wait(1ms)
-    body = if level < 0 { "\{}" } else { "\{\"black\":{level}}" }
-    expect @post(Clock.now() - scene_start(), 0, body).status() == 200
+    _ = @report_at(Clock.now() - scene_start(), level, 0)
   }
 }
+
+// Sends readings of (days after `began`, level, page count), and returns the levels that were
+// replacements.
+pub fn TestPrinter.report_on_days(self, readings: [(Int, Level, Int)]) -> List<Level> {
+  var replaced = List<Level>()
+  for (n, level, page_count) in readings {
+    if @report_at(scenarios.day * n, level, page_count) { replaced.push(level) }
+  }
+
+  replaced
+}
+
+// The same for readings of (level, page count) that are a day apart.
+pub fn TestPrinter.report_daily(self, readings: [(Level, Int)], first_day: Int = 0) -> List<Level> {
+  @report_on_days(List.filled_by(readings.size, n => (first_day + n, readings[n].0, readings[n].1)))
+}
+
+// ## Lists, stock and orders
 
 // One field of each item in a list, from all of its pages, as JSON without its quotes.
 pub fn column(path: Str, field: Str) -> List<Text> {

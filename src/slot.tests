@@ -4,15 +4,15 @@ const day = 24h
 
 fn on_day(n: Int) -> Moment { Moment.epoch() + day * n }
 
-// A reading's time, its level or -1 for none, and the pages since the reading before.
-type Reading = (Moment, Int, PageCount)
+// A reading's time, its level, and the pages since the reading before.
+type Reading = (Moment, Level?, PageCount)
 
 // The cartridge is black, and rated for 3,000 pages.
 fn slot_after(readings: [Reading]) -> Slot {
   var slot = Slot {}, pace = Pace.starting(readings[0].0)
   for n, (at, level, printed) in readings {
     if n > 0 { pace = pace.after(printed, readings[n - 1].0, at) }
-    slot = slot.after(:black, Sample { level: Level.of(level), printed, rated: 3000 }, pace, at, at)
+    slot = slot.after(:black, Sample { level, printed, rated: 3000 }, pace, at, at)
   }
 
   slot
@@ -102,16 +102,16 @@ test "a cartridge that's out for a moment isn't running out" {
 
 test "an empty printer is running out, even while its cartridge is out" {
   expect slot_after([(on_day(0), 0, 0)]).is_running_out
-  expect slot_after([(on_day(0), 20, 0), (on_day(1), 0, 200), (on_day(2), -1, 0)]).is_running_out
-  expect not slot_after([(on_day(0), -1, 0)]).is_running_out
+  expect slot_after([(on_day(0), 20, 0), (on_day(1), 0, 200), (on_day(2), none, 0)]).is_running_out
+  expect not slot_after([(on_day(0), none, 0)]).is_running_out
 }
 
 test "pages with no level come off what was left at the last level, down to none" {
   // It prints 100 a day. Of the 1,000 pages that it printed at 60, only 300 count.
   still: List<Reading> = [(on_day(0), 60, 0), (on_day(10), 60, 1000)]
   expect slot_after(still).runs_out_at == on_day(10 + 15)
-  expect slot_after(still + [(on_day(12), -1, 200)]).runs_out_at == on_day(12 + 13)
-  expect slot_after(still + [(on_day(40), -1, 3000)]).runs_out_at == on_day(40)
+  expect slot_after(still + [(on_day(12), none, 200)]).runs_out_at == on_day(12 + 13)
+  expect slot_after(still + [(on_day(40), none, 3000)]).runs_out_at == on_day(40)
 }
 
 data Step { wait: u32, level: Level?, printed: PageCount }
@@ -184,25 +184,25 @@ test "whenever its level stops being given, a cartridge is running out in its la
 }
 
 // These readings are of (level, pages since the last), a day apart.
-fn slot_after_daily(readings: [(Int, PageCount)]) -> Slot {
+fn slot_after_daily(readings: [(Level?, PageCount)]) -> Slot {
   slot_after(List.filled_by(readings.size, n => (on_day(n), readings[n].0, readings[n].1)))
 }
 
 // The pages per cartridge, and the gauge's step.
-fn measures_after(readings: [(Int, PageCount)]) -> (Int?, Level?) {
+fn measures_after(readings: [(Level?, PageCount)]) -> (Int?, Level?) {
   wear = slot_after_daily(readings).wear
   (wear.measured_yield, wear.step)
 }
 
 test "it takes a fall of 25 and a rise of 25 to undo a measure" {
-  still: List<(Int, PageCount)> = [(60, 0), (60, 700)]
+  still: List<(Level?, PageCount)> = [(60, 0), (60, 700)]
   expect measures_after(still + [(35, 0), (60, 0)]) == (none, none)
   expect measures_after(still + [(35, 0), (59, 0)]) == (2800, 25)
   expect measures_after(still + [(36, 0), (61, 0)]) == (2916, 24)
 }
 
 test "a rise counts from the lowest level since the fall, and may take several readings" {
-  fallen: List<(Int, PageCount)> = [(90, 0), (90, 700), (20, 0)]
+  fallen: List<(Level?, PageCount)> = [(90, 0), (90, 700), (20, 0)]
   expect measures_after(fallen + [(10, 100), (35, 0)]) == (none, none)
   expect measures_after(fallen + [(40, 0), (60, 0), (80, 0)]) == (none, none)
 }
@@ -217,18 +217,18 @@ test "a rise undoes a big fall, however long ago that was" {
 }
 
 test "a gauge's big step stays measured through a later dip, or while its cartridge is out" {
-  stepped: List<(Int, PageCount)> = [(100, 0), (75, 1000)]
-  expect measures_after(stepped + [(75, 700), (each(20, 0, -1), 0), (75, 0)]) == (4000, 25)
+  stepped: List<(Level?, PageCount)> = [(100, 0), (75, 1000)]
+  expect measures_after(stepped + [(75, 700), (each(20, 0, none), 0), (75, 0)]) == (4000, 25)
 }
 
 test "a replacement keeps what a fall measured, whatever the next cartridge does" {
-  replaced: List<(Int, PageCount)> = [(90, 0), (20, 700), (100, 0)]
+  replaced: List<(Level?, PageCount)> = [(90, 0), (20, 700), (100, 0)]
   expect measures_after(replaced) == (1000, 70)
   expect measures_after(replaced + [(100, 800), (20, 0), (90, 0)]) == (1000, 70)
 }
 
 test "a shaken cartridge is measured again once it's back at 5, or over 25" {
-  shaken: List<(Int, PageCount)> = [(45, 0), (25, 600), (5, 600), (20, 100), (10, 100)]
+  shaken: List<(Level?, PageCount)> = [(45, 0), (25, 600), (5, 600), (20, 100), (10, 100)]
   expect measures_after(shaken).0 == 3000
   expect measures_after(shaken + [(5, 200)]).0 == 4000
   expect measures_after(shaken + [(26, 120)]).0 == 8000
@@ -255,7 +255,7 @@ test "whatever came before, a level that dips and comes back leaves no mark on w
   first: Plunge,
   more: List<Plunge>,
 ) {
-  var readings: List<(Int, PageCount)> = [(100, 0)], level = 100
+  var readings: List<(Level?, PageCount)> = [(100, 0)], level = 100
   for use in uses {
     if level - use.fall <= first.drop { break }
     level -= use.fall
