@@ -3,13 +3,11 @@ import keys
 import random
 import tasks
 import server/scenarios { day }
-import server/test_db
-import ./database
-import ./main
 import ./scenes {
   TestPrinter, admin, balance, before_start, column, count, deliver, deliver_ago, send_move,
 }
 import ./toner { Level }
+import ./upgrades
 
 with scenarios
 with Keys, KeyChecks = scenes.test_keys()
@@ -159,11 +157,7 @@ test "a color that's empty doesn't list the spare that its printer's other color
 // What an earlier version saved for two printers that have read 0 for two days, and each claim an
 // old spare. Floor 1 was counted an hour after the first 0 was taken, and floor 2 an hour before.
 const long_empty: Sql = """
-  insert into building (name) values ('North');
-  insert into floor (building_id, name) values (1, '1'), (1, '2');
-  insert into cartridge_type (sku, color, rated_pages) values ('K1', 'black', 3000);
-  insert into model (name) values ('Mono');
-  insert into fit values (1, 'K1', 'black', 0);
+  insert into floor (building_id, name) values (1, '2');
   insert into printer (name, model_id, floor_id) select 'Printer', 1, id from floor order by id;
   insert into meter select id, '2026-11-03 09:00Z', 0, '2026-11-01 09:00Z', 0, '2026-11-01 09:00Z', 0 from printer;
   insert into slot (printer_id, color, state, level, pages_at_level, set_aside, first_level,
@@ -181,7 +175,7 @@ const long_empty: Sql = """
   """
 
 test "a 0 from before an upgrade is taken to have come in when it was taken" {
-  test_db.run(main.main, database.Migrations.steps[..33], inserts: [long_empty], () => {
+  upgrades.from_before("zero_came_in_at", long_empty, () => {
     expected: List<Text> = ["2: 1 of 1 K1, empty_printer stale", "1: 1 of 1 K1, stale"]
     expect listed() == expected
 

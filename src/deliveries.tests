@@ -4,12 +4,11 @@ import sql
 import tasks
 import server/scenarios { day }
 import server/test_db
-import ./database
-import ./main
 import ./scenes {
   add_staff, admin, balance, column, count, deliver, deliver_ago, make_office, make_printer,
   order_statuses, spares, void, with_server,
 }
+import ./upgrades
 
 with scenarios
 with Keys, KeyChecks = scenes.test_keys()
@@ -485,9 +484,6 @@ test "a void's finds replace what a late delivery wrote off, but no other finds 
 // What an earlier version saved for a delivery of 2 that a count wrote off, another count that
 // found 5, and late deliveries of 5 and 4.
 const late_copies: Sql = """
-  insert into building (name) values ('North');
-  insert into floor (building_id, name) values (1, '1');
-  insert into cartridge_type (sku, color, rated_pages) values ('K1', 'black', 3000);
   insert into cupboard_count (floor_id, sku, counted_at, unmatched)
   values (1, 'K1', '2027-02-02Z', 0), (1, 'K1', '2027-02-04Z', 0);
   with added as (
@@ -502,7 +498,7 @@ const late_copies: Sql = """
   """
 
 test "a late delivery from before an upgrade is matched with what a void frees too" {
-  test_db.run(main.main, database.Migrations.steps[..42], inserts: [late_copies], () => {
+  upgrades.from_before("written_off_by", late_copies, () => {
     expect balance("K1") == "11 = 0 installed + 5 spare + 0 moving + 6 written off"
     expect void(3) == 200
     expect balance("K1") == "7 = 0 installed + 5 spare + 0 moving + 2 written off"

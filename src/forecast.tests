@@ -1,13 +1,12 @@
 // When the colors of a color printer are forecast to run out, and get their orders.
 import json
 import keys
-import server/db { Schema }
+import server/db
 import server/scenarios
 import server/test_db
-import ./database
-import ./main
 import ./scenes { TestPrinter, column, order_statuses, suggested_moves, with_server }
 import ./toner { Color }
+import ./upgrades
 
 with scenarios
 with Keys, KeyChecks = scenes.test_keys()
@@ -245,11 +244,6 @@ test "a cartridge that's shaken keeps its order until it reads over 25, whatever
 
 // What an earlier version saved for a printer that read 60 at 300, and then no level at 1,000.
 const quiet_printer: Sql = """
-  insert into building (name) values ('North');
-  insert into floor (building_id, name) values (1, 'Ground');
-  insert into cartridge_type (sku, color, rated_pages) values ('K1', 'black', 3000);
-  insert into model (name) values ('Mono');
-  insert into fit values (1, 'K1', 'black', 0);
   insert into printer (name, model_id, floor_id) values ('Printer', 1, 1);
   insert into meter values (1, '2026-12-11 09:00Z', 1000, '2026-11-21 09:00Z', 1000, '2026-12-11 09:00Z', 0);
   insert into slot (printer_id, color, state, level, pages_at_level, set_aside, first_level,
@@ -258,7 +252,7 @@ const quiet_printer: Sql = """
   """
 
 test "a printer that stopped giving a level before an upgrade has those pages come off too" {
-  test_db.run(main.main, database.Migrations.steps[..25], inserts: [quiet_printer], () => {
+  upgrades.from_before("cupboard_count", quiet_printer, () => {
     printer = scenes.sign_in_printer(1)
     _ = printer.post(day * 30, 1500, `{}`)
     expect runs_out(:black) == day * (30 + 12) and order_statuses() == ["raised"]
@@ -266,7 +260,7 @@ test "a printer that stopped giving a level before an upgrade has those pages co
 }
 
 test "a pace from before an upgrade is cut to four weeks too" {
-  test_db.run(main.main, database.Migrations.steps[..25], inserts: [quiet_printer], () => {
+  upgrades.from_before("cupboard_count", quiet_printer, () => {
     printer = scenes.sign_in_printer(1)
 
     // Those have 750 of its first 1,000 pages, and 90 more, which is 30 a day.

@@ -1,13 +1,10 @@
 import keys
-import server/db { Schema }
 import server/scenarios { day }
-import server/test_db
-import ./database
-import ./main
 import ./scenes {
   admin, column, deliver, make_office, make_printer, order_statuses, spares, suggested_moves,
   with_server,
 }
+import ./upgrades
 
 with scenarios
 with Keys, KeyChecks = scenes.test_keys()
@@ -129,11 +126,6 @@ test "an empty printer doesn't take a spare from another's own floor, or its pla
 
 // What an earlier version saved for three needs: at 20, at 5, and at 0 after 20.
 const three_needs: Sql = """
-  insert into building (name) values ('North');
-  insert into floor (building_id, name) values (1, 'Ground');
-  insert into cartridge_type (sku, color, rated_pages) values ('K1', 'black', 3000);
-  insert into model (name) values ('Mono');
-  insert into fit values (1, 'K1', 'black', 0);
   insert into printer (name, model_id, floor_id) values ('A', 1, 1), ('B', 1, 1), ('C', 1, 1);
   insert into slot (printer_id, color, state, level, pages_at_level, set_aside, first_level,
     pages_since_first, last_level, zero_since, is_running_out)
@@ -144,7 +136,7 @@ const three_needs: Sql = """
   """
 
 test "needs from before an upgrade go first too, if they're nearly empty" {
-  test_db.run(main.main, database.Migrations.steps[..25], inserts: [three_needs], () => {
+  upgrades.from_before("cupboard_count", three_needs, () => {
     deliver(1, "K1", 2)
     expect column("/needs", "stage") == ["null", "in_cupboard", "in_cupboard"]
   })

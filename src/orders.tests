@@ -2,11 +2,10 @@ import keys
 import tasks
 import server/scenarios
 import server/test_db
-import ./database
-import ./main
 import ./scenes {
   admin, column, deliver, make_office, make_printer, order_statuses, void, with_server,
 }
+import ./upgrades
 
 with scenarios
 with Keys, KeyChecks = scenes.test_keys()
@@ -364,11 +363,6 @@ test "a void that races the right delivery leaves each order closed by that one,
 
 // What an earlier version saved for an order, and the delivery that closed it.
 const closed_order: Sql = """
-  insert into building (name) values ('North');
-  insert into floor (building_id, name) values (1, '1');
-  insert into cartridge_type (sku, color, rated_pages) values ('K1', 'black', 3000);
-  insert into model (name) values ('Mono');
-  insert into fit values (1, 'K1', 'black', 0);
   insert into printer (name, model_id, floor_id) values ('Printer', 1, 1);
   insert into toner_order (status, printer_id, color, floor_id, sku) values ('delivered', 1, 'black', 1, 'K1');
   with added as (
@@ -378,7 +372,7 @@ const closed_order: Sql = """
   """
 
 test "a delivery from before an upgrade can be voided, and reopens no order" {
-  test_db.run(main.main, database.Migrations.steps[..36], inserts: [closed_order], () => {
+  upgrades.from_before("is_void", closed_order, () => {
     expect column("/deliveries", "is_void") == ["false"]
     expect void(1) == 200 and order_statuses() == ["delivered"]
     expect scenes.balance("K1") == "0 = 0 installed + 0 spare + 0 moving + 0 written off"
