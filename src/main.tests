@@ -219,6 +219,49 @@ fn World.replace(edit self, which: WhichBay, level: FirstSeen) {
   })
 }
 
+fn World.replace_when_low(edit self, which: WhichBay, level: FirstSeen) {
+  @run_low(which)
+  @replace(which, level)
+}
+
+// With no need it has no claim, so a spare from another floor is untraced.
+fn World.replace_early(edit self, which: WhichBay) {
+  if @bays[which].level is not 29..=75 { @shake(which) }
+  @replace(which, 100)
+}
+
+fn World.reinsert(edit self, which: WhichBay) {
+  for level in [0, @bays[which].level] { @report(which, level) }
+}
+
+// One that comes back reading 95 or more may pass for new, as rule 1 allows.
+fn World.swap_back(edit self, which: WhichBay) {
+  for level in [4, min(@bays[which].level, 94)] { @report(which, level) }
+}
+
+fn World.refit(edit self, which: WhichModel, black: Fitting, cyan: Fitting) {
+  edit model = @models[which]
+  has_cyan = model.skus.any(sku => color_of(sku) == :cyan)
+  model.skus = black.skus("K")
+  if has_cyan { model.skus += cyan.skus("C") }
+  body = json.object().put("skus", model.skus).finish()
+  expect admin().put("/models/{model.id}/skus", body).status() == 200
+}
+
+fn World.relocate(edit self, which: WhichMachine, floor_id: Int) {
+  edit machine = @machines[which]
+  reply = admin().post("/printers/{machine.printer.id}/relocate", "\{\"floor_id\":{floor_id}}")
+  expect reply.status() == if machine.is_retired { 409 } else { 200 }
+  if not machine.is_retired { machine.floor_id = floor_id }
+}
+
+fn World.retire(edit self, which: WhichMachine) {
+  edit machine = @machines[which]
+  reply = admin().post("/printers/{machine.printer.id}/retire", "")
+  expect reply.status() == if machine.is_retired { 409 } else { 200 }
+  machine.is_retired = true
+}
+
 // Each cartridge that a delivery has left over closes one of these placed orders that had been
 // raised when it came, for its own floor if there is one. `which` is the delivery's position.
 fn World.close_orders(edit self, which: Int, orders: [Order]) {
@@ -262,53 +305,82 @@ fn World.deliver_late(edit self, floor_id: Int, sku: Str, quantity: Int, arrived
   @close_orders(@books.deliveries.size - 1, @placed)
 }
 
+fn World.deliver(edit self, floor_id: Int, sku: Str, quantity: Int) {
+  scenes.deliver(floor_id, sku, quantity)
+  @books.deliveries.push(Delivery { floor_id, sku, quantity, at: Clock.now() })
+  for _ in 0..quantity { @books.add(floor_id, sku) }
+  @close_orders(@books.deliveries.size - 1, @placed)
+}
+
+// Only what's beyond all that the floor has, or has been sent, is new to the books.
+fn World.count(edit self, floor_id: Int, sku: Str, quantity: Int) {
+  (held, sent) = (@books.count(floor_id, sku), @books.count(floor_id, sku, :in_transit))
+  (found, missing) = (max(quantity - held - sent, 0), max(held - quantity, 0))
+  correction = scenes.count(floor_id, sku, quantity)
+  traced = @books.record_count(floor_id, sku, quantity, Clock.now())
+  expect correction == "\{\"found\":{found},\"missing\":{missing},\"traced\":{traced}}"
+  scenarios.move_clock(1h)
+}
+
+fn World.write_off(edit self, floor_id: Int, sku: Str) {
+  has_one = @books.count(floor_id, sku) > 0
+  status = admin().post("/write-offs", lot(floor_id, sku, 1)).status()
+  expect status == if has_one { 204 } else { 409 }
+  if has_one { @books.write_off(floor_id, sku) }
+}
+
+fn World.send(edit self, from: Int, to: Int, sku: Str) {
+  reply = scenes.send_move(from, to, sku, 1)
+  if from == to {
+    expect reply.status() == 400
+  } else if @books.count(from, sku) == 0 {
+    expect reply.status() == 409
+  } else {
+    expect reply.status() == 201
+    @books.send(from, to, sku, reply.int_at("id"))
+    @sent[reply.int_at("id")] = Arrival { floor_id: to, sku, at: Clock.now() }
+  }
+}
+
 fn act(path: Str) { expect admin().post(path, "").status() == 200 }
+
+fn World.end_move(edit self, is_lost: Bool) {
+  move = list<Listed>("/moves?status=in_transit").first() else return
+  act("/moves/{move.id}/{if is_lost { "lose" } else { "arrive" }}")
+  @books.end_move(move.id, if is_lost { :written_off } else { :cupboard })
+  if not is_lost {
+    @books.arrivals.push(@sent.get(move.id) else panic("it was sent"))
+  }
+}
+
+fn World.place_order(edit self) {
+  order = list<Order>("/orders?status=raised").first() else return
+  act("/orders/{order.id}/place")
+  @placed.push(order)
+}
+
+fn World.cancel_order(edit self) {
+  if not @placed.is_empty() { act("/orders/{@placed.remove(0).id}/cancel") }
+}
+
+// The printers' clocks stay near `began`, and a reading from over a year ago would be refused.
+fn let_weeks_pass() {
+  if Clock.now() - scenes.began() < scenarios.day * 300 { scenarios.move_clock(scenarios.day * 49) }
+}
 
 fn World.take_step(edit self, action: Action) {
   began = Clock.now()
   match action {
     :run_low(which) => @run_low(which)
-    :replace(which, level) => {
-      @run_low(which)
-      @replace(which, level)
-    }
-
-    // With no need it has no claim, so a spare from another floor is untraced.
-    :replace_early(which) => {
-      if @bays[which].level is not 29..=75 { @shake(which) }
-      @replace(which, 100)
-    }
-    :reinsert(which) => for level in [0, @bays[which].level] { @report(which, level) }
-
-    // One that comes back reading 95 or more may pass for new, as rule 1 allows.
-    :swap_back(which) => for level in [4, min(@bays[which].level, 94)] { @report(which, level) }
+    :replace(which, level) => @replace_when_low(which, level)
+    :replace_early(which) => @replace_early(which)
+    :reinsert(which) => @reinsert(which)
+    :swap_back(which) => @swap_back(which)
     :shake(which) => @shake(which)
-    :refit(which, black, cyan) => {
-      edit model = @models[which]
-      has_cyan = model.skus.any(sku => color_of(sku) == :cyan)
-      model.skus = black.skus("K")
-      if has_cyan { model.skus += cyan.skus("C") }
-      body = json.object().put("skus", model.skus).finish()
-      expect admin().put("/models/{model.id}/skus", body).status() == 200
-    }
-    :relocate(which, floor_id) => {
-      edit machine = @machines[which]
-      reply = admin().post("/printers/{machine.printer.id}/relocate", "\{\"floor_id\":{floor_id}}")
-      expect reply.status() == if machine.is_retired { 409 } else { 200 }
-      if not machine.is_retired { machine.floor_id = floor_id }
-    }
-    :retire(which) => {
-      edit machine = @machines[which]
-      reply = admin().post("/printers/{machine.printer.id}/retire", "")
-      expect reply.status() == if machine.is_retired { 409 } else { 200 }
-      machine.is_retired = true
-    }
-    :deliver(floor_id, kind, quantity) => {
-      scenes.deliver(floor_id, kind.sku(), quantity)
-      @books.deliveries.push(Delivery { floor_id, sku: kind.sku(), quantity, at: Clock.now() })
-      for _ in 0..quantity { @books.add(floor_id, kind.sku()) }
-      @close_orders(@books.deliveries.size - 1, @placed)
-    }
+    :refit(which, black, cyan) => @refit(which, black, cyan)
+    :relocate(which, floor_id) => @relocate(which, floor_id)
+    :retire(which) => @retire(which)
+    :deliver(floor_id, kind, quantity) => @deliver(floor_id, kind.sku(), quantity)
     :deliver_late(floor_id, kind, quantity, late) =>
       @deliver_late(floor_id, kind.sku(), quantity, scenes.began() + 1m * (@minutes - late))
 
@@ -316,51 +388,13 @@ fn World.take_step(edit self, action: Action) {
     :deliver_before_counts(floor_id, kind, quantity, late) =>
       @deliver_late(floor_id, kind.sku(), quantity, Clock.now() - 1h * late - 30m)
     :void(ago) => @void(ago)
-    :count(floor_id, kind, quantity) => {
-      // Only what's beyond all that the floor has, or has been sent, is new to the books.
-      (held, sent) =
-        (@books.count(floor_id, kind.sku()), @books.count(floor_id, kind.sku(), :in_transit))
-      (found, missing) = (max(quantity - held - sent, 0), max(held - quantity, 0))
-      correction = scenes.count(floor_id, kind.sku(), quantity)
-      traced = @books.record_count(floor_id, kind.sku(), quantity, Clock.now())
-      expect correction == "\{\"found\":{found},\"missing\":{missing},\"traced\":{traced}}"
-      scenarios.move_clock(1h)
-    }
-    :write_off(floor_id, kind) => {
-      has_one = @books.count(floor_id, kind.sku()) > 0
-      status = admin().post("/write-offs", lot(floor_id, kind.sku(), 1)).status()
-      expect status == if has_one { 204 } else { 409 }
-      if has_one { @books.write_off(floor_id, kind.sku()) }
-    }
-    :send(from, to, kind) => {
-      reply = scenes.send_move(from, to, kind.sku(), 1)
-      if from == to {
-        expect reply.status() == 400
-      } else if @books.count(from, kind.sku()) == 0 {
-        expect reply.status() == 409
-      } else {
-        expect reply.status() == 201
-        @books.send(from, to, kind.sku(), reply.int_at("id"))
-        @sent[reply.int_at("id")] = Arrival { floor_id: to, sku: kind.sku(), at: Clock.now() }
-      }
-    }
-    :end_move(is_lost) => if list<Listed>("/moves?status=in_transit").first() is some(move) {
-      act("/moves/{move.id}/{if is_lost { "lose" } else { "arrive" }}")
-      @books.end_move(move.id, if is_lost { :written_off } else { :cupboard })
-      if not is_lost {
-        @books.arrivals.push(@sent.get(move.id) else panic("it was sent"))
-      }
-    }
-    :place_order => if list<Order>("/orders?status=raised").first() is some(order) {
-      act("/orders/{order.id}/place")
-      @placed.push(order)
-    }
-    :cancel_order => if not @placed.is_empty() { act("/orders/{@placed.remove(0).id}/cancel") }
-
-    // The printers' clocks stay near `began`, and a reading from over a year ago would be refused.
-    :let_weeks_pass => if Clock.now() - scenes.began() < scenarios.day * 300 {
-      scenarios.move_clock(scenarios.day * 49)
-    }
+    :count(floor_id, kind, quantity) => @count(floor_id, kind.sku(), quantity)
+    :write_off(floor_id, kind) => @write_off(floor_id, kind.sku())
+    :send(from, to, kind) => @send(from, to, kind.sku())
+    :end_move(is_lost) => @end_move(is_lost)
+    :place_order => @place_order()
+    :cancel_order => @cancel_order()
+    :let_weeks_pass => let_weeks_pass()
   }
 
   @books.end_doubts()
