@@ -3,10 +3,55 @@ import server/db
 import server/db_rules
 import server/idempotency_sql
 
+// The rules that are in force today, and what each keeps. Their conditions are among the steps
+// below, as are the tables' own constraints. src/database.tests compares this with the database.
+pub type Rule =
+  // Each of a delivery's cartridges has a row or is matched with a count's find, and counts once.
+  | delivered_are_booked_or_matched
+
+  // No cartridge's row is deleted.
+  | cartridge_stays_on_the_books
+
+  // An installed cartridge stays so. A written-off one can only leave the books, and for good.
+  | used_is_never_spare_again
+
+  // A replacement's cartridge never changes once it has one.
+  | traced_once
+
+  // A void delivery has taken off as many cartridges as it added, and no other has taken any.
+  | void_adds_nothing
+
+  // A void takes no spare from a cupboard that's been counted since its delivery arrived.
+  | counted_spares_stay
+
+  // A delivered order only changes if the delivery that closed it is void.
+  | reopened_by_its_own_void
+
+  // It isn't reopened while a later delivery has a cartridge left over for it.
+  | reopened_has_not_come
+
+  // No order is raised while an unclaimed spare that fits is in its building.
+  | no_order_beside_a_spare
+
+  // Nor does one stay raised once there is such a spare.
+  | no_spare_beside_an_order
+
+  // A printer that moves leaves no raised order behind.
+  | raised_order_follows_its_printer
+
+  // A need's printer is in use, and is running out of that color.
+  | need_is_real
+
+  // What a need claims fits its printer, and is in or bound for its building.
+  | claim_fits_and_is_near
+
+  // Each claim has a cartridge or a placed order of its own.
+  | claims_have_cartridges
+
 pub type Migrations {}
 
 // At startup the server runs any of these that it hasn't run before. To change a table, add a step
-// at the end, and never edit one that has run.
+// at the end, and never edit one that has run. So some of these rules are dropped further down.
 pub Migrations is db.Schema {
   steps = [
     db.app_id("17d53ef35cc74baa"),
@@ -122,11 +167,15 @@ pub Migrations is db.Schema {
         create index cartridge_by_floor on cartridge (floor_id, place, sku)
         """,
     ),
+
+    // Dropped. Today's is delivered_are_booked_or_matched.
     db_rules.always(
       "delivered_are_accounted_for",
       "delivery",
       "quantity = (select count(*) from cartridge where delivery_id = delivery.id)",
     ),
+
+    // Dropped. Today's is used_is_never_spare_again.
     db_rules.on_update("used_stays_used", "cartridge", "old.place in ('cupboard', 'in_transit')"),
     db.step(
       "create_replacement",
@@ -307,6 +356,8 @@ pub Migrations is db.Schema {
       "add_delivery_matched",
       "alter table delivery add column matched bigint not null default 0 check (matched >= 0)",
     ),
+
+    // Dropped. Today's is delivered_are_booked_or_matched.
     db_rules.always(
       "delivered_are_on_the_books_once",
       "delivery",
@@ -402,7 +453,7 @@ pub Migrations is db.Schema {
         """,
     ),
 
-    // A void may take back a cartridge that was written off, but that's never a spare again.
+    // Dropped. Today's is used_is_never_spare_again.
     db_rules.on_update(
       "used_stays_used_or_voided",
       "cartridge",
@@ -452,7 +503,7 @@ pub Migrations is db.Schema {
     ),
 
     // `written_off_by` is the late delivery that a write-off is charged to. If that's then matched
-    // with a find, the cartridge's place is `matched`, and it's off the books.
+    // with a find, the cartridge is off the books as a `Place.duplicate`, stored as 'matched'.
     db.step(
       "add_cartridge_written_off_by",
       """

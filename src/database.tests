@@ -1,4 +1,4 @@
-// Statements that no route sends, as a slip in a later one might.
+// The database's rules, tried with statements that no route sends, as a slip in a later one might.
 import keys
 import sql
 import server/scenarios
@@ -7,6 +7,15 @@ import ./scenes { admin, column, deliver, make_office, make_printer, with_server
 
 with scenarios
 with Keys, KeyChecks = scenes.test_keys()
+
+// server/db_rules keeps each rule as a function that's named after it.
+test "the rules that are listed as in force are just those that the database has" {
+  with_server(() => {
+    kept =
+      test_db.rows("select substr(proname, 9) from pg_proc where starts_with(proname, 'st_rule_')")
+    expect kept.filter_map(row => row[0]).sorted() == Rule.all.map(rule => "{rule.name}").sorted()
+  })
+}
 
 // The rule that a statement breaks, or none if it's committed.
 fn broken_by(statement: sql.Statement) -> Text? {
