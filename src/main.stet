@@ -1,6 +1,6 @@
 // A service that infers the spare toner on each office floor, and holds back the orders that a
 // nearby spare can fill. Any number of copies can share the database. NOTES.md has the rules that
-// must always hold, and README.md says what keeps each of them.
+// must always hold, and README.md says what's proved and what's only tested.
 
 import cores
 import keys
